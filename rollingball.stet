@@ -2,6 +2,19 @@
 
 pub module
 
-import ./ball
+import ./ball as shape
+import ./cleaned
+import ./fast
+import ./plain
 
-pub type Ball = ball.Ball
+pub type Ball = shape.Ball
+pub type Cleaned = cleaned.Cleaned
+
+// Splits a spectrum, whose readings are at evenly spaced wavelengths, into its baseline and the
+// peaks above it. The baseline is the highest that the ball's surface gets as it rolls beneath the
+// readings, in from beyond one end and out past the other.
+pub fn clean(spectrum: [i32], ball: Ball) -> Cleaned {
+  tested claim same as plain.clean
+
+  fast.clean(spectrum, ball)
+}

@@ -1,0 +1,82 @@
+import random
+
+// Makes readings from `lowest` to `lowest + span`. Runs at the two extremes give the sums that are
+// likeliest to overflow a lane.
+fn any_spectrum(seed: Int, size: Size, lowest: i32, span: u32) -> List<i32> {
+  var rng = random.new(seed), spectrum = List<i32>()
+  while spectrum.size < size {
+    above = [0, Int(span), rng.below(Int(span) + 1)][rng.below(3)]
+    spectrum.grow_by(1 + rng.below(4), i32(lowest + above))
+  }
+
+  spectrum.truncate(size)
+  spectrum
+}
+
+fn expect_same_as_plain(spectrum: [i32], ball: Ball) {
+  expect clean(spectrum, ball) == plain.clean(spectrum, ball)
+}
+
+test "any readings give the plain version's result" (spectrum: [i32], radius: u8, height: u32) {
+  expect_same_as_plain(spectrum, Ball(radius, height))
+}
+
+test "so do long spectra, in each type of lane" (seed: Int, size: u8, radius: u8) {
+  span = each(u32(4095), 1_000_000, u32.max_value())
+  spectrum = any_spectrum(seed, 2 * Int(size), i32.min_value(), span)
+  expect_same_as_plain(spectrum, Ball(radius / 4, span / 8))
+}
+
+test "every size around the edges of a block" {
+  span = each(u32(4095), 1_000_000, u32.max_value())
+  ball = Ball(each(u16(0), 1, 3), span / 8)
+  for size in 0..=130 {
+    expect_same_as_plain(any_spectrum(size, size, i32.min_value(), span), ball)
+  }
+}
+
+test "spans and heights on each side of what a lane can hold" {
+  limit = each(Int(u16.max_value()), Int(u32.max_value()))
+  height = each(1, 1000, limit / 4, limit / 3 - 1)
+  span = u32(limit - 3 * height + each(-1, 0, 1, 2))
+  (low, high) = (i32.min_value(), i32(Int(i32.min_value()) + span))
+  ball = Ball(each(u16(1), 7), u32(height))
+  expect_same_as_plain([high, low, low, high], ball)
+  expect_same_as_plain([low, high, high, low], ball)
+  expect_same_as_plain(any_spectrum(1, 150, low, span), ball)
+}
+
+test "a ball that is wider than the spectrum" {
+  spectrum = any_spectrum(2, each(1, 2, 40), -500, 1000)
+  expect_same_as_plain(spectrum, Ball(300, each(u32(0), 700, 100_000, u32.max_value())))
+}
+
+test "the baseline is never above a reading, and the peak is the rest" (
+  spectrum: [i32],
+  radius: u8,
+  height: u32,
+) {
+  Cleaned { baseline, peaks } = clean(spectrum, Ball(radius, height))
+  expect baseline.size == spectrum.size and peaks.size == spectrum.size
+  for at, reading in spectrum {
+    expect baseline[at] <= reading
+    expect Int(baseline[at]) + peaks[at] == reading
+  }
+}
+
+test "a constant glow leaves the peaks unchanged" (
+  counts: [u16],
+  glow: i32,
+  radius: u8,
+  height: u16,
+) {
+  // The readings are on the side of zero that leaves room for any glow.
+  spectrum = counts.map(count => if glow > 0 { -i32(count) } else { i32(count) })
+  ball = Ball(radius, height)
+  expect clean(spectrum.map(reading => reading + glow), ball).peaks == clean(spectrum, ball).peaks
+}
+
+test "a baseline has no peaks of its own" (spectrum: [i32], radius: u8, height: u32) {
+  ball = Ball(radius, height)
+  expect clean(clean(spectrum, ball).baseline, ball).peaks.all(peak => peak == 0)
+}
