@@ -18,3 +18,7 @@ pub fn clean(spectrum: [i32], ball: Ball) -> Cleaned {
 
   fast.clean(spectrum, ball)
 }
+
+// Gives the same result as `clean`, one wavelength at a time. It's much slower, and is here so that
+// the two can be compared.
+pub fn clean_plain(spectrum: [i32], ball: Ball) -> Cleaned { plain.clean(spectrum, ball) }

@@ -14,7 +14,7 @@ fn any_spectrum(seed: Int, size: Size, lowest: i32, span: u32) -> List<i32> {
 }
 
 fn expect_same_as_plain(spectrum: [i32], ball: Ball) {
-  expect clean(spectrum, ball) == plain.clean(spectrum, ball)
+  expect clean(spectrum, ball) == clean_plain(spectrum, ball)
 }
 
 test "any readings give the plain version's result" (spectrum: [i32], radius: u8, height: u32) {
