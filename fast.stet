@@ -27,12 +27,26 @@ pub simd fn clean(spectrum: [i32], ball: Ball) -> Cleaned {
   span = u32(Int(highest) - lowest)
   largest_sum = Int(span) + 3 * Int(ball.height)
   if largest_sum <= u16.max_value() {
-    clean_in_lanes<u16, 32>(spectrum, ball, lowest, span)
+    clean_in_u16(spectrum, ball, lowest, span)
   } else if largest_sum <= u32.max_value() {
-    clean_in_lanes<u32, 16>(spectrum, ball, lowest, span)
+    clean_in_u32(spectrum, ball, lowest, span)
   } else {
-    clean_in_lanes<Int, 8>(spectrum, ball, lowest, span)
+    clean_in_int(spectrum, ball, lowest, span)
   }
+}
+
+// Each type of lane has a function of its own. Together they would get no version for AVX-512,
+// which the two narrower ones do get, and which is about one and a half times as fast.
+simd fn clean_in_u16(spectrum: [i32], ball: Ball, lowest: i32, span: u32) -> Cleaned {
+  clean_in_lanes<u16, 32>(spectrum, ball, lowest, span)
+}
+
+simd fn clean_in_u32(spectrum: [i32], ball: Ball, lowest: i32, span: u32) -> Cleaned {
+  clean_in_lanes<u32, 16>(spectrum, ball, lowest, span)
+}
+
+simd fn clean_in_int(spectrum: [i32], ball: Ball, lowest: i32, span: u32) -> Cleaned {
+  clean_in_lanes<Int, 8>(spectrum, ball, lowest, span)
 }
 
 inline fn clean_in_lanes<T: Lane + Number, lanes>(
