@@ -16,6 +16,9 @@ import ./lane { Lane }
 // stays in registers while the whole ball passes over it.
 const rows = 4
 
+// The positions from `first` to `last`, including both.
+data Stretch { first: Size, last: Size }
+
 pub simd fn clean(spectrum: [i32], ball: Ball) -> Cleaned {
   if spectrum.is_empty() { return Cleaned { baseline: [], peaks: [] } }
 
@@ -73,7 +76,12 @@ inline fn clean_in_lanes<T: Lane + Number, lanes>(
   }
 
   var tops = List.filled(tops_size, ceiling), surface = List.filled(surface_size, ceiling)
-  erode<T, lanes>(padded, drops, edit tops)
+  erode<T, lanes>(
+    padded,
+    Stretch { first: diameter, last: diameter + spectrum.size - 1 },
+    drops,
+    edit tops,
+  )
   dilate<T, lanes>(tops, drops, edit surface)
 
   // The lowest reading plus a count up to the span is an i32, even if the count by itself isn't.
@@ -83,9 +91,15 @@ inline fn clean_in_lanes<T: Lane + Number, lanes>(
 }
 
 // Finds how high the ball's top can be pushed at each center.
-inline fn erode<T: Lane + Number, lanes>(levels: [T], drops: [T], edit tops: [T]) {
+inline fn erode<T: Lane + Number, lanes>(
+  levels: [T],
+  readings: Stretch,
+  drops: [T],
+  edit tops: [T],
+) {
   sweep<T, lanes>(
     levels,
+    readings,
     drops,
     edit tops,
     (top, left, right, drop) => min(top, min(left, right).plus(drop)),
@@ -96,6 +110,7 @@ inline fn erode<T: Lane + Number, lanes>(levels: [T], drops: [T], edit tops: [T]
 inline fn dilate<T: Lane + Number, lanes>(tops: [T], drops: [T], edit surface: [T]) {
   sweep<T, lanes>(
     tops,
+    Stretch { first: 0, last: tops.size - 1 },
     drops,
     edit surface,
     (level, left, right, drop) => max(level, max(left, right).minus(drop)),
@@ -103,9 +118,11 @@ inline fn dilate<T: Lane + Number, lanes>(tops: [T], drops: [T], edit surface: [
 }
 
 // Starts each `output[i]` as `input[i + radius]`, and folds in that item's neighbors at each
-// distance up to the radius. The ball is symmetric, so the two neighbors share one drop.
+// distance up to the radius. The ball is symmetric, so the two neighbors share one drop. Input
+// outside `wanted` is padding, which may be skipped.
 inline fn sweep<T: Number, lanes>(
   input: [T],
+  wanted: Stretch,
   drops: [T],
   edit output: [T],
   fold: fn(T, T, T, T) -> T,
@@ -121,7 +138,12 @@ inline fn sweep<T: Number, lanes>(
       for k in 0..lanes { best[row][k] = window[radius + row * lanes + k] }
     }
 
-    for distance in 1..drops.size {
+    // Skipping the distances that only see padding keeps the time in proportion to the radius, and
+    // not to its square, when the ball is wider than the spectrum.
+    (first, last) = (start + radius, start + radius + block - 1)
+    nearest = max(1, max(wanted.first - last, first - wanted.last))
+    farthest = min(radius, max(last - wanted.first, wanted.last - first))
+    for distance in nearest..farthest + 1 {
       drop = drops[distance]
       for row in 0..rows {
         for k in 0..lanes {

@@ -51,6 +51,14 @@ test "a ball that is wider than the spectrum" {
   expect_same_as_plain(spectrum, Ball(300, each(u32(0), 700, 100_000, u32.max_value())))
 }
 
+// On a steep slope, only the ball's rim touches, so skipping one distance too many would show.
+test "a ball that overhangs the ends by whole blocks" {
+  slope = each(-1000, 1000)
+  spectrum = List.filled_by(each(1, 2, 5), at => i32(at * slope))
+  height = each(u32(0), 5000)
+  for radius in 60..=135 { expect_same_as_plain(spectrum, Ball(u16(radius), height)) }
+}
+
 test "the baseline is never above a reading, and the peak is the rest" (
   spectrum: [i32],
   radius: u8,
