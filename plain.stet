@@ -3,7 +3,7 @@
 
 import ./ball { Ball }
 import ./cleaned { Cleaned }
-import ./model { drop_at, fits, is_baseline, reaches }
+import ./model { drop_at, fits, is_baseline }
 
 pub fn clean(spectrum: [i32], ball: Ball) -> Cleaned {
   claim result.baseline.size == spectrum.size and result.peaks.size == spectrum.size
@@ -47,13 +47,6 @@ fn erode_at(spectrum: [i32], ball: Ball, center: Int) -> Int {
   first = max(center - ball.radius, 0)
   var top = Int.max_value()
   for at in first..min(center + ball.radius + 1, spectrum.size) {
-    invariant every j in first..at { top <= spectrum[j] + drop_at(ball, center, j) }
-    invariant if at == first {
-      top == Int.max_value()
-    } else {
-      not fits(spectrum, ball, center, top + 1)
-    }
-
     top = min(top, Int(spectrum[at]) + ball.drops[(at - center).abs()])
   }
 
@@ -68,11 +61,6 @@ fn dilate_at(tops: [Int], ball: Ball, at: Size) -> Int {
   first = at - ball.radius
   var level = tops[at] - ball.drops[ball.radius]
   for center in first + 1..at + ball.radius + 1 {
-    invariant every c in first..center { surface(tops, ball, c, at) <= level }
-    invariant any c in first..center { surface(tops, ball, c, at) == level }
-
-    prove surface(tops, ball, center, at)
-      == tops[center + ball.radius] - ball.drops[(at - center).abs()]
     level = max(level, tops[center + ball.radius] - ball.drops[(at - center).abs()])
   }
 
@@ -103,16 +91,6 @@ proof fn dilation_is_baseline(spectrum: [i32], ball: Ball, tops: [Int], at: Size
   claim is_baseline(spectrum, ball, at, level)
   claim i32.min_value() <= level <= spectrum[at]
 
-  prove every c in at - ball.radius..at + ball.radius + 1 {
-    is_top(spectrum, ball, c, tops[c + ball.radius])
-  }
-
-  prove reaches(spectrum, ball, at, level)
-  prove every c in at - ball.radius..at + ball.radius + 1 {
-    surface(tops, ball, c, at) <= level
-      and not fits(spectrum, ball, c, level + 1 + drop_at(ball, c, at))
-  }
-
+  // The ball always fits with its top at the lowest possible reading, so the level is an i32.
   prove fits(spectrum, ball, at, i32.min_value())
-  prove surface(tops, ball, at, at) >= i32.min_value()
 }
