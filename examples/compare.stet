@@ -4,7 +4,7 @@
 import random
 import rollingball { Ball }
 
-type Mismatch { size: Int, radius: u16, height: u32 }
+data Mismatch { size: Int, radius: u16, height: u32 }
 
 // Makes a wandering glow with spikes on it, whose readings need up to this many bits.
 fn make_up_spectrum(edit rng: random.Rng, size: Size, bits: Int) -> List<i32> {
