@@ -86,7 +86,9 @@ inline fn clean_in_lanes<T: Lane + Number, lanes>(
 
   // The lowest reading plus a count up to the span is an i32, even if the count by itself isn't.
   baseline = surface[..spectrum.size].map(level => lowest +% i32.wrap(level.minus(height).counts()))
-  peaks = List.filled_by(spectrum.size, at => u32.wrap(spectrum[at] -% baseline[at]))
+
+  // This conversion keeps its guard, so a baseline above a reading would panic and not be returned.
+  peaks = List.filled_by(spectrum.size, at => u32(Int(spectrum[at]) - baseline[at]))
   Cleaned { baseline, peaks }
 }
 
