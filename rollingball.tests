@@ -17,6 +17,12 @@ fn expect_same_as_plain(spectrum: [i32], ball: Ball) {
   expect clean(spectrum, ball) == clean_plain(spectrum, ball)
 }
 
+test "the README's example" {
+  cleaned = clean([100, 110, 120, 130, 190, 150, 160, 170, 180], Ball(radius: 3, height: 10))
+  expect cleaned.baseline == [100, 110, 120, 130, 143, 150, 160, 170, 180]
+  expect cleaned.peaks == [0, 0, 0, 0, 47, 0, 0, 0, 0]
+}
+
 test "any readings give the plain version's result" (spectrum: [i32], radius: u8, height: u32) {
   expect_same_as_plain(spectrum, Ball(radius, height))
 }
