@@ -2,30 +2,46 @@
 // instruction. These operations skip the overflow guard, which would slow the inner loop by half,
 // so whoever picks a type has to show that every value fits it.
 
+pub type Shift = Int where 0 <= it < 64
+
 pub trait Lane {
+  // The drop beyond the ball's rim. Any level below this can be added to it, and then loses to
+  // every level that the ball does cover.
+  out_of_reach() -> Self
+  from_int(n: Int) -> Self
   from_counts(counts: u32) -> Self
   counts(self) -> u32
   plus(self, other: Self) -> Self
   minus(self, other: Self) -> Self
+  shifted_up(self, bits: Shift) -> Self
 }
 
 pub u16 is Lane {
+  fn out_of_reach() -> u16 { 1 << 15 }
+  fn from_int(n: Int) -> u16 { u16.wrap(n) }
   fn from_counts(counts: u32) -> u16 { u16.wrap(counts) }
   fn counts(self) -> u32 { self }
   fn plus(self, other: u16) -> u16 { self +% other }
   fn minus(self, other: u16) -> u16 { self -% other }
+  fn shifted_up(self, bits: Shift) -> u16 { self <<% (bits & 15) }
 }
 
 pub u32 is Lane {
+  fn out_of_reach() -> u32 { 1 << 31 }
+  fn from_int(n: Int) -> u32 { u32.wrap(n) }
   fn from_counts(counts: u32) -> u32 { counts }
   fn counts(self) -> u32 { self }
   fn plus(self, other: u32) -> u32 { self +% other }
   fn minus(self, other: u32) -> u32 { self -% other }
+  fn shifted_up(self, bits: Shift) -> u32 { self <<% (bits & 31) }
 }
 
 pub Int is Lane {
+  fn out_of_reach() -> Int { 1 << 62 }
+  fn from_int(n: Int) -> Int { n }
   fn from_counts(counts: u32) -> Int { counts }
   fn counts(self) -> u32 { u32.wrap(self) }
   fn plus(self, other: Int) -> Int { self +% other }
   fn minus(self, other: Int) -> Int { self -% other }
+  fn shifted_up(self, bits: Shift) -> Int { self <<% bits }
 }

@@ -1,0 +1,76 @@
+// The ball from rim to rim, as tables that vector code can read at any offset.
+//
+// Whole counts turn a shallow ball into a flight of steps, which can't say where the true ellipse
+// touches a spectrum. So a lane holds a fixed-point number. From the top, it has whole counts, then
+// some bits of fraction, and then a tag that says which part of the ball a sum came from.
+
+import ./ball { Ball }
+import ./lane { Lane }
+
+pub const tag_bits = 8
+pub const tag_period = 1 << tag_bits
+
+// A table has this many items beyond each rim, which are out of the ball's reach.
+pub const overhang = 128
+
+// A ball that's 1 count tall and has the largest radius needs the most.
+pub type FractionBits = Int where 0 <= it <= 33
+
+// The slope of an ellipse grows by at least height / radius^2 at each wavelength, and rounding can
+// get the difference between two drops wrong by 1. So the growth outweighs the rounding once the
+// ball is this many units tall. The extra thousandth is for the error of the floats.
+fn sharp_height(ball: Ball) -> Int {
+  square = Int(ball.radius) * ball.radius
+  square + square.ceil_div(1000)
+}
+
+// Returns the fewest bits of fraction that leave no margin.
+pub fn sharp_bits(ball: Ball) -> FractionBits {
+  if ball.height == 0 or ball.radius == 0 { return 0 }
+  (sharp_height(ball).ceil_div(ball.height) - 1).bit_width()
+}
+
+// Returns how many wavelengths to allow on each side of a contact that was found with this few bits
+// of fraction. A flat ball has nothing to round.
+pub fn margin(ball: Ball, bits: FractionBits) -> Size {
+  if ball.height == 0 or ball.radius == 0 { return 0 }
+  (sharp_height(ball).ceil_div(ball.height) - 1) >> bits
+}
+
+// Makes the table that finds contacts. It has the ellipse's drops to the nearest unit of fraction,
+// each tagged with its offset from the first rim.
+pub simd fn tagged_drops<T: Lane + Number>(ball: Ball, bits: FractionBits) -> List<T> {
+  require bits <= sharp_bits(ball)
+
+  var table = if bits == 0 {
+    mirrored<T>(ball, distance => T.from_counts(ball.drops[distance]))
+  } else {
+    (radius, height) = (F64(ball.radius), F64(Int(ball.height) << bits))
+    scale = height / radius
+    mirrored<T>(ball, distance => {
+      rise = scale * (radius * radius - F64(distance) * F64(distance)).sqrt()
+      T.from_int((height - rise + 0.5).to_int_clamped(0, 1 << 34))
+    })
+  }
+
+  for offset, edit drop in table[overhang..table.size - overhang] {
+    drop = drop.shifted_up(tag_bits).plus(T.from_counts(u32.wrap(offset) % tag_period))
+  }
+
+  table
+}
+
+inline fn mirrored<T: Lane + Number>(ball: Ball, drop_at: fn(Size) -> T) -> List<T> {
+  radius = ball.drops.size - 1
+  center = overhang + radius
+  var table = List.filled(2 * center + 1, T.out_of_reach())
+  for distance, edit drop in table[center..=center + radius] { drop = drop_at(distance) }
+  reflect(edit table[overhang..center], table[center + 1..=center + radius])
+  table
+}
+
+inline fn reflect<T: Number>(edit left: [T], right: [T]) {
+  require left.size == right.size
+
+  for at, edit item in left { item = right[right.size - 1 - at] }
+}
