@@ -8,6 +8,7 @@ pub trait Lane {
   // The drop beyond the ball's rim. Any level below this can be added to it, and then loses to
   // every level that the ball does cover.
   out_of_reach() -> Self
+  highest() -> Self
   from_int(n: Int) -> Self
   from_counts(counts: u32) -> Self
   counts(self) -> u32
@@ -18,6 +19,7 @@ pub trait Lane {
 
 pub u16 is Lane {
   fn out_of_reach() -> u16 { 1 << 15 }
+  fn highest() -> u16 { u16.max_value() }
   fn from_int(n: Int) -> u16 { u16.wrap(n) }
   fn from_counts(counts: u32) -> u16 { u16.wrap(counts) }
   fn counts(self) -> u32 { self }
@@ -28,6 +30,7 @@ pub u16 is Lane {
 
 pub u32 is Lane {
   fn out_of_reach() -> u32 { 1 << 31 }
+  fn highest() -> u32 { u32.max_value() }
   fn from_int(n: Int) -> u32 { u32.wrap(n) }
   fn from_counts(counts: u32) -> u32 { counts }
   fn counts(self) -> u32 { self }
@@ -38,6 +41,7 @@ pub u32 is Lane {
 
 pub Int is Lane {
   fn out_of_reach() -> Int { 1 << 62 }
+  fn highest() -> Int { Int.max_value() }
   fn from_int(n: Int) -> Int { n }
   fn from_counts(counts: u32) -> Int { counts }
   fn counts(self) -> u32 { u32.wrap(self) }

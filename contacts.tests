@@ -1,0 +1,43 @@
+import random
+import ./ball { Ball }
+import ./outline
+
+// Expects each contact to be its row's least entry, by looking at them all.
+fn expect_contacts<T: Lane + Number>(ball: Ball, rows: Size, counts_at: fn(Size) -> Int) {
+  bits = outline.sharp_bits(ball)
+  columns = rows.round_up(group) + columns_after
+  levels = List.filled_by(columns, at => T.from_int(counts_at(at) << (bits + outline.tag_bits)))
+  table = outline.tagged_drops<T>(ball, bits)
+  band = Band { diameter: 2 * u32(ball.radius), margin: 0, columns }
+  var offsets = List.filled(count_for(rows), u32(0))
+  find(levels, table, band, edit offsets)
+
+  for b, found in offsets {
+    row = block * b
+    entries = List.filled_by(min(Int(band.diameter) + 1, columns - row), offset => {
+      levels[row + offset].plus(table[overhang + offset])
+    })
+
+    // Entries that only differ in their tags are equally good.
+    least = entries.min() else panic("a row isn't empty")
+    expect entries[found] < least.plus(T.from_int(tag_period - Int(least.counts()) % tag_period))
+  }
+}
+
+test "a contact is the least entry of its row" (seed: Int, radius: u8, height: u8, rows: u8) {
+  var rng = random.new(seed)
+  slope = rng.below(4)
+  ball = Ball(2 * u16(radius), 64 + u32(height))
+  expect_contacts<u32>(ball, 2 * Int(rows), at => slope * at + rng.below(20))
+}
+
+// The contact jumps further than the tags' period, from one pit to the next.
+test "contacts that are far apart" {
+  ball = Ball(each(u16(95), 96, 300, 900), each(u32(0), 500))
+  expect_contacts<u32>(ball, 1500, at => if at % 601 == 7 { 0 } else { 900 })
+  expect_contacts<Int>(ball, 700, at => if at % 333 == 0 { 0 } else { 1 << 32 })
+}
+
+test "a flat ball on level ground touches everywhere" {
+  expect_contacts<u32>(Ball(each(u16(20), 200, 700), height: 0), 1200, _ => 5)
+}
