@@ -6,6 +6,10 @@ pub type Ball { pub readonly radius: u16, pub readonly height: u32, pub readonly
   claim @drops.size == @radius + 1
   claim @drops[0] == 0
   claim every drop in @drops { drop <= @height }
+  // The vector code relies on the ball being this ellipse, and not just any shape.
+  claim every distance in 1..=@radius {
+    @drops[distance] == @height - rise(@radius, @height, distance)
+  }
 
 // Makes a ball that reaches `radius` wavelengths to each side of its center, and whose top is
 // `height` counts above its rim. A height of 0 makes it flat.

@@ -15,6 +15,10 @@ pub trait Lane {
   plus(self, other: Self) -> Self
   minus(self, other: Self) -> Self
   shifted_up(self, bits: Shift) -> Self
+  shifted_down(self, bits: Shift) -> Self
+
+  // Returns `highest()` if the mask is -1, and self if it's 0. Self can't be negative.
+  highest_if(self, mask: Int) -> Self
 }
 
 pub u16 is Lane {
@@ -26,6 +30,8 @@ pub u16 is Lane {
   fn plus(self, other: u16) -> u16 { self +% other }
   fn minus(self, other: u16) -> u16 { self -% other }
   fn shifted_up(self, bits: Shift) -> u16 { self <<% (bits & 15) }
+  fn shifted_down(self, bits: Shift) -> u16 { self >> (bits & 15) }
+  fn highest_if(self, mask: Int) -> u16 { self | u16.wrap(mask) }
 }
 
 pub u32 is Lane {
@@ -37,6 +43,8 @@ pub u32 is Lane {
   fn plus(self, other: u32) -> u32 { self +% other }
   fn minus(self, other: u32) -> u32 { self -% other }
   fn shifted_up(self, bits: Shift) -> u32 { self <<% (bits & 31) }
+  fn shifted_down(self, bits: Shift) -> u32 { self >> (bits & 31) }
+  fn highest_if(self, mask: Int) -> u32 { self | u32.wrap(mask) }
 }
 
 pub Int is Lane {
@@ -48,4 +56,6 @@ pub Int is Lane {
   fn plus(self, other: Int) -> Int { self +% other }
   fn minus(self, other: Int) -> Int { self -% other }
   fn shifted_up(self, bits: Shift) -> Int { self <<% bits }
+  fn shifted_down(self, bits: Shift) -> Int { self >> bits }
+  fn highest_if(self, mask: Int) -> Int { self | (mask & Int.max_value()) }
 }

@@ -5,7 +5,7 @@
 // some bits of fraction, and then a tag that says which part of the ball a sum came from.
 
 import ./ball { Ball }
-import ./lane { Lane }
+import ./lane { Lane, Shift }
 
 pub const tag_bits = 8
 pub const tag_period = 1 << tag_bits
@@ -37,19 +37,26 @@ pub fn margin(ball: Ball, bits: FractionBits) -> Size {
   (sharp_height(ball).ceil_div(ball.height) - 1) >> bits
 }
 
-// Makes the table that finds contacts. It has the ellipse's drops to the nearest unit of fraction,
-// each tagged with its offset from the first rim.
+// Makes the table that finds contacts. It has the ellipse's drops plus half a count, rounded down
+// to a unit of fraction, and each is tagged with its offset from the first rim. Its whole counts
+// are exactly the ball's drops, so a sum that's least with its fraction is least without it too.
 pub simd fn tagged_drops<T: Lane + Number>(ball: Ball, bits: FractionBits) -> List<T> {
   require bits <= sharp_bits(ball)
 
   var table = if bits == 0 {
     mirrored<T>(ball, distance => T.from_counts(ball.drops[distance]))
   } else {
-    (radius, height) = (F64(ball.radius), F64(Int(ball.height) << bits))
-    scale = height / radius
+    (radius, count) = (F64(ball.radius), F64(1 << bits))
+    scale = F64(ball.height) / radius
     mirrored<T>(ball, distance => {
+      whole = ball.drops[distance]
       rise = scale * (radius * radius - F64(distance) * F64(distance)).sqrt()
-      T.from_int((height - rise + 0.5).to_int_clamped(0, 1 << 34))
+
+      // The fraction is from 0 to 1, give or take the floats' error, which mustn't change the
+      // count.
+      fraction = F64(ball.height) - rise + 0.5 - F64(whole)
+      units = (fraction * count).to_int_clamped(0, (1 << bits) - 1)
+      T.from_counts(whole).shifted_up(bits).plus(T.from_int(units))
     })
   }
 
@@ -58,6 +65,11 @@ pub simd fn tagged_drops<T: Lane + Number>(ball: Ball, bits: FractionBits) -> Li
   }
 
   table
+}
+
+// Makes the table that erodes. It has the ball's own drops, with no fraction and no tags.
+pub simd fn whole_drops<T: Lane + Number>(ball: Ball, shift: Shift) -> List<T> {
+  mirrored<T>(ball, distance => T.from_counts(ball.drops[distance]).shifted_up(shift))
 }
 
 inline fn mirrored<T: Lane + Number>(ball: Ball, drop_at: fn(Size) -> T) -> List<T> {

@@ -13,6 +13,20 @@ fn any_spectrum(seed: Int, size: Size, lowest: i32, span: u32) -> List<i32> {
   spectrum
 }
 
+// Makes a wandering glow with noise and peaks, from 0 to `span`. The ball rests on many readings of
+// it, and often nearly ties between them.
+fn any_glow(seed: Int, size: Size, span: Int) -> List<i32> {
+  var rng = random.new(seed)
+  noise = span >> rng.between(5, 12)
+  var glow = rng.between(0, span), slope = 0
+  List.filled_by(size, _ => {
+    if rng.below(60) == 0 { slope = rng.between(-span / 300, span / 300) }
+    glow = (glow + slope).clamp(0, span)
+    peak = if rng.below(100) == 0 { rng.below(span / 4 + 1) } else { 0 }
+    i32(min(glow + peak + rng.between(0, noise), span))
+  })
+}
+
 fn expect_same_as_plain(spectrum: [i32], ball: Ball) {
   expect clean(spectrum, ball) == clean_plain(spectrum, ball)
 }
@@ -31,6 +45,55 @@ test "so do long spectra, in each type of lane" (seed: Int, size: u8, radius: u8
   span = each(u32(4095), 1_000_000, u32.max_value())
   spectrum = any_spectrum(seed, 2 * Int(size), i32.min_value(), span)
   expect_same_as_plain(spectrum, Ball(radius / 4, span / 8))
+}
+
+test "so do glows, with balls from flat to tall" (seed: Int, size: u8, radius: u8, tallness: u8) {
+  span = each(4095, 65_535, 1 << 22, 1 << 30)
+  ball = Ball(radius, u32(span >> (tallness % 24)))
+  expect_same_as_plain(any_glow(seed, 2 * Int(size), span), ball)
+}
+
+test "so do the collection's sensors and balls" {
+  span = each(4095, 65_535, 1 << 22)
+  (radius, share) = each((25, 5), (64, 10), (150, 20), (400, 50))
+  expect_same_as_plain(any_glow(radius, 1300, span), Ball(u16(radius), u32(span / share)))
+}
+
+// The ball touches both pits to within a sixteenth of a count, but they round to different counts.
+test "a near tie between two contacts" {
+  var spectrum = List.filled(200, i32(6000))
+  (spectrum[127], spectrum[142]) = (3837, 4017)
+  expect_same_as_plain(spectrum, Ball(radius: 400, height: 13_107))
+}
+
+// One very bright reading leaves too few bits for the fraction that these shallow balls need.
+test "contacts that are only known to within a margin" (seed: Int) {
+  (brightest, radius, height) = each((1 << 16, 40, 3), (1 << 20, 120, 300), (1 << 21, 300, 5000))
+  var spectrum = any_glow(seed, 300, 4 * height)
+  spectrum[150] = i32(brightest)
+  expect_same_as_plain(spectrum, Ball(u16(radius), u32(height)))
+}
+
+test "a margin in 64-bit lanes" {
+  var spectrum = any_glow(3, 60, 3)
+  (spectrum[0], spectrum[30]) = (i32.max_value(), -1)
+  expect_same_as_plain(spectrum, Ball(radius: 3000, height: 1))
+}
+
+test "every size around the edges of a group" {
+  ball = Ball(each(u16(10), 96), height: 200)
+  from = each(1, 110)
+  for size in from..from + 25 { expect_same_as_plain(any_glow(size, size, 4095), ball) }
+}
+
+test "ceilings on each side of what 32-bit lanes can hold" {
+  (radius, height, bits) = each((20, 1000, 0), (20, 1 << 21, 0), (100, 2600, 2), (100, 700, 0))
+  span = u32((1 << (23 - bits)) - 2 * height + each(-2, -1, 0))
+  (low, high) = (i32.min_value(), i32(Int(i32.min_value()) + span))
+  ball = Ball(u16(radius), u32(height))
+  expect_same_as_plain([high, low, low, high], ball)
+  expect_same_as_plain([low, high, high, low], ball)
+  expect_same_as_plain(any_spectrum(1, 150, low, span), ball)
 }
 
 test "every size around the edges of a block" {
