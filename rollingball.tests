@@ -56,7 +56,7 @@ test "so do glows, with balls from flat to tall" (seed: Int, size: u8, radius: u
 test "so do the collection's sensors and balls" {
   span = each(4095, 65_535, 1 << 22)
   (radius, share) = each((25, 5), (64, 10), (150, 20), (400, 50))
-  expect_same_as_plain(any_glow(radius, 1300, span), Ball(u16(radius), u32(span / share)))
+  expect_same_as_plain(any_glow(radius, 1700, span), Ball(u16(radius), u32(span / share)))
 }
 
 // The ball touches both pits to within a sixteenth of a count, but they round to different counts.
