@@ -12,8 +12,9 @@
 import ./ball { Ball }
 import ./cleaned { Cleaned }
 import ./contacts { Band, block, group }
-import ./lane { Lane, Shift }
-import ./outline { FractionBits, tag_bits }
+import ./lane { Lane }
+import ./levels { Scale, extremes, padded, split }
+import ./outline { tag_bits }
 import ./sweep
 import ./tiles
 
@@ -28,11 +29,6 @@ const lead = 2 * block
 
 // A tile can start in the last column.
 const slack = block
-
-// How readings are held as levels. `ceiling` is in counts.
-data Scale { lowest: i32, ceiling: Size, bits: FractionBits }
-
-fn Scale.shift(self) -> Shift { @bits + tag_bits }
 
 pub fn clean(spectrum: [i32], ball: Ball) -> Cleaned {
   if spectrum.is_empty() { return Cleaned { baseline: [], peaks: [] } }
@@ -57,28 +53,17 @@ pub fn clean(spectrum: [i32], ball: Ball) -> Cleaned {
 // A spread table has to be used enough to pay for making it, and to stay in the cache.
 fn is_worth_spreading(ball: Ball, size: Size) -> Bool { ball.radius <= min(size / 4, 1024) }
 
-simd fn extremes(spectrum: [i32]) -> (i32, i32) {
-  require not spectrum.is_empty()
-
-  var lowest = spectrum[0], highest = spectrum[0]
-  for reading in spectrum {
-    (lowest, highest) = (min(lowest, reading), max(highest, reading))
-  }
-
-  (lowest, highest)
-}
-
 fn clean_in_lanes<T: Lane + Number>(spectrum: [i32], ball: Ball, scale: Scale) -> Cleaned {
   drops = outline.whole_drops<T>(ball, scale.shift())
-  roll<T>(spectrum, ball, scale, (edit levels, offsets, band, ceiling) => {
-    tiles.erode(edit levels, offsets, drops, band, ceiling)
+  roll<T>(spectrum, ball, scale, (edit work, offsets, band, ceiling) => {
+    tiles.erode(edit work, offsets, drops, band, ceiling)
   })
 }
 
 fn clean_spread(spectrum: [i32], ball: Ball, scale: Scale) -> Cleaned {
   vectors = tiles.spread(outline.whole_drops<u32>(ball, scale.shift()), 1)
-  roll<u32>(spectrum, ball, scale, (edit levels, offsets, _, ceiling) => {
-    tiles.erode_spread(edit levels, offsets, vectors, ceiling)
+  roll<u32>(spectrum, ball, scale, (edit work, offsets, _, ceiling) => {
+    tiles.erode_spread(edit work, offsets, vectors, ceiling)
   })
 }
 
@@ -96,48 +81,12 @@ inline fn roll<T: Lane + Number>(
   tagged = outline.tagged_drops<T>(ball, scale.bits)
   ceiling = T.from_int(scale.ceiling).shifted_up(scale.shift())
 
-  var levels = to_levels<T>(spectrum, ball, scale, lead + columns + slack)
+  var work = padded<T>(spectrum, ball, scale, lead + diameter, lead + columns + slack)
   var offsets = List.filled(contacts.count_for(centers), u32(0))
   for (start, rows) in [(block, centers), (0, spectrum.size)] {
-    contacts.find(levels[start + block..], tagged, band, edit offsets[..contacts.count_for(rows)])
-    erode(edit levels[start..], offsets[..=rows.ceil_div(block)], band, ceiling)
+    contacts.find(work[start + block..], tagged, band, edit offsets[..contacts.count_for(rows)])
+    erode(edit work[start..], offsets[..=rows.ceil_div(block)], band, ceiling)
   }
 
-  split(spectrum, levels[..spectrum.size], scale)
-}
-
-// A ball that covers any padding also covers the reading at that end, so padding that's the ball's
-// height above that reading is never in its way.
-simd fn to_levels<T: Lane + Number>(
-  spectrum: [i32],
-  ball: Ball,
-  scale: Scale,
-  size: Size,
-) -> List<T> {
-  require not spectrum.is_empty()
-
-  shift = scale.shift()
-  height = T.from_counts(ball.height).shifted_up(shift)
-  start = lead + 2 * Int(ball.radius)
-  var levels = List.filled(size, level_of<T>(spectrum[0], scale).plus(height))
-  for at, edit level in levels[start..start + spectrum.size] {
-    level = level_of<T>(spectrum[at], scale)
-  }
-
-  levels[start + spectrum.size..].fill(level_of<T>(spectrum[spectrum.size - 1], scale).plus(height))
-  levels
-}
-
-inline fn level_of<T: Lane + Owned>(reading: i32, scale: Scale) -> T {
-  T.from_counts(u32.wrap(reading -% scale.lowest)).shifted_up(scale.shift())
-}
-
-simd fn split<T: Lane + Number>(spectrum: [i32], surface: [T], scale: Scale) -> Cleaned {
-  // The lowest reading plus a count up to the span is an i32, even if the count by itself isn't.
-  baseline =
-    surface.map(level => scale.lowest +% i32.wrap(level.shifted_down(scale.shift()).counts()))
-
-  // This conversion keeps its guard, so a baseline above a reading would panic and not be returned.
-  peaks = List.filled_by(spectrum.size, at => u32(Int(spectrum[at]) - baseline[at]))
-  Cleaned { baseline, peaks }
+  split(spectrum, work[..spectrum.size], scale)
 }

@@ -1,0 +1,101 @@
+// Turns readings into the levels that the vector code works on, and levels back into a result.
+
+import ./ball { Ball }
+import ./cleaned { Cleaned }
+import ./contacts { block }
+import ./lane { Lane, Shift }
+import ./outline { FractionBits, tag_bits }
+
+// A level is a reading less `lowest`, shifted up to make room for a fraction and a tag. `ceiling`
+// is in counts, and no level is above it.
+pub data Scale { lowest: i32, ceiling: Size, bits: FractionBits }
+
+pub fn Scale.shift(self) -> Shift { @bits + tag_bits }
+
+// The difference between two readings is a u32, even if it isn't an i32.
+inline fn Scale.counts_of(self, reading: i32) -> u32 { u32.wrap(reading -% @lowest) }
+
+inline fn Scale.reading_of(self, counts: u32) -> i32 { @lowest +% i32.wrap(counts) }
+
+// Returns the lowest reading and the highest.
+pub simd fn extremes(spectrum: [i32]) -> (i32, i32) {
+  require not spectrum.is_empty()
+
+  var lows = [spectrum[0]; block], highs = [spectrum[0]; block]
+  for b in 0..spectrum.size / block {
+    for k in 0..block { lows[k] = min(lows[k], spectrum[block * b + k]) }
+    for k in 0..block { highs[k] = max(highs[k], spectrum[block * b + k]) }
+  }
+
+  var lowest = spectrum[0], highest = spectrum[0]
+  for k in 0..block { lowest = min(lowest, lows[k]) }
+  for k in 0..block { highest = max(highest, highs[k]) }
+  for reading in spectrum[spectrum.size.round_down(block)..] {
+    (lowest, highest) = (min(lowest, reading), max(highest, reading))
+  }
+
+  (lowest, highest)
+}
+
+// Returns `size` levels, with the readings from `start` on and padding around them. A ball that
+// covers any padding also covers the reading at that end, so padding that's the ball's height above
+// that reading is never in its way.
+pub simd fn padded<T: Lane + Number>(
+  spectrum: [i32],
+  ball: Ball,
+  scale: Scale,
+  start: Size,
+  size: Size,
+) -> List<T> {
+  require not spectrum.is_empty(), start + spectrum.size <= size
+
+  height = T.from_counts(ball.height).shifted_up(scale.shift())
+  var levels = List<T>()
+  levels.reserve_exact(size)
+  levels.grow_by(start, level_of<T>(spectrum[0], scale).plus(height))
+  for b in 0..spectrum.size / block {
+    var row = [height; block]
+    for k in 0..block { row[k] = level_of<T>(spectrum[block * b + k], scale) }
+    levels.extend(row)
+  }
+
+  for reading in spectrum[spectrum.size.round_down(block)..] {
+    levels.push(level_of<T>(reading, scale))
+  }
+
+  levels.grow_to(size, level_of<T>(spectrum[spectrum.size - 1], scale).plus(height))
+  levels
+}
+
+inline fn level_of<T: Lane + Owned>(reading: i32, scale: Scale) -> T {
+  T.from_counts(scale.counts_of(reading)).shifted_up(scale.shift())
+}
+
+// Splits the readings at the ball's surface. The subtractions that make the peaks keep their
+// guards, so a baseline above a reading would panic and not be returned.
+pub simd fn split<T: Lane + Number>(spectrum: [i32], surface: [T], scale: Scale) -> Cleaned {
+  require surface.size == spectrum.size
+
+  var baseline = List<i32>(), peaks = List<u32>()
+  baseline.reserve_exact(spectrum.size)
+  peaks.reserve_exact(spectrum.size)
+  for b in 0..spectrum.size / block {
+    var glow = [u32(0); block], low = [i32(0); block], high = [u32(0); block]
+    for k in 0..block {
+      glow[k] = surface[block * b + k].shifted_down(scale.shift()).counts()
+    }
+
+    for k in 0..block { low[k] = scale.reading_of(glow[k]) }
+    for k in 0..block { high[k] = scale.counts_of(spectrum[block * b + k]) - glow[k] }
+    baseline.extend(low)
+    peaks.extend(high)
+  }
+
+  for at in spectrum.size.round_down(block)..spectrum.size {
+    glow = surface[at].shifted_down(scale.shift()).counts()
+    baseline.push(scale.reading_of(glow))
+    peaks.push(scale.counts_of(spectrum[at]) - glow)
+  }
+
+  Cleaned { baseline, peaks }
+}
