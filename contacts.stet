@@ -29,11 +29,22 @@ pub const columns_after = whole_row_diameter + 1
 pub data Band { diameter: u32, margin: u32, columns: Size }
 
 // Returns the first column that can matter to `row`, given the contact of it or an earlier row.
-pub inline fn Band.first(self, row: Size, contact: Size) -> Size { max(contact - @margin, row) }
+inline fn Band.first(self, row: Size, contact: Size) -> Size { max(contact - @margin, row) }
 
 // Returns the last column that can matter to `row`, given the contact of it or a later row.
-pub inline fn Band.last(self, row: Size, contact: Size) -> Size {
+inline fn Band.last(self, row: Size, contact: Size) -> Size {
   min(contact + @margin, min(row + @diameter, @columns - 1))
+}
+
+// Returns how many more columns a contact's true place could be in, after `allow_for_margin`.
+pub fn Band.overlap(self) -> u32 { min(2 * @margin, @diameter) }
+
+// Moves each contact's offset back by the margin, keeping it and its overlap between the rims.
+pub fn Band.allow_for_margin(self, edit offsets: [u32]) {
+  if @margin == 0 { return }
+  for edit offset in offsets {
+    offset = min(offset.saturating_sub(@margin), @diameter - @overlap())
+  }
 }
 
 // Returns how many contacts `find` needs room for.

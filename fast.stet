@@ -40,9 +40,7 @@ pub fn clean(spectrum: [i32], ball: Ball) -> Cleaned {
   ceiling = span + 2 * Int(ball.height)
   sharp_bits = outline.sharp_bits(ball)
   bits = min(sharp_bits, 31 - tag_bits - ceiling.bit_width())
-  if bits == sharp_bits and is_worth_spreading(ball, spectrum.size) {
-    clean_spread(spectrum, ball, Scale { lowest, ceiling, bits })
-  } else if bits >= 0 and outline.margin(ball, bits) <= widest_margin {
+  if bits >= 0 and outline.margin(ball, bits) <= widest_margin {
     clean_in_lanes<u32>(spectrum, ball, Scale { lowest, ceiling, bits })
   } else {
     wide_bits = min(sharp_bits, 62 - tag_bits - ceiling.bit_width())
@@ -50,42 +48,23 @@ pub fn clean(spectrum: [i32], ball: Ball) -> Cleaned {
   }
 }
 
-// A spread table has to be used enough to pay for making it, and to stay in the cache.
-fn is_worth_spreading(ball: Ball, size: Size) -> Bool { ball.radius <= min(size / 4, 1024) }
-
 fn clean_in_lanes<T: Lane + Number>(spectrum: [i32], ball: Ball, scale: Scale) -> Cleaned {
-  drops = outline.whole_drops<T>(ball, scale.shift())
-  roll<T>(spectrum, ball, scale, (edit work, offsets, band, ceiling) => {
-    tiles.erode(edit work, offsets, drops, band, ceiling)
-  })
-}
-
-fn clean_spread(spectrum: [i32], ball: Ball, scale: Scale) -> Cleaned {
-  vectors = tiles.spread(outline.whole_drops<u32>(ball, scale.shift()), 1)
-  roll<u32>(spectrum, ball, scale, (edit work, offsets, _, ceiling) => {
-    tiles.erode_spread(edit work, offsets, vectors, ceiling)
-  })
-}
-
-// Runs both passes. `erode` is given the levels, their contacts, the band and the ceiling.
-inline fn roll<T: Lane + Number>(
-  spectrum: [i32],
-  ball: Ball,
-  scale: Scale,
-  erode: fn(edit [T], [u32], Band, T),
-) -> Cleaned {
   diameter = 2 * u32(ball.radius)
   centers = spectrum.size + diameter
   columns = centers.round_up(group) + contacts.columns_after
   band = Band { diameter, margin: u32(outline.margin(ball, scale.bits)), columns }
   tagged = outline.tagged_drops<T>(ball, scale.bits)
+  drops = tiles.Drops<T>.new(outline.whole_drops<T>(ball, scale.shift()), centers)
   ceiling = T.from_int(scale.ceiling).shifted_up(scale.shift())
 
-  var work = padded<T>(spectrum, ball, scale, lead + diameter, lead + columns + slack)
+  var work =
+    padded<T>(spectrum, ball, scale, lead + diameter, lead + columns + band.overlap() + slack)
   var offsets = List.filled(contacts.count_for(centers), u32(0))
   for (start, rows) in [(block, centers), (0, spectrum.size)] {
     contacts.find(work[start + block..], tagged, band, edit offsets[..contacts.count_for(rows)])
-    erode(edit work[start..], offsets[..=rows.ceil_div(block)], band, ceiling)
+    edit steps = offsets[..=rows.ceil_div(block)]
+    band.allow_for_margin(edit steps)
+    tiles.erode(edit work[start..], steps, band.overlap(), drops, ceiling)
   }
 
   split(spectrum, work[..spectrum.size], scale)

@@ -8,125 +8,127 @@
 // Nothing that's still needed is there. So in each function here, `levels[block..]` are the
 // columns.
 
-import ./contacts { Band, block }
+import ./contacts { block }
 import ./lane { Lane }
 import ./outline { overhang }
 
-const tile_width = 8
+// A tile is this many vectors of drops, with one column in each.
+pub const tile_vectors = 8
+
+// The drops that tiles are made from. A tile's vectors start one item apart in the table from
+// `outline.whole_drops`, so loading them would straddle cache lines. Either two are loaded and the
+// rest slid out of those, or the table is spread out to have a vector for each offset.
+pub type Drops<T: Lane + Number> { items: List<T>, pub readonly is_spread: Bool }
+
+// Spreading makes tiles about a sixth faster, but takes 16 times the room. So it only pays if the
+// table stays in the nearest cache, and there are many more rows than offsets.
+const widest_spread = 400
+
+pub simd fn Drops.new(take table: List<T>, rows: Size) -> Drops<T> {
+  diameter = table.size - 2 * overhang - 1
+  if diameter > widest_spread or rows < 8 * (diameter + block) {
+    return Drops { items: table, is_spread: false }
+  }
+
+  // The last tile of a block can start a block beyond the rim.
+  count = diameter + 2 * block
+  var items = List<T>()
+  items.reserve_exact(block * count)
+  for offset in 0..count {
+    items.extend(vector_at(table, table.size - 1 - overhang - offset))
+  }
+
+  Drops { items, is_spread: true }
+}
+
+// Returns a tile's drops. Lane k of vector c is for `offset + c - k`, since each row is further
+// along than the last. `is_spread` repeats the field, so that it can be a constant in a loop.
+pub inline fn Drops.tile(self, is_spread: Bool, offset: Size) -> [[T; block]; tile_vectors] {
+  var tile = [[T.highest(); block]; tile_vectors]
+  if is_spread {
+    start = block * offset
+    vectors = @items[start..start + block * tile_vectors]
+    for c in 0..tile_vectors { tile[c] = vector_at(vectors, block * c) }
+  } else {
+    // The ball is symmetric, so going back along it is going forward from the table's other end.
+    start = (@items.size - (overhang + tile_vectors)) - offset
+    both = @items[start..start + 2 * block]
+    (front, back) = (vector_at(both, 0), vector_at(both, block))
+    for c in 0..tile_vectors {
+      for k in 0..block {
+        at = k + tile_vectors - 1 - c
+        tile[c][k] = if at < block { front[at] } else { back[at - block] }
+      }
+    }
+  }
+
+  tile
+}
+
+inline fn vector_at<T: Lane + Number>(items: [T], start: Size) -> [T; block] {
+  from = items[start..start + block]
+  var vector = [T.highest(); block]
+  for k in 0..block { vector[k] = from[k] }
+  vector
+}
+
+// Block b needs the columns from its first row plus `offsets[b]`, to the next block's first row
+// plus `offsets[b + 1] + overlap`.
+pub simd fn erode<T: Lane + Number>(
+  edit levels: [T],
+  offsets: [u32],
+  overlap: u32,
+  drops: Drops<T>,
+  ceiling: T,
+) {
+  if drops.is_spread {
+    lay_tiles(edit levels, offsets, overlap, ceiling, offset => drops.tile(true, offset))
+  } else {
+    lay_tiles(edit levels, offsets, overlap, ceiling, offset => drops.tile(false, offset))
+  }
+}
+
+inline fn lay_tiles<T: Lane + Number>(
+  edit levels: [T],
+  offsets: [u32],
+  overlap: u32,
+  ceiling: T,
+  tile_at: fn(Size) -> [[T; block]; tile_vectors],
+) {
+  var least = [T.highest(); block]
+  climb(offsets, overlap, tile_vectors, (row, offset, done) => {
+    column = row + offset + block
+    window = levels[column..column + tile_vectors]
+    tile = tile_at(offset)
+
+    // Starting afresh keeps this tile from waiting for the last one.
+    var sums = [T.highest(); block]
+    for k in 0..block { sums[k] = window[0].plus(tile[0][k]) }
+    for c in 1..tile_vectors {
+      for k in 0..block { sums[k] = min(sums[k], window[c].plus(tile[c][k])) }
+    }
+
+    for k in 0..block { least[k] = min(least[k], sums[k]) }
+    edit eroded = levels[row..row + block]
+    for k in 0..block { eroded[k] = ceiling.minus(least[k]) }
+    for k in 0..block { least[k] = least[k].highest_if(done) }
+  })
+}
 
 // Visits each tile's first row, and the offset of its first column from there. The third argument
 // is
 // -1 for a block's last tile, and 0 for the others. A block's number of tiles can't be predicted,
 // so this takes no branch on it.
-pub inline fn climb(
-  blocks: Size,
-  width: Size,
-  first_offset: fn(Size) -> Int,
-  last_offset: fn(Size) -> Int,
-  visit: fn(Size, Size, Int),
-) {
-  var b: Size = 0, offset: Size = first_offset(0)
-  while b < blocks {
-    next = offset + width
-    done = (last_offset(b) - next) >> 63
+pub inline fn climb(offsets: [u32], overlap: u32, width: Size, visit: fn(Size, Size, Int)) {
+  require not offsets.is_empty()
+
+  reach = block + Int(overlap) - width
+  var b: Size = 0, offset: Size = offsets[0]
+  while b < offsets.size - 1 {
+    next_block = Int(offsets[b + 1])
+    done = (reach - offset + next_block) >> 63
     visit(block * b, offset, done)
-    restart = first_offset(b + 1)
-    offset = if done != 0 { restart } else { next }
+    offset = if done != 0 { next_block } else { offset + width }
     b -= done
   }
-}
-
-// Erodes with any band. `drops` is from `outline.whole_drops`.
-pub simd fn erode<T: Lane + Number>(
-  edit levels: [T],
-  offsets: [u32],
-  drops: [T],
-  band: Band,
-  ceiling: T,
-) {
-  require not offsets.is_empty()
-
-  var least = [T.highest(); block]
-  climb(
-    offsets.size - 1,
-    tile_width,
-    b => band.first(block * b, block * b + offsets[b]) - block * b,
-    b => band.last(block * (b + 1), block * (b + 1) + offsets[b + 1]) - block * b,
-    (row, offset, done) => {
-      // A later row is further back along the ball, which is symmetric, so the table is read from
-      // its other end.
-      origin = overhang + band.diameter - offset - (tile_width - 1)
-      tile = drops[origin..origin + tile_width - 1 + block]
-      lay(
-        edit levels,
-        edit least,
-        row,
-        offset,
-        done,
-        ceiling,
-        (c, k) => tile[tile_width - 1 - c + k],
-      )
-    },
-  )
-}
-
-// Copies out the vector of drops for each `step`th offset. It takes 16 times the room, but no
-// vector straddles two cache lines, which makes the tiles about a third faster.
-pub simd fn spread(drops: [u32], step: Size) -> List<u32> {
-  diameter = drops.size - 2 * overhang - 1
-  count = (diameter + 2 * block) / step + 1
-  var vectors = List<u32>()
-  vectors.reserve_exact(block * count)
-  for v in 0..count {
-    from = drops[overhang + diameter - step * v..][..block]
-    var vector = [u32(0); block]
-    for k in 0..block { vector[k] = from[k] }
-    vectors.extend(vector)
-  }
-
-  vectors
-}
-
-// Erodes with no margin. `vectors` is from `spread`, with a step of 1.
-pub simd fn erode_spread(edit levels: [u32], offsets: [u32], vectors: [u32], ceiling: u32) {
-  require not offsets.is_empty()
-
-  var least = [u32.max_value(); block]
-  climb(
-    offsets.size - 1,
-    tile_width,
-    b => offsets[b],
-    b => block + Int(offsets[b + 1]),
-    (row, offset, done) => {
-      start = block * offset
-      tile = vectors[start..start + block * tile_width]
-      lay(edit levels, edit least, row, offset, done, ceiling, (c, k) => tile[block * c + k])
-    },
-  )
-}
-
-// Folds one tile into its block's least sums. `drop` takes a column and a row of the tile.
-inline fn lay<T: Lane + Number>(
-  edit levels: [T],
-  edit least: [T; block],
-  row: Size,
-  offset: Size,
-  done: Int,
-  ceiling: T,
-  drop: fn(Size, Size) -> T,
-) {
-  column = row + offset + block
-  window = levels[column..column + tile_width]
-
-  // Starting afresh keeps this tile from waiting for the last one.
-  var sums = [T.highest(); block]
-  for k in 0..block { sums[k] = window[0].plus(drop(0, k)) }
-  for c in 1..tile_width {
-    for k in 0..block { sums[k] = min(sums[k], window[c].plus(drop(c, k))) }
-  }
-
-  for k in 0..block { least[k] = min(least[k], sums[k]) }
-  edit eroded = levels[row..row + block]
-  for k in 0..block { eroded[k] = ceiling.minus(least[k]) }
-  for k in 0..block { least[k] = least[k].highest_if(done) }
 }
