@@ -15,6 +15,7 @@ import ./contacts { Band, block, group }
 import ./lane { Lane }
 import ./levels { Scale, extremes, padded, split }
 import ./outline { tag_bits }
+import ./packed { Packer }
 import ./sweep
 import ./tiles
 
@@ -27,8 +28,8 @@ const widest_margin = 12
 // Each pass writes its result a block earlier in the list.
 const lead = 2 * block
 
-// A tile can start in the last column.
-const slack = block
+// A tile can start in the last column, and packing rounds up to two blocks.
+const slack = 3 * block
 
 pub fn clean(spectrum: [i32], ball: Ball) -> Cleaned {
   if spectrum.is_empty() { return Cleaned { baseline: [], peaks: [] } }
@@ -40,7 +41,9 @@ pub fn clean(spectrum: [i32], ball: Ball) -> Cleaned {
   ceiling = span + 2 * Int(ball.height)
   sharp_bits = outline.sharp_bits(ball)
   bits = min(sharp_bits, 31 - tag_bits - ceiling.bit_width())
-  if bits >= 0 and outline.margin(ball, bits) <= widest_margin {
+  if bits == sharp_bits and packed.suits(ball, ceiling, spectrum.size) {
+    clean_packed(spectrum, ball, Scale { lowest, ceiling, bits })
+  } else if bits >= 0 and outline.margin(ball, bits) <= widest_margin {
     clean_in_lanes<u32>(spectrum, ball, Scale { lowest, ceiling, bits })
   } else {
     wide_bits = min(sharp_bits, 62 - tag_bits - ceiling.bit_width())
@@ -49,22 +52,38 @@ pub fn clean(spectrum: [i32], ball: Ball) -> Cleaned {
 }
 
 fn clean_in_lanes<T: Lane + Number>(spectrum: [i32], ball: Ball, scale: Scale) -> Cleaned {
+  drops = tiles.Drops<T>.new(outline.whole_drops<T>(ball, scale.shift()), 1, spectrum.size)
+  roll<T>(spectrum, ball, scale, (edit work, offsets, overlap) => {
+    tiles.erode(edit work, offsets, overlap, drops, scale.top_level<T>())
+  })
+}
+
+fn clean_packed(spectrum: [i32], ball: Ball, scale: Scale) -> Cleaned {
+  var packer = Packer(ball, scale, spectrum.size)
+  roll<u32>(spectrum, ball, scale, (edit work, offsets, _) => packer.erode(edit work, offsets))
+}
+
+// Runs both passes. `erode` takes the first three arguments of `tiles.erode`.
+inline fn roll<T: Lane + Number>(
+  spectrum: [i32],
+  ball: Ball,
+  scale: Scale,
+  erode: fn(edit [T], [u32], u32),
+) -> Cleaned {
   diameter = 2 * u32(ball.radius)
   centers = spectrum.size + diameter
   columns = centers.round_up(group) + contacts.columns_after
   band = Band { diameter, margin: u32(outline.margin(ball, scale.bits)), columns }
   tagged = outline.tagged_drops<T>(ball, scale.bits)
-  drops = tiles.Drops<T>.new(outline.whole_drops<T>(ball, scale.shift()), centers)
-  ceiling = T.from_int(scale.ceiling).shifted_up(scale.shift())
 
-  var work =
-    padded<T>(spectrum, ball, scale, lead + diameter, lead + columns + band.overlap() + slack)
+  size = lead + columns + band.overlap() + slack
+  var work = padded<T>(spectrum, ball, scale, lead + diameter, size)
   var offsets = List.filled(contacts.count_for(centers), u32(0))
   for (start, rows) in [(block, centers), (0, spectrum.size)] {
     contacts.find(work[start + block..], tagged, band, edit offsets[..contacts.count_for(rows)])
     edit steps = offsets[..=rows.ceil_div(block)]
     band.allow_for_margin(edit steps)
-    tiles.erode(edit work[start..], steps, band.overlap(), drops, ceiling)
+    erode(edit work[start..], steps, band.overlap())
   }
 
   split(spectrum, work[..spectrum.size], scale)

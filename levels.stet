@@ -12,6 +12,8 @@ pub data Scale { lowest: i32, ceiling: Size, bits: FractionBits }
 
 pub fn Scale.shift(self) -> Shift { @bits + tag_bits }
 
+pub fn Scale.top_level<T: Lane + Number>(self) -> T { T.from_int(@ceiling).shifted_up(@shift()) }
+
 // The difference between two readings is a u32, even if it isn't an i32.
 inline fn Scale.counts_of(self, reading: i32) -> u32 { u32.wrap(reading -% @lowest) }
 

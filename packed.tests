@@ -1,0 +1,48 @@
+import ./fast
+import ./plain
+
+fn expect_same_as_plain(spectrum: [i32], ball: Ball) {
+  (lowest, highest) = (spectrum.min() else 0, spectrum.max() else 0)
+  expect suits(ball, highest - lowest + 2 * Int(ball.height), spectrum.size)
+  expect fast.clean(spectrum, ball) == plain.clean(spectrum, ball)
+}
+
+// A run's base is half the room below its ends. A cliff also puts the lowest level just beyond the
+// rim while the highest is under it, which is the closest that an out-of-reach sum comes to
+// winning.
+test "levels on each side of the room above and below a run's base" {
+  height = each(1, 3000, (1 << 15) - 1)
+  room = (65_535 - height) / 2
+  (above, below) = each((0, 0), (1, 0), (0, 1))
+  (middle, high, low) = (40_000, 40_000 + room - room / 2 - 1 + above, 40_000 - room / 2 - below)
+  var spectrum = List.filled(530, i32(middle))
+  spectrum[100..160].fill(i32(high))
+  spectrum[160..200].fill(i32(low))
+  spectrum[529] = 0
+  expect_same_as_plain(spectrum, Ball(radius: 12, height: u32(height)))
+}
+
+test "ceilings on each side of fitting with no base" {
+  height = each(2, 900)
+  span = (65_535 - height) / 2 - 2 * height + each(-1, 0)
+  spectrum = List.filled_by(600, at => i32(if at % 90 < 45 { span } else { 0 }))
+  expect_same_as_plain(spectrum, Ball(radius: 15, height: u32(height)))
+}
+
+test "runs that fit beside runs that don't" {
+  var spectrum = List.filled_by(1700, at => i32(20 * at + at * at % 97))
+  spectrum[each(3, 500, 530, 1699)] = 65_535
+  expect_same_as_plain(spectrum, Ball(radius: 30, height: 2000))
+}
+
+test "a spectrum of several long runs" {
+  spectrum = List.filled_by(4200, at => i32(at / 3 + at * at % 29))
+  expect_same_as_plain(spectrum, Ball(radius: 11, height: 40))
+}
+
+// The contact goes from one rim to the other, so a run has as many columns as it can.
+test "the widest run" {
+  ball = Ball(radius: each(u16(40), 47), height: 9)
+  spectrum = List.filled_by(1100, at => i32(40_000 - 60 * (at - 700).abs()))
+  expect_same_as_plain(spectrum, ball)
+}
