@@ -18,6 +18,9 @@ pub const block = 16
 const blocks_per_group = 8
 pub const group = blocks_per_group * block
 
+// This many rows are searched at once.
+const batch = blocks_per_group
+
 // Up to this diameter, searching every row from rim to rim is quicker than narrowing the search.
 const whole_row_diameter = 191
 
@@ -70,23 +73,10 @@ simd fn search_whole_rows<T: Lane + Number>(
   band: Band,
   edit offsets: [u32],
 ) {
-  vectors = Int(band.diameter) / block + 1
-  drops = table[overhang..overhang + block * vectors]
   groups = offsets.size / blocks_per_group
   for g in 0..groups {
-    window = levels[group * g..group * g + block * vectors + group - block]
-    var least = [[T.highest(); block]; blocks_per_group]
-    for v in 0..vectors {
-      for b in 0..blocks_per_group {
-        for k in 0..block {
-          least[b][k] =
-            min(least[b][k], window[block * v + block * b + k].plus(drops[block * v + k]))
-        }
-      }
-    }
-
     // The ball is narrower than the tags' period, so a tag is an offset.
-    sums = least_of_each(least)
+    sums = least_of_rows(levels, table, band, group * g, block)
     edit found = offsets.chunk(g, blocks_per_group)
     for b in 0..blocks_per_group { found[b] = sums[b].counts() % tag_period }
   }
@@ -95,8 +85,8 @@ simd fn search_whole_rows<T: Lane + Number>(
   offsets[blocks_per_group * groups] = search_row(levels, table, row, row, row + band.diameter)
 }
 
-// Finds the first contact of each group. Rows that are far apart are searched from rim to rim, and
-// then the gaps are halved.
+// Finds the first contact of each group. Rows that are `gap` blocks apart are searched from rim to
+// rim, and then the gaps are halved, if the ball is so wide that they're more than a group.
 simd fn search_group_edges<T: Lane + Number>(
   levels: [T],
   table: [T],
@@ -105,9 +95,22 @@ simd fn search_group_edges<T: Lane + Number>(
 ) {
   final = offsets.size - 1
   var gap: Size = blocks_per_group
-  while 3 * gap * block < band.diameter { gap *= 2 }
+  while 8 * gap * block < band.diameter { gap *= 2 }
 
-  for step in 0..=final.ceil_div(gap) {
+  // A batch can't have a row whose far rim is past the last column.
+  unclipped = max(band.columns - band.diameter, 0).ceil_div(block)
+  batches = min(unclipped, offsets.size).ceil_div(gap) / batch
+  var previous = u32(0)
+  for start in 0..batches * batch * gap by batch * gap {
+    sums = least_of_rows(levels, table, band, block * start, block * gap)
+    for i in 0..batch {
+      b = start + gap * i
+      previous = offset_near(sums[i], levels, table, band, block * b, previous)
+      offsets[b] = previous
+    }
+  }
+
+  for step in batches * batch..=final.ceil_div(gap) {
     b = min(step * gap, final)
     row = block * b
     offsets[b] = search_row(levels, table, row, row, band.last(row, row + band.diameter))
@@ -168,6 +171,50 @@ simd fn search_inside_groups<T: Lane + Number>(
       }
     }
   }
+}
+
+// Searches a batch of rows from rim to rim, which share their loads of the table. Returns a vector
+// that starts with the least entry of each.
+inline fn least_of_rows<T: Lane + Number>(
+  levels: [T],
+  table: [T],
+  band: Band,
+  first_row: Size,
+  spacing: Size,
+) -> [T; block] {
+  vectors = Int(band.diameter) / block + 1
+  drops = table[overhang..overhang + block * vectors]
+  window = levels[first_row..first_row + block * vectors + (batch - 1) * spacing]
+  var least = [[T.highest(); block]; batch]
+  for v in 0..vectors {
+    for i in 0..batch {
+      for k in 0..block {
+        least[i][k] =
+          min(least[i][k], window[block * v + spacing * i + k].plus(drops[block * v + k]))
+      }
+    }
+  }
+
+  least_of_each(least)
+}
+
+// Returns the offset of the row's entry that has this sum. It's usually near the offset of the
+// group before, so looking there first saves a mispredicted branch.
+inline fn offset_near<T: Lane + Number>(
+  sum: T,
+  levels: [T],
+  table: [T],
+  band: Band,
+  row: Size,
+  previous: u32,
+) -> u32 {
+  nearest = previous.saturating_sub(group)
+  guess = nearest + (sum.counts() -% nearest) % tag_period
+  if guess <= band.diameter and levels[row + guess].plus(table[overhang + guess]) == sum {
+    return guess
+  }
+
+  offset_of(sum, levels, table, row, row)
 }
 
 // Returns the offset of a row's contact, which is in a column from `first` to `last`.

@@ -41,3 +41,11 @@ test "contacts that are far apart" {
 test "a flat ball on level ground touches everywhere" {
   expect_contacts<u32>(Ball(each(u16(20), 200, 700), height: 0), 1200, _ => 5)
 }
+
+test "a ball so wide that the gaps between its first rows are halved" {
+  expect_contacts<u32>(
+    Ball(each(u16(520), 1100), height: 3000),
+    5200,
+    at => at * at % 1009 + at / 4,
+  )
+}

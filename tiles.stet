@@ -28,7 +28,7 @@ const widest_spread = 400
 
 pub simd fn Drops.new(take table: List<T>, step: Step, rows: Size) -> Drops<T> {
   diameter = table.size - 2 * overhang - 1
-  if diameter > step * widest_spread or step * rows < 8 * (diameter + block) {
+  if diameter > widest_spread or step * rows < 8 * (diameter + block) {
     return Drops { items: table, is_spread: false }
   }
 
