@@ -29,7 +29,7 @@ const widest_margin = 12
 const lead = 2 * block
 
 // A tile can start in the last column, and packing rounds up to two blocks.
-const slack = 3 * block
+const slack = 4 * block
 
 pub fn clean(spectrum: [i32], ball: Ball) -> Cleaned {
   if spectrum.is_empty() { return Cleaned { baseline: [], peaks: [] } }

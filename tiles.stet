@@ -13,7 +13,9 @@ import ./lane { Lane }
 import ./outline { overhang }
 
 // A tile is this many vectors of drops. Each has `step` columns, which is 1 except in packed.stet.
-pub const tile_vectors = 8
+// A block usually needs just over 16 columns, and 9 is also the most that two vectors can slide
+// out.
+pub const tile_vectors = 9
 
 pub type Step = Int where 1 <= it <= 2
 
