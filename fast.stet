@@ -1,90 +1,19 @@
-// The vector version. It erodes twice, since dilating is the same as eroding upside down. Both
-// passes work in one list of levels, which are readings less the lowest. With `span` for the
-// highest reading less the lowest, and before the shift that makes room for a fraction and a tag:
-//
-//   a reading's level   is at most span
-//   the padding         is at most span + height
-//   the ball's top      is at most span + 2 * height, which is the ceiling
-//
-// The type of lane and the shift keep the ceiling below `out_of_reach`, so no sum overflows. A
-// constant glow has no effect on either.
+// The vector version, which picks the quicker of two ways to get the same result.
 
 import ./ball { Ball }
 import ./cleaned { Cleaned }
-import ./contacts { Band, block, group }
-import ./lane { Lane }
-import ./levels { Scale, extremes, padded, split }
-import ./outline { tag_bits }
-import ./packed { Packer }
+import ./levels { extremes }
+import ./staircase
 import ./sweep
-import ./tiles
-
-// Below this radius, trying every distance is quicker than finding the contacts.
-const least_radius = 10
-
-// Above this margin, 64-bit lanes are quicker than the extra columns.
-const widest_margin = 12
-
-// Each pass writes its result a block earlier in the list.
-const lead = 2 * block
-
-// A tile can start in the last column, and packing rounds up to two blocks.
-const slack = 4 * block
 
 pub fn clean(spectrum: [i32], ball: Ball) -> Cleaned {
   if spectrum.is_empty() { return Cleaned { baseline: [], peaks: [] } }
 
   (lowest, highest) = extremes(spectrum)
   span = u32(Int(highest) - lowest)
-  if ball.radius < least_radius { return sweep.clean(spectrum, ball, lowest, span) }
-
-  ceiling = span + 2 * Int(ball.height)
-  sharp_bits = outline.sharp_bits(ball)
-  bits = min(sharp_bits, 31 - tag_bits - ceiling.bit_width())
-  if bits == sharp_bits and packed.suits(ball, ceiling, spectrum.size) {
-    clean_packed(spectrum, ball, Scale { lowest, ceiling, bits })
-  } else if bits >= 0 and outline.margin(ball, bits) <= widest_margin {
-    clean_in_lanes<u32>(spectrum, ball, Scale { lowest, ceiling, bits })
+  if sweep.cost(ball, span) < staircase.cost(ball, span, spectrum.size) {
+    sweep.clean(spectrum, ball, lowest, span)
   } else {
-    wide_bits = min(sharp_bits, 62 - tag_bits - ceiling.bit_width())
-    clean_in_lanes<Int>(spectrum, ball, Scale { lowest, ceiling, bits: wide_bits })
+    staircase.clean(spectrum, ball, lowest, span)
   }
-}
-
-fn clean_in_lanes<T: Lane + Number>(spectrum: [i32], ball: Ball, scale: Scale) -> Cleaned {
-  drops = tiles.Drops<T>.new(outline.whole_drops<T>(ball, scale.shift()), 1, spectrum.size)
-  roll<T>(spectrum, ball, scale, (edit work, offsets, overlap) => {
-    tiles.erode(edit work, offsets, overlap, drops, scale.top_level<T>())
-  })
-}
-
-fn clean_packed(spectrum: [i32], ball: Ball, scale: Scale) -> Cleaned {
-  var packer = Packer(ball, scale, spectrum.size)
-  roll<u32>(spectrum, ball, scale, (edit work, offsets, _) => packer.erode(edit work, offsets))
-}
-
-// Runs both passes. `erode` takes the first three arguments of `tiles.erode`.
-inline fn roll<T: Lane + Number>(
-  spectrum: [i32],
-  ball: Ball,
-  scale: Scale,
-  erode: fn(edit [T], [u32], u32),
-) -> Cleaned {
-  diameter = 2 * u32(ball.radius)
-  centers = spectrum.size + diameter
-  columns = centers.round_up(group) + contacts.columns_after
-  band = Band { diameter, margin: u32(outline.margin(ball, scale.bits)), columns }
-  tagged = outline.tagged_drops<T>(ball, scale.bits)
-
-  size = lead + columns + band.overlap() + slack
-  var work = padded<T>(spectrum, ball, scale, lead + diameter, size)
-  var offsets = List.filled(contacts.count_for(centers), u32(0))
-  for (start, rows) in [(block, centers), (0, spectrum.size)] {
-    contacts.find(work[start + block..], tagged, band, edit offsets[..contacts.count_for(rows)])
-    edit steps = offsets[..=rows.ceil_div(block)]
-    band.allow_for_margin(edit steps)
-    erode(edit work[start..], steps, band.overlap())
-  }
-
-  split(spectrum, work[..spectrum.size], scale)
 }

@@ -1,10 +1,12 @@
-import ./fast
+import ./levels { extremes }
 import ./plain
+import ./staircase
 
 fn expect_same_as_plain(spectrum: [i32], ball: Ball) {
-  (lowest, highest) = (spectrum.min() else 0, spectrum.max() else 0)
-  expect suits(ball, highest - lowest + 2 * Int(ball.height), spectrum.size)
-  expect fast.clean(spectrum, ball) == plain.clean(spectrum, ball)
+  (lowest, highest) = extremes(spectrum)
+  span = u32(highest - lowest)
+  expect suits(ball, span + 2 * Int(ball.height), spectrum.size)
+  expect staircase.clean(spectrum, ball, lowest, span) == plain.clean(spectrum, ball)
 }
 
 // A run's base is half the room below its ends. A cliff also puts the lowest level just beyond the

@@ -1,4 +1,7 @@
 import random
+import ./levels { extremes }
+import ./staircase
+import ./sweep
 
 // Makes readings from `lowest` to `lowest + span`. Runs at the two extremes give the sums that are
 // likeliest to overflow a lane.
@@ -27,8 +30,16 @@ fn any_glow(seed: Int, size: Size, span: Int) -> List<i32> {
   })
 }
 
+// This also tries both of the ways that `clean` picks between, whichever it would pick.
 fn expect_same_as_plain(spectrum: [i32], ball: Ball) {
-  expect clean(spectrum, ball) == clean_plain(spectrum, ball)
+  expected = clean_plain(spectrum, ball)
+  expect clean(spectrum, ball) == expected
+  if spectrum.is_empty() { return }
+
+  (lowest, highest) = extremes(spectrum)
+  span = u32(Int(highest) - lowest)
+  expect sweep.clean(spectrum, ball, lowest, span) == expected
+  expect staircase.clean(spectrum, ball, lowest, span) == expected
 }
 
 test "the README's example" {

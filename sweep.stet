@@ -20,14 +20,32 @@ const rows = 4
 // The positions from `first` to `last`, including both.
 data Stretch { first: Size, last: Size }
 
-pub fn clean(spectrum: [i32], ball: Ball, lowest: i32, span: u32) -> Cleaned {
+// The narrowest lanes that hold every sum. `cost` is the relative time that a distance takes.
+table Width | cost: Int {
+  bits16    | 1
+  bits32    | 2
+  bits64    | 12
+}
+
+fn width_for(ball: Ball, span: u32) -> Width {
   largest_sum = Int(span) + 3 * Int(ball.height)
   if largest_sum <= u16.max_value() {
-    clean_in_u16(spectrum, ball, lowest, span)
+    :bits16
   } else if largest_sum <= u32.max_value() {
-    clean_in_u32(spectrum, ball, lowest, span)
+    :bits32
   } else {
-    clean_in_int(spectrum, ball, lowest, span)
+    :bits64
+  }
+}
+
+// Returns the time for each reading, where a distance in 16-bit lanes takes 1.
+pub fn cost(ball: Ball, span: u32) -> Int { width_for(ball, span).cost * ball.radius }
+
+pub fn clean(spectrum: [i32], ball: Ball, lowest: i32, span: u32) -> Cleaned {
+  match width_for(ball, span) {
+    :bits16 => clean_in_u16(spectrum, ball, lowest, span)
+    :bits32 => clean_in_u32(spectrum, ball, lowest, span)
+    :bits64 => clean_in_int(spectrum, ball, lowest, span)
   }
 }
 
