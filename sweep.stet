@@ -24,7 +24,7 @@ data Stretch { first: Size, last: Size }
 table Width | cost: Int {
   bits16    | 1
   bits32    | 2
-  bits64    | 12
+  bits64    | 5
 }
 
 fn width_for(ball: Ball, span: u32) -> Width {
