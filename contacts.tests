@@ -49,3 +49,22 @@ test "a ball so wide that the gaps between its first rows are halved" {
     at => at * at % 1009 + at / 4,
   )
 }
+
+// On a ramp of whole counts, a shallow ball ties between many columns when it has too few bits.
+test "the true contact is within the overlap of one that was found with too few bits" {
+  ball = Ball(each(u16(60), 140, 600), each(u32(20), 300))
+  (run, rise) = each((1, 0), (7, 1), (7, -1), (40, 1), (40, -1))
+  sharp_bits = outline.sharp_bits(ball)
+  contacts_with = [sharp_bits, sharp_bits - 4].map(bits => {
+    columns = 1536 + columns_after
+    levels = List.filled_by(columns, at => (300 + rise * at / run) << (bits + outline.tag_bits))
+    band = Band { diameter: 2 * u32(ball.radius), margin: u32(outline.margin(ball, bits)), columns }
+    var offsets = List.filled(count_for(1536), u32(0))
+    find(levels, outline.tagged_drops<Int>(ball, bits), band, edit offsets)
+    band.allow_for_margin(edit offsets)
+    (offsets, band.overlap())
+  })
+
+  (rough, overlap) = contacts_with[1]
+  for b, offset in contacts_with[0].0 { expect rough[b] <= offset <= rough[b] + overlap }
+}

@@ -15,12 +15,12 @@ fn expect_same_as_plain(spectrum: [i32], ball: Ball) {
 test "levels on each side of the room above and below a run's base" {
   height = each(1, 3000, (1 << 15) - 1)
   room = (65_535 - height) / 2
-  (above, below) = each((0, 0), (1, 0), (0, 1))
+  (above, below) = each((0, 0), (1, 0), (3, 0), (0, 1))
   (middle, high, low) = (40_000, 40_000 + room - room / 2 - 1 + above, 40_000 - room / 2 - below)
-  var spectrum = List.filled(530, i32(middle))
-  spectrum[100..160].fill(i32(high))
-  spectrum[160..200].fill(i32(low))
-  spectrum[529] = 0
+  var spectrum = List.filled(1200, i32(middle))
+  spectrum[700..760].fill(i32(high))
+  spectrum[760..800].fill(i32(low))
+  spectrum[1199] = 0
   expect_same_as_plain(spectrum, Ball(radius: 12, height: u32(height)))
 }
 

@@ -168,3 +168,17 @@ test "a baseline has no peaks of its own" (spectrum: [i32], radius: u8, height: 
   ball = Ball(radius, height)
   expect clean(clean(spectrum, ball).baseline, ball).peaks.all(peak => peak == 0)
 }
+
+// Every column under a flat ball ties, so its contacts are found out of order.
+test "a flat ball on long level stretches" {
+  stretch = each(500, 2000)
+  spectrum = List.filled_by(1300, at => i32(at / stretch % 2))
+  expect_same_as_plain(spectrum, Ball(radius: each(u16(90), 300), height: 0))
+}
+
+test "shallow balls on long ramps, beside one very bright reading" {
+  (run, rise) = each((7, 1), (7, -1), (40, 1), (40, -1))
+  var spectrum = List.filled_by(900, at => i32(300 + rise * at / run))
+  spectrum[899] = 1 << 16
+  expect_same_as_plain(spectrum, Ball(radius: 200, height: each(u32(50), 90)))
+}
