@@ -44,11 +44,11 @@ pub simd fn tagged_drops<T: Lane + Number>(ball: Ball, bits: FractionBits) -> Li
   require bits <= sharp_bits(ball)
 
   var table = if bits == 0 {
-    mirrored<T>(ball, T.out_of_reach(), distance => T.from_counts(ball.drops[distance]))
+    mirrored<T>(ball, distance => T.from_counts(ball.drops[distance]))
   } else {
     (radius, count) = (F64(ball.radius), F64(1 << bits))
     scale = F64(ball.height) / radius
-    mirrored<T>(ball, T.out_of_reach(), distance => {
+    mirrored<T>(ball, distance => {
       whole = ball.drops[distance]
       rise = scale * (radius * radius - F64(distance) * F64(distance)).sqrt()
 
@@ -69,28 +69,29 @@ pub simd fn tagged_drops<T: Lane + Number>(ball: Ball, bits: FractionBits) -> Li
 
 // Makes the table that erodes. It has the ball's own drops, with no fraction and no tags.
 pub simd fn whole_drops<T: Lane + Number>(ball: Ball, shift: Shift) -> List<T> {
-  mirrored<T>(
-    ball,
-    T.out_of_reach(),
-    distance => T.from_counts(ball.drops[distance]).shifted_up(shift),
-  )
+  mirrored<T>(ball, distance => T.from_counts(ball.drops[distance]).shifted_up(shift))
 }
 
-// Makes the table that erodes in 16-bit lanes. An item has a drop in its low half, and the drop of
-// the item before in its high half.
-pub simd fn paired_drops(ball: Ball, beyond: u16) -> List<u32> {
-  require ball.height <= beyond
-
-  singles = mirrored<u32>(ball, beyond, distance => ball.drops[distance])
+// Makes the table that erodes in 16-bit lanes, from one that `whole_drops` made with this shift. An
+// item has a drop in its low half, and the drop of the item before in its high half.
+pub simd fn paired_drops(singles: [u32], shift: Shift, beyond: u16) -> List<u32> {
   var pairs = List.filled(singles.size, u32(beyond) * 0x1_0001)
-  for at, edit pair in pairs[1..] { pair = singles[at + 1] | (singles[at] << 16) }
+  for at, edit pair in pairs[overhang..=pairs.size - overhang] {
+    (low, high) = (singles[overhang + at], singles[overhang + at - 1])
+    pair = unshifted(low, shift, beyond) | (unshifted(high, shift, beyond) << 16)
+  }
+
   pairs
 }
 
-inline fn mirrored<T: Number>(ball: Ball, beyond: T, drop_at: fn(Size) -> T) -> List<T> {
+inline fn unshifted(drop: u32, shift: Shift, beyond: u16) -> u32 {
+  if drop == u32.out_of_reach() { beyond } else { drop.shifted_down(shift) & 0xffff }
+}
+
+inline fn mirrored<T: Lane + Number>(ball: Ball, drop_at: fn(Size) -> T) -> List<T> {
   radius = ball.drops.size - 1
   center = overhang + radius
-  var table = List.filled(2 * center + 1, beyond)
+  var table = List.filled(2 * center + 1, T.out_of_reach())
   for distance, edit drop in table[center..=center + radius] { drop = drop_at(distance) }
   reflect(edit table[overhang..center], table[center + 1..=center + radius])
   table

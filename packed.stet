@@ -41,12 +41,17 @@ pub fn Packer.new(ball: Ball, scale: Scale, size: Size) -> Packer {
   room = (u32(u16.max_value()) - ball.height) / 2
   blocks_per_run = if scale.ceiling < room { 4 * short_run } else { short_run }
   most_columns = block * blocks_per_run + 2 * Int(ball.radius) + 2 * lanes
+  singles = outline.whole_drops<u32>(ball, scale.shift())
   Packer {
     scale,
     room,
     blocks_per_run,
-    pairs: Drops.new(outline.paired_drops(ball, u16(room + ball.height)), 2, size),
-    singles: Drops.new(outline.whole_drops<u32>(ball, scale.shift()), 1, rows: 0),
+    pairs: Drops.new(
+      outline.paired_drops(singles, scale.shift(), u16(room + ball.height)),
+      2,
+      size,
+    ),
+    singles: Drops.new(singles, 1, rows: 0),
     packed: List.filled(most_columns, u16(0)),
   }
 }
