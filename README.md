@@ -43,24 +43,31 @@ your threshold for a peak above that.
     stet build examples/demo.stet -o tmp/demo && tmp/demo
 
 It makes up 4,000 spectra of 4,096 readings, cleans them, draws the first one before and after, and
-counts the mineral lines that it found. The whole run takes about half a second.
+counts the mineral lines that it found. The whole run takes about a quarter of a second.
 
 ## Speed
 
 These are for a spectrum of 4,096 readings on one core of a Xeon with AVX-512, as measured by
-examples/bench.stet. With only AVX2, `clean` takes up to 1.6 times as long. Only an optimized build
-uses vector instructions.
+examples/bench.stet. With only AVX2, `clean` takes about 1.4 times as long, or up to 3 times for
+readings of more than 22 bits or a very shallow ball. Only an optimized build uses vector
+instructions.
 
 | Readings | Radius | `clean` | `clean_plain` |
 |-|-:|-:|-:|
-| 12-bit | 8 | 5 µs | 200 µs |
-| 12-bit | 64 | 22 µs | 1,100 µs |
-| 12-bit | 1,000 | 340 µs | 17,000 µs |
-| 24-bit | 64 | 41 µs | 1,100 µs |
-| 32-bit | 64 | 220 µs | 1,100 µs |
+| 12-bit | 8 | 4 µs | 120 µs |
+| 12-bit | 64 | 10 µs | 790 µs |
+| 12-bit | 1,000 | 20 µs | 12,000 µs |
+| 12-bit | 10,000 | 170 µs | 120,000 µs |
+| 24-bit | 64 | 19 µs | 790 µs |
+| 32-bit | 64 | 19 µs | 790 µs |
 
-It's fastest when the highest reading less the lowest, plus three times the ball's height, fits in
-16 bits.
+examples/load.stet cleans a collection of 6,000 spectra from 12-, 16- and 22-bit sensors, with radii
+from 25 to 400, in about 10 µs a call.
+
+The radius matters so little because the place where the ball touches never moves back as it rolls
+on. `clean` finds that place at every 16th center (contacts.stet), and then takes minimums over just
+the readings in between (tiles.stet). It dilates by doing the same upside down. A small ball simply
+tries every distance (sweep.stet).
 
 ## What's proved and what's tested
 
@@ -72,9 +79,9 @@ It's fastest when the highest reading less the lowest, plus three times the ball
 
 **Only tested:**
 - `clean` gives exactly the plain version's result, so those rules are tested and not proved for it.
-  The tests cover generated readings, the edges of blocks and the limits of each type of lane.
-  test/full_size.sh compares the built vector code on 4,000 full-size spectra, the widest ball and
-  spectra of a million readings.
+  The tests cover generated readings and glows, near ties, the edges of blocks and the limits of each
+  type of lane. test/full_size.sh compares the built vector code on 5,200 spectra of up to full size,
+  the widest ball and spectra of a million readings.
 - The ball is an ellipse, to the nearest count.
 - Neither version panics.
 
