@@ -1,6 +1,7 @@
-// What a baseline is, in terms of the ball alone, with no erosion or dilation.
+// What a baseline is, in terms of the ball alone, and why eroding and then dilating finds it.
 
 import ./ball { Ball }
+import ./cleaned { Cleaned }
 
 // How far the ball's surface is below its top, at a wavelength that it covers.
 pub spec fn drop_at(ball: Ball, center: Int, at: Int) -> Int {
@@ -24,4 +25,49 @@ pub spec fn reaches(spectrum: [i32], ball: Ball, at: Int, level: Int) -> Bool {
 // The baseline is the highest level that the ball reaches.
 pub spec fn is_baseline(spectrum: [i32], ball: Ball, at: Int, level: Int) -> Bool {
   reaches(spectrum, ball, at, level) and not reaches(spectrum, ball, at, level + 1)
+}
+
+// The right result for a spectrum.
+pub spec fn is_split(spectrum: [i32], ball: Ball, cleaned: Cleaned) -> Bool {
+  cleaned.baseline.size == spectrum.size
+    and cleaned.peaks.size == spectrum.size
+    and every at in 0..spectrum.size {
+      is_baseline(spectrum, ball, at, cleaned.baseline[at])
+        and cleaned.baseline[at] + cleaned.peaks[at] == spectrum[at]
+    }
+}
+
+pub proof fn only_one_split(spectrum: [i32], ball: Ball, a: Cleaned, b: Cleaned) {
+  require is_split(spectrum, ball, a), is_split(spectrum, ball, b)
+  claim a == b
+}
+
+// The ball can't be pushed any higher at this center.
+pub spec fn is_top(spectrum: [i32], ball: Ball, center: Int, top: Int) -> Bool {
+  fits(spectrum, ball, center, top) and not fits(spectrum, ball, center, top + 1)
+}
+
+// `tops[0]` is for the center that is a radius before the first wavelength.
+pub spec fn surface(tops: [Int], ball: Ball, center: Int, at: Int) -> Int {
+  require 0 <= center + ball.radius < tops.size
+
+  tops[center + ball.radius] - drop_at(ball, center, at)
+}
+
+pub spec fn is_highest(tops: [Int], ball: Ball, at: Size, level: Int) -> Bool {
+  require at + 2 * ball.radius < tops.size
+
+  (every c in at - ball.radius..at + ball.radius + 1 { surface(tops, ball, c, at) <= level })
+    and (any c in at - ball.radius..at + ball.radius + 1 { surface(tops, ball, c, at) == level })
+}
+
+pub proof fn dilation_is_baseline(spectrum: [i32], ball: Ball, tops: [Int], at: Size, level: Int) {
+  require at < spectrum.size, tops.size == spectrum.size + 2 * ball.radius
+  require every j in 0..tops.size { is_top(spectrum, ball, j - ball.radius, tops[j]) }
+  require is_highest(tops, ball, at, level)
+  claim is_baseline(spectrum, ball, at, level)
+  claim i32.min_value() <= level <= spectrum[at]
+
+  // The ball always fits with its top at the lowest possible reading, so the level is an i32.
+  prove fits(spectrum, ball, at, i32.min_value())
 }

@@ -3,13 +3,12 @@
 
 import ./ball { Ball }
 import ./cleaned { Cleaned }
-import ./model { drop_at, fits, is_baseline }
+import ./model { dilation_is_baseline, is_highest, is_split, is_top, is_baseline }
 
 pub fn clean(spectrum: [i32], ball: Ball) -> Cleaned {
-  claim result.baseline.size == spectrum.size and result.peaks.size == spectrum.size
-  claim every at in 0..spectrum.size { result.baseline[at] <= spectrum[at] }
-  claim every at in 0..spectrum.size { result.baseline[at] + result.peaks[at] == spectrum[at] }
-  claim every at in 0..spectrum.size { is_baseline(spectrum, ball, at, result.baseline[at]) }
+  claim never panics
+  claim terminates
+  claim is_split(spectrum, ball, result)
 
   if spectrum.is_empty() { return Cleaned { baseline: [], peaks: [] } }
 
@@ -65,32 +64,4 @@ fn dilate_at(tops: [Int], ball: Ball, at: Size) -> Int {
   }
 
   level
-}
-
-spec fn is_top(spectrum: [i32], ball: Ball, center: Int, top: Int) -> Bool {
-  fits(spectrum, ball, center, top) and not fits(spectrum, ball, center, top + 1)
-}
-
-spec fn surface(tops: [Int], ball: Ball, center: Int, at: Int) -> Int {
-  require 0 <= center + ball.radius < tops.size
-
-  tops[center + ball.radius] - drop_at(ball, center, at)
-}
-
-spec fn is_highest(tops: [Int], ball: Ball, at: Size, level: Int) -> Bool {
-  require at + 2 * ball.radius < tops.size
-
-  (every c in at - ball.radius..at + ball.radius + 1 { surface(tops, ball, c, at) <= level })
-    and (any c in at - ball.radius..at + ball.radius + 1 { surface(tops, ball, c, at) == level })
-}
-
-proof fn dilation_is_baseline(spectrum: [i32], ball: Ball, tops: [Int], at: Size, level: Int) {
-  require at < spectrum.size, tops.size == spectrum.size + 2 * ball.radius
-  require every j in 0..tops.size { is_top(spectrum, ball, j - ball.radius, tops[j]) }
-  require is_highest(tops, ball, at, level)
-  claim is_baseline(spectrum, ball, at, level)
-  claim i32.min_value() <= level <= spectrum[at]
-
-  // The ball always fits with its top at the lowest possible reading, so the level is an i32.
-  prove fits(spectrum, ball, at, i32.min_value())
 }

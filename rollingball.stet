@@ -5,6 +5,7 @@ pub module
 import ./ball as shape
 import ./cleaned
 import ./fast
+import ./model { is_baseline }
 import ./plain
 
 pub type Ball = shape.Ball
@@ -21,4 +22,13 @@ pub fn clean(spectrum: [i32], ball: Ball) -> Cleaned {
 
 // Gives the same result as `clean`, one wavelength at a time. It's much slower, and is here so that
 // the two can be compared.
-pub fn clean_plain(spectrum: [i32], ball: Ball) -> Cleaned { plain.clean(spectrum, ball) }
+pub fn clean_plain(spectrum: [i32], ball: Ball) -> Cleaned {
+  claim never panics
+  claim terminates
+  claim result.baseline.size == spectrum.size and result.peaks.size == spectrum.size
+  claim every at in 0..spectrum.size { result.baseline[at] <= spectrum[at] }
+  claim every at in 0..spectrum.size { result.baseline[at] + result.peaks[at] == spectrum[at] }
+  claim every at in 0..spectrum.size { is_baseline(spectrum, ball, at, result.baseline[at]) }
+
+  plain.clean(spectrum, ball)
+}
