@@ -1,10 +1,13 @@
 // The integer types that the vector code can work in. A narrower one fits more wavelengths in an
 // instruction. These operations skip the overflow guard, which would slow the inner loop by half,
-// so whoever picks a type has to show that every value fits it.
+// so each caller's claims have to show that every value fits.
 
 pub type Shift = Int where 0 <= it < 64
 
 pub trait Lane {
+  // The number itself, for claims to do exact arithmetic on.
+  spec value(self) -> Int
+
   // The drop beyond the ball's rim. Any level below this can be added to it, and then loses to
   // every level that the ball does cover.
   out_of_reach() -> Self
@@ -22,6 +25,7 @@ pub trait Lane {
 }
 
 pub u16 is Lane {
+  spec fn value(self) -> Int { self }
   fn out_of_reach() -> u16 { 1 << 15 }
   fn highest() -> u16 { u16.max_value() }
   fn from_int(n: Int) -> u16 { u16.wrap(n) }
@@ -35,6 +39,7 @@ pub u16 is Lane {
 }
 
 pub u32 is Lane {
+  spec fn value(self) -> Int { self }
   fn out_of_reach() -> u32 { 1 << 31 }
   fn highest() -> u32 { u32.max_value() }
   fn from_int(n: Int) -> u32 { u32.wrap(n) }
@@ -48,6 +53,7 @@ pub u32 is Lane {
 }
 
 pub Int is Lane {
+  spec fn value(self) -> Int { self }
   fn out_of_reach() -> Int { 1 << 62 }
   fn highest() -> Int { Int.max_value() }
   fn from_int(n: Int) -> Int { n }

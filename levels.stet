@@ -19,12 +19,22 @@ inline fn Scale.counts_of(self, reading: i32) -> u32 { u32.wrap(reading -% @lowe
 
 inline fn Scale.reading_of(self, counts: u32) -> i32 { @lowest +% i32.wrap(counts) }
 
+// Every reading is from `lowest` to `lowest + span`.
+pub spec fn is_within(spectrum: [i32], lowest: Int, span: Int) -> Bool {
+  lowest + span <= i32.max_value()
+    and every at in 0..spectrum.size { lowest <= spectrum[at] <= lowest + span }
+}
+
 // Returns the lowest reading and the highest.
 pub simd fn extremes(spectrum: [i32]) -> (i32, i32) {
   require not spectrum.is_empty()
+  claim never panics
+  claim is_within(spectrum, result.0, result.1 - result.0)
 
   var lows = [spectrum[0]; block], highs = [spectrum[0]; block]
   for b in 0..spectrum.size / block {
+    invariant every at in 0..block * b { lows[at % block] <= spectrum[at] <= highs[at % block] }
+
     for k in 0..block { lows[k] = min(lows[k], spectrum[block * b + k]) }
     for k in 0..block { highs[k] = max(highs[k], spectrum[block * b + k]) }
   }

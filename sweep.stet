@@ -12,6 +12,10 @@
 import ./ball { Ball }
 import ./cleaned { Cleaned }
 import ./lane { Lane }
+import ./levels { is_within }
+import ./model { dilation_is_baseline, drop_at, fits, is_baseline, is_highest, is_split, is_top }
+
+part proofs/sweep
 
 // A row is 64 bytes, which is one AVX-512 vector or two of AVX2. A block is this many rows, and
 // stays in registers while the whole ball passes over it.
@@ -42,6 +46,11 @@ fn width_for(ball: Ball, span: u32) -> Width {
 pub fn cost(ball: Ball, span: u32) -> Int { width_for(ball, span).cost * ball.radius }
 
 pub fn clean(spectrum: [i32], ball: Ball, lowest: i32, span: u32) -> Cleaned {
+  proved require not spectrum.is_empty(), is_within(spectrum, lowest, span)
+  claim never panics
+  claim terminates
+  claim is_split(spectrum, ball, result)
+
   match width_for(ball, span) {
     :bits16 => clean_in_u16(spectrum, ball, lowest, span)
     :bits32 => clean_in_u32(spectrum, ball, lowest, span)
@@ -49,17 +58,29 @@ pub fn clean(spectrum: [i32], ball: Ball, lowest: i32, span: u32) -> Cleaned {
   }
 }
 
+spec fn fits_lanes<T: Lane + Number>(spectrum: [i32], ball: Ball, lowest: i32, span: u32) -> Bool {
+  spectrum.size > 0
+    and is_within(spectrum, lowest, span)
+    and span + 3 * ball.height <= T.highest().value()
+}
+
 // Each type of lane has a function of its own. Together they would get no version for AVX-512,
 // which the two narrower ones do get, and which is about one and a half times as fast.
 simd fn clean_in_u16(spectrum: [i32], ball: Ball, lowest: i32, span: u32) -> Cleaned {
+  proved require fits_lanes<u16>(spectrum, ball, lowest, span)
+
   clean_in_lanes<u16, 32>(spectrum, ball, lowest, span)
 }
 
 simd fn clean_in_u32(spectrum: [i32], ball: Ball, lowest: i32, span: u32) -> Cleaned {
+  proved require fits_lanes<u32>(spectrum, ball, lowest, span)
+
   clean_in_lanes<u32, 16>(spectrum, ball, lowest, span)
 }
 
 simd fn clean_in_int(spectrum: [i32], ball: Ball, lowest: i32, span: u32) -> Cleaned {
+  proved require fits_lanes<Int>(spectrum, ball, lowest, span)
+
   clean_in_lanes<Int, 8>(spectrum, ball, lowest, span)
 }
 
@@ -69,8 +90,13 @@ inline fn clean_in_lanes<T: Lane + Number, lanes>(
   lowest: i32,
   span: u32,
 ) -> Cleaned {
+  proved require fits_lanes<T>(spectrum, ball, lowest, span)
+  claim never panics
+  claim is_split(spectrum, ball, result)
+
   height = T.from_counts(ball.height)
   drops = ball.drops.map(drop => T.from_counts(drop))
+  prove are_drops(drops, ball)
 
   // Each pass writes whole blocks, and reads a diameter more than it writes.
   diameter = 2 * Int(ball.radius)
@@ -83,93 +109,203 @@ inline fn clean_in_lanes<T: Lane + Number, lanes>(
   var padded = List.filled(tops_size + diameter, ceiling)
   edit levels = padded[diameter..diameter + spectrum.size]
   for at, reading in spectrum {
+    invariant every i in 0..at { levels[i].value() == spectrum[i] - lowest + ball.height }
+
     levels[at] = T.from_counts(u32.wrap(reading -% lowest)).plus(height)
   }
 
+  prove is_padded(padded, spectrum, ball, lowest, span)
+  readings = Stretch { first: diameter, last: diameter + spectrum.size - 1 }
   var tops = List.filled(tops_size, ceiling), surface = List.filled(surface_size, ceiling)
-  erode<T, lanes>(
-    padded,
-    Stretch { first: diameter, last: diameter + spectrum.size - 1 },
-    drops,
-    edit tops,
-  )
-  dilate<T, lanes>(tops, drops, edit surface)
+  sweep<T, lanes>(:erode, padded, readings, drops, edit tops)
+  proof tops_are_in_range(padded, readings, drops, tops, spectrum, ball, lowest, span)
+  sweep<T, lanes>(:dilate, tops, Stretch { first: 0, last: tops.size - 1 }, drops, edit surface)
+  proof surface_is_baseline(padded, readings, drops, tops, surface, spectrum, ball, lowest, span)
 
   // The lowest reading plus a count up to the span is an i32, even if the count by itself isn't.
   baseline = surface[..spectrum.size].map(level => lowest +% i32.wrap(level.minus(height).counts()))
-
-  // This conversion keeps its guard, so a baseline above a reading would panic and not be returned.
+  prove every at in 0..spectrum.size { baseline[at] == surface[at].value() - ball.height + lowest }
   peaks = List.filled_by(spectrum.size, at => u32(Int(spectrum[at]) - baseline[at]))
   Cleaned { baseline, peaks }
 }
 
-// Finds how high the ball's top can be pushed at each center.
-inline fn erode<T: Lane + Number, lanes>(
-  levels: [T],
-  readings: Stretch,
-  drops: [T],
-  edit tops: [T],
-) {
-  sweep<T, lanes>(
-    levels,
-    readings,
-    drops,
-    edit tops,
-    (top, left, right, drop) => min(top, min(left, right).plus(drop)),
-  )
-}
+// Eroding finds how high the ball's top can be pushed at each center. Dilating finds the highest
+// that its surface gets at each wavelength.
+type Pass = erode | dilate
 
-// Finds the highest that the ball's surface gets at each wavelength.
-inline fn dilate<T: Lane + Number, lanes>(tops: [T], drops: [T], edit surface: [T]) {
-  sweep<T, lanes>(
-    tops,
-    Stretch { first: 0, last: tops.size - 1 },
-    drops,
-    edit surface,
-    (level, left, right, drop) => max(level, max(left, right).minus(drop)),
-  )
+// The ball is symmetric, so the two neighbors at a distance share one drop.
+inline fn fold<T: Lane + Number>(pass: Pass, best: T, left: T, right: T, drop: T) -> T {
+  match pass {
+    :erode => min(best, min(left, right).plus(drop))
+    :dilate => max(best, max(left, right).minus(drop))
+  }
 }
 
 // Starts each `output[i]` as `input[i + radius]`, and folds in that item's neighbors at each
-// distance up to the radius. The ball is symmetric, so the two neighbors share one drop. Input
-// outside `wanted` is padding, which may be skipped.
-inline fn sweep<T: Number, lanes>(
+// distance up to the radius. Input outside `wanted` is padding, which may be skipped.
+inline fn sweep<T: Lane + Number, lanes>(
+  pass: Pass,
   input: [T],
   wanted: Stretch,
   drops: [T],
   edit output: [T],
-  fold: fn(T, T, T, T) -> T,
 ) {
   require not drops.is_empty()
+  proved require drops[0].value() == 0, never_wraps(pass, input, drops)
+  proved require output.size % (rows * lanes) == 0, output.size + 2 * (drops.size - 1) <= input.size
+  proved require wanted.last < input.size
+  claim never panics
+  claim is_swept(pass, input, wanted, drops, output, output.size)
+
+  block = rows * lanes
+  for start in 0..output.size by block {
+    invariant is_swept(pass, input, wanted, drops, output, start)
+
+    best = sweep_block<T, lanes>(pass, input, wanted, drops, start)
+    spec before = output
+    store(best, edit output[start..start + block])
+    prove every i in 0..start { output[i] == before[i] }
+    prove every i in start..start + block {
+      output[i] == best[(i - start) / lanes][(i - start) % lanes]
+    }
+
+    prove is_swept(pass, input, wanted, drops, output, start + block)
+  }
+}
+
+inline fn sweep_block<T: Lane + Number, lanes>(
+  pass: Pass,
+  input: [T],
+  wanted: Stretch,
+  drops: [T],
+  start: Size,
+) -> [[T; lanes]; rows] {
+  proved require not drops.is_empty(), drops[0].value() == 0, never_wraps(pass, input, drops)
+  proved require start + rows * lanes + 2 * (drops.size - 1) <= input.size, wanted.last < input.size
+  claim never panics
+  claim every row in 0..rows {
+    every k in 0..lanes {
+      is_best(pass, input, wanted, drops, start + row * lanes + k, drops.size, result[row][k])
+    }
+  }
 
   radius = drops.size - 1
   block = rows * lanes
-  for start in 0..output.size by block {
-    window = input[start..start + block + 2 * radius]
-    var best = [[window[radius]; lanes]; rows]
-    for row in 0..rows {
-      for k in 0..lanes { best[row][k] = window[radius + row * lanes + k] }
-    }
+  window = input[start..start + block + 2 * radius]
+  var best = load<T, lanes>(window, radius)
 
-    // Skipping the distances that only see padding keeps the time in proportion to the radius, and
-    // not to its square, when the ball is wider than the spectrum.
-    (first, last) = (start + radius, start + radius + block - 1)
-    nearest = max(1, max(wanted.first - last, first - wanted.last))
-    farthest = min(radius, max(last - wanted.first, wanted.last - first))
-    for distance in nearest..farthest + 1 {
-      drop = drops[distance]
-      for row in 0..rows {
-        for k in 0..lanes {
-          center = radius + row * lanes + k
-          best[row][k] =
-            fold(best[row][k], window[center - distance], window[center + distance], drop)
-        }
+  // Skipping the distances that only see padding keeps the time in proportion to the radius, and
+  // not to its square, when the ball is wider than the spectrum.
+  (first, last) = (start + radius, start + radius + block - 1)
+  nearest = max(1, max(wanted.first - last, first - wanted.last))
+  farthest = min(radius, max(last - wanted.first, wanted.last - first))
+  prove every row in 0..rows {
+    every k in 0..lanes {
+      is_best(pass, input, wanted, drops, start + row * lanes + k, nearest, best[row][k])
+    }
+  } by {
+    best_at_first(pass, input, wanted, drops, start + row * lanes + k, nearest)
+  }
+
+  for distance in nearest..farthest + 1 {
+    invariant every row in 0..rows {
+      every k in 0..lanes {
+        is_best(pass, input, wanted, drops, start + row * lanes + k, distance, best[row][k])
       }
     }
 
-    edit done = output[start..start + block]
-    for row in 0..rows {
-      for k in 0..lanes { done[row * lanes + k] = best[row][k] }
+    spec before = best
+    fold_distance(pass, window, radius, distance, drops[distance], edit best)
+    prove every row in 0..rows {
+      every k in 0..lanes {
+        is_best(pass, input, wanted, drops, start + row * lanes + k, distance + 1, best[row][k])
+      }
+    } by {
+      best_after_fold(
+        pass,
+        input,
+        wanted,
+        drops,
+        start + row * lanes + k,
+        distance,
+        before[row][k],
+        best[row][k],
+      )
     }
+  }
+
+  prove every row in 0..rows {
+    every k in 0..lanes {
+      is_best(pass, input, wanted, drops, start + row * lanes + k, drops.size, best[row][k])
+    }
+  } by {
+    best_at_last(
+      pass,
+      input,
+      wanted,
+      drops,
+      start + row * lanes + k,
+      max(nearest, farthest + 1),
+      best[row][k],
+    )
+  }
+
+  best
+}
+
+inline fn fold_distance<T: Lane + Number, lanes>(
+  pass: Pass,
+  window: [T],
+  radius: Size,
+  distance: Size,
+  drop: T,
+  edit best: [[T; lanes]; rows],
+) {
+  proved require distance <= radius, window.size == rows * lanes + 2 * radius
+  claim never panics
+  claim every row in 0..rows {
+    every k in 0..lanes {
+      center = radius + row * lanes + k
+      best[row][k] == fold(
+        pass,
+        (old best)[row][k],
+        window[center - distance],
+        window[center + distance],
+        drop,
+      )
+    }
+  }
+
+  for row in 0..rows {
+    for k in 0..lanes {
+      center = radius + row * lanes + k
+      best[row][k] =
+        fold(pass, best[row][k], window[center - distance], window[center + distance], drop)
+    }
+  }
+}
+
+inline fn load<T: Lane + Number, lanes>(items: [T], start: Size) -> [[T; lanes]; rows] {
+  proved require start + rows * lanes <= items.size
+  claim never panics
+  claim every row in 0..rows {
+    every k in 0..lanes { result[row][k] == items[start + row * lanes + k] }
+  }
+
+  var block = [[items[start]; lanes]; rows]
+  for row in 0..rows {
+    for k in 0..lanes { block[row][k] = items[start + row * lanes + k] }
+  }
+
+  block
+}
+
+inline fn store<T: Lane + Number, lanes>(block: [[T; lanes]; rows], edit items: [T]) {
+  proved require items.size == rows * lanes
+  claim never panics
+  claim every i in 0..rows * lanes { items[i] == block[i / lanes][i % lanes] }
+
+  for row in 0..rows {
+    for k in 0..lanes { items[row * lanes + k] = block[row][k] }
   }
 }
