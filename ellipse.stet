@@ -36,7 +36,7 @@ pub spec fn exact_rise(radius: Int, tall: Int, distance: Int) -> Int {
   if radius <= 0 { 0 } else { root(squared_rise(radius, tall, distance)) / radius }
 }
 
-proof fn squares_are_in_order(a: Int, b: Int) {
+pub proof fn squares_are_in_order(a: Int, b: Int) {
   require 0 <= a <= b
   claim square(a) <= square(b)
 }

@@ -65,3 +65,14 @@ pub Int is Lane {
   fn shifted_down(self, bits: Shift) -> Int { self >> bits }
   fn highest_if(self, mask: Int) -> Int { self | (mask & Int.max_value()) }
 }
+
+// Shifting up is multiplying, as long as the result fits.
+pub proof fn shifts_up<T: Lane + Number>(n: T, bits: Shift) {
+  require 0 <= n.value(), n.value() * (1 << bits) <= T.highest().value()
+  claim n.shifted_up(bits).value() == n.value() * (1 << bits)
+}
+
+pub proof fn shifts_down<T: Lane + Number>(n: T, bits: Shift, counts: Int) {
+  require 0 <= counts, n.value() == counts * (1 << bits), 1 << bits <= T.highest().value()
+  claim n.shifted_down(bits).value() == counts
+}

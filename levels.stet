@@ -4,13 +4,21 @@ import ./ball { Ball }
 import ./cleaned { Cleaned }
 import ./contacts { block }
 import ./lane { Lane, Shift }
-import ./outline { FractionBits, tag_bits }
+import ./outline { FractionBits, has_room, tag_bits }
 
 // A level is a reading less `lowest`, shifted up to make room for a fraction and a tag. `ceiling`
 // is in counts, and no level is above it.
 pub data Scale { lowest: i32, ceiling: Size, bits: FractionBits }
 
 pub fn Scale.shift(self) -> Shift { @bits + tag_bits }
+
+// Lanes of this type have room for every level, and for the ball's tables.
+pub spec fn Scale.suits<T: Lane + Number>(self, ball: Ball) -> Bool {
+  @bits <= outline.sharp_bits(ball)
+    and ball.height <= @ceiling
+    and has_room<T>(@ceiling, @shift())
+    and has_room<T>(ball.height, @shift())
+}
 
 pub fn Scale.top_level<T: Lane + Number>(self) -> T { T.from_int(@ceiling).shifted_up(@shift()) }
 

@@ -37,6 +37,7 @@ pub fn suits(ball: Ball, ceiling: Size, size: Size) -> Bool {
 
 pub fn Packer.new(ball: Ball, scale: Scale, size: Size) -> Packer {
   require suits(ball, scale.ceiling, size)
+  proved require scale.suits<u32>(ball)
 
   room = (u32(u16.max_value()) - ball.height) / 2
   blocks_per_run = if scale.ceiling < room { 4 * short_run } else { short_run }
@@ -47,7 +48,7 @@ pub fn Packer.new(ball: Ball, scale: Scale, size: Size) -> Packer {
     room,
     blocks_per_run,
     pairs: Drops.new(
-      outline.paired_drops(singles, scale.shift(), u16(room + ball.height)),
+      outline.paired_drops(singles, proof_only(ball), scale.shift(), u16(room + ball.height)),
       2,
       size,
     ),

@@ -19,6 +19,8 @@ import ./outline { FractionBits, tag_bits }
 import ./packed { Packer }
 import ./tiles
 
+part proofs/staircase
+
 // Above this margin, 64-bit lanes are quicker than the extra columns.
 const widest_margin = 12
 
@@ -42,10 +44,12 @@ pub fn clean(spectrum: [i32], ball: Ball, lowest: i32, span: u32) -> Cleaned {
   ceiling = ceiling_for(ball, span)
   bits = narrow_bits(ball, span) else {
     wide = Scale { lowest, ceiling, bits: bits_below(62, ball, span) }
+    proof bits_leave_room<Int>(62, ball, span, wide)
     return clean_in_lanes<Int>(spectrum, ball, wide)
   }
 
   scale = Scale { lowest, ceiling, bits }
+  proof bits_leave_room<u32>(31, ball, span, scale)
   if outline.margin(ball, bits) == 0 and packed.suits(ball, ceiling, spectrum.size) {
     clean_packed(spectrum, ball, scale)
   } else {
@@ -67,6 +71,8 @@ fn bits_below(limit: Int, ball: Ball, span: u32) -> Int {
 }
 
 fn clean_in_lanes<T: Lane + Number>(spectrum: [i32], ball: Ball, scale: Scale) -> Cleaned {
+  proved require scale.suits<T>(ball)
+
   drops = tiles.Drops<T>.new(outline.whole_drops<T>(ball, scale.shift()), 1, spectrum.size)
   roll<T>(spectrum, ball, scale, (edit work, offsets, overlap) => {
     tiles.erode(edit work, offsets, overlap, drops, scale.top_level<T>())
@@ -74,6 +80,8 @@ fn clean_in_lanes<T: Lane + Number>(spectrum: [i32], ball: Ball, scale: Scale) -
 }
 
 fn clean_packed(spectrum: [i32], ball: Ball, scale: Scale) -> Cleaned {
+  proved require scale.suits<u32>(ball)
+
   var packer = Packer(ball, scale, spectrum.size)
   roll<u32>(spectrum, ball, scale, (edit work, offsets, _) => packer.erode(edit work, offsets))
 }
