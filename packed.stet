@@ -141,7 +141,10 @@ inline fn lay_tiles(
   tile_at: fn(Size) -> [[u32; block]; tile_vectors],
 ) {
   var least = [u16.highest(); lanes]
-  tiles.climb(offsets, 0, 2, (row, offset, done) => {
+  var b: Size = 0, offset = tiles.first_offset(offsets, 0, 2)
+  while b < offsets.size - 1 {
+    (done, next) = tiles.after_tile(offsets, 0, 2, b, offset)
+    row = block * b
     column = row + offset - start
     window = packed[column..column + tile_width]
     tile = tile_at(offset)
@@ -159,7 +162,9 @@ inline fn lay_tiles(
     edit eroded = levels[row..row + block]
     for k in 0..block { eroded[k] = ceiling.minus(counts[k].shifted_up(shift)) }
     for k in 0..lanes { least[k] = least[k].highest_if(done) }
-  })
+    offset = next
+    b -= done
+  }
 }
 
 // This takes no instructions, since it's the same bits.

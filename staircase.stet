@@ -27,9 +27,6 @@ const widest_margin = 12
 // Each pass writes its result a block earlier in the list.
 const lead = 2 * block
 
-// A tile can start in the last column, and packing rounds up to two blocks.
-const slack = 4 * block
-
 // Returns the time for each reading, in the units of `sweep.cost`. They were measured.
 pub fn cost(ball: Ball, span: u32, size: Size) -> Int {
   require size > 0
@@ -99,7 +96,7 @@ inline fn roll<T: Lane + Number>(
   band = Band { diameter, margin: u32(outline.margin(ball, scale.bits)), columns }
   tagged = outline.tagged_drops<T>(ball, scale.bits)
 
-  size = lead + columns + band.overlap() + slack
+  size = lead + columns + band.overlap() + tiles.slack
   var work = padded<T>(spectrum, ball, scale, lead + diameter, size)
   var offsets = List.filled(contacts.count_for(centers), u32(0))
   for (start, rows) in [(block, centers), (0, spectrum.size)] {
