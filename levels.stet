@@ -3,7 +3,7 @@
 import ./ball { Ball }
 import ./cleaned { Cleaned }
 import ./contacts { block }
-import ./lane { Lane, Shift }
+import ./lane { Lane, Shift, shifts_down, shifts_up }
 import ./outline { FractionBits, has_room, tag_bits }
 
 // A level is a reading less `lowest`, shifted up to make room for a fraction and a tag. `ceiling`
@@ -20,7 +20,36 @@ pub spec fn Scale.suits<T: Lane + Number>(self, ball: Ball) -> Bool {
     and has_room<T>(ball.height, @shift())
 }
 
-pub fn Scale.top_level<T: Lane + Number>(self) -> T { T.from_int(@ceiling).shifted_up(@shift()) }
+// The level of one count.
+pub spec fn Scale.unit(self) -> Int {
+  claim result >= 1 << tag_bits
+
+  1 << @shift()
+}
+
+// A level is a whole number of counts, up to the ceiling.
+pub spec fn Scale.is_level(self, level: Int) -> Bool {
+  opaque
+
+  claim if result { 0 <= level <= @ceiling * @unit() }
+
+  level == level / @unit() * @unit()
+    and 0 <= level / @unit() <= @ceiling
+    and 0 <= level <= @ceiling * @unit()
+}
+
+pub spec fn Scale.are_levels<T: Lane + Number>(self, levels: [T]) -> Bool {
+  every at in 0..levels.size { @is_level(levels[at].value()) }
+}
+
+pub fn Scale.top_level<T: Lane + Number>(self) -> T {
+  proved require has_room<T>(@ceiling, @shift())
+  claim result.value() == @ceiling * @unit() < T.out_of_reach().value()
+
+  proof mul_monotonic(1, @unit(), @ceiling)
+  proof shifts_up(T.from_int(@ceiling), @shift())
+  T.from_int(@ceiling).shifted_up(@shift())
+}
 
 // The difference between two readings is a u32, even if it isn't an i32.
 inline fn Scale.counts_of(self, reading: i32) -> u32 { u32.wrap(reading -% @lowest) }

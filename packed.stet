@@ -7,10 +7,15 @@
 
 import ./ball { Ball }
 import ./contacts { block }
-import ./lane { Lane, Shift }
+import ./lane { Lane, Shift, shifts_down, shifts_up }
 import ./levels { Scale }
-import ./outline
-import ./tiles { Drops, tile_vectors }
+import ./outline { drop_along, is_paired, is_whole, short_drop }
+import ./tiles {
+  Drops, first_column, from_last_rim, is_eroded, is_laid, is_same_from, is_staircase, is_sum,
+  is_tile, last_column, sum_at, tile_vectors,
+}
+
+part proofs/packed
 
 const lanes = 2 * block
 const tile_width = 2 * tile_vectors
@@ -21,13 +26,19 @@ const short_run = 32
 // A packed level is less than `room`, and the drop beyond the rim is `room + height`. So every sum
 // fits in 16 bits, and every sum that's out of reach is above every one that isn't.
 pub type Packer {
-  scale: Scale,
+  pub readonly ball: ProofOnly<Ball>,
+  pub readonly scale: Scale,
   room: u32,
   blocks_per_run: Size,
   pairs: Drops<u32>,
-  singles: Drops<u32>,
+  pub readonly singles: Drops<u32>,
   packed: List<u16>,
 }
+  claim @scale.suits<u32>(@ball) and 2 * @room + @ball.height <= u16.max_value()
+  claim @blocks_per_run > 0
+  claim @packed.size == block * @blocks_per_run + 2 * @ball.radius + 2 * lanes
+  claim @pairs.step == 2 and is_paired(@pairs.table, @ball, @room + @ball.height)
+  claim @singles.step == 1 and is_whole(@singles.table, @ball, @scale.shift())
 
 // Whether enough runs are likely to fit to pay for the tables. A flat ball is left out because its
 // contacts can be out of order, and so lie outside their run's columns.
@@ -38,12 +49,15 @@ pub fn suits(ball: Ball, ceiling: Size, size: Size) -> Bool {
 pub fn Packer.new(ball: Ball, scale: Scale, size: Size) -> Packer {
   require suits(ball, scale.ceiling, size)
   proved require scale.suits<u32>(ball)
+  claim never panics
+  claim identical(result.ball, ball) and result.scale == scale
 
   room = (u32(u16.max_value()) - ball.height) / 2
   blocks_per_run = if scale.ceiling < room { 4 * short_run } else { short_run }
   most_columns = block * blocks_per_run + 2 * Int(ball.radius) + 2 * lanes
   singles = outline.whole_drops<u32>(ball, scale.shift())
   Packer {
+    ball: proof_only(ball),
     scale,
     room,
     blocks_per_run,
@@ -57,61 +71,165 @@ pub fn Packer.new(ball: Ball, scale: Scale, size: Size) -> Packer {
   }
 }
 
+// No contact is behind an earlier one.
+pub spec fn is_in_order(offsets: [u32]) -> Bool {
+  every later in 0..offsets.size {
+    every earlier in 0..later {
+      block * earlier + offsets[earlier] <= block * later + offsets[later]
+    }
+  }
+}
+
+pub spec fn Packer.can_erode(self, levels: [u32], offsets: [u32]) -> Bool {
+  @scale.are_levels(levels)
+    and is_in_order(offsets)
+    and is_staircase(offsets, 0, 2 * @ball.radius, levels.size)
+}
+
+pub spec fn Packer.has_eroded(
+  self,
+  before: [u32],
+  after: [u32],
+  offsets: [u32],
+  blocks: Int,
+) -> Bool {
+  is_laid(before, after, @singles.table, offsets, 0, @scale.ceiling * @scale.unit(), blocks)
+    and is_same_from(before, after, block * blocks)
+}
+
 // Does what `tiles.erode` does, for contacts that have no margin.
 pub fn Packer.erode(edit self, edit levels: [u32], offsets: [u32]) {
+  proved require @can_erode(levels, offsets)
+  claim never panics
+  claim terminates
+  claim (old self).has_eroded(old levels, levels, offsets, offsets.size - 1)
+
   blocks = offsets.size - 1
-  for b in 0..blocks by @blocks_per_run {
-    @erode_run(edit levels[block * b..], offsets[b..=min(b + @blocks_per_run, blocks)])
+  var b: Size = 0
+  while b < blocks {
+    invariant b <= blocks and (old self).has_eroded(old levels, levels, offsets, b)
+    decreases blocks - b
+
+    end = min(b + @blocks_per_run, blocks)
+    spec before = levels
+    proof run_can_be_eroded(self, old levels, before, offsets, b, end)
+    @erode_run(edit levels[block * b..], offsets[b..=end])
+    proof next_run(
+      old levels,
+      before,
+      levels,
+      @singles.table,
+      offsets,
+      @scale.ceiling * @scale.unit(),
+      b,
+      end,
+    )
+    b = end
   }
 }
 
 fn Packer.erode_run(edit self, edit levels: [u32], offsets: [u32]) {
+  proved require @can_erode(levels, offsets), offsets.size <= @blocks_per_run + 1
+  claim never panics
+  claim terminates
+  claim (old self).has_eroded(old levels, levels, offsets, offsets.size - 1)
+
   (shift, ceiling) = (@scale.shift(), @scale.top_level<u32>())
   (first, last) = (Int(offsets[0]), block * (offsets.size - 1) + offsets[offsets.size - 1])
+  prove first <= last
+  proof middle_is_below_ceiling(@scale, (levels[block + first] + levels[block + last]) / 2)
   middle = ((levels[block + first] + levels[block + last]) / 2).shifted_down(shift)
   base = if @scale.ceiling < @room { 0 } else { middle.saturating_sub(@room / 2) }
 
   start = first.round_down(block)
   edit packed = @packed[..(last + tile_width - start).round_up(lanes)]
   if pack(levels[block + start..][..packed.size], shift, base, edit packed) < @room {
-    erode_packed(
-      edit levels,
-      offsets,
-      packed,
-      start,
-      @pairs,
-      shift,
-      ceiling - base.shifted_up(shift),
-    )
+    spec run = Run { ball: @ball, scale: @scale, singles: @singles.table, room: @room, base }
+    proof packing_is_exact(run, levels, packed, start)
+    proof mul_monotonic(base, @scale.ceiling, @scale.unit())
+    proof shifts_up(base, shift)
+    lowered = ceiling - base.shifted_up(shift)
+    erode_packed(edit levels, offsets, packed, start, @pairs, shift, lowered, proof_only(run))
   } else {
+    proof tiles.levels_can_add(levels, @singles.table, @ball, @scale)
     tiles.erode(edit levels, offsets, 0, @singles, ceiling)
   }
+}
+
+inline fn above_base(level: u32, shift: Shift, base: u32) -> u32 {
+  level.shifted_down(shift) -% base
 }
 
 // Writes each level's counts above the base, and returns the most. A level below the base wraps
 // around, and so is too high as well.
 simd fn pack(levels: [u32], shift: Shift, base: u32, edit packed: [u16]) -> u32 {
   require packed.size == levels.size
+  proved require levels.size % lanes == 0
+  claim never panics
+  claim every at in 0..levels.size {
+    above_base(levels[at], shift, base) <= result
+      and packed[at] == u16.wrap(above_base(levels[at], shift, base))
+  }
 
   var most = [u32(0); block]
   for v in 0..levels.size / lanes {
-    var front = [u32(0); block], back = [u32(0); block], both = [u16(0); lanes]
-    for k in 0..block { front[k] = levels[lanes * v + k].shifted_down(shift) -% base }
-    for k in 0..block {
-      back[k] = levels[lanes * v + block + k].shifted_down(shift) -% base
+    invariant every at in 0..lanes * v { above_base(levels[at], shift, base) <= most[at % block] }
+    invariant every at in 0..lanes * v {
+      packed[at] == u16.wrap(above_base(levels[at], shift, base))
     }
 
-    for k in 0..block { most[k] = max(most[k], max(front[k], back[k])) }
-    for k in 0..lanes {
-      both[k] = u16.wrap(if k < block { front[k] } else { back[k - block] })
+    front = vector_above_base(levels, lanes * v, shift, base)
+    back = vector_above_base(levels, lanes * v + block, shift, base)
+    most = greatest(most, front, back)
+    store_narrowed(front, back, edit packed[lanes * v..lanes * (v + 1)])
+    prove every at in lanes * v..lanes * (v + 1) {
+      counts = above_base(levels[at], shift, base)
+      counts <= most[at % block] and packed[at] == u16.wrap(counts)
+    } by {
+      prove above_base(levels[at], shift, base)
+        == if at < lanes * v + block { front[at % block] } else { back[at % block] }
     }
-
-    for k in 0..lanes { packed[lanes * v + k] = both[k] }
   }
 
   var highest = u32(0)
-  for k in 0..block { highest = max(highest, most[k]) }
+  for k in 0..block {
+    invariant every i in 0..k { most[i] <= highest }
+
+    highest = max(highest, most[k])
+  }
+
   highest
+}
+
+inline fn vector_above_base(levels: [u32], start: Size, shift: Shift, base: u32) -> [u32; block] {
+  proved require start + block <= levels.size
+  claim every k in 0..block { result[k] == above_base(levels[start + k], shift, base) }
+
+  var vector = [u32(0); block]
+  for k in 0..block { vector[k] = above_base(levels[start + k], shift, base) }
+  vector
+}
+
+inline fn greatest(a: [u32; block], b: [u32; block], c: [u32; block]) -> [u32; block] {
+  claim every k in 0..block { result[k] == max(a[k], max(b[k], c[k])) }
+
+  var most = a
+  for k in 0..block { most[k] = max(a[k], max(b[k], c[k])) }
+  most
+}
+
+inline fn store_narrowed(front: [u32; block], back: [u32; block], edit packed: [u16]) {
+  proved require packed.size == lanes
+  claim every k in 0..lanes {
+    packed[k] == u16.wrap(if k < block { front[k] } else { back[k - block] })
+  }
+
+  var both = [u16(0); lanes]
+  for k in 0..lanes {
+    both[k] = u16.wrap(if k < block { front[k] } else { back[k - block] })
+  }
+
+  for k in 0..lanes { packed[k] = both[k] }
 }
 
 // `packed` has the columns from `start` on, and `ceiling` is measured from their base.
@@ -123,11 +241,18 @@ simd fn erode_packed(
   pairs: Drops<u32>,
   shift: Shift,
   ceiling: u32,
+  run: ProofOnly<Run>,
 ) {
+  proved require run.is_ready(levels, offsets, packed, start, pairs, shift, ceiling)
+  claim never panics
+  claim terminates
+  claim is_laid(old levels, levels, run.singles, offsets, 0, run.ceiling(), offsets.size - 1)
+  claim is_same_from(old levels, levels, block * (offsets.size - 1))
+
   if pairs.is_spread {
-    lay_tiles(edit levels, offsets, packed, start, shift, ceiling, at => pairs.tile(true, 2, at))
+    lay_tiles(edit levels, offsets, packed, start, pairs, true, shift, ceiling, run)
   } else {
-    lay_tiles(edit levels, offsets, packed, start, shift, ceiling, at => pairs.tile(false, 2, at))
+    lay_tiles(edit levels, offsets, packed, start, pairs, false, shift, ceiling, run)
   }
 }
 
@@ -136,53 +261,171 @@ inline fn lay_tiles(
   offsets: [u32],
   packed: [u16],
   start: Size,
+  pairs: Drops<u32>,
+  is_spread: Bool,
   shift: Shift,
   ceiling: u32,
-  tile_at: fn(Size) -> [[u32; block]; tile_vectors],
+  run: ProofOnly<Run>,
 ) {
+  require not offsets.is_empty()
+  proved require run.is_ready(levels, offsets, packed, start, pairs, shift, ceiling),
+    is_spread == pairs.is_spread
+  claim never panics
+  claim terminates
+  claim is_laid(old levels, levels, run.singles, offsets, 0, run.ceiling(), offsets.size - 1)
+  claim is_same_from(old levels, levels, block * (offsets.size - 1))
+
   var least = [u16.highest(); lanes]
   var b: Size = 0, offset = tiles.first_offset(offsets, 0, 2)
+  proof nothing_tried(run, packed, start, 0, offset, least)
   while b < offsets.size - 1 {
+    invariant is_tile(offsets, 0, 2, b, offset)
+    invariant is_laid(old levels, levels, run.singles, offsets, 0, run.ceiling(), b)
+    invariant is_same_from(
+      old levels,
+      levels,
+      block * b + if b < offsets.size - 1 { block } else { 0 },
+    )
+    invariant run.have_tried(
+      packed,
+      start,
+      block * b,
+      even_column(offsets, b),
+      block * b + offset,
+      least,
+    )
+    decreases (offsets.size - b, levels.size + 4 * block - offset)
+
     (done, next) = tiles.after_tile(offsets, 0, 2, b, offset)
     row = block * b
+    proof tile_is_in_run(offsets, start, b, offset)
     column = row + offset - start
+    spec before = levels
+    spec tried = least
     window = packed[column..column + tile_width]
-    tile = tile_at(offset)
-    var sums = [u16(0); lanes]
-    for c in 0..tile_vectors {
-      drops = halves(tile[c])
-      for k in 0..lanes {
-        sum = window[2 * c + k % 2].plus(drops[k])
-        sums[k] = if c == 0 { sum } else { min(sums[k], sum) }
-      }
+    tile = pairs.tile(is_spread, 2, offset)
+    sums = least_in_tile(window, tile)
+    least = tiles.lesser(least, sums)
+    proof try_tile(
+      run,
+      packed,
+      start,
+      pairs.table,
+      row,
+      even_column(offsets, b),
+      row + offset,
+      window,
+      tile,
+      tried,
+      sums,
+      least,
+    )
+    store_upside_down(least_of_pairs(least), shift, ceiling, edit levels[row..row + block])
+    proof if done != 0 {
+      finish_block(
+        run,
+        old levels,
+        before,
+        levels,
+        offsets,
+        packed,
+        start,
+        ceiling,
+        b,
+        row + offset + tile_width,
+        least,
+      )
     }
 
-    for k in 0..lanes { least[k] = min(least[k], sums[k]) }
-    counts = least_of_pairs(least)
-    edit eroded = levels[row..row + block]
-    for k in 0..block { eroded[k] = ceiling.minus(counts[k].shifted_up(shift)) }
-    for k in 0..lanes { least[k] = least[k].highest_if(done) }
+    least = tiles.restarted(least, done)
+    proof if done != 0 {
+      nothing_tried(run, packed, start, row + block, row + block + next, least)
+    }
+
     offset = next
     b -= done
   }
 }
 
+inline fn least_in_tile(window: [u16], tile: [[u32; block]; tile_vectors]) -> [u16; lanes] {
+  proved require window.size == tile_width
+  claim never panics
+  claim every k in 0..lanes { is_least_in_tile(window, tile, k, tile_vectors, result[k]) }
+
+  var sums = added(window, tile, 0)
+  for c in 1..tile_vectors {
+    invariant every k in 0..lanes { is_least_in_tile(window, tile, k, c, sums[k]) }
+
+    sums = tiles.lesser(sums, added(window, tile, c))
+  }
+
+  sums
+}
+
+inline fn added(window: [u16], tile: [[u32; block]; tile_vectors], c: Size) -> [u16; lanes] {
+  proved require window.size == tile_width, c < tile_vectors
+  claim never panics
+  claim every k in 0..lanes { result[k] == sum_in_tile(window, tile, c, k) }
+
+  drops = halves(tile[c])
+  var sums = drops
+  for k in 0..lanes {
+    invariant every i in 0..k { sums[i] == window[2 * c + i % 2].plus(drops[i]) }
+
+    sums[k] = window[2 * c + k % 2].plus(drops[k])
+  }
+
+  prove every k in 0..lanes { sums[k] == sum_in_tile(window, tile, c, k) } by {
+    unfold sum_in_tile(window, tile, c, k)
+  }
+
+  sums
+}
+
+inline fn store_upside_down(counts: [u32; block], shift: Shift, ceiling: u32, edit levels: [u32]) {
+  proved require levels.size == block
+  claim every k in 0..block { levels[k] == ceiling.minus(counts[k].shifted_up(shift)) }
+
+  for k in 0..block { levels[k] = ceiling.minus(counts[k].shifted_up(shift)) }
+}
+
 // This takes no instructions, since it's the same bits.
 inline fn halves(pairs: [u32; block]) -> [u16; lanes] {
+  claim every k in 0..lanes { result[k] == half_of(pairs[k / 2], k % 2) }
+
   var vector = [u16(0); lanes]
-  for k in 0..lanes { vector[k] = u16.wrap(pairs[k / 2] >> (16 * (k % 2))) }
+  for k in 0..lanes {
+    invariant every i in 0..k { vector[i] == half_of(pairs[i / 2], i % 2) }
+
+    vector[k] = u16.wrap(pairs[k / 2] >> (16 * (k % 2)))
+    prove vector[k] == half_of(pairs[k / 2], k % 2) by { cases k % 2 == 0 }
+  }
+
   vector
 }
 
 // Putting the least in each even lane and 0 in each odd one takes two instructions, and leaves
 // u32s.
 inline fn least_of_pairs(vector: [u16; lanes]) -> [u32; block] {
+  claim never panics
+  claim every k in 0..block { result[k] == min(vector[2 * k], vector[2 * k + 1]) }
+
   var least = [u16(0); lanes], wide = [u32(0); block]
   for k in 0..lanes {
+    invariant every i in 0..k {
+      least[i] == if i % 2 == 0 { vector[i + 1] } else { 0 }
+    }
+
     least[k] = if k % 2 == 0 { vector[k + 1] } else { 0 }
   }
 
-  for k in 0..lanes { least[k] = min(least[k], vector[k]) }
-  for k in 0..block { wide[k] = u32(least[2 * k]) | (u32(least[2 * k + 1]) << 16) }
+  least = tiles.lesser(least, vector)
+  for k in 0..block {
+    invariant every i in 0..k { wide[i] == min(vector[2 * i], vector[2 * i + 1]) }
+
+    prove least[2 * k + 1] == 0
+    wide[k] = u32(least[2 * k]) | (u32(least[2 * k + 1]) << 16)
+  }
+
   wide
 }

@@ -238,3 +238,26 @@ proof fn finish_block<T: Lane + Number>(
     )
   }
 }
+
+// The ball is symmetric, so its drops are the same from either rim.
+pub proof fn whole_drop_at<T: Lane + Number>(table: [T], ball: Ball, scale: Scale, offset: Int) {
+  require is_whole(table, ball, scale.shift()), 0 <= offset <= 2 * ball.radius
+  claim from_last_rim(table, offset).value() == drop_along(ball, offset) * scale.unit()
+
+  prove drop_along(ball, 2 * ball.radius - offset) == drop_along(ball, offset)
+}
+
+pub proof fn levels_can_add<T: Lane + Number>(levels: [T], table: [T], ball: Ball, scale: Scale) {
+  require scale.suits<T>(ball), scale.are_levels(levels), is_whole(table, ball, scale.shift())
+  claim can_add(levels, table, scale.ceiling * scale.unit())
+
+  prove every at in overhang..table.size - overhang {
+    0 <= table[at].value() <= T.out_of_reach().value()
+  } by {
+    mul_nonnegative(drop_along(ball, at - overhang), scale.unit())
+    mul_monotonic(drop_along(ball, at - overhang), ball.height, scale.unit())
+  }
+
+  mul_nonnegative(scale.ceiling, scale.unit())
+  unfold can_add(levels, table, scale.ceiling * scale.unit())
+}

@@ -1,0 +1,547 @@
+// Why eroding in 16-bit lanes gives what 32-bit lanes would.
+
+part of packed
+
+// What the proofs need to know about a run that has been packed.
+spec data Run { ball: Ball, scale: Scale, singles: List<u32>, room: Int, base: Int }
+
+spec fn Run.ceiling(self) -> Int { @scale.ceiling * @scale.unit() }
+
+spec fn Run.beyond(self) -> Int { @room + @ball.height }
+
+spec fn Run.is_valid(self) -> Bool {
+  @scale.suits<u32>(@ball)
+    and is_whole(@singles, @ball, @scale.shift())
+    and 0 <= @room
+    and 2 * @room + @ball.height <= u16.max_value()
+    and 0 <= @base <= @scale.ceiling
+}
+
+// `packed` has the counts above the base of the columns from `start` on.
+spec fn Run.is_packed(self, levels: [u32], packed: [u16], start: Int) -> Bool {
+  opaque
+
+  0 <= start and block + start + packed.size <= levels.size and every at in 0..packed.size {
+    levels[block + start + at] == (packed[at] + @base) * @scale.unit()
+  }
+}
+
+spec fn Run.has_room(self, packed: [u16]) -> Bool {
+  @is_valid() and every at in 0..packed.size { packed[at] < @room }
+}
+
+spec fn Run.is_ready(
+  self,
+  levels: [u32],
+  offsets: [u32],
+  packed: [u16],
+  start: Int,
+  pairs: Drops<u32>,
+  shift: Shift,
+  ceiling: u32,
+) -> Bool {
+  @has_room(packed)
+    and @is_packed(levels, packed, start)
+    and is_in_order(offsets)
+    and is_staircase(offsets, 0, 2 * @ball.radius, levels.size)
+    and start % 2 == 0
+    and 0 <= start <= offsets[0]
+    and first_column(offsets, offsets.size - 1) + tile_width <= start + packed.size
+    and pairs.step == 2
+    and is_paired(pairs.table, @ball, @beyond())
+    and shift == @scale.shift()
+    and ceiling == @ceiling() - @base * @scale.unit()
+}
+
+proof fn run_can_be_eroded(
+  packer: Packer,
+  levels: [u32],
+  before: [u32],
+  offsets: [u32],
+  b: Int,
+  end: Int,
+) {
+  require packer.can_erode(levels, offsets),
+    0 <= b < end < offsets.size,
+    is_same_from(levels, before, block * b)
+  claim block * b <= before.size and packer.can_erode(before[block * b..], offsets[b..end + 1])
+
+  prove block + block * b + offsets[b] + tiles.slack < levels.size
+}
+
+proof fn run_is_part_of_whole(
+  levels: [u32],
+  run: [u32],
+  table: [u32],
+  ceiling: Int,
+  skip: Int,
+  row: Int,
+  first: Int,
+  last: Int,
+  top: Int,
+) {
+  require 0 <= skip,
+    0 <= row,
+    run.size == levels.size - skip,
+    every at in 0..run.size { run[at] == levels[skip + at] }
+  require is_eroded(run, table, ceiling, row, first, last, top)
+  claim is_eroded(levels, table, ceiling, row + skip, first + skip, last + skip, top)
+
+  end = row + tiles.diameter_of(table) + 1
+  prove every column in row..end {
+    sum_at(run, table, row, column) == sum_at(levels, table, row + skip, column + skip)
+  }
+
+  prove if is_sum(run, table, row, top) { is_sum(levels, table, row + skip, top) }
+  prove every column in max(first, row) + skip..min(last + 1, end) + skip {
+    sum = sum_at(levels, table, row + skip, column)
+    if sum <= ceiling { top <= sum and is_sum(run, table, row, top) }
+  } by {
+    prove sum_at(run, table, row, column - skip) == sum_at(levels, table, row + skip, column)
+    unfold is_eroded(run, table, ceiling, row, first, last, top)
+  }
+
+  unfold is_eroded(levels, table, ceiling, row + skip, first + skip, last + skip, top)
+}
+
+proof fn next_run(
+  levels: [u32],
+  before: [u32],
+  after: [u32],
+  table: [u32],
+  offsets: [u32],
+  ceiling: Int,
+  b: Int,
+  end: Int,
+) {
+  spec skip = block * b
+
+  require 0 <= b < end < offsets.size, after.size == before.size
+  require is_laid(levels, before, table, offsets, 0, ceiling, b), is_same_from(levels, before, skip)
+  require every at in 0..skip { after[at] == before[at] }
+  require is_laid(before[skip..], after[skip..], table, offsets[b..end + 1], 0, ceiling, end - b)
+  require is_same_from(before[skip..], after[skip..], block * (end - b))
+
+  claim is_laid(levels, after, table, offsets, 0, ceiling, end)
+    and is_same_from(levels, after, block * end)
+
+  prove every at in block * end..after.size { after[at] == levels[at] } by {
+    prove after[skip..][at - skip] == before[skip..][at - skip]
+  }
+
+  prove every row in skip..block * end {
+    is_eroded(
+      levels,
+      table,
+      ceiling,
+      row,
+      first_column(offsets, row / block),
+      last_column(offsets, 0, row / block),
+      ceiling - after[row],
+    )
+  } by {
+    (steps, n) = (offsets[b..end + 1], (row - skip) / block)
+    prove n == row / block - b and after[skip..][row - skip] == after[row]
+    prove first_column(steps, n) + skip == first_column(offsets, row / block)
+    prove last_column(steps, 0, n) + skip == last_column(offsets, 0, row / block)
+    run_is_part_of_whole(
+      levels,
+      before[skip..],
+      table,
+      ceiling,
+      skip,
+      row - skip,
+      first_column(steps, n),
+      last_column(steps, 0, n),
+      ceiling - after[row],
+    )
+  }
+}
+
+proof fn middle_is_below_ceiling(scale: Scale, level: u32) {
+  require outline.has_room<u32>(scale.ceiling, scale.shift()), level <= scale.ceiling * scale.unit()
+  claim level.shifted_down(scale.shift()) <= scale.ceiling
+
+  mul_nonnegative(scale.ceiling, scale.unit())
+  prove scale.shift() < 32
+  counts = level.shifted_down(scale.shift())
+  prove counts * scale.unit() <= level
+  if counts > scale.ceiling { mul_monotonic(scale.ceiling + 1, counts, scale.unit()) }
+}
+
+proof fn packing_is_exact(run: Run, levels: [u32], packed: [u16], start: Int) {
+  require run.is_valid(),
+    run.scale.are_levels(levels),
+    0 <= start,
+    block + start + packed.size <= levels.size
+  require 0 <= run.base <= u32.max_value()
+  require every at in 0..packed.size {
+    counts = above_base(levels[block + start + at], run.scale.shift(), u32(run.base))
+    counts < run.room and packed[at] == u16.wrap(counts)
+  }
+
+  claim run.is_packed(levels, packed, start) and run.has_room(packed)
+
+  unit = run.scale.unit()
+  mul_monotonic(1, unit, run.scale.ceiling)
+  prove every at in 0..packed.size {
+    levels[block + start + at] == (packed[at] + run.base) * unit
+  } by {
+    level = levels[block + start + at]
+    unfold run.scale.is_level(level)
+    shifts_down(level, run.scale.shift(), level / unit)
+    prove packed[at] + run.base == level / unit
+  }
+
+  unfold run.is_packed(levels, packed, start)
+}
+
+// Where a block's first tile starts.
+spec fn even_column(offsets: [u32], b: Int) -> Int { first_column(offsets, b) / 2 * 2 }
+
+proof fn tile_is_in_run(offsets: [u32], start: Int, b: Int, offset: Int) {
+  require is_in_order(offsets),
+    is_tile(offsets, 0, 2, b, offset),
+    b < offsets.size - 1,
+    start % 2 == 0,
+    start <= offsets[0]
+  claim start
+    <= even_column(offsets, b)
+    <= block * b + offset
+    <= first_column(offsets, offsets.size - 1)
+
+  prove offsets[0] <= first_column(offsets, b) <= first_column(offsets, offsets.size - 1)
+  prove first_column(offsets, b + 1) <= first_column(offsets, offsets.size - 1)
+}
+
+spec fn half_of(pair: u32, half: Int) -> Int {
+  claim 0 <= result <= u16.max_value()
+
+  if half == 0 { pair % 0x1_0000 } else { pair / 0x1_0000 }
+}
+
+spec fn sum_in_tile(window: [u16], tile: [[u32; block]; tile_vectors], c: Int, k: Int) -> Int {
+  opaque
+
+  if not (0 <= c < tile_vectors and 0 <= k < lanes and window.size == tile_width) { return 0 }
+  (window[2 * c + k % 2] + half_of(tile[c][k / 2], k % 2)) % 0x1_0000
+}
+
+// This is the least of lane k's sums in a tile's first few vectors.
+spec fn is_least_in_tile(
+  window: [u16],
+  tile: [[u32; block]; tile_vectors],
+  k: Int,
+  vectors: Int,
+  least: u16,
+) -> Bool {
+  (every c in 0..vectors { least <= sum_in_tile(window, tile, c, k) })
+    and any c in 0..vectors { least == sum_in_tile(window, tile, c, k) }
+}
+
+// A packed level plus the ball's drop there.
+spec fn Run.short_sum(self, packed: [u16], start: Int, row: Int, column: Int) -> Int {
+  if start <= column < start + packed.size {
+    packed[column - start] + short_drop(@ball, @beyond(), column - row)
+  } else {
+    u16.max_value()
+  }
+}
+
+// This is the least of a row's sums in these columns, if there are any.
+spec fn Run.has_tried(
+  self,
+  packed: [u16],
+  start: Int,
+  row: Int,
+  from: Int,
+  end: Int,
+  least: Int,
+) -> Bool {
+  opaque
+
+  (every column in from..end { least <= @short_sum(packed, start, row, column) })
+    and (least == u16.max_value()
+      or any column in from..end { least == @short_sum(packed, start, row, column) })
+}
+
+spec fn Run.have_tried(
+  self,
+  packed: [u16],
+  start: Int,
+  row: Int,
+  from: Int,
+  end: Int,
+  least: [u16; lanes],
+) -> Bool {
+  every k in 0..block {
+    @has_tried(packed, start, row + k, from, end, min(least[2 * k], least[2 * k + 1]))
+  }
+}
+
+proof fn nothing_tried(
+  run: Run,
+  packed: [u16],
+  start: Int,
+  row: Int,
+  from: Int,
+  least: [u16; lanes],
+) {
+  require every k in 0..lanes { least[k] == u16.max_value() }
+  claim run.have_tried(packed, start, row, from, from, least)
+
+  prove every k in 0..block {
+    run.has_tried(packed, start, row + k, from, from, u16.max_value())
+  } by {
+    unfold run.has_tried(packed, start, row + k, from, from, u16.max_value())
+  }
+}
+
+proof fn pair_at(pairs: [u32], ball: Ball, beyond: Int, offset: Int) {
+  require is_paired(pairs, ball, beyond), -block <= offset <= 2 * ball.radius + 2 * block
+  claim half_of(from_last_rim(pairs, offset), 0) == short_drop(ball, beyond, offset)
+  claim half_of(from_last_rim(pairs, offset), 1) == short_drop(ball, beyond, offset + 1)
+
+  prove drop_along(ball, 2 * ball.radius - offset) == drop_along(ball, offset)
+  prove drop_along(ball, 2 * ball.radius - offset - 1) == drop_along(ball, offset + 1)
+}
+
+// One row's two lanes, in a tile whose sums are right.
+proof fn try_row(
+  run: Run,
+  packed: [u16],
+  start: Int,
+  row: Int,
+  from: Int,
+  column: Int,
+  window: [u16],
+  tile: [[u32; block]; tile_vectors],
+  k: Int,
+  before: Int,
+  even: u16,
+  odd: u16,
+) {
+  spec least = min(before, min(even, odd))
+
+  require from <= column, run.has_tried(packed, start, row, from, column, before)
+  require is_least_in_tile(window, tile, 2 * k, tile_vectors, even),
+    is_least_in_tile(window, tile, 2 * k + 1, tile_vectors, odd)
+  require every c in 0..tile_vectors {
+    sum_in_tile(window, tile, c, 2 * k) == run.short_sum(packed, start, row, column + 2 * c)
+  }
+
+  require every c in 0..tile_vectors {
+    sum_in_tile(window, tile, c, 2 * k + 1) == run.short_sum(packed, start, row, column + 2 * c + 1)
+  }
+
+  claim run.has_tried(packed, start, row, from, column + tile_width, least)
+
+  prove every j in column..column + tile_width {
+    min(even, odd) <= run.short_sum(packed, start, row, j)
+  } by {
+    c = (j - column) / 2
+    prove even <= sum_in_tile(window, tile, c, 2 * k)
+      and odd <= sum_in_tile(window, tile, c, 2 * k + 1)
+    cases (j - column) % 2 == 0
+  }
+
+  prove any j in column..column + tile_width { even == run.short_sum(packed, start, row, j) }
+  prove any j in column..column + tile_width { odd == run.short_sum(packed, start, row, j) }
+  unfold run.has_tried(packed, start, row, from, column, before)
+  unfold run.has_tried(packed, start, row, from, column + tile_width, least)
+}
+
+proof fn try_tile(
+  run: Run,
+  packed: [u16],
+  start: Int,
+  pairs: [u32],
+  row: Int,
+  from: Int,
+  column: Int,
+  window: [u16],
+  tile: [[u32; block]; tile_vectors],
+  before: [u16; lanes],
+  sums: [u16; lanes],
+  after: [u16; lanes],
+) {
+  require run.has_room(packed), is_paired(pairs, run.ball, run.beyond())
+  require start <= from <= column,
+    column + tile_width <= start + packed.size,
+    0 <= column - row <= 2 * run.ball.radius + block
+  require window.size == tile_width,
+    every i in 0..tile_width { window[i] == packed[column - start + i] }
+  require every c in 0..tile_vectors {
+    every k in 0..block { tile[c][k] == from_last_rim(pairs, column - row + 2 * c - k) }
+  }
+
+  require run.have_tried(packed, start, row, from, column, before)
+  require every k in 0..lanes {
+    is_least_in_tile(window, tile, k, tile_vectors, sums[k]) and after[k] == min(before[k], sums[k])
+  }
+
+  claim run.have_tried(packed, start, row, from, column + tile_width, after)
+
+  prove every k in 0..block {
+    run.has_tried(
+      packed,
+      start,
+      row + k,
+      from,
+      column + tile_width,
+      min(after[2 * k], after[2 * k + 1]),
+    )
+  } by {
+    prove every c in 0..tile_vectors {
+      sum_in_tile(window, tile, c, 2 * k) == run.short_sum(packed, start, row + k, column + 2 * c)
+    } by {
+      pair_at(pairs, run.ball, run.beyond(), column - row + 2 * c - k)
+      unfold sum_in_tile(window, tile, c, 2 * k)
+    }
+
+    prove every c in 0..tile_vectors {
+      sum_in_tile(window, tile, c, 2 * k + 1)
+        == run.short_sum(packed, start, row + k, column + 2 * c + 1)
+    } by {
+      pair_at(pairs, run.ball, run.beyond(), column - row + 2 * c - k)
+      unfold sum_in_tile(window, tile, c, 2 * k + 1)
+    }
+
+    try_row(
+      run,
+      packed,
+      start,
+      row + k,
+      from,
+      column,
+      window,
+      tile,
+      k,
+      min(before[2 * k], before[2 * k + 1]),
+      sums[2 * k],
+      sums[2 * k + 1],
+    )
+  }
+}
+
+proof fn short_sum_is_sum(
+  run: Run,
+  levels: [u32],
+  packed: [u16],
+  start: Int,
+  row: Int,
+  column: Int,
+) {
+  spec short = run.short_sum(packed, start, row, column)
+
+  require run.has_room(packed), run.is_packed(levels, packed, start)
+  require start <= column < start + packed.size, row <= column <= row + 2 * run.ball.radius
+
+  claim 0 <= short < run.beyond() and block + column < levels.size
+  claim sum_at(levels, run.singles, row, column) == (short + run.base) * run.scale.unit()
+
+  unfold run.is_packed(levels, packed, start)
+  prove levels[block + start + (column - start)]
+    == (packed[column - start] + run.base) * run.scale.unit()
+  tiles.whole_drop_at(run.singles, run.ball, run.scale, column - row)
+}
+
+proof fn finish_row(
+  run: Run,
+  levels: [u32],
+  packed: [u16],
+  start: Int,
+  ceiling: u32,
+  row: Int,
+  from: Int,
+  first: Int,
+  last: Int,
+  end: Int,
+  least: u32,
+) {
+  spec top = run.ceiling() - ceiling.minus(least.shifted_up(run.scale.shift()))
+
+  require run.has_room(packed), run.is_packed(levels, packed, start)
+  require ceiling == run.ceiling() - run.base * run.scale.unit()
+  require run.has_tried(packed, start, row, from, end, least),
+    start <= from <= first,
+    last < end <= start + packed.size
+
+  claim is_eroded(levels, run.singles, run.ceiling(), row, first, last, top)
+
+  unit = run.scale.unit()
+  unfold run.has_tried(packed, start, row, from, end, least)
+  prove every column in max(first, row)..min(last, row + 2 * run.ball.radius) + 1 {
+    sum = sum_at(levels, run.singles, row, column)
+    if sum <= run.ceiling() { top <= sum and is_sum(levels, run.singles, row, top) }
+  } by {
+    short_sum_is_sum(run, levels, packed, start, row, column)
+    mul_monotonic(least, run.short_sum(packed, start, row, column), unit)
+    if sum_at(levels, run.singles, row, column) <= run.ceiling() {
+      shifts_up(least, run.scale.shift())
+      prove top == (least + run.base) * unit
+      prove every other in from..end {
+        if least == run.short_sum(packed, start, row, other) {
+          is_sum(levels, run.singles, row, top)
+        }
+      } by {
+        short_sum_is_sum(run, levels, packed, start, row, other)
+      }
+    }
+  }
+
+  unfold is_eroded(levels, run.singles, run.ceiling(), row, first, last, top)
+}
+
+proof fn finish_block(
+  run: Run,
+  levels: [u32],
+  before: [u32],
+  after: [u32],
+  offsets: [u32],
+  packed: [u16],
+  start: Int,
+  ceiling: u32,
+  b: Int,
+  end: Int,
+  least: [u16; lanes],
+) {
+  require run.has_room(packed), run.is_packed(levels, packed, start)
+  require ceiling == run.ceiling() - run.base * run.scale.unit()
+  require b >= 0,
+    start <= even_column(offsets, b),
+    last_column(offsets, 0, b) < end <= start + packed.size
+  require run.have_tried(packed, start, block * b, even_column(offsets, b), end, least)
+  require is_laid(levels, before, run.singles, offsets, 0, run.ceiling(), b)
+  require after.size == before.size, block * (b + 1) <= after.size
+  require every row in 0..block * b { after[row] == before[row] }
+  require every k in 0..block {
+    after[block * b + k]
+      == ceiling.minus(u32(min(least[2 * k], least[2 * k + 1])).shifted_up(run.scale.shift()))
+  }
+
+  claim is_laid(levels, after, run.singles, offsets, 0, run.ceiling(), b + 1)
+
+  (first, last) = (first_column(offsets, b), last_column(offsets, 0, b))
+  prove every row in block * b..block * (b + 1) {
+    is_eroded(levels, run.singles, run.ceiling(), row, first, last, run.ceiling() - after[row])
+  } by {
+    k = row - block * b
+    counts = u32(min(least[2 * k], least[2 * k + 1]))
+    prove run.has_tried(packed, start, block * b + k, even_column(offsets, b), end, counts)
+    prove after[block * b + k] == ceiling.minus(counts.shifted_up(run.scale.shift()))
+    finish_row(
+      run,
+      levels,
+      packed,
+      start,
+      ceiling,
+      row,
+      even_column(offsets, b),
+      first,
+      last,
+      end,
+      counts,
+    )
+  }
+}
