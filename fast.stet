@@ -3,10 +3,15 @@
 import ./ball { Ball }
 import ./cleaned { Cleaned }
 import ./levels { extremes }
+import ./model { is_split }
 import ./staircase
 import ./sweep
 
 pub fn clean(spectrum: [i32], ball: Ball) -> Cleaned {
+  claim never panics
+  claim terminates
+  claim is_split(spectrum, ball, result)
+
   if spectrum.is_empty() { return Cleaned { baseline: [], peaks: [] } }
 
   (lowest, highest) = extremes(spectrum)

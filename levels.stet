@@ -6,6 +6,8 @@ import ./contacts { block }
 import ./lane { Lane, Shift, shifts_down, shifts_up }
 import ./outline { FractionBits, has_room, tag_bits }
 
+part proofs/levels
+
 // A level is a reading less `lowest`, shifted up to make room for a fraction and a tag. `ceiling`
 // is in counts, and no level is above it.
 pub data Scale { lowest: i32, ceiling: Size, bits: FractionBits }
@@ -27,14 +29,21 @@ pub spec fn Scale.unit(self) -> Int {
   1 << @shift()
 }
 
+// A level's whole counts.
+pub spec fn Scale.counts(self, level: Int) -> Int {
+  opaque
+
+  level / @unit()
+}
+
 // A level is a whole number of counts, up to the ceiling.
 pub spec fn Scale.is_level(self, level: Int) -> Bool {
   opaque
 
   claim if result { 0 <= level <= @ceiling * @unit() }
 
-  level == level / @unit() * @unit()
-    and 0 <= level / @unit() <= @ceiling
+  level == @counts(level) * @unit()
+    and 0 <= @counts(level) <= @ceiling
     and 0 <= level <= @ceiling * @unit()
 }
 
@@ -52,9 +61,17 @@ pub fn Scale.top_level<T: Lane + Number>(self) -> T {
 }
 
 // The difference between two readings is a u32, even if it isn't an i32.
-inline fn Scale.counts_of(self, reading: i32) -> u32 { u32.wrap(reading -% @lowest) }
+inline fn Scale.counts_of(self, reading: i32) -> u32 {
+  claim reading < @lowest or result == reading - @lowest
 
-inline fn Scale.reading_of(self, counts: u32) -> i32 { @lowest +% i32.wrap(counts) }
+  u32.wrap(reading -% @lowest)
+}
+
+inline fn Scale.reading_of(self, counts: u32) -> i32 {
+  claim @lowest + counts > i32.max_value() or result == @lowest + counts
+
+  @lowest +% i32.wrap(counts)
+}
 
 // Every reading is from `lowest` to `lowest + span`.
 pub spec fn is_within(spectrum: [i32], lowest: Int, span: Int) -> Bool {
@@ -86,6 +103,30 @@ pub simd fn extremes(spectrum: [i32]) -> (i32, i32) {
   (lowest, highest)
 }
 
+// The counts above the lowest reading at a wavelength, which may be beyond either end.
+pub spec fn padded_counts(spectrum: [i32], ball: Ball, lowest: Int, at: Int) -> Int {
+  if spectrum.size == 0 { return 0 }
+  nearest = at.clamp(0, spectrum.size - 1)
+  spectrum[nearest] - lowest + if nearest == at { 0 } else { ball.height }
+}
+
+// The ceiling is twice the ball's height above the highest reading.
+pub spec fn Scale.holds<T: Lane + Number>(self, spectrum: [i32], ball: Ball) -> Bool {
+  spectrum.size > 0 and @suits<T>(ball) and is_within(spectrum, @lowest, @ceiling - 2 * ball.height)
+}
+
+pub spec fn is_padded<T: Lane + Number>(
+  levels: [T],
+  spectrum: [i32],
+  ball: Ball,
+  scale: Scale,
+  start: Int,
+) -> Bool {
+  every at in 0..levels.size {
+    levels[at].value() == padded_counts(spectrum, ball, scale.lowest, at - start) * scale.unit()
+  }
+}
+
 // Returns `size` levels, with the readings from `start` on and padding around them. A ball that
 // covers any padding also covers the reading at that end, so padding that's the ball's height above
 // that reading is never in its way.
@@ -97,19 +138,41 @@ pub simd fn padded<T: Lane + Number>(
   size: Size,
 ) -> List<T> {
   require not spectrum.is_empty(), start + spectrum.size <= size
+  proved require scale.holds<T>(spectrum, ball)
+  claim never panics
+  claim result.size == size and is_padded(result, spectrum, ball, scale, start)
+
+  prove every at in 0..spectrum.size {
+    level_of<T>(spectrum[at], scale).value() == (spectrum[at] - scale.lowest) * scale.unit()
+      and level_of<T>(spectrum[at], scale)
+          .plus(T.from_counts(ball.height).shifted_up(scale.shift()))
+          .value()
+        == (spectrum[at] - scale.lowest + ball.height) * scale.unit()
+  } by {
+    reading_fits<T>(spectrum, ball, scale, at)
+  }
 
   height = T.from_counts(ball.height).shifted_up(scale.shift())
   var levels = List<T>()
   levels.reserve_exact(size)
   levels.grow_by(start, level_of<T>(spectrum[0], scale).plus(height))
   for b in 0..spectrum.size / block {
+    invariant levels.size == start + block * b and is_padded(levels, spectrum, ball, scale, start)
+
     var row = [height; block]
-    for k in 0..block { row[k] = level_of<T>(spectrum[block * b + k], scale) }
+    for k in 0..block {
+      invariant every i in 0..k { row[i] == level_of<T>(spectrum[block * b + i], scale) }
+
+      row[k] = level_of<T>(spectrum[block * b + k], scale)
+    }
+
     levels.extend(row)
   }
 
-  for reading in spectrum[spectrum.size.round_down(block)..] {
-    levels.push(level_of<T>(reading, scale))
+  for at in spectrum.size.round_down(block)..spectrum.size {
+    invariant levels.size == start + at and is_padded(levels, spectrum, ball, scale, start)
+
+    levels.push(level_of<T>(spectrum[at], scale))
   }
 
   levels.grow_to(size, level_of<T>(spectrum[spectrum.size - 1], scale).plus(height))
@@ -120,28 +183,75 @@ inline fn level_of<T: Lane + Owned>(reading: i32, scale: Scale) -> T {
   T.from_counts(scale.counts_of(reading)).shifted_up(scale.shift())
 }
 
-// Splits the readings at the ball's surface. The subtractions that make the peaks keep their
-// guards, so a baseline above a reading would panic and not be returned.
+inline fn counts_in<T: Lane + Number>(level: T, scale: Scale) -> u32 {
+  level.shifted_down(scale.shift()).counts()
+}
+
+// The baseline and the peak at a wavelength, for a surface that's at this level.
+pub spec fn Scale.is_split_at(self, reading: Int, level: Int, baseline: Int, peak: Int) -> Bool {
+  baseline == @lowest + @counts(level) and baseline + peak == reading
+}
+
+// Splits the readings at the ball's surface.
 pub simd fn split<T: Lane + Number>(spectrum: [i32], surface: [T], scale: Scale) -> Cleaned {
   require surface.size == spectrum.size
+  proved require has_room<T>(scale.ceiling, scale.shift()), scale.are_levels(surface)
+  proved require every at in 0..spectrum.size {
+    scale.lowest + scale.counts(surface[at].value()) <= spectrum[at]
+  }
+
+  claim never panics
+  claim result.baseline.size == spectrum.size and result.peaks.size == spectrum.size
+  claim every at in 0..spectrum.size {
+    scale.is_split_at(spectrum[at], surface[at].value(), result.baseline[at], result.peaks[at])
+  }
+
+  prove every at in 0..spectrum.size {
+    counts_in(surface[at], scale) == scale.counts(surface[at].value())
+  } by {
+    level_has_counts(surface[at], spectrum[at], scale)
+  }
 
   var baseline = List<i32>(), peaks = List<u32>()
   baseline.reserve_exact(spectrum.size)
   peaks.reserve_exact(spectrum.size)
   for b in 0..spectrum.size / block {
-    var glow = [u32(0); block], low = [i32(0); block], high = [u32(0); block]
-    for k in 0..block {
-      glow[k] = surface[block * b + k].shifted_down(scale.shift()).counts()
+    invariant baseline.size == block * b and peaks.size == block * b
+    invariant every at in 0..block * b {
+      scale.is_split_at(spectrum[at], surface[at].value(), baseline[at], peaks[at])
     }
 
-    for k in 0..block { low[k] = scale.reading_of(glow[k]) }
-    for k in 0..block { high[k] = scale.counts_of(spectrum[block * b + k]) - glow[k] }
+    var glow = [u32(0); block], low = [i32(0); block], high = [u32(0); block]
+    for k in 0..block {
+      invariant every i in 0..k { glow[i] == scale.counts(surface[block * b + i].value()) }
+
+      glow[k] = counts_in(surface[block * b + k], scale)
+    }
+
+    prove every k in 0..block { scale.lowest + glow[k] <= spectrum[block * b + k] }
+    for k in 0..block {
+      invariant every i in 0..k { low[i] == scale.lowest + glow[i] }
+
+      low[k] = scale.reading_of(glow[k])
+    }
+
+    for k in 0..block {
+      invariant every i in 0..k { low[i] + high[i] == spectrum[block * b + i] }
+
+      high[k] = scale.counts_of(spectrum[block * b + k]) - glow[k]
+    }
+
     baseline.extend(low)
     peaks.extend(high)
   }
 
   for at in spectrum.size.round_down(block)..spectrum.size {
-    glow = surface[at].shifted_down(scale.shift()).counts()
+    invariant baseline.size == at and peaks.size == at
+    invariant every i in 0..at {
+      scale.is_split_at(spectrum[i], surface[i].value(), baseline[i], peaks[i])
+    }
+
+    glow = counts_in(surface[at], scale)
     baseline.push(scale.reading_of(glow))
     peaks.push(scale.counts_of(spectrum[at]) - glow)
   }

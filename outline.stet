@@ -51,7 +51,8 @@ pub fn sharp_bits(ball: Ball) -> FractionBits {
 // of fraction. A flat ball has nothing to round.
 pub fn margin(ball: Ball, bits: FractionBits) -> Size {
   claim never panics
-  claim result <= 1 << 33 and (bits == 0 or result <= 1 << 32)
+  claim bits < 20 or result <= 1 << 13
+  claim bits < sharp_bits(ball) or result == 0
 
   if ball.height == 0 or ball.radius == 0 { return 0 }
   (sharp_height(ball).ceil_div(ball.height) - 1) >> bits

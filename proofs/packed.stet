@@ -189,8 +189,8 @@ proof fn packing_is_exact(run: Run, levels: [u32], packed: [u16], start: Int) {
   } by {
     level = levels[block + start + at]
     unfold run.scale.is_level(level)
-    shifts_down(level, run.scale.shift(), level / unit)
-    prove packed[at] + run.base == level / unit
+    shifts_down(level, run.scale.shift(), run.scale.counts(level))
+    prove packed[at] + run.base == run.scale.counts(level)
   }
 
   unfold run.is_packed(levels, packed, start)

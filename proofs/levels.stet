@@ -1,0 +1,51 @@
+// Why readings and levels convert exactly.
+
+part of levels
+
+pub proof fn counts_make_level(scale: Scale, counts: Int) {
+  spec level = counts * scale.unit()
+
+  require 0 <= counts <= scale.ceiling
+
+  claim scale.is_level(level) and scale.counts(level) == counts
+
+  mul_nonnegative(counts, scale.unit())
+  mul_monotonic(counts, scale.ceiling, scale.unit())
+  unfold scale.counts(level)
+  unfold scale.is_level(level)
+}
+
+pub proof fn level_is_counts(scale: Scale, level: Int) {
+  require scale.is_level(level)
+  claim level == scale.counts(level) * scale.unit() and 0 <= scale.counts(level) <= scale.ceiling
+
+  unfold scale.is_level(level)
+}
+
+proof fn reading_fits<T: Lane + Number>(spectrum: [i32], ball: Ball, scale: Scale, at: Int) {
+  spec counts = spectrum[at] - scale.lowest
+
+  require scale.holds<T>(spectrum, ball), 0 <= at < spectrum.size
+
+  claim level_of<T>(spectrum[at], scale).value() == counts * scale.unit()
+  claim level_of<T>(spectrum[at], scale)
+      .plus(T.from_counts(ball.height).shifted_up(scale.shift()))
+      .value()
+    == (counts + ball.height) * scale.unit()
+
+  mul_monotonic(1, scale.unit(), scale.ceiling)
+  counts_make_level(scale, counts)
+  counts_make_level(scale, ball.height)
+  counts_make_level(scale, counts + ball.height)
+  shifts_up(T.from_counts(scale.counts_of(spectrum[at])), scale.shift())
+  shifts_up(T.from_counts(ball.height), scale.shift())
+}
+
+proof fn level_has_counts<T: Lane + Number>(level: T, reading: i32, scale: Scale) {
+  require has_room<T>(scale.ceiling, scale.shift()), scale.is_level(level.value())
+  require scale.lowest + scale.counts(level.value()) <= reading
+  claim counts_in(level, scale) == scale.counts(level.value())
+
+  level_is_counts(scale, level.value())
+  shifts_down(level, scale.shift(), scale.counts(level.value()))
+}
