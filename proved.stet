@@ -1,7 +1,7 @@
-// Rules that compare two calls.
+// Rules that compare two calls, and the harms of a false peak or a lost one.
 
-import ./ball { Ball }
-import ./plain
+import ./model { drop_at, fits, reaches }
+import ./rollingball { Ball, clean, clean_plain }
 
 spec fn has_glow(glowing: [i32], spectrum: [i32], glow: Int) -> Bool {
   glowing.size == spectrum.size
@@ -15,5 +15,63 @@ pub proof fn constant_glow_leaves_peaks_unchanged(
   ball: Ball,
 ) {
   require has_glow(glowing, spectrum, glow)
-  claim plain.clean(glowing, ball).peaks == plain.clean(spectrum, ball).peaks
+  claim clean(glowing, ball).peaks == clean(spectrum, ball).peaks
+  claim clean_plain(glowing, ball).peaks == clean_plain(spectrum, ball).peaks
+}
+
+// The claims below are in terms of readings and peaks alone, so they would catch a mistake in the
+// model.
+
+pub proof fn straight_glow_has_no_peaks(spectrum: [i32], first: Int, slope: Int, ball: Ball) {
+  require every at in 0..spectrum.size { spectrum[at] == first + slope * at }
+  claim every at in 0..spectrum.size { clean(spectrum, ball).peaks[at] == 0 } by {
+    touch = touch_on_slope(ball, slope, ball.radius)
+    center = at - touch
+    prove every other in 0..spectrum.size {
+      if (other - center).abs() <= ball.radius {
+        spectrum[at] + drop_at(ball, center, at) - drop_at(ball, center, other) <= spectrum[other]
+      }
+    } by {
+      prove on_slope(ball, slope, touch) <= on_slope(ball, slope, other - center)
+    }
+
+    prove fits(spectrum, ball, center, spectrum[at] + drop_at(ball, center, at))
+    prove reaches(spectrum, ball, at, spectrum[at])
+  }
+}
+
+spec fn on_slope(ball: Ball, slope: Int, distance: Int) -> Int {
+  slope * distance + drop_at(ball, 0, distance)
+}
+
+// Where the ball touches a slope, of the distances from its first rim up to `last`.
+spec fn touch_on_slope(ball: Ball, slope: Int, last: Int) -> Int {
+  require last >= -ball.radius
+  decreases last + ball.radius
+  claim -ball.radius <= result <= last
+  claim every distance in -ball.radius..last + 1 {
+    on_slope(ball, slope, result) <= on_slope(ball, slope, distance)
+  }
+
+  if last == -ball.radius { return last }
+  best = touch_on_slope(ball, slope, last - 1)
+  if on_slope(ball, slope, last) < on_slope(ball, slope, best) { last } else { best }
+}
+
+pub proof fn ball_with_no_radius_leaves_no_peaks(spectrum: [i32], ball: Ball) {
+  require ball.radius == 0
+  claim every at in 0..spectrum.size { clean(spectrum, ball).peaks[at] == 0 } by {
+    prove fits(spectrum, ball, at, spectrum[at] + drop_at(ball, at, at))
+    prove reaches(spectrum, ball, at, spectrum[at])
+  }
+}
+
+// Take a line that's narrower than the ball, between two readings that are no brighter than
+// `floor`. The ball can't poke more than its height into it, so the rest is left as a peak.
+pub proof fn narrow_line_is_kept(spectrum: [i32], ball: Ball, left: Size, right: Size, floor: Int) {
+  require right < spectrum.size, right - left <= 2 * ball.radius + 1
+  require left < right, spectrum[left] <= floor, spectrum[right] <= floor
+  claim every at in left + 1..right {
+    clean(spectrum, ball).peaks[at] >= spectrum[at] - floor - ball.height
+  }
 }

@@ -5,7 +5,7 @@ pub module
 import ./ball as shape
 import ./cleaned
 import ./fast
-import ./model { is_baseline }
+import ./model { is_baseline, only_one_split }
 import ./plain
 
 pub type Ball = shape.Ball
@@ -15,9 +15,17 @@ pub type Cleaned = cleaned.Cleaned
 // peaks above it. The baseline is the highest that the ball's surface gets as it rolls beneath the
 // readings, in from beyond one end and out past the other.
 pub fn clean(spectrum: [i32], ball: Ball) -> Cleaned {
-  tested claim same as plain.clean
+  claim same as clean_plain
+  claim never panics
+  claim terminates
+  claim result.baseline.size == spectrum.size and result.peaks.size == spectrum.size
+  claim every at in 0..spectrum.size { result.baseline[at] <= spectrum[at] }
+  claim every at in 0..spectrum.size { result.baseline[at] + result.peaks[at] == spectrum[at] }
+  claim every at in 0..spectrum.size { is_baseline(spectrum, ball, at, result.baseline[at]) }
 
-  fast.clean(spectrum, ball)
+  split = fast.clean(spectrum, ball)
+  proof only_one_split(spectrum, ball, split, clean_plain(spectrum, ball))
+  split
 }
 
 // Gives the same result as `clean`, one wavelength at a time. It's much slower, and is here so that
