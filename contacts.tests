@@ -4,11 +4,19 @@ import ./outline
 
 // Expects each contact to be its row's least entry, by looking at them all.
 fn expect_contacts<T: Lane + Number>(ball: Ball, rows: Size, counts_at: fn(Size) -> Int) {
-  bits = outline.sharp_bits(ball)
+  expect_contacts_with<T>(outline.sharp_bits(ball), ball, rows, counts_at)
+}
+
+fn expect_contacts_with<T: Lane + Number>(
+  bits: outline.FractionBits,
+  ball: Ball,
+  rows: Size,
+  counts_at: fn(Size) -> Int,
+) {
   columns = rows.round_up(group) + columns_after
   levels = List.filled_by(columns, at => T.from_int(counts_at(at) << (bits + outline.tag_bits)))
   table = outline.tagged_drops<T>(ball, bits)
-  band = Band { diameter: 2 * u32(ball.radius), margin: 0, columns }
+  band = Band { diameter: 2 * u32(ball.radius), margin: u32(outline.margin(ball, bits)), columns }
   var offsets = List.filled(count_for(rows), u32(0))
   find(levels, table, band, edit offsets)
 
@@ -67,4 +75,22 @@ test "the true contact is within the overlap of one that was found with too few 
 
   (rough, overlap) = contacts_with[1]
   for b, offset in contacts_with[0].0 { expect rough[b] <= offset <= rough[b] + overlap }
+}
+
+// With no fraction, a shallow ball is a few wide steps, and its contacts move back and forth on
+// them. So the search has to look beyond both of the contacts that it starts from.
+test "a contact is the least entry of its row, with too few bits too" {
+  ball = Ball(radius: 300, height: each(u32(2), 5))
+  (run, rise) = each((70, 1), (70, -1), (200, 1), (200, -1))
+  expect_contacts_with<u32>(0, ball, 640, at => 20 + rise * at / run)
+}
+
+// The last row of a batch looks for its contact near the row before's, which is at the far rim. The
+// first column there with the right tag is past the rim, and past the end of the levels.
+test "a guess at a contact that is beyond the last column" {
+  expect_contacts<u32>(Ball(radius: 520, height: 3000), 2688, at => match at {
+    2576 => 4000
+    2676 => 0
+    else => 8000
+  })
 }

@@ -182,3 +182,16 @@ test "shallow balls on long ramps, beside one very bright reading" {
   spectrum[899] = 1 << 16
   expect_same_as_plain(spectrum, Ball(radius: 200, height: each(u32(50), 90)))
 }
+
+// Here those contacts would be outside their run's columns, if a flat ball were eroded in 16 bits.
+test "a flat ball on a level glow that's long enough to pack" {
+  var spectrum = List.filled(each(512, 1100), i32(1))
+  spectrum[0] = 0
+  expect_same_as_plain(spectrum, Ball(radius: 200, height: 0))
+}
+
+// Beyond an end, the ball's rim rests on the padding, so its top is two heights above the readings.
+test "a wide ball that rises to the ceiling" {
+  spectrum = List.filled(600, i32(1))
+  expect_same_as_plain(spectrum, Ball(radius: 450, height: 100))
+}
