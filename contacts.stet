@@ -112,7 +112,7 @@ inline fn Band.last(self, row: Size, contact: Size) -> Size {
 }
 
 // Returns how many more columns a contact's true place could be in, after `allow_for_margin`.
-pub fn Band.overlap(self) -> u32 { min(2 * @margin, @diameter) }
+pub fn Band.overlap(self) -> u32 { u32(min(2 * Int(@margin), Int(@diameter))) }
 
 // A contact's offset, moved back by the margin, but with it and its overlap between the rims.
 pub spec fn Band.moved_back(self, offset: Int) -> Int {
@@ -120,7 +120,7 @@ pub spec fn Band.moved_back(self, offset: Int) -> Int {
 }
 
 pub fn Band.allow_for_margin(self, edit offsets: [u32]) {
-  proved require @margin < 1 << 31, every b in 0..offsets.size { offsets[b] <= @diameter }
+  proved require every b in 0..offsets.size { offsets[b] <= @diameter }
   claim never panics
   claim every b in 0..offsets.size { offsets[b] == @moved_back((old offsets)[b]) }
 

@@ -2,6 +2,8 @@
 
 pub module
 
+must not panic
+
 import ./ball as shape
 import ./cleaned
 import ./fast

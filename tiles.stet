@@ -446,6 +446,8 @@ pub spec fn is_tile(offsets: [u32], overlap: Int, step: Step, b: Int, offset: In
 }
 
 pub inline fn first_offset(offsets: [u32], b: Size, step: Step) -> Size {
+  proved require b < offsets.size
+
   Int(offsets[b]).round_down(step)
 }
 

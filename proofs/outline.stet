@@ -109,10 +109,11 @@ proof fn floats_are_near(radius: u16, tall: Int, distance: u16, root: F64, rise:
   prove F64(s) <= root * 68_719_476_736.0 <= F64(s + 1)
   root_is_near(radius - distance, u32(radius) + distance, s)
   prove root <= F64(radius) * 1.01
-  prove 0.0 <= rise <= 2e10
+  rise_is_bounded(radius, tall, root)
   q = ticks(rise)
   prove F64(q) <= rise * 65_536.0 <= F64(q + 1)
-  product_is_near(radius, tall, root, s, q)
+  product_is_below(radius, tall, root, s + 1, q)
+  product_is_above(radius, tall, root, s, q + 1)
   parts_are_near(radius, tall, distance, s, q)
 }
 
@@ -125,16 +126,31 @@ proof fn root_is_near(a: u16, b: u32, s: Int) {
   claim (s + 1) * (s + 1) + 12 * (s + 1) >= a * b * root_parts * root_parts
 }
 
-proof fn product_is_near(radius: u16, tall: Int, root: F64, s: Int, q: Int) {
+// Each of these is a lemma of its own to keep its search short. A program that relies on this
+// package's claims proves them again, and doesn't get proofs/found/.
+proof fn rise_is_bounded(radius: u16, tall: Int, root: F64) {
+  require radius > 0, 0 <= tall <= 1 << 34, 0.0 <= root <= 65_536.0, root <= F64(radius) * 1.01
+  claim 0.0 <= F64(tall) / F64(radius) * root <= 2e10
+}
+
+proof fn product_is_below(radius: u16, tall: Int, root: F64, s: Int, q: Int) {
   require radius > 0,
     0 <= tall <= 1 << 34,
     0.0 <= root <= 65_536.0,
-    0 <= s <= 1 << 52,
-    0 <= q <= 1 << 52
-  require F64(s) <= root * 68_719_476_736.0 <= F64(s + 1)
-  require F64(q) <= F64(tall) / F64(radius) * root * 65_536.0 <= F64(q + 1)
-  claim q * radius * (root_parts >> 16) <= tall * (s + 1) + 12 * tall
-  claim (q + 1) * radius * (root_parts >> 16) >= tall * s - 12 * tall
+    0 <= s <= 1 << 53,
+    0 <= q <= 1 << 53
+  require root * 68_719_476_736.0 <= F64(s), F64(q) <= F64(tall) / F64(radius) * root * 65_536.0
+  claim q * radius * (root_parts >> 16) <= tall * s + 12 * tall
+}
+
+proof fn product_is_above(radius: u16, tall: Int, root: F64, s: Int, q: Int) {
+  require radius > 0,
+    0 <= tall <= 1 << 34,
+    0.0 <= root <= 65_536.0,
+    0 <= s <= 1 << 53,
+    0 <= q <= 1 << 53
+  require F64(s) <= root * 68_719_476_736.0, F64(tall) / F64(radius) * root * 65_536.0 <= F64(q)
+  claim q * radius * (root_parts >> 16) >= tall * s - 12 * tall
 }
 
 proof fn parts_are_near(radius: Int, tall: Int, distance: Int, s: Int, q: Int) {

@@ -1,0 +1,27 @@
+#!/bin/sh
+# Adds this package to a new program, and proves a claim there that relies on `clean`'s. That proves
+# the package again, without proofs/found/, so it fails if a proof here needs a long search.
+# Run it from the project's top.
+set -e
+package=$PWD
+folder=$(mktemp -d)
+trap 'rm -rf "$folder"' EXIT
+cd "$folder"
+
+stet new . tool empty > /dev/null
+stet add "$package" rocks/rollingball > /dev/null
+cat > src/main.stet <<'END'
+import rocks/rollingball { Ball }
+
+fn put_together(spectrum: [i32], ball: Ball, at: Size) -> Int {
+  require at < spectrum.size
+  claim never panics
+  claim result == spectrum[at]
+
+  cleaned = rollingball.clean(spectrum, ball)
+  Int(cleaned.baseline[at]) + cleaned.peaks[at]
+}
+
+fn main() { Console.print("{put_together([1, 9, 3], Ball(radius: 3, height: 2), 1)}") }
+END
+stet prove
