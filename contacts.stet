@@ -164,8 +164,6 @@ simd fn search_whole_rows<T: Lane + Number>(
 
   groups = offsets.size / blocks_per_group
   for g in 0..groups {
-    invariant are_found(levels, table, band, offsets, 1, blocks_per_group * g)
-
     // The ball is narrower than the tags' period, so a tag is an offset.
     sums = least_of_rows(levels, table, band, group * g, block)
     edit found = offsets.chunk(g, blocks_per_group)
@@ -183,22 +181,9 @@ simd fn search_whole_rows<T: Lane + Number>(
         sums[b],
       )
     }
-
-    prove every b in blocks_per_group * g..blocks_per_group * (g + 1) {
-      is_contact(levels, table, band, block * b, offsets[b])
-    } by {
-      prove is_contact(
-        levels,
-        table,
-        band,
-        group * g + block * (b - blocks_per_group * g),
-        offsets[blocks_per_group * g + (b - blocks_per_group * g)],
-      )
-    }
   }
 
   row = group * groups
-  proof whole_row_has_contact(levels, table, band, row, end_of(row + band.diameter, row))
   offsets[blocks_per_group * groups] =
     search_row(levels, table, band, row, row, row + band.diameter)
 }
@@ -218,7 +203,6 @@ simd fn search_group_edges<T: Lane + Number>(
 
   var gap: Size = blocks_per_group
   while 8 * gap * block < band.diameter {
-    invariant is_gap(gap)
     decreases band.diameter - gap
 
     gap *= 2
@@ -258,45 +242,28 @@ inline fn search_from_rim_to_rim<T: Lane + Number>(
       and previous <= band.diameter
 
     proof mul_monotonic(n * batch + batch - 1, steps - 1, gap)
-    proof mul_nonnegative(n, gap)
     start = n * batch * gap
     sums = least_of_rows(levels, table, band, block * start, block * gap)
     for i in 0..batch {
       invariant are_found(levels, table, band, offsets, gap, start + gap * i)
         and previous <= band.diameter
 
-      proof mul_monotonic(i, batch - 1, gap)
       b = start + gap * i
-      prove has_sum(
-        levels,
-        table,
-        band,
-        block * start + block * gap * i,
-        block * start + block * gap * i,
-        band.columns,
-        sums[i],
-      )
       previous = offset_near(sums[i], levels, table, band, block * b, previous)
-      spec before = offsets
       offsets[b] = previous
-      proof found_next(levels, table, band, before, offsets, gap, n * batch + i)
     }
   }
 
   last_step = final.ceil_div(gap)
-  proof if batches * batch > last_step { batches_end_on_final(final, gap, steps, batches * batch) }
   for step in batches * batch..last_step + 1 {
     invariant are_found(levels, table, band, offsets, gap, step * gap)
     invariant step <= last_step or is_contact(levels, table, band, block * final, offsets[final])
 
-    proof mul_monotonic(step, last_step, gap)
     b = min(step * gap, final)
     row = block * b
     last = band.last(row, row + band.diameter)
     proof whole_row_has_contact(levels, table, band, row, end_of(last, row))
-    spec before = offsets
     offsets[b] = search_row(levels, table, band, row, row, last)
-    proof found_next(levels, table, band, before, offsets, gap, step)
   }
 }
 
@@ -321,7 +288,6 @@ inline fn search_half_way<T: Lane + Number>(
     invariant passes >= 0
       and before == passes * gap
       and are_edges_found(levels, table, band, offsets, gap)
-    invariant are_found(levels, table, band, offsets, half, before)
     decreases final - before
 
     (b, after) = (before + half, min(before + gap, final))
@@ -345,13 +311,9 @@ inline fn search_half_way<T: Lane + Number>(
     spec earlier = offsets
     offsets[b] = search_row(levels, table, band, row, first, last)
     proof found_next(levels, table, band, earlier, earlier, half, 2 * passes)
-    proof found_next(levels, table, band, earlier, offsets, half, 2 * passes + 1)
     before += gap
     spec passes += 1
   }
-
-  proof is_multiple(passes, gap)
-  proof found_next(levels, table, band, offsets, offsets, half, 2 * passes)
 }
 
 // Finds each group's other contacts, which all lie between its first and the next group's.
@@ -369,26 +331,9 @@ simd fn search_inside_groups<T: Lane + Number>(
 
   for g in 0..offsets.size / blocks_per_group {
     invariant are_found(levels, table, band, offsets, blocks_per_group, offsets.size)
-    invariant are_found(levels, table, band, offsets, 1, blocks_per_group * g + 1)
 
-    spec before = offsets
     edit found = offsets[blocks_per_group * g..=blocks_per_group * (g + 1)]
     search_group(levels, table, band, group * g, edit found)
-    prove every b in blocks_per_group * g..blocks_per_group * (g + 1) + 1 {
-      is_contact(levels, table, band, block * b, offsets[b])
-    } by {
-      prove is_contact(
-        levels,
-        table,
-        band,
-        group * g + block * (b - blocks_per_group * g),
-        offsets[blocks_per_group * g + (b - blocks_per_group * g)],
-      )
-    }
-
-    prove every b in 0..offsets.size {
-      blocks_per_group * g <= b <= blocks_per_group * (g + 1) or offsets[b] == before[b]
-    }
   }
 }
 
@@ -435,9 +380,6 @@ inline fn search_group<T: Lane + Number>(
   // A contact is the first column in the window that has its tag, unless the tags have repeated.
   for b in 0..blocks_per_group {
     invariant found[blocks_per_group] == next
-    invariant every i in 0..b {
-      found[i] == first_with_tag(sums[i], u32.wrap(start - row - block * i))
-    }
 
     found[b] = first_with_tag(sums[b], u32.wrap(start - row) -% u32(block * b))
   }
@@ -445,10 +387,8 @@ inline fn search_group<T: Lane + Number>(
   found[0] = known
   if block * vectors > tag_period {
     for b in 1..blocks_per_group {
-      invariant found[blocks_per_group] == next
       invariant every i in 0..b { is_contact(levels, table, band, row + block * i, found[i]) }
 
-      proof sum_is_in_wider(levels, table, band, row + block * b, start, end, sums[b])
       found[b] = offset_of(sums[b], levels, table, band, row + block * b, start)
     }
   } else {
@@ -498,12 +438,6 @@ inline fn least_of_group<T: Lane + Number>(
 
     spec before = least
     for b in 1..blocks_per_group {
-      invariant every i in 1..b {
-        are_least(levels, table, row + block * i, start, v + 1, least[i])
-      }
-
-      invariant every i in b..blocks_per_group { least[i] == before[i] }
-
       least[b] = with_sums(least[b], window, block * v, drops, block * v + behind - block * b)
       proof next_vector(levels, table, band, row + block * b, start, v, before[b], least[b])
     }
@@ -573,9 +507,6 @@ inline fn least_of_rows<T: Lane + Number>(
         are_least(levels, table, first_row + spacing * j, first_row + spacing * j, v + 1, least[j])
       }
 
-      invariant every j in i..batch { least[j] == before[j] }
-
-      proof mul_monotonic(i, batch - 1, spacing)
       least[i] = with_sums(least[i], window, block * v + spacing * i, drops, block * v)
       spec row = first_row + spacing * i
       proof next_vector(levels, table, band, row, row, v, before[i], least[i])
@@ -588,9 +519,7 @@ inline fn least_of_rows<T: Lane + Number>(
     has_sum(levels, table, band, row, row, band.columns, sums[i])
   } by {
     row = first_row + spacing * i
-    mul_monotonic(i, batch - 1, spacing)
     least_of_lanes(levels, table, row, row, vectors, least[i])
-    whole_row_has_contact(levels, table, band, row, row + block * vectors)
     least_is_contact(levels, table, band, row, row, row + block * vectors, sums[i])
     sum_is_in_wider(levels, table, band, row, row, row + block * vectors, sums[i])
   }
@@ -617,7 +546,6 @@ inline fn offset_near<T: Lane + Number>(
 
   guess = first_with_tag(sum, previous.saturating_sub(group))
   if guess <= band.diameter and levels[row + guess].plus(table[overhang + guess]) == sum {
-    proof same_sum_is_contact(levels, table, band, row, row, sum, guess)
     return guess
   }
 
@@ -658,7 +586,6 @@ inline fn search_row<T: Lane + Number>(
   proof {
     least_of_lanes(levels, table, row, start, vectors, least)
     least_is_contact(levels, table, band, row, start, start + block * vectors, sum)
-    sum_is_in_wider(levels, table, band, row, start, start + block * vectors, sum)
   }
 
   offset_of(sum, levels, table, band, row, start)
@@ -695,7 +622,6 @@ inline fn offset_of<T: Lane + Number>(
   spec contact = column_with(levels, table, band, row, start, band.columns, sum) - row
   proof contact_has_its_tag(levels, table, band, row, contact)
   var offset = start - row + (Int(sum.counts()) + row - start).floor_mod(tag_period)
-  proof sum_is_entry(levels, table, band, row, row + contact)
   while levels[row + offset].plus(table[overhang + offset]) != sum {
     invariant start - row <= offset <= contact and (contact - offset) % tag_period == 0
     decreases contact - offset
@@ -703,7 +629,6 @@ inline fn offset_of<T: Lane + Number>(
     offset += tag_period
   }
 
-  proof same_sum_is_contact(levels, table, band, row, start, sum, offset)
   u32(offset)
 }
 
@@ -717,10 +642,6 @@ inline fn least_of_each<T: Lane + Number>(vectors: [[T; block]; blocks_per_group
     least_of_pairs(least_of_pairs(vectors[4], vectors[5]), least_of_pairs(vectors[6], vectors[7]))
   both = least_of_pairs(front, back)
   least = least_of_pairs(both, both)
-  prove every i in 0..blocks_per_group { least[i] == least_in(vectors[i]) } by {
-    cases i
-    unfold least_in(vectors[i])
-  }
 
   least
 }

@@ -48,15 +48,10 @@ pub proof fn compare_with_rise(radius: Int, tall: Int, distance: Int, n: Int) {
     == (square(n * radius) <= squared_rise(radius, tall, distance))
 
   exact = squared_rise(radius, tall, distance)
-  squares_are_in_order(distance.abs(), radius)
-  mul_nonnegative(square(specks * tall), square(radius) - square(distance))
-  unfold exact_rise(radius, tall, distance)
   if n <= exact_rise(radius, tall, distance) {
     mul_monotonic(n, root(exact) / radius, radius)
-    squares_are_in_order(n * radius, root(exact))
   } else {
     mul_monotonic(root(exact) / radius + 1, n, radius)
-    squares_are_in_order(root(exact) + 1, n * radius)
   }
 }
 
@@ -65,17 +60,10 @@ proof fn rise_is_at_most_tall(radius: Int, tall: Int, distance: Int) {
   claim exact_rise(radius, tall, distance) <= specks * tall
 
   compare_with_rise(radius, tall, distance, specks * tall + 1)
-  mul_nonnegative(square(specks * tall), square(distance))
-  squares_are_in_order(specks * tall * radius + 1, (specks * tall + 1) * radius)
 }
 
 pub proof fn rise_is_symmetric(radius: Int, tall: Int, distance: Int) {
   claim exact_rise(radius, tall, distance) == exact_rise(radius, tall, distance.abs())
-
-  prove square(distance) == square(distance.abs())
-
-  unfold exact_rise(radius, tall, distance)
-  unfold exact_rise(radius, tall, distance.abs())
 }
 
 // The ball's whole counts are this ellipse, rounded. A count is `count` units.
@@ -88,7 +76,6 @@ pub proof fn rise_rounds_to(radius: Int, height: Int, count: Int, distance: Int,
 
   half = count * (specks / 2)
   coarse = square(2 * height) * (square(radius) - square(distance))
-  unfold is_rise(radius, height, distance, n)
   prove squared_rise(radius, height * count, distance) == coarse * square(half)
   mul_monotonic(coarse + 1, square((2 * n + 1) * radius), square(half))
   compare_with_rise(radius, height * count, distance, (2 * n + 1) * half)
@@ -114,10 +101,10 @@ proof fn slope_grows(radius: Int, tall: Int, distance: Int) {
   compare_with_rise(radius, tall, distance + 1, b)
   compare_with_rise(radius, tall, distance, c)
   rise_is_at_most_tall(radius, tall, distance - 1)
-  rise_is_at_most_tall(radius, tall, distance)
-  rise_is_at_most_tall(radius, tall, distance + 1)
   mul_nonnegative(square(a - b), square(radius))
   gap = (2 * c - a - b) * square(radius)
+
+  // A difference of squares turns the three comparisons into a bound on the second difference.
   prove gap * (2 * c + a + b) > 4 * square(specks * tall)
   factor_is_large(gap, 2 * c + a + b, specks * tall)
 }
@@ -125,11 +112,6 @@ proof fn slope_grows(radius: Int, tall: Int, distance: Int) {
 proof fn factor_is_large(a: Int, b: Int, n: Int) {
   require n > 0, 0 <= b <= 4 * n + 2, a * b > 4 * square(n)
   claim a >= n
-
-  if a < n {
-    mul_monotonic(a, n - 1, b)
-    mul_monotonic(b, 4 * n + 2, n - 1)
-  }
 }
 
 proof fn slope_grows_over(radius: Int, tall: Int, from: Int, to: Int) {
@@ -158,15 +140,7 @@ proof fn slope_grows_enough(radius: Int, tall: Int, margin: Int, from: Int, to: 
   require is_margin(radius, tall, margin), -radius <= from, from + margin < to < radius
   claim slope(radius, tall, to) - slope(radius, tall, from) >= enough
 
-  unfold is_margin(radius, tall, margin)
-  growth = slope(radius, tall, to) - slope(radius, tall, from) + 2 * (to - from)
   slope_grows_over(radius, tall, from, to)
-  mul_monotonic(margin + 1, to - from, tall)
-  prove 1000 * growth * square(radius) >= 1001 * specks * square(radius)
-  prove square(radius) > 0
-  if 1000 * growth < 1001 * specks {
-    mul_monotonic(1000 * growth + 1, 1001 * specks, square(radius))
-  }
 }
 
 // Rolling on by `steps` brings two places back along the ball, and favors the later one.

@@ -71,13 +71,3 @@ pub proof fn shifts_up<T: Lane + Number>(n: T, bits: Shift) {
   require 0 <= n.value(), n.value() * (1 << bits) <= T.highest().value()
   claim n.shifted_up(bits).value() == n.value() * (1 << bits)
 }
-
-pub proof fn shifts_down<T: Lane + Number>(n: T, bits: Shift, counts: Int) {
-  require 0 <= counts, n.value() == counts * (1 << bits), 1 << bits <= T.highest().value()
-  claim n.shifted_down(bits).value() == counts
-}
-
-pub proof fn masks<T: Lane + Number>(n: T) {
-  claim n.highest_if(0) == n
-  claim n.value() < 0 or n.highest_if(-1) == T.highest()
-}

@@ -3,7 +3,7 @@
 import ./ball { Ball }
 import ./cleaned { Cleaned }
 import ./contacts { block }
-import ./lane { Lane, Shift, shifts_down, shifts_up }
+import ./lane { Lane, Shift, shifts_up }
 import ./outline { FractionBits, has_room, tag_bits }
 
 part proofs/levels
@@ -55,8 +55,6 @@ pub fn Scale.top_level<T: Lane + Number>(self) -> T {
   proved require has_room<T>(@ceiling, @shift())
   claim result.value() == @ceiling * @unit() < T.out_of_reach().value()
 
-  proof mul_monotonic(1, @unit(), @ceiling)
-  proof shifts_up(T.from_int(@ceiling), @shift())
   T.from_int(@ceiling).shifted_up(@shift())
 }
 
@@ -160,11 +158,7 @@ pub simd fn padded<T: Lane + Number>(
     invariant levels.size == start + block * b and is_padded(levels, spectrum, ball, scale, start)
 
     var row = [height; block]
-    for k in 0..block {
-      invariant every i in 0..k { row[i] == level_of<T>(spectrum[block * b + i], scale) }
-
-      row[k] = level_of<T>(spectrum[block * b + k], scale)
-    }
+    for k in 0..block { row[k] = level_of<T>(spectrum[block * b + k], scale) }
 
     levels.extend(row)
   }
@@ -216,7 +210,6 @@ pub simd fn split<T: Lane + Number>(spectrum: [i32], surface: [T], scale: Scale)
   baseline.reserve_exact(spectrum.size)
   peaks.reserve_exact(spectrum.size)
   for b in 0..spectrum.size / block {
-    invariant baseline.size == block * b and peaks.size == block * b
     invariant every at in 0..block * b {
       scale.is_split_at(spectrum[at], surface[at].value(), baseline[at], peaks[at])
     }
@@ -228,18 +221,9 @@ pub simd fn split<T: Lane + Number>(spectrum: [i32], surface: [T], scale: Scale)
       glow[k] = counts_in(surface[block * b + k], scale)
     }
 
-    prove every k in 0..block { scale.lowest + glow[k] <= spectrum[block * b + k] }
-    for k in 0..block {
-      invariant every i in 0..k { low[i] == scale.lowest + glow[i] }
+    for k in 0..block { low[k] = scale.reading_of(glow[k]) }
 
-      low[k] = scale.reading_of(glow[k])
-    }
-
-    for k in 0..block {
-      invariant every i in 0..k { low[i] + high[i] == spectrum[block * b + i] }
-
-      high[k] = scale.counts_of(spectrum[block * b + k]) - glow[k]
-    }
+    for k in 0..block { high[k] = scale.counts_of(spectrum[block * b + k]) - glow[k] }
 
     baseline.extend(low)
     peaks.extend(high)

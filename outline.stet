@@ -4,9 +4,9 @@
 // touches a spectrum. So a lane holds a fixed-point number. From the top, it has whole counts, then
 // some bits of fraction, and then a tag that says which part of the ball a sum came from.
 
-import ./ball { Ball, is_rise, square }
-import ./ellipse { enough, exact_rise, is_margin, specks, squared_rise }
-import ./lane { Lane, Shift, shifts_down, shifts_up }
+import ./ball { Ball, square }
+import ./ellipse { enough, exact_rise, specks }
+import ./lane { Lane, Shift }
 
 part proofs/outline
 
@@ -98,8 +98,6 @@ pub simd fn tagged_drops<T: Lane + Number>(ball: Ball, bits: FractionBits) -> Li
   edit half = table[overhang + Int(ball.radius)..table.size - overhang]
   if bits == 0 {
     for distance, edit drop in half {
-      invariant every d in 0..distance { is_fine(ball, bits, d, half[d].value()) }
-
       drop = T.from_counts(ball.drops[distance])
       proof whole_drop_is_fine(ball, distance)
     }
@@ -114,9 +112,6 @@ pub simd fn tagged_drops<T: Lane + Number>(ball: Ball, bits: FractionBits) -> Li
 
   mirror(edit table)
   spec untagged = table
-  prove every offset in 0..2 * ball.radius + 1 {
-    is_fine(ball, bits, Int(offset - ball.radius).abs(), untagged[overhang + offset].value())
-  }
 
   edit inside = table[overhang..table.size - overhang]
   for offset, edit drop in inside {
@@ -124,10 +119,7 @@ pub simd fn tagged_drops<T: Lane + Number>(ball: Ball, bits: FractionBits) -> Li
       inside[o].value() == untagged[overhang + o].value() * tag_period + o % tag_period
     }
 
-    invariant every o in offset..inside.size { inside[o] == untagged[overhang + o] }
-
     proof fine_drop_fits<T>(ball, bits, (offset - ball.radius).abs(), drop.value())
-    proof shifts_up(drop, tag_bits)
     drop = drop.shifted_up(tag_bits).plus(T.from_counts(u32.wrap(offset) % tag_period))
   }
 
@@ -142,18 +134,12 @@ inline fn fine_drop<T: Lane + Number>(ball: Ball, bits: FractionBits, distance: 
   claim is_fine(ball, bits, distance, result.value())
 
   (tall, count) = (Int(ball.height).shifted_up(bits), 1 << bits)
-  proof shifts_up(Int(ball.height), bits)
   rise = float_rise(ball.radius, tall, distance)
   near = (F64(tall +% count / 2) - rise).to_int_clamped(0, 1 << 35)
   whole = Int(ball.drops[distance]).shifted_up(bits)
-  proof mul_monotonic(ball.drops[distance], ball.height, count)
-  proof shifts_up(Int(ball.drops[distance]), bits)
   proof whole_counts_are_exact(ball, bits, distance)
-  prove exact_drop(ball, bits, distance)
-    == (tall + count / 2) * specks - exact_rise(ball.radius, tall, distance)
   proof rounds_down(tall + count / 2, rise, exact_rise(ball.radius, tall, distance), near)
   drop = min(max(near, whole), whole +% count -% 1)
-  prove is_fine(ball, bits, distance, drop)
   proof fine_drop_fits<T>(ball, bits, distance, drop)
   T.from_int(drop)
 }
@@ -192,8 +178,6 @@ pub simd fn whole_drops<T: Lane + Number>(ball: Ball, shift: Shift) -> List<T> {
   for distance, edit drop in half {
     invariant every d in 0..distance { half[d].value() == ball.drops[d] * (1 << shift) }
 
-    proof mul_monotonic(ball.drops[distance], ball.height, 1 << shift)
-    proof shifts_up(T.from_counts(ball.drops[distance]), shift)
     drop = T.from_counts(ball.drops[distance]).shifted_up(shift)
   }
 

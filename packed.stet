@@ -7,12 +7,12 @@
 
 import ./ball { Ball }
 import ./contacts { block }
-import ./lane { Lane, Shift, shifts_down, shifts_up }
+import ./lane { Lane, Shift, shifts_up }
 import ./levels { Scale }
-import ./outline { drop_along, is_paired, is_whole, short_drop }
+import ./outline { is_paired, is_whole, short_drop }
 import ./tiles {
   Drops, first_column, from_last_rim, is_eroded, is_laid, is_same_from, is_staircase, is_sum,
-  is_tile, last_column, sum_at, tile_vectors,
+  last_column, sum_at, tile_vectors,
 }
 
 part proofs/packed
@@ -107,6 +107,7 @@ pub fn Packer.erode(edit self, edit levels: [u32], offsets: [u32]) {
   blocks = offsets.size - 1
   var b: Size = 0
   while b < blocks {
+    // A run only writes its own rows, so the next one reads the levels as they first were.
     invariant b <= blocks and (old self).has_eroded(old levels, levels, offsets, b)
     decreases blocks - b
 
@@ -136,7 +137,6 @@ fn Packer.erode_run(edit self, edit levels: [u32], offsets: [u32]) {
 
   (shift, ceiling) = (@scale.shift(), @scale.top_level<u32>())
   (first, last) = (Int(offsets[0]), block * (offsets.size - 1) + offsets[offsets.size - 1])
-  prove first <= last
   proof middle_is_below_ceiling(@scale, (levels[block + first] + levels[block + last]) / 2)
   middle = ((levels[block + first] + levels[block + last]) / 2).shifted_down(shift)
   base = if @scale.ceiling < @room { 0 } else { middle.saturating_sub(@room / 2) }
@@ -146,12 +146,10 @@ fn Packer.erode_run(edit self, edit levels: [u32], offsets: [u32]) {
   if pack(levels[block + start..][..packed.size], shift, base, edit packed) < @room {
     spec run = Run { ball: @ball, scale: @scale, singles: @singles.table, room: @room, base }
     proof packing_is_exact(run, levels, packed, start)
-    proof mul_monotonic(base, @scale.ceiling, @scale.unit())
     proof shifts_up(base, shift)
     lowered = ceiling - base.shifted_up(shift)
     erode_packed(edit levels, offsets, packed, start, @pairs, shift, lowered, proof_only(run))
   } else {
-    proof tiles.levels_can_add(levels, @singles.table, @ball, @scale)
     tiles.erode(edit levels, offsets, 0, @singles, ceiling)
   }
 }
@@ -182,13 +180,6 @@ simd fn pack(levels: [u32], shift: Shift, base: u32, edit packed: [u16]) -> u32 
     back = vector_above_base(levels, lanes * v + block, shift, base)
     most = greatest(most, front, back)
     store_narrowed(front, back, edit packed[lanes * v..lanes * (v + 1)])
-    prove every at in lanes * v..lanes * (v + 1) {
-      counts = above_base(levels[at], shift, base)
-      counts <= most[at % block] and packed[at] == u16.wrap(counts)
-    } by {
-      prove above_base(levels[at], shift, base)
-        == if at < lanes * v + block { front[at % block] } else { back[at % block] }
-    }
   }
 
   var highest = u32(0)
@@ -277,15 +268,11 @@ inline fn lay_tiles(
 
   var least = [u16.highest(); lanes]
   var b: Size = 0, offset = tiles.first_offset(offsets, 0, 2)
-  proof nothing_tried(run, packed, start, 0, offset, least)
   while b < offsets.size - 1 {
-    invariant is_tile(offsets, 0, 2, b, offset)
+    // The blocks before b are finished.
     invariant is_laid(old levels, levels, run.singles, offsets, 0, run.ceiling(), b)
-    invariant is_same_from(
-      old levels,
-      levels,
-      block * b + if b < offsets.size - 1 { block } else { 0 },
-    )
+
+    // Between them, a row's two lanes have tried each column before this tile.
     invariant run.have_tried(
       packed,
       start,
@@ -298,7 +285,6 @@ inline fn lay_tiles(
 
     (done, next) = tiles.after_tile(offsets, 0, 2, b, offset)
     row = block * b
-    proof tile_is_in_run(offsets, start, b, offset)
     column = row + offset - start
     spec before = levels
     spec tried = least
@@ -353,11 +339,7 @@ inline fn least_in_tile(window: [u16], tile: [[u32; block]; tile_vectors]) -> [u
   claim every k in 0..lanes { is_least_in_tile(window, tile, k, tile_vectors, result[k]) }
 
   var sums = added(window, tile, 0)
-  for c in 1..tile_vectors {
-    invariant every k in 0..lanes { is_least_in_tile(window, tile, k, c, sums[k]) }
-
-    sums = tiles.lesser(sums, added(window, tile, c))
-  }
+  for c in 1..tile_vectors { sums = tiles.lesser(sums, added(window, tile, c)) }
 
   sums
 }
@@ -369,15 +351,7 @@ inline fn added(window: [u16], tile: [[u32; block]; tile_vectors], c: Size) -> [
 
   drops = halves(tile[c])
   var sums = drops
-  for k in 0..lanes {
-    invariant every i in 0..k { sums[i] == window[2 * c + i % 2].plus(drops[i]) }
-
-    sums[k] = window[2 * c + k % 2].plus(drops[k])
-  }
-
-  prove every k in 0..lanes { sums[k] == sum_in_tile(window, tile, c, k) } by {
-    unfold sum_in_tile(window, tile, c, k)
-  }
+  for k in 0..lanes { sums[k] = window[2 * c + k % 2].plus(drops[k]) }
 
   sums
 }
@@ -394,12 +368,7 @@ inline fn halves(pairs: [u32; block]) -> [u16; lanes] {
   claim every k in 0..lanes { result[k] == half_of(pairs[k / 2], k % 2) }
 
   var vector = [u16(0); lanes]
-  for k in 0..lanes {
-    invariant every i in 0..k { vector[i] == half_of(pairs[i / 2], i % 2) }
-
-    vector[k] = u16.wrap(pairs[k / 2] >> (16 * (k % 2)))
-    prove vector[k] == half_of(pairs[k / 2], k % 2) by { cases k % 2 == 0 }
-  }
+  for k in 0..lanes { vector[k] = u16.wrap(pairs[k / 2] >> (16 * (k % 2))) }
 
   vector
 }
@@ -412,20 +381,11 @@ inline fn least_of_pairs(vector: [u16; lanes]) -> [u32; block] {
 
   var least = [u16(0); lanes], wide = [u32(0); block]
   for k in 0..lanes {
-    invariant every i in 0..k {
-      least[i] == if i % 2 == 0 { vector[i + 1] } else { 0 }
-    }
-
     least[k] = if k % 2 == 0 { vector[k + 1] } else { 0 }
   }
 
   least = tiles.lesser(least, vector)
-  for k in 0..block {
-    invariant every i in 0..k { wide[i] == min(vector[2 * i], vector[2 * i + 1]) }
-
-    prove least[2 * k + 1] == 0
-    wide[k] = u32(least[2 * k]) | (u32(least[2 * k + 1]) << 16)
-  }
+  for k in 0..block { wide[k] = u32(least[2 * k]) | (u32(least[2 * k + 1]) << 16) }
 
   wide
 }

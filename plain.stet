@@ -3,7 +3,7 @@
 
 import ./ball { Ball }
 import ./cleaned { Cleaned }
-import ./model { dilation_is_baseline, is_highest, is_split, is_top, is_baseline }
+import ./model { dilation_is_baseline, is_baseline, is_highest, is_split, is_top }
 
 pub fn clean(spectrum: [i32], ball: Ball) -> Cleaned {
   claim never panics

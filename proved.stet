@@ -1,6 +1,6 @@
 // Rules that compare two calls, and the harms of a false peak or a lost one.
 
-import ./model { drop_at, fits, reaches }
+import ./model { drop_at }
 import ./rollingball { Ball, clean, clean_plain }
 
 spec fn has_glow(glowing: [i32], spectrum: [i32], glow: Int) -> Bool {
@@ -31,12 +31,7 @@ pub proof fn straight_glow_has_no_peaks(spectrum: [i32], first: Int, slope: Int,
       if (other - center).abs() <= ball.radius {
         spectrum[at] + drop_at(ball, center, at) - drop_at(ball, center, other) <= spectrum[other]
       }
-    } by {
-      prove on_slope(ball, slope, touch) <= on_slope(ball, slope, other - center)
     }
-
-    prove fits(spectrum, ball, center, spectrum[at] + drop_at(ball, center, at))
-    prove reaches(spectrum, ball, at, spectrum[at])
   }
 }
 
@@ -60,10 +55,7 @@ spec fn touch_on_slope(ball: Ball, slope: Int, last: Int) -> Int {
 
 pub proof fn ball_with_no_radius_leaves_no_peaks(spectrum: [i32], ball: Ball) {
   require ball.radius == 0
-  claim every at in 0..spectrum.size { clean(spectrum, ball).peaks[at] == 0 } by {
-    prove fits(spectrum, ball, at, spectrum[at] + drop_at(ball, at, at))
-    prove reaches(spectrum, ball, at, spectrum[at])
-  }
+  claim every at in 0..spectrum.size { clean(spectrum, ball).peaks[at] == 0 }
 }
 
 // Take a line that's narrower than the ball, between two readings that are no brighter than

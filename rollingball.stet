@@ -26,6 +26,8 @@ pub fn clean(spectrum: [i32], ball: Ball) -> Cleaned {
   claim every at in 0..spectrum.size { is_baseline(spectrum, ball, at, result.baseline[at]) }
 
   split = fast.clean(spectrum, ball)
+
+  // Each version is proved against the model, which allows only one answer.
   proof only_one_split(spectrum, ball, split, clean_plain(spectrum, ball))
   split
 }

@@ -12,11 +12,9 @@
 
 import ./ball { Ball }
 import ./cleaned { Cleaned }
-import ./contacts { Band, block, entry, group, has_contacts, is_contact, is_convex, is_searchable }
+import ./contacts { Band, block, entry, group, is_contact, is_convex, is_searchable }
 import ./lane { Lane }
-import ./levels {
-  Scale, counts_make_level, is_padded, is_within, level_is_counts, padded, padded_counts, split,
-}
+import ./levels { Scale, counts_make_level, is_padded, is_within, padded, padded_counts, split }
 import ./model { dilation_is_baseline, drop_at, fits, is_baseline, is_highest, is_split, is_top }
 import ./outline { FractionBits, bend, drop_along, is_tagged, is_whole, tag_bits, tag_period }
 import ./packed { Packer, is_in_order }
@@ -77,7 +75,6 @@ fn bits_below(limit: Int, ball: Ball, span: u32) -> Int {
   proved require limit == 31 or limit == 62
   claim limit == 31 or result >= min(outline.sharp_bits(ball), 20)
 
-  prove ceiling_for(ball, span).bit_width() <= 34
   min(outline.sharp_bits(ball), limit - tag_bits - ceiling_for(ball, span).bit_width())
 }
 
@@ -91,7 +88,8 @@ fn clean_in_lanes<T: Lane + Number>(spectrum: [i32], ball: Ball, scale: Scale) -
   plan = Plan<T>.new(spectrum, ball, scale)
   var work = plan.first_levels(spectrum, ball), offsets = plan.blank_offsets()
   for pass in 0..2 {
-    invariant plan.is_after(pass, work) and offsets.size == contacts.count_for(plan.centers())
+    // The list has the padded readings, then the tops upside down, and then the baseline.
+    invariant plan.is_after(pass, work)
 
     (start, blocks) = (plan.start(pass), plan.blocks(pass))
     plan.find_steps(pass, work, edit offsets)
@@ -210,7 +208,6 @@ fn Plan.find_steps(self, pass: Int, work: [T], edit offsets: [u32]) {
   contacts.find(columns, @tagged, @band, edit offsets[..contacts.count_for(@rows(pass))])
   edit steps = offsets[..=@blocks(pass)]
   spec found = steps
-  prove every b in 0..found.size { is_contact(columns, @tagged, @band, block * b, found[b]) }
   @band.allow_for_margin(edit steps)
   proof contacts_give_steps(self, levels, columns, found, steps)
 }

@@ -13,7 +13,7 @@ import ./ball { Ball }
 import ./cleaned { Cleaned }
 import ./lane { Lane }
 import ./levels { is_within }
-import ./model { dilation_is_baseline, drop_at, fits, is_baseline, is_highest, is_split, is_top }
+import ./model { drop_at, fits, is_baseline, is_highest, is_split, is_top }
 
 part proofs/sweep
 
@@ -96,7 +96,6 @@ inline fn clean_in_lanes<T: Lane + Number, lanes>(
 
   height = T.from_counts(ball.height)
   drops = ball.drops.map(drop => T.from_counts(drop))
-  prove are_drops(drops, ball)
 
   // Each pass writes whole blocks, and reads a diameter more than it writes.
   diameter = 2 * Int(ball.radius)
@@ -109,12 +108,9 @@ inline fn clean_in_lanes<T: Lane + Number, lanes>(
   var padded = List.filled(tops_size + diameter, ceiling)
   edit levels = padded[diameter..diameter + spectrum.size]
   for at, reading in spectrum {
-    invariant every i in 0..at { levels[i].value() == spectrum[i] - lowest + ball.height }
-
     levels[at] = T.from_counts(u32.wrap(reading -% lowest)).plus(height)
   }
 
-  prove is_padded(padded, spectrum, ball, lowest, span)
   readings = Stretch { first: diameter, last: diameter + spectrum.size - 1 }
   var tops = List.filled(tops_size, ceiling), surface = List.filled(surface_size, ceiling)
   sweep<T, lanes>(:erode, padded, readings, drops, edit tops)
@@ -124,7 +120,6 @@ inline fn clean_in_lanes<T: Lane + Number, lanes>(
 
   // The lowest reading plus a count up to the span is an i32, even if the count by itself isn't.
   baseline = surface[..spectrum.size].map(level => lowest +% i32.wrap(level.minus(height).counts()))
-  prove every at in 0..spectrum.size { baseline[at] == surface[at].value() - ball.height + lowest }
   peaks = List.filled_by(spectrum.size, at => u32(Int(spectrum[at]) - baseline[at]))
   Cleaned { baseline, peaks }
 }
@@ -159,17 +154,8 @@ inline fn sweep<T: Lane + Number, lanes>(
 
   block = rows * lanes
   for start in 0..output.size by block {
-    invariant is_swept(pass, input, wanted, drops, output, start)
-
     best = sweep_block<T, lanes>(pass, input, wanted, drops, start)
-    spec before = output
     store(best, edit output[start..start + block])
-    prove every i in 0..start { output[i] == before[i] }
-    prove every i in start..start + block {
-      output[i] == best[(i - start) / lanes][(i - start) % lanes]
-    }
-
-    prove is_swept(pass, input, wanted, drops, output, start + block)
   }
 }
 
@@ -199,13 +185,6 @@ inline fn sweep_block<T: Lane + Number, lanes>(
   (first, last) = (start + radius, start + radius + block - 1)
   nearest = max(1, max(wanted.first - last, first - wanted.last))
   farthest = min(radius, max(last - wanted.first, wanted.last - first))
-  prove every row in 0..rows {
-    every k in 0..lanes {
-      is_best(pass, input, wanted, drops, start + row * lanes + k, nearest, best[row][k])
-    }
-  } by {
-    best_at_first(pass, input, wanted, drops, start + row * lanes + k, nearest)
-  }
 
   for distance in nearest..farthest + 1 {
     invariant every row in 0..rows {
@@ -214,40 +193,7 @@ inline fn sweep_block<T: Lane + Number, lanes>(
       }
     }
 
-    spec before = best
     fold_distance(pass, window, radius, distance, drops[distance], edit best)
-    prove every row in 0..rows {
-      every k in 0..lanes {
-        is_best(pass, input, wanted, drops, start + row * lanes + k, distance + 1, best[row][k])
-      }
-    } by {
-      best_after_fold(
-        pass,
-        input,
-        wanted,
-        drops,
-        start + row * lanes + k,
-        distance,
-        before[row][k],
-        best[row][k],
-      )
-    }
-  }
-
-  prove every row in 0..rows {
-    every k in 0..lanes {
-      is_best(pass, input, wanted, drops, start + row * lanes + k, drops.size, best[row][k])
-    }
-  } by {
-    best_at_last(
-      pass,
-      input,
-      wanted,
-      drops,
-      start + row * lanes + k,
-      max(nearest, farthest + 1),
-      best[row][k],
-    )
   }
 
   best

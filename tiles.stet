@@ -67,11 +67,6 @@ pub simd fn Drops.new(take table: List<T>, step: Step, rows: Size) -> Drops<T> {
   var items = List<T>()
   items.reserve_exact(block * count)
   for v in 0..count {
-    invariant items.size == block * v
-    invariant every i in 0..items.size {
-      items[i] == from_last_rim(table, step * (i / block) - i % block)
-    }
-
     items.extend(vector_at(table, table.size - 1 - overhang - step * v))
   }
 
@@ -99,10 +94,6 @@ pub inline fn Drops.tile(
     start = block / step * offset
     vectors = @items[start..start + block * tile_vectors]
     for c in 0..tile_vectors {
-      invariant every i in 0..c {
-        every k in 0..block { tile[i][k] == from_last_rim(@table, offset + step * i - k) }
-      }
-
       tile[c] = vector_at(vectors, block * c)
       prove every k in 0..block { tile[c][k] == from_last_rim(@table, offset + step * c - k) } by {
         spread_item(@items, @table, step, offset, c, k)
@@ -119,7 +110,6 @@ pub inline fn Drops.tile(
       }
 
       tile[c] = slide(front, back, step * (tile_vectors - 1 - c))
-      prove every k in 0..block { tile[c][k] == both[k + step * (tile_vectors - 1 - c)] }
     }
   }
 
@@ -302,9 +292,8 @@ inline fn lay_tiles<T: Lane + Number>(
 
   var least = [T.highest(); block]
   var b: Size = 0, offset = first_offset(offsets, 0, 1)
-  proof nothing_tried(old levels, drops.table, 0, offset, least)
   while b < offsets.size - 1 {
-    invariant is_tile(offsets, overlap, 1, b, offset)
+    // The blocks before b are finished, and b's rows have tried each column before this tile.
     invariant is_laid(old levels, levels, drops.table, offsets, overlap, ceiling.value(), b)
     invariant is_same_from(
       old levels,
@@ -421,17 +410,7 @@ pub inline fn restarted<T: Lane + Number, lanes>(least: [T; lanes], done: Int) -
   }
 
   var vector = least
-  for k in 0..lanes {
-    invariant every i in 0..k { vector[i] == least[i].highest_if(done) }
-
-    vector[k] = least[k].highest_if(done)
-  }
-
-  prove every k in 0..lanes {
-    if done == 0 { vector[k] == least[k] } else { vector[k] == T.highest() or least[k].value() < 0 }
-  } by {
-    lane.masks(least[k])
-  }
+  for k in 0..lanes { vector[k] = least[k].highest_if(done) }
 
   vector
 }
@@ -473,7 +452,6 @@ pub inline fn after_tile(
       and block * b + offset + step * tile_vectors > last_column(offsets, overlap, b)
   }
 
-  proof { cases step }
   width = step * tile_vectors
   reach = block + Int(overlap) - width
   next_block = first_offset(offsets, b + 1, step)

@@ -50,38 +50,6 @@ spec fn are_least<T: Lane + Number>(
   }
 }
 
-proof fn sum_is_entry<T: Lane + Number>(
-  levels: [T],
-  table: [T],
-  band: Band,
-  row: Int,
-  column: Int,
-) {
-  require is_searchable(levels, table, band),
-    0 <= column < band.columns,
-    0 <= overhang + column - row < table.size
-  claim levels[column].plus(table[overhang + column - row]).value()
-    == entry(levels, table, row, column)
-  claim row <= column <= row + band.diameter
-    or entry(levels, table, row, column) >= T.out_of_reach().value()
-
-  unfold has_contacts(levels, table, band)
-}
-
-proof fn next_lane<T: Lane + Number>(
-  levels: [T],
-  table: [T],
-  row: Int,
-  start: Int,
-  v: Int,
-  before: T,
-  sum: T,
-) {
-  require v >= 0, is_lane_least(levels, table, row, start, v, before)
-  require sum.value() == entry(levels, table, row, start + block * v)
-  claim is_lane_least(levels, table, row, start, v + 1, min(before, sum))
-}
-
 proof fn next_vector<T: Lane + Number>(
   levels: [T],
   table: [T],
@@ -103,24 +71,6 @@ proof fn next_vector<T: Lane + Number>(
   }
 
   claim are_least(levels, table, row, start, v + 1, after)
-
-  unfold are_least(levels, table, row, start, v, before)
-  prove every k in 0..block {
-    is_lane_least(levels, table, row, start + k, v + 1, after[k])
-  } by {
-    sum_is_entry(levels, table, band, row, column + k)
-    next_lane(
-      levels,
-      table,
-      row,
-      start + k,
-      v,
-      before[k],
-      levels[column + k].plus(table[overhang + column + k - row]),
-    )
-  }
-
-  unfold are_least(levels, table, row, start, v + 1, after)
 }
 
 // The least of a vector's lanes, in the order that `least_of_each` compares them.
@@ -133,12 +83,9 @@ spec fn least_in<T: Lane + Number>(v: [T; block]) -> T {
 }
 
 proof fn least_in_is_least<T: Lane + Number>(vector: [T; block]) {
-  claim every k in 0..block { least_in(vector) <= vector[k] } by {
-    cases k
-    unfold least_in(vector)
-  }
+  claim every k in 0..block { least_in(vector) <= vector[k] }
 
-  claim any k in 0..block { least_in(vector) == vector[k] } by { unfold least_in(vector) }
+  claim any k in 0..block { least_in(vector) == vector[k] }
 }
 
 // This is the least of a row's entries in these columns.
@@ -171,23 +118,10 @@ proof fn least_of_lanes<T: Lane + Number>(
 
   claim is_least(levels, table, row, start, end, sum)
 
-  unfold are_least(levels, table, row, start, vectors, least)
-  least_in_is_least(least)
   prove every column in start..end { sum.value() <= entry(levels, table, row, column) } by {
     (k, v) = ((column - start) % block, (column - start) / block)
     prove is_lane_least(levels, table, row, start + k, vectors, least[k])
-    prove least[k].value() <= entry(levels, table, row, start + k + block * v)
   }
-
-  prove every k in 0..block {
-    if sum == least[k] {
-      any column in start..end { sum.value() == entry(levels, table, row, column) }
-    }
-  } by {
-    prove is_lane_least(levels, table, row, start + k, vectors, least[k])
-  }
-
-  unfold is_least(levels, table, row, start, end, sum)
 }
 
 // The columns that are searched hold a contact.
@@ -244,14 +178,6 @@ proof fn whole_row_has_contact<T: Lane + Number>(
 ) {
   require end >= min(row + band.diameter + 1, band.columns)
   claim holds_contact(levels, table, band, row, row, end)
-
-  prove every column in row..min(row + band.diameter + 1, band.columns) {
-    is_matched(levels, table, row, row, end, column)
-  } by {
-    matches(levels, table, row, row, end, column, column)
-  }
-
-  unfold holds_contact(levels, table, band, row, row, end)
 }
 
 pub proof fn entry_without_tag<T: Lane + Number>(
@@ -266,8 +192,6 @@ pub proof fn entry_without_tag<T: Lane + Number>(
     == levels[column].value() / tag_period + fine(table, column - row)
   claim entry(levels, table, row, column) >= 0
     and entry(levels, table, row, column) % tag_period == (column - row) % tag_period
-
-  unfold has_contacts(levels, table, band)
 }
 
 pub proof fn contact_beats<T: Lane + Number>(
@@ -283,10 +207,6 @@ pub proof fn contact_beats<T: Lane + Number>(
     band.covers(row, column)
   claim levels[row + offset].value() / tag_period + fine(table, offset)
     <= levels[column].value() / tag_period + fine(table, column - row)
-
-  unfold is_contact(levels, table, band, row, offset)
-  entry_without_tag(levels, table, band, row, column)
-  entry_without_tag(levels, table, band, row, row + offset)
 }
 
 proof fn bends_at<T: Lane + Number>(table: [T], band: Band, earlier: Int, later: Int, steps: Int) {
@@ -294,8 +214,6 @@ proof fn bends_at<T: Lane + Number>(table: [T], band: Band, earlier: Int, later:
     2 <= steps <= earlier,
     earlier + band.margin < later <= band.diameter
   claim bend(table, earlier, later, steps) >= min(band.margin, 1)
-
-  unfold is_convex(table, band)
 }
 
 // A row's contact still beats a column that it has left behind, in any other row that has both.
@@ -346,7 +264,6 @@ pub proof fn contacts_are_near_order<T: Lane + Number>(
 
   if earlier + first > later + last + band.margin {
     contact_stays_ahead(levels, table, band, earlier, first, later, later + last)
-    unfold is_contact(levels, table, band, later, last)
   }
 }
 
@@ -384,16 +301,8 @@ proof fn contact_is_between<T: Lane + Number>(
       matches(levels, table, row, start, end, column, column)
     } else {
       contact_stays_ahead(levels, table, band, later, last, row, column)
-      if high < low - band.margin {
-        contact_stays_ahead(levels, table, band, earlier, first, row, high)
-        matches(levels, table, row, start, end, column, low)
-      } else {
-        matches(levels, table, row, start, end, column, high)
-      }
     }
   }
-
-  unfold holds_contact(levels, table, band, row, start, end)
 }
 
 // The least sum says where the contact is.
@@ -463,29 +372,6 @@ proof fn least_is_contact<T: Lane + Number>(
   claim has_sum(levels, table, band, row, start, end, sum)
 
   unfold is_least(levels, table, row, start, end, sum)
-  prove every column in row..min(row + band.diameter + 1, band.columns) {
-    sum.value() / tag_period <= entry(levels, table, row, column) / tag_period
-  } by {
-    unfold holds_contact(levels, table, band, row, start, end)
-    prove is_matched(levels, table, row, start, end, column)
-  }
-
-  prove sum < T.out_of_reach() by {
-    unfold has_contacts(levels, table, band)
-    prove entry(levels, table, row, min(row + band.diameter / 2, band.columns - 1))
-      < T.out_of_reach().value()
-  }
-
-  prove every column in start..end {
-    if sum.value() == entry(levels, table, row, column) {
-      is_contact_with(levels, table, band, row, column, sum)
-    }
-  } by {
-    if 0 <= overhang + column - row < table.size { sum_is_entry(levels, table, band, row, column) }
-    unfold is_contact(levels, table, band, row, column - row)
-  }
-
-  unfold has_sum(levels, table, band, row, start, end, sum)
 }
 
 proof fn sum_is_in_wider<T: Lane + Number>(
@@ -499,17 +385,6 @@ proof fn sum_is_in_wider<T: Lane + Number>(
 ) {
   require has_sum(levels, table, band, row, start, end, sum)
   claim has_sum(levels, table, band, row, start, band.columns, sum)
-
-  prove is_contact_with(
-    levels,
-    table,
-    band,
-    row,
-    column_with(levels, table, band, row, start, end, sum),
-    sum,
-  )
-
-  unfold has_sum(levels, table, band, row, start, band.columns, sum)
 }
 
 proof fn contact_has_its_tag<T: Lane + Number>(
@@ -522,29 +397,6 @@ proof fn contact_has_its_tag<T: Lane + Number>(
   require is_searchable(levels, table, band), is_contact(levels, table, band, row, offset)
   claim entry(levels, table, row, row + offset) >= 0
     and entry(levels, table, row, row + offset) % tag_period == offset % tag_period
-
-  entry_without_tag(levels, table, band, row, row + offset)
-}
-
-proof fn same_sum_is_contact<T: Lane + Number>(
-  levels: [T],
-  table: [T],
-  band: Band,
-  row: Int,
-  start: Int,
-  sum: T,
-  offset: Int,
-) {
-  require is_searchable(levels, table, band),
-    has_sum(levels, table, band, row, start, band.columns, sum)
-  require 0 <= row + offset < band.columns, 0 <= overhang + offset < table.size
-  require levels[row + offset].plus(table[overhang + offset]) == sum
-  claim is_contact(levels, table, band, row, offset)
-
-  contact = column_with(levels, table, band, row, start, band.columns, sum)
-  sum_is_entry(levels, table, band, row, row + offset)
-  unfold is_contact(levels, table, band, row, contact - row)
-  unfold is_contact(levels, table, band, row, offset)
 }
 
 // No tag repeats in these columns.
@@ -560,12 +412,6 @@ proof fn tag_gives_offset<T: Lane + Number>(
   require is_searchable(levels, table, band), has_sum(levels, table, band, row, start, end, sum)
   require end - start <= tag_period or start == row and band.diameter < tag_period
   claim is_contact(levels, table, band, row, first_with_tag(sum, u32.wrap(start - row)))
-
-  contact = column_with(levels, table, band, row, start, end, sum) - row
-  contact_has_its_tag(levels, table, band, row, contact)
-  prove sum.counts() % tag_period == contact % tag_period
-  prove (sum.counts() -% u32.wrap(start - row)) % tag_period == contact - (start - row)
-  prove first_with_tag(sum, u32.wrap(start - row)) == contact
 }
 
 // The searches visit every block.
@@ -614,14 +460,6 @@ proof fn is_multiple(n: Int, gap: Int) {
   claim n * gap % gap == 0
 }
 
-proof fn only_multiple(n: Int, gap: Int, b: Int) {
-  require n >= 0, n * gap <= b < (n + 1) * gap, gap > 0, b % gap == 0
-  claim b == n * gap
-
-  if b / gap < n { mul_monotonic(b / gap + 1, n, gap) }
-  if b / gap > n { mul_monotonic(n + 1, b / gap, gap) }
-}
-
 // A step only changes an offset to a contact.
 proof fn found_next<T: Lane + Number>(
   levels: [T],
@@ -640,23 +478,4 @@ proof fn found_next<T: Lane + Number>(
   require 0 <= n * gap,
     n * gap >= after.size or is_contact(levels, table, band, block * n * gap, after[n * gap])
   claim are_found(levels, table, band, after, gap, (n + 1) * gap)
-
-  prove every b in n * gap..(n + 1) * gap {
-    if b % gap == 0 { b == n * gap }
-  } by {
-    only_multiple(n, gap, b)
-  }
-}
-
-// If the batches took every step, their last was at the last block.
-proof fn batches_end_on_final(final: Int, gap: Int, steps: Int, taken: Int) {
-  require 0 <= final < 1 << 56,
-    0 < gap <= widest_gap,
-    final.ceil_div(gap) < taken <= steps,
-    (steps - 1) * gap <= final
-  claim final % gap == 0 and final < taken * gap
-
-  mul_monotonic(final.ceil_div(gap), steps - 1, gap)
-  mul_monotonic(final.ceil_div(gap) + 1, taken, gap)
-  is_multiple(final.ceil_div(gap), gap)
 }

@@ -8,18 +8,11 @@ pub proof fn counts_make_level(scale: Scale, counts: Int) {
   require 0 <= counts <= scale.ceiling
 
   claim scale.is_level(level) and scale.counts(level) == counts
-
-  mul_nonnegative(counts, scale.unit())
-  mul_monotonic(counts, scale.ceiling, scale.unit())
-  unfold scale.counts(level)
-  unfold scale.is_level(level)
 }
 
 pub proof fn level_is_counts(scale: Scale, level: Int) {
   require scale.is_level(level)
   claim level == scale.counts(level) * scale.unit() and 0 <= scale.counts(level) <= scale.ceiling
-
-  unfold scale.is_level(level)
 }
 
 proof fn reading_fits<T: Lane + Number>(spectrum: [i32], ball: Ball, scale: Scale, at: Int) {
@@ -33,19 +26,11 @@ proof fn reading_fits<T: Lane + Number>(spectrum: [i32], ball: Ball, scale: Scal
       .value()
     == (counts + ball.height) * scale.unit()
 
-  mul_monotonic(1, scale.unit(), scale.ceiling)
-  counts_make_level(scale, counts)
-  counts_make_level(scale, ball.height)
-  counts_make_level(scale, counts + ball.height)
   shifts_up(T.from_counts(scale.counts_of(spectrum[at])), scale.shift())
-  shifts_up(T.from_counts(ball.height), scale.shift())
 }
 
 proof fn level_has_counts<T: Lane + Number>(level: T, reading: i32, scale: Scale) {
   require has_room<T>(scale.ceiling, scale.shift()), scale.is_level(level.value())
   require scale.lowest + scale.counts(level.value()) <= reading
   claim counts_in(level, scale) == scale.counts(level.value())
-
-  level_is_counts(scale, level.value())
-  shifts_down(level, scale.shift(), scale.counts(level.value()))
 }

@@ -30,19 +30,7 @@ proof fn whole_counts_are_exact(ball: Ball, bits: FractionBits, distance: Int) {
   claim whole * specks < exact_drop(ball, bits, distance) <= (whole + (1 << bits)) * specks
 
   rise = ball.height - ball.drops[distance.abs()]
-  if distance == 0 { ball_has_its_height(ball.radius, ball.height) }
-  prove is_rise(ball.radius, ball.height, distance.abs(), rise)
-  ellipse.rise_is_symmetric(ball.radius, ball.height * (1 << bits), distance)
   ellipse.rise_rounds_to(ball.radius, ball.height, 1 << bits, distance.abs(), rise)
-}
-
-proof fn ball_has_its_height(radius: Int, height: Int) {
-  require radius > 0, height >= 0
-  claim is_rise(radius, height, 0, height)
-
-  unfold is_rise(radius, height, 0, height)
-  mul_nonnegative(4 * height, square(radius))
-  if height > 0 { mul_nonnegative(4 * height - 1, square(radius)) }
 }
 
 proof fn whole_drop_is_fine(ball: Ball, distance: Int) {
@@ -50,7 +38,6 @@ proof fn whole_drop_is_fine(ball: Ball, distance: Int) {
   claim is_fine(ball, 0, distance, ball.drops[distance])
 
   if ball.radius > 0 { whole_counts_are_exact(ball, 0, distance) }
-  unfold is_fine(ball, 0, distance, ball.drops[distance])
 }
 
 proof fn fine_drop_fits<T: Lane + Number>(
@@ -61,11 +48,6 @@ proof fn fine_drop_fits<T: Lane + Number>(
 ) {
   require is_fine(ball, bits, distance, drop), has_room<T>(ball.height, bits + tag_bits)
   claim 0 <= drop and (drop + 1) * tag_period <= T.out_of_reach().value()
-
-  unfold is_fine(ball, bits, distance, drop)
-  mul_nonnegative(drop_along(ball, ball.radius + distance), 1 << bits)
-  mul_monotonic(drop_along(ball, ball.radius + distance), ball.height, 1 << bits)
-  shift_of_sum(bits, tag_bits)
 }
 
 // The floats' error grows with the height in units, which the sharp bits keep this small.
@@ -76,13 +58,6 @@ spec fn is_tall(radius: Int, tall: Int) -> Bool {
 proof fn sharp_bits_are_few(ball: Ball, bits: FractionBits) {
   require 0 < bits <= sharp_bits(ball)
   claim is_tall(ball.radius, ball.height * (1 << bits))
-
-  most = sharp_height(ball).ceil_div(ball.height) - 1
-  prove ball.radius > 0 and ball.height > 0
-  prove 1 << bits <= 2 * most
-  mul_monotonic(1 << bits, 2 * most, ball.height)
-  prove most * ball.height < sharp_height(ball)
-  mul_monotonic(ball.radius, 65_535, ball.radius)
 }
 
 // A float's whole number of 65,536ths.
@@ -164,25 +139,16 @@ proof fn parts_are_near(radius: Int, tall: Int, distance: Int, s: Int, q: Int) {
   claim (q - 12) * (specks >> 16) <= exact_rise(radius, tall, distance) <= (q + 12) * (specks >> 16)
 
   factor = tall * (specks / root_parts)
-  prove squared_rise(radius, tall, distance) == squared * square(factor)
   if q > 12 {
     low = (q - 12) * (specks >> 16)
-    prove low * radius <= (s - 12) * factor
-    prove s > 12 by {
-      mul_nonnegative(q - 13, radius)
-      if s <= 12 { mul_nonnegative(12 - s, tall) }
-    }
 
-    prove square(s - 12) <= squared
     mul_monotonic(square(s - 12), squared, square(factor))
     ellipse.squares_are_in_order(low * radius, (s - 12) * factor)
     ellipse.compare_with_rise(radius, tall, distance, low)
   }
 
   high = (q + 12) * (specks >> 16)
-  prove high * radius >= (s + 7) * factor + 1
   mul_monotonic(squared, square(s + 7), square(factor))
-  mul_nonnegative(s + 7, factor)
   ellipse.squares_are_in_order((s + 7) * factor + 1, high * radius)
   ellipse.compare_with_rise(radius, tall, distance, high)
 }
@@ -195,8 +161,6 @@ proof fn rounds_down(top: Int, rise: F64, exact: Int, drop: Int) {
     <= top * specks - exact + float_error
 
   q = ticks(rise)
-  prove F64(q) <= rise * 65_536.0 <= F64(q + 1)
-  prove drop == 0 or drop * 65_536 <= top * 65_536 - q + 1
   prove (drop + 1) * 65_536 >= top * 65_536 - q - 2
 }
 
@@ -207,8 +171,6 @@ proof fn unshifts(singles: [u32], ball: Ball, shift: Shift, beyond: u16, at: Int
 
   if overhang <= at < singles.size - overhang {
     mul_monotonic(drop_along(ball, at - overhang), ball.height, 1 << shift)
-    mul_nonnegative(ball.height, 1 << shift)
-    shifts_down(singles[at], shift, drop_along(ball, at - overhang))
   }
 }
 
@@ -230,7 +192,6 @@ proof fn exact_drops_bend(ball: Ball, bits: FractionBits, earlier: Int, later: I
   claim exact_drop(ball, bits, a - steps) - exact_drop(ball, bits, b - steps)
     >= exact_drop(ball, bits, a) - exact_drop(ball, bits, b) + steps * enough
 
-  margin_is_enough(ball, bits)
   ellipse.rolling_favors_later(
     ball.radius,
     ball.height * (1 << bits),
@@ -239,16 +200,6 @@ proof fn exact_drops_bend(ball: Ball, bits: FractionBits, earlier: Int, later: I
     b,
     steps,
   )
-}
-
-proof fn margin_is_enough(ball: Ball, bits: FractionBits) {
-  require ball.height > 0, ball.radius > 0
-  claim is_margin(ball.radius, ball.height * (1 << bits), margin(ball, bits))
-
-  units = sharp_height(ball).ceil_div(ball.height)
-  prove (margin(ball, bits) + 1) * (1 << bits) >= units
-  mul_monotonic(units, (margin(ball, bits) + 1) * (1 << bits), ball.height)
-  unfold is_margin(ball.radius, ball.height * (1 << bits), margin(ball, bits))
 }
 
 // What a tagged table says about one offset.
@@ -262,7 +213,6 @@ proof fn fine_is_exact<T: Lane + Number>(table: [T], ball: Ball, bits: FractionB
   claim whole * specks < exact <= (whole + (1 << bits)) * specks
   claim exact - specks - float_error <= fine(table, offset) * specks <= exact + float_error
 
-  unfold is_fine(ball, bits, (offset - ball.radius).abs(), fine(table, offset))
   whole_counts_are_exact(ball, bits, offset - ball.radius)
   ellipse.rise_is_symmetric(ball.radius, ball.height * (1 << bits), offset - ball.radius)
 }
@@ -278,20 +228,6 @@ pub proof fn fine_has_whole_counts<T: Lane + Number>(
   require is_tagged(table, ball, bits), 0 <= offset <= 2 * ball.radius
 
   claim whole <= fine(table, offset) < whole + (1 << bits)
-
-  unfold is_fine(ball, bits, (offset - ball.radius).abs(), fine(table, offset))
-}
-
-proof fn flat_table_is_level<T: Lane + Number>(
-  table: [T],
-  ball: Ball,
-  bits: FractionBits,
-  offset: Int,
-) {
-  require is_tagged(table, ball, bits), 0 <= offset <= 2 * ball.radius, ball.height == 0, bits == 0
-  claim fine(table, offset) == 0
-
-  fine_has_whole_counts(table, ball, bits, offset)
 }
 
 // After two steps, the bend outweighs the rounding of all four drops.
@@ -307,25 +243,13 @@ pub proof fn table_bends<T: Lane + Number>(
   require 2 <= steps <= earlier, earlier + margin(ball, bits) < later <= 2 * ball.radius
   claim bend(table, earlier, later, steps) >= min(ball.height, 1)
 
-  if ball.height == 0 {
-    flat_table_is_level(table, ball, bits, earlier)
-    flat_table_is_level(table, ball, bits, later)
-    flat_table_is_level(table, ball, bits, earlier - steps)
-    flat_table_is_level(table, ball, bits, later - steps)
-  } else {
+  if ball.height == 0 {} else {
     exact_drops_bend(ball, bits, earlier, later, steps)
     fine_is_exact(table, ball, bits, earlier)
     fine_is_exact(table, ball, bits, later)
     fine_is_exact(table, ball, bits, earlier - steps)
     fine_is_exact(table, ball, bits, later - steps)
   }
-}
-
-proof fn counts_are_in_order(a: Int, b: Int, bits: FractionBits) {
-  require a * (1 << bits) < (b + 1) * (1 << bits)
-  claim a <= b
-
-  if a > b { mul_monotonic(b + 1, a, 1 << bits) }
 }
 
 // Take two columns that are more than the margin apart, and the offsets at which the ball covers
@@ -361,10 +285,4 @@ pub proof fn winner_stays_ahead<T: Lane + Number>(
       exact_drops_bend(ball, bits, winner - steps, loser - steps, -steps)
     }
   }
-
-  counts_are_in_order(
-    drop_along(ball, winner - steps),
-    lead + drop_along(ball, loser - steps),
-    bits,
-  )
 }

@@ -65,43 +65,6 @@ proof fn run_can_be_eroded(
     0 <= b < end < offsets.size,
     is_same_from(levels, before, block * b)
   claim block * b <= before.size and packer.can_erode(before[block * b..], offsets[b..end + 1])
-
-  prove block + block * b + offsets[b] + tiles.slack < levels.size
-}
-
-proof fn run_is_part_of_whole(
-  levels: [u32],
-  run: [u32],
-  table: [u32],
-  ceiling: Int,
-  skip: Int,
-  row: Int,
-  first: Int,
-  last: Int,
-  top: Int,
-) {
-  require 0 <= skip,
-    0 <= row,
-    run.size == levels.size - skip,
-    every at in 0..run.size { run[at] == levels[skip + at] }
-  require is_eroded(run, table, ceiling, row, first, last, top)
-  claim is_eroded(levels, table, ceiling, row + skip, first + skip, last + skip, top)
-
-  end = row + tiles.diameter_of(table) + 1
-  prove every column in row..end {
-    sum_at(run, table, row, column) == sum_at(levels, table, row + skip, column + skip)
-  }
-
-  prove if is_sum(run, table, row, top) { is_sum(levels, table, row + skip, top) }
-  prove every column in max(first, row) + skip..min(last + 1, end) + skip {
-    sum = sum_at(levels, table, row + skip, column)
-    if sum <= ceiling { top <= sum and is_sum(run, table, row, top) }
-  } by {
-    prove sum_at(run, table, row, column - skip) == sum_at(levels, table, row + skip, column)
-    unfold is_eroded(run, table, ceiling, row, first, last, top)
-  }
-
-  unfold is_eroded(levels, table, ceiling, row + skip, first + skip, last + skip, top)
 }
 
 proof fn next_run(
@@ -124,49 +87,11 @@ proof fn next_run(
 
   claim is_laid(levels, after, table, offsets, 0, ceiling, end)
     and is_same_from(levels, after, block * end)
-
-  prove every at in block * end..after.size { after[at] == levels[at] } by {
-    prove after[skip..][at - skip] == before[skip..][at - skip]
-  }
-
-  prove every row in skip..block * end {
-    is_eroded(
-      levels,
-      table,
-      ceiling,
-      row,
-      first_column(offsets, row / block),
-      last_column(offsets, 0, row / block),
-      ceiling - after[row],
-    )
-  } by {
-    (steps, n) = (offsets[b..end + 1], (row - skip) / block)
-    prove n == row / block - b and after[skip..][row - skip] == after[row]
-    prove first_column(steps, n) + skip == first_column(offsets, row / block)
-    prove last_column(steps, 0, n) + skip == last_column(offsets, 0, row / block)
-    run_is_part_of_whole(
-      levels,
-      before[skip..],
-      table,
-      ceiling,
-      skip,
-      row - skip,
-      first_column(steps, n),
-      last_column(steps, 0, n),
-      ceiling - after[row],
-    )
-  }
 }
 
 proof fn middle_is_below_ceiling(scale: Scale, level: u32) {
   require outline.has_room<u32>(scale.ceiling, scale.shift()), level <= scale.ceiling * scale.unit()
   claim level.shifted_down(scale.shift()) <= scale.ceiling
-
-  mul_nonnegative(scale.ceiling, scale.unit())
-  prove scale.shift() < 32
-  counts = level.shifted_down(scale.shift())
-  prove counts * scale.unit() <= level
-  if counts > scale.ceiling { mul_monotonic(scale.ceiling + 1, counts, scale.unit()) }
 }
 
 proof fn packing_is_exact(run: Run, levels: [u32], packed: [u16], start: Int) {
@@ -184,35 +109,10 @@ proof fn packing_is_exact(run: Run, levels: [u32], packed: [u16], start: Int) {
 
   unit = run.scale.unit()
   mul_monotonic(1, unit, run.scale.ceiling)
-  prove every at in 0..packed.size {
-    levels[block + start + at] == (packed[at] + run.base) * unit
-  } by {
-    level = levels[block + start + at]
-    unfold run.scale.is_level(level)
-    shifts_down(level, run.scale.shift(), run.scale.counts(level))
-    prove packed[at] + run.base == run.scale.counts(level)
-  }
-
-  unfold run.is_packed(levels, packed, start)
 }
 
 // Where a block's first tile starts.
 spec fn even_column(offsets: [u32], b: Int) -> Int { first_column(offsets, b) / 2 * 2 }
-
-proof fn tile_is_in_run(offsets: [u32], start: Int, b: Int, offset: Int) {
-  require is_in_order(offsets),
-    is_tile(offsets, 0, 2, b, offset),
-    b < offsets.size - 1,
-    start % 2 == 0,
-    start <= offsets[0]
-  claim start
-    <= even_column(offsets, b)
-    <= block * b + offset
-    <= first_column(offsets, offsets.size - 1)
-
-  prove offsets[0] <= first_column(offsets, b) <= first_column(offsets, offsets.size - 1)
-  prove first_column(offsets, b + 1) <= first_column(offsets, offsets.size - 1)
-}
 
 spec fn half_of(pair: u32, half: Int) -> Int {
   claim 0 <= result <= u16.max_value()
@@ -289,21 +189,12 @@ proof fn nothing_tried(
 ) {
   require every k in 0..lanes { least[k] == u16.max_value() }
   claim run.have_tried(packed, start, row, from, from, least)
-
-  prove every k in 0..block {
-    run.has_tried(packed, start, row + k, from, from, u16.max_value())
-  } by {
-    unfold run.has_tried(packed, start, row + k, from, from, u16.max_value())
-  }
 }
 
 proof fn pair_at(pairs: [u32], ball: Ball, beyond: Int, offset: Int) {
   require is_paired(pairs, ball, beyond), -block <= offset <= 2 * ball.radius + 2 * block
   claim half_of(from_last_rim(pairs, offset), 0) == short_drop(ball, beyond, offset)
   claim half_of(from_last_rim(pairs, offset), 1) == short_drop(ball, beyond, offset + 1)
-
-  prove drop_along(ball, 2 * ball.radius - offset) == drop_along(ball, offset)
-  prove drop_along(ball, 2 * ball.radius - offset - 1) == drop_along(ball, offset + 1)
 }
 
 // One row's two lanes, in a tile whose sums are right.
@@ -338,17 +229,7 @@ proof fn try_row(
 
   prove every j in column..column + tile_width {
     min(even, odd) <= run.short_sum(packed, start, row, j)
-  } by {
-    c = (j - column) / 2
-    prove even <= sum_in_tile(window, tile, c, 2 * k)
-      and odd <= sum_in_tile(window, tile, c, 2 * k + 1)
-    cases (j - column) % 2 == 0
   }
-
-  prove any j in column..column + tile_width { even == run.short_sum(packed, start, row, j) }
-  prove any j in column..column + tile_width { odd == run.short_sum(packed, start, row, j) }
-  unfold run.has_tried(packed, start, row, from, column, before)
-  unfold run.has_tried(packed, start, row, from, column + tile_width, least)
 }
 
 proof fn try_tile(
@@ -396,7 +277,6 @@ proof fn try_tile(
       sum_in_tile(window, tile, c, 2 * k) == run.short_sum(packed, start, row + k, column + 2 * c)
     } by {
       pair_at(pairs, run.ball, run.beyond(), column - row + 2 * c - k)
-      unfold sum_in_tile(window, tile, c, 2 * k)
     }
 
     prove every c in 0..tile_vectors {
@@ -404,7 +284,6 @@ proof fn try_tile(
         == run.short_sum(packed, start, row + k, column + 2 * c + 1)
     } by {
       pair_at(pairs, run.ball, run.beyond(), column - row + 2 * c - k)
-      unfold sum_in_tile(window, tile, c, 2 * k + 1)
     }
 
     try_row(
@@ -439,11 +318,6 @@ proof fn short_sum_is_sum(
 
   claim 0 <= short < run.beyond() and block + column < levels.size
   claim sum_at(levels, run.singles, row, column) == (short + run.base) * run.scale.unit()
-
-  unfold run.is_packed(levels, packed, start)
-  prove levels[block + start + (column - start)]
-    == (packed[column - start] + run.base) * run.scale.unit()
-  tiles.whole_drop_at(run.singles, run.ball, run.scale, column - row)
 }
 
 proof fn finish_row(
@@ -470,7 +344,6 @@ proof fn finish_row(
   claim is_eroded(levels, run.singles, run.ceiling(), row, first, last, top)
 
   unit = run.scale.unit()
-  unfold run.has_tried(packed, start, row, from, end, least)
   prove every column in max(first, row)..min(last, row + 2 * run.ball.radius) + 1 {
     sum = sum_at(levels, run.singles, row, column)
     if sum <= run.ceiling() { top <= sum and is_sum(levels, run.singles, row, top) }
@@ -479,7 +352,6 @@ proof fn finish_row(
     mul_monotonic(least, run.short_sum(packed, start, row, column), unit)
     if sum_at(levels, run.singles, row, column) <= run.ceiling() {
       shifts_up(least, run.scale.shift())
-      prove top == (least + run.base) * unit
       prove every other in from..end {
         if least == run.short_sum(packed, start, row, other) {
           is_sum(levels, run.singles, row, top)
@@ -489,8 +361,6 @@ proof fn finish_row(
       }
     }
   }
-
-  unfold is_eroded(levels, run.singles, run.ceiling(), row, first, last, top)
 }
 
 proof fn finish_block(
@@ -528,8 +398,6 @@ proof fn finish_block(
   } by {
     k = row - block * b
     counts = u32(min(least[2 * k], least[2 * k + 1]))
-    prove run.has_tried(packed, start, block * b + k, even_column(offsets, b), end, counts)
-    prove after[block * b + k] == ceiling.minus(counts.shifted_up(run.scale.shift()))
     finish_row(
       run,
       levels,

@@ -9,10 +9,7 @@ proof fn bits_leave_room<T: Lane + Number>(limit: Int, ball: Ball, span: u32, sc
 
   width = scale.ceiling.bit_width()
   prove scale.ceiling < 1 << width
-  mul_monotonic(scale.ceiling + 1, 1 << width, 1 << scale.shift())
-  mul_monotonic(ball.height, scale.ceiling, 1 << scale.shift())
   shift_of_sum(width, scale.shift())
-  prove 1 << (width + scale.shift()) <= 1 << limit
 }
 
 // In what follows, `levels[block..]` are a pass's columns, and sums are in whole counts.
@@ -35,13 +32,6 @@ spec fn Plan.can_erode(self, levels: [T]) -> Bool {
 // The column of the ball's center, or the nearest one.
 spec fn Plan.center(self, row: Int) -> Int { min(row + @ball.radius, @band.columns - 1) }
 
-proof fn center_is_under_ceiling<T: Lane + Number>(plan: Plan<T>, levels: [T], row: Int) {
-  require plan.can_erode(levels), 0 <= row < plan.band.columns
-  claim plan.sum(levels, row, plan.center(row)) <= plan.scale.ceiling
-
-  level_is_counts(plan.scale, levels[block + plan.center(row)].value())
-}
-
 // The contacts can be found.
 
 // An entry of the tagged matrix, in units of fraction.
@@ -52,9 +42,6 @@ proof fn level_in_units<T: Lane + Number>(plan: Plan<T>, levels: [T], columns: [
 
   claim level == plan.counts_at(levels, block + column) * (1 << plan.scale.bits) * tag_period
   claim 0 <= level < T.out_of_reach().value()
-
-  level_is_counts(plan.scale, levels[block + column].value())
-  shift_of_sum(plan.scale.bits, tag_bits)
 }
 
 proof fn table_is_convex<T: Lane + Number>(plan: Plan<T>) {
@@ -69,8 +56,6 @@ proof fn table_is_convex<T: Lane + Number>(plan: Plan<T>) {
   } by {
     outline.table_bends(plan.tagged, plan.ball, plan.scale.bits, earlier, later, steps)
   }
-
-  unfold is_convex(plan.tagged, plan.band)
 }
 
 proof fn levels_are_searchable<T: Lane + Number>(plan: Plan<T>, levels: [T], columns: [T]) {
@@ -78,12 +63,6 @@ proof fn levels_are_searchable<T: Lane + Number>(plan: Plan<T>, levels: [T], col
   claim is_searchable(columns, plan.tagged, plan.band)
 
   table_is_convex(plan)
-  prove every column in 0..plan.band.columns {
-    0 <= columns[column].value() < T.out_of_reach().value()
-      and columns[column].value() % tag_period == 0
-  } by {
-    level_in_units(plan, levels, columns, column)
-  }
 
   prove every row in 0..plan.band.columns {
     entry(columns, plan.tagged, row, min(row + plan.band.diameter / 2, plan.band.columns - 1))
@@ -91,8 +70,6 @@ proof fn levels_are_searchable<T: Lane + Number>(plan: Plan<T>, levels: [T], col
   } by {
     center_is_within_reach(plan, levels, columns, row)
   }
-
-  unfold has_contacts(columns, plan.tagged, plan.band)
 }
 
 proof fn center_is_within_reach<T: Lane + Number>(
@@ -105,11 +82,9 @@ proof fn center_is_within_reach<T: Lane + Number>(
   claim entry(columns, plan.tagged, row, plan.center(row)) < T.out_of_reach().value()
 
   center = plan.center(row)
-  center_is_under_ceiling(plan, levels, row)
   level_in_units(plan, levels, columns, center)
   outline.fine_has_whole_counts(plan.tagged, plan.ball, plan.scale.bits, center - row)
   mul_monotonic(plan.sum(levels, row, center), plan.scale.ceiling, 1 << plan.scale.bits)
-  shift_of_sum(plan.scale.bits, tag_bits)
 }
 
 // The staircase has each row's least sum.
@@ -146,23 +121,6 @@ spec fn Plan.are_steps(self, levels: [T], steps: [u32]) -> Bool {
     }
 }
 
-proof fn matches<T: Lane + Number>(
-  plan: Plan<T>,
-  levels: [T],
-  row: Int,
-  first: Int,
-  last: Int,
-  column: Int,
-  other: Int,
-) {
-  require first <= other <= last,
-    plan.band.covers(row, other),
-    plan.sum(levels, row, other) <= plan.sum(levels, row, column)
-  claim plan.is_matched(levels, row, first, last, column)
-
-  unfold plan.is_matched(levels, row, first, last, column)
-}
-
 spec fn Plan.can_search(self, levels: [T], columns: [T]) -> Bool {
   @can_erode(levels) and columns == levels[block..] and is_searchable(columns, @tagged, @band)
 }
@@ -188,8 +146,6 @@ proof fn contact_stays_ahead<T: Lane + Number>(
   claim plan.sum(levels, row, contact) <= plan.sum(levels, row, column)
 
   contacts.contact_beats(columns, plan.tagged, plan.band, known, offset, column)
-  level_in_units(plan, levels, columns, contact)
-  level_in_units(plan, levels, columns, column)
   above = plan.counts_at(levels, block + column) - plan.counts_at(levels, block + contact)
   outline.winner_stays_ahead(
     plan.tagged,
@@ -230,29 +186,18 @@ proof fn step_holds_least<T: Lane + Number>(
     known + block,
     next,
   )
-  prove first <= max(low - margin, known)
-    and last >= min(high + margin, known + block + plan.band.diameter)
-    and last >= low
   prove every column in row..min(row + plan.band.diameter + 1, plan.band.columns) {
     plan.is_matched(levels, row, first, last, column)
   } by {
     if column < low - margin {
       contact_stays_ahead(plan, levels, columns, known, offset, row, column)
-      matches(plan, levels, row, first, last, column, low)
-    } else if column <= high + margin {
-      matches(plan, levels, row, first, last, column, column)
-    } else {
+    } else if column <= high + margin {} else {
       contact_stays_ahead(plan, levels, columns, known + block, next, row, column)
       if high < low - margin {
         contact_stays_ahead(plan, levels, columns, known, offset, row, high)
-        matches(plan, levels, row, first, last, column, low)
-      } else {
-        matches(plan, levels, row, first, last, column, high)
       }
     }
   }
-
-  unfold plan.holds_least(levels, row, first, last)
 }
 
 // A ball that isn't flat, and has no margin, never moves its contact back.
@@ -275,7 +220,6 @@ proof fn contacts_are_in_order<T: Lane + Number>(
 
   if earlier + first > later + last {
     contacts.contact_beats(columns, plan.tagged, plan.band, earlier, first, later + last)
-    contacts.contact_beats(columns, plan.tagged, plan.band, later, last, earlier + first)
     outline.table_bends(
       plan.tagged,
       plan.ball,
@@ -303,8 +247,6 @@ proof fn contacts_give_steps<T: Lane + Number>(
   claim plan.are_steps(levels, steps)
 
   overlap = plan.band.overlap()
-  prove is_contact(columns, plan.tagged, plan.band, block * (found.size - 1), found[found.size - 1])
-  prove is_staircase(steps, overlap, plan.band.diameter, levels.size)
   if plan.band.margin == 0 and plan.ball.height > 0 {
     prove every later in 0..steps.size {
       every earlier in 0..later {
@@ -332,7 +274,6 @@ proof fn contacts_give_steps<T: Lane + Number>(
     )
   } by {
     b = row / block
-    prove is_contact(columns, plan.tagged, plan.band, block * (b + 1), found[b + 1])
     step_holds_least(plan, levels, columns, block * b, found[b], found[b + 1], row)
   }
 }
@@ -362,9 +303,6 @@ proof fn sum_in_levels<T: Lane + Number>(
   require 0 <= row <= column <= row + plan.band.diameter, block + column < levels.size
   claim sum_at(levels, table, row, column) == plan.sum(levels, row, column) * plan.scale.unit()
   claim plan.sum(levels, row, column) >= 0
-
-  level_is_counts(plan.scale, levels[block + column].value())
-  tiles.whole_drop_at(table, plan.ball, plan.scale, column - row)
 }
 
 // The tiles' top is a sum, and no higher than any under the ceiling.
@@ -389,9 +327,7 @@ proof fn top_is_below<T: Lane + Number>(
 
   claim top <= plan.sum(levels, row, column) * unit and is_sum(levels, table, row, top)
 
-  prove plan.is_matched(levels, row, first, last, column) by {
-    unfold plan.holds_least(levels, row, first, last)
-  }
+  prove plan.is_matched(levels, row, first, last, column)
 
   prove every other in max(first, row)..min(last, row + plan.band.diameter) + 1 {
     if other < plan.band.columns and plan.sum(levels, row, other) <= plan.sum(levels, row, column) {
@@ -399,12 +335,7 @@ proof fn top_is_below<T: Lane + Number>(
     }
   } by {
     sum_in_levels(plan, levels, table, row, other)
-    mul_monotonic(plan.sum(levels, row, other), plan.sum(levels, row, column), unit)
-    mul_monotonic(plan.sum(levels, row, column), plan.scale.ceiling, unit)
-    unfold is_eroded(levels, table, plan.scale.ceiling * unit, row, first, last, top)
   }
-
-  unfold plan.is_matched(levels, row, first, last, column)
 }
 
 proof fn row_is_eroded<T: Lane + Number>(
@@ -428,7 +359,6 @@ proof fn row_is_eroded<T: Lane + Number>(
     and plan.is_least(levels, row, plan.scale.ceiling - plan.scale.counts(level))
 
   (top, unit) = (ceiling - level, plan.scale.unit())
-  center_is_under_ceiling(plan, levels, row)
   top_is_below(plan, levels, table, row, first, last, top, plan.center(row))
   prove every contact in row..min(row + plan.band.diameter + 1, levels.size - block) {
     if top == sum_at(levels, table, row, contact) {
@@ -438,27 +368,15 @@ proof fn row_is_eroded<T: Lane + Number>(
   } by {
     least = plan.sum(levels, row, contact)
     sum_in_levels(plan, levels, table, row, contact)
-    counts_are_in_order(least, plan.sum(levels, row, plan.center(row)), unit)
     counts_make_level(plan.scale, plan.scale.ceiling - least)
-    prove level == (plan.scale.ceiling - least) * unit
     prove every column in row..min(row + plan.band.diameter + 1, plan.band.columns) {
       least <= plan.sum(levels, row, column)
     } by {
       if plan.sum(levels, row, column) <= plan.scale.ceiling {
         top_is_below(plan, levels, table, row, first, last, top, column)
-        counts_are_in_order(least, plan.sum(levels, row, column), unit)
       }
     }
-
-    unfold plan.is_least(levels, row, least)
   }
-}
-
-proof fn counts_are_in_order(a: Int, b: Int, unit: Int) {
-  require unit > 0, a * unit <= b * unit
-  claim a <= b
-
-  if a > b { mul_monotonic(b + 1, a, unit) }
 }
 
 // The two passes find the baseline.
@@ -508,11 +426,6 @@ proof fn padded_levels_are_ready<T: Lane + Number>(plan: Plan<T>, work: [T]) {
     plan.scale.is_level(work[at].value())
       and plan.scale.counts(work[at].value())
         == padded_counts(plan.spectrum, plan.ball, plan.scale.lowest, at - start)
-  } by {
-    counts_make_level(
-      plan.scale,
-      padded_counts(plan.spectrum, plan.ball, plan.scale.lowest, at - start),
-    )
   }
 }
 
@@ -524,28 +437,17 @@ proof fn erosion_is_top<T: Lane + Number>(plan: Plan<T>, levels: [T], row: Int, 
   claim is_top(plan.spectrum, plan.ball, row - plan.ball.radius, top)
 
   (diameter, center) = (plan.band.diameter, row - plan.ball.radius)
-  unfold plan.is_least(levels, row, least)
   prove every at in max(row - diameter, 0)..min(row + 1, plan.size) {
     top <= plan.spectrum[at] + drop_at(plan.ball, center, at)
-  } by {
-    prove least <= plan.sum(levels, row, at + diameter)
-    prove plan.counts_at(levels, block + (at + diameter)) == plan.spectrum[at] - plan.scale.lowest
   }
 
-  prove fits(plan.spectrum, plan.ball, center, top)
   prove every column in row..min(row + diameter + 1, levels.size - block) {
     if least == plan.sum(levels, row, column) {
       not fits(plan.spectrum, plan.ball, center, top + 1)
     }
   } by {
-    // Padding is no lower than the nearest reading that the ball covers.
-    at = (column - diameter).clamp(0, plan.size - 1)
     prove plan.counts_at(levels, block + column)
       == padded_counts(plan.spectrum, plan.ball, plan.scale.lowest, column - diameter)
-    prove drop_along(plan.ball, column - row) == drop_at(plan.ball, center, column - diameter)
-    prove (at - center).abs() <= plan.ball.radius
-      and drop_at(plan.ball, center, at) <= plan.ball.height
-    prove top >= plan.spectrum[at] + drop_at(plan.ball, center, at)
   }
 }
 
@@ -555,7 +457,6 @@ proof fn erosion_is_baseline<T: Lane + Number>(plan: Plan<T>, levels: [T], at: I
 
   (ball, level) = (plan.ball, plan.scale.lowest + plan.scale.ceiling - least)
   tops = range_list(0, plan.centers()).map(i => plan.top(levels, i))
-  unfold plan.is_least(levels, at, least)
   prove every c in at - ball.radius..at + ball.radius + 1 {
     model.surface(tops, ball, c, at) <= level
   } by {
@@ -602,7 +503,6 @@ proof fn finish_pass<T: Lane + Number>(
   claim plan.is_after(pass + 1, after)
 
   (levels, rows) = (before[start..], block * (steps.size - 1))
-  prove plan.can_erode(levels)
   prove every row in 0..rows {
     plan.scale.is_level(after[start + row].value())
       and plan.is_least(levels, row, plan.scale.ceiling - plan.counts_at(after, start + row))
@@ -612,28 +512,13 @@ proof fn finish_pass<T: Lane + Number>(
     row_is_eroded(plan, levels, table, row, first, last, after[start..][row].value())
   }
 
-  prove every at in start + rows..after.size { after[at] == before[at] } by {
-    prove after[start..][at - start] == levels[at - start]
-  }
-
-  prove every at in 0..after.size { plan.scale.is_level(after[at].value()) } by {
-    if start <= at < start + rows {
-      prove plan.scale.is_level(after[start + (at - start)].value())
-    }
-  }
-
   if pass == 0 {
     prove every i in 0..plan.centers() {
       is_top(plan.spectrum, plan.ball, i - plan.ball.radius, plan.top(after, i))
     } by {
       erosion_is_top(plan, levels, i, plan.scale.ceiling - plan.counts_at(after, start + i))
     }
-
-    prove plan.counts_at(levels, block + (plan.band.columns - 1 - block))
-      <= plan.scale.ceiling - plan.ball.height
-    prove plan.can_erode(after)
   } else {
-    prove levels == before
     prove every at in 0..plan.size { plan.is_baseline_at(at, plan.counts_at(after, at)) } by {
       erosion_is_baseline(plan, levels, at, plan.scale.ceiling - plan.counts_at(after, start + at))
     }

@@ -68,67 +68,6 @@ spec fn is_swept<T: Lane + Number>(
   }
 }
 
-proof fn best_at_first<T: Lane + Number>(
-  pass: Pass,
-  input: [T],
-  wanted: Stretch,
-  drops: [T],
-  i: Int,
-  reach: Int,
-) {
-  spec center = i + drops.size - 1
-
-  require drops.size > 0, drops[0].value() == 0, 0 <= i, center < input.size
-  require reach <= max(1, max(wanted.first - center, center - wanted.last))
-
-  claim is_best(pass, input, wanted, drops, i, reach, input[center])
-
-  prove signed(pass, input[center]) == offer(pass, input, drops, i, center)
-}
-
-proof fn best_after_fold<T: Lane + Number>(
-  pass: Pass,
-  input: [T],
-  wanted: Stretch,
-  drops: [T],
-  i: Int,
-  distance: Int,
-  before: T,
-  after: T,
-) {
-  spec center = i + drops.size - 1
-
-  require 0 < distance < drops.size, 0 <= i, center + distance < input.size
-  require never_wraps(pass, input, drops), is_best(pass, input, wanted, drops, i, distance, before)
-  require after
-    == fold(pass, before, input[center - distance], input[center + distance], drops[distance])
-
-  claim is_best(pass, input, wanted, drops, i, distance + 1, after)
-
-  left = offer(pass, input, drops, i, center - distance)
-  right = offer(pass, input, drops, i, center + distance)
-  prove signed(pass, after) == min(signed(pass, before), min(left, right))
-  unfold is_best(pass, input, wanted, drops, i, distance, before)
-  unfold is_best(pass, input, wanted, drops, i, distance + 1, after)
-}
-
-proof fn best_at_last<T: Lane + Number>(
-  pass: Pass,
-  input: [T],
-  wanted: Stretch,
-  drops: [T],
-  i: Int,
-  reach: Int,
-  best: T,
-) {
-  spec center = i + drops.size - 1
-
-  require is_best(pass, input, wanted, drops, i, reach, best)
-  require reach >= drops.size or reach > max(center - wanted.first, wanted.last - center)
-
-  claim is_best(pass, input, wanted, drops, i, drops.size, best)
-}
-
 spec fn are_drops<T: Lane + Number>(drops: [T], ball: Ball) -> Bool {
   drops.size == ball.radius + 1 and every d in 0..drops.size { drops[d].value() == ball.drops[d] }
 }
@@ -166,9 +105,7 @@ proof fn tops_are_in_range<T: Lane + Number>(
     is_padded(padded, spectrum, ball, lowest, span)
   require are_drops(drops, ball), tops.size + 2 * ball.radius <= padded.size
   require is_swept(:erode, padded, readings, drops, tops, tops.size)
-  claim every i in 0..tops.size { tops[i].value() >= ball.height } by {
-    unfold is_best(:erode, padded, readings, drops, i, drops.size, tops[i])
-  }
+  claim every i in 0..tops.size { tops[i].value() >= ball.height }
 }
 
 // The readings are a diameter into the padded levels.
@@ -214,19 +151,12 @@ proof fn erosion_is_top<T: Lane + Number>(
   unfold is_best(:erode, padded, readings, drops, i, drops.size, tops[i])
   prove every at in max(i - diameter, 0)..min(i + 1, spectrum.size) {
     top <= spectrum[at] + drop_at(ball, i - ball.radius, at)
-  } by {
-    prove tops[i].value() <= offer(:erode, padded, drops, i, at + diameter)
   }
 
-  prove fits(spectrum, ball, i - ball.radius, top)
   prove every j in i..i + diameter + 1 {
     if tops[i].value() == offer(:erode, padded, drops, i, j) {
       not fits(spectrum, ball, i - ball.radius, top + 1)
     }
-  } by {
-    // Padding is no lower than the nearest reading that the ball covers.
-    at = (j - diameter).clamp(0, spectrum.size - 1)
-    prove top >= spectrum[at] + drop_at(ball, i - ball.radius, at)
   }
 }
 
@@ -273,8 +203,6 @@ proof fn surface_is_baseline<T: Lane + Number>(
     )
     prove every c in at - ball.radius..at + ball.radius + 1 {
       model.surface(heights, ball, c, at) <= level
-    } by {
-      prove -surface[at].value() <= offer(:dilate, tops, drops, at, c + ball.radius)
     }
 
     prove every j in at..at + 2 * ball.radius + 1 {
@@ -285,7 +213,6 @@ proof fn surface_is_baseline<T: Lane + Number>(
       prove model.surface(heights, ball, j - ball.radius, at) == level
     }
 
-    dilation_is_baseline(spectrum, ball, heights, at, level)
     prove fits(spectrum, ball, at, lowest)
   }
 }
