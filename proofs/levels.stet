@@ -10,11 +10,6 @@ pub proof fn counts_make_level(scale: Scale, counts: Int) {
   claim scale.is_level(level) and scale.counts(level) == counts
 }
 
-pub proof fn level_is_counts(scale: Scale, level: Int) {
-  require scale.is_level(level)
-  claim level == scale.counts(level) * scale.unit() and 0 <= scale.counts(level) <= scale.ceiling
-}
-
 proof fn reading_fits<T: Lane + Number>(spectrum: [i32], ball: Ball, scale: Scale, at: Int) {
   spec counts = spectrum[at] - scale.lowest
 

@@ -136,12 +136,6 @@ proof fn finish_block<T: Lane + Number>(
   claim is_laid(levels, after, table, offsets, overlap, ceiling.value(), b + 1)
 }
 
-// The ball is symmetric, so its drops are the same from either rim.
-pub proof fn whole_drop_at<T: Lane + Number>(table: [T], ball: Ball, scale: Scale, offset: Int) {
-  require is_whole(table, ball, scale.shift()), 0 <= offset <= 2 * ball.radius
-  claim from_last_rim(table, offset).value() == drop_along(ball, offset) * scale.unit()
-}
-
 pub proof fn levels_can_add<T: Lane + Number>(levels: [T], table: [T], ball: Ball, scale: Scale) {
   require scale.suits<T>(ball), scale.are_levels(levels), is_whole(table, ball, scale.shift())
   claim can_add(levels, table, scale.ceiling * scale.unit())
