@@ -71,18 +71,37 @@ tries every distance (sweep.stet).
 
 ## What's proved and what's tested
 
-**Proved of the plain version,** for every spectrum and ball, whenever it returns:
+**Proved of `clean` and of `clean_plain`,** for every spectrum and ball:
+- The two give exactly the same result, with one baseline and one peak for each reading.
+- A call always returns. It can't panic or run forever, though it can run out of memory.
 - The baseline never rises above the reading, even at the ends.
 - The baseline and the peak add up to the reading.
-- The baseline is exactly as high as the ball can reach from beneath.
-- Adding a constant glow leaves the peaks unchanged.
+- The baseline is exactly as high as the ball can reach from beneath, as model.stet defines that.
+- Adding a constant glow leaves the peaks unchanged, as long as the readings still fit in an i32.
+- A level glow, or one that climbs or falls by the same count at each wavelength, leaves no peaks.
+  Nor does a ball with a radius of 0.
+- A line that's narrower than the ball is kept. Its peak is at least its height above the brighter
+  of the readings on each side of it, less the ball's height.
+
+**Proved of `Ball`:** any radius and height make one, and its surface is the exact ellipse, to the
+nearest count.
+
+The proof of `clean` covers every type of lane, the tables that are made with floats, the search for
+contacts and its margins. It has no fallback on the plain version, and needs no check at run time.
+The claims are beside the code, and the reasoning is in ellipse.stet and proofs/. The rules that
+compare two calls, or are about a shape of glow, are in proved.stet.
+
+Your own claims can rely on those of `clean`, `clean_plain` and `Ball`. `stet prove` then proves the
+package again in your program, which takes about half a minute the first time, and slow/caller.sh
+tries that. To show that a function which calls `clean` doesn't panic, give it `claim never panics`.
+A `must not panic` line in your program doesn't accept the call.
 
 **Only tested:**
-- `clean` gives exactly the plain version's result, so those rules are tested and not proved for it.
-  The tests cover generated readings and glows, near ties, the edges of blocks and the limits of each
-  type of lane. test/full_size.sh compares the built vector code on 5,200 spectra of up to full size,
-  the widest ball and spectra of a million readings.
-- The ball is an ellipse, to the nearest count.
-- Neither version panics.
+- That the built vector instructions do what the source says, since the proofs are about the source.
+  test/full_size.sh compares them with the plain version on 5,200 spectra of up to full size, the
+  widest ball and spectra of a million readings. test/wide_balls.sh does so for 400 mostly shallow
+  balls with radii from about 450 to 65,535. Each runs with and without AVX-512.
+- That cleaning a baseline again leaves no peaks.
+- That the demonstration finds its mineral lines.
 
-**Checked on every call of `clean`:** the baseline isn't above any reading.
+**Only measured:** the times above. No proof or test would notice if `clean` got slower.
