@@ -80,6 +80,9 @@ tries every distance (sweep.stet).
 - Adding a constant glow leaves the peaks unchanged, as long as the readings still fit in an i32.
 - A level glow, or one that climbs or falls by the same count at each wavelength, leaves no peaks.
   Nor does a ball with a radius of 0.
+- Cleaning a baseline again leaves no peaks.
+- The first and last readings never have a peak.
+- A bad reading changes no peak that's more than twice the radius away.
 - A line that's narrower than the ball is kept. Its peak is at least its height above the brighter
   of the readings on each side of it, less the ball's height.
 
@@ -101,7 +104,6 @@ A `must not panic` line in your program doesn't accept the call.
   test/full_size.sh compares them with the plain version on 5,200 spectra of up to full size, the
   widest ball and spectra of a million readings. test/wide_balls.sh does so for 400 mostly shallow
   balls with radii from about 450 to 65,535. Each runs with and without AVX-512.
-- That cleaning a baseline again leaves no peaks.
 - That the demonstration finds its mineral lines.
 
 **Only measured:** the times above. No proof or test would notice if `clean` got slower.

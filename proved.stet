@@ -1,6 +1,6 @@
 // Rules that compare two calls, and the harms of a false peak or a lost one.
 
-import ./model { drop_at }
+import ./model { drop_at, fits }
 import ./rollingball { Ball, clean, clean_plain }
 
 spec fn has_glow(glowing: [i32], spectrum: [i32], glow: Int) -> Bool {
@@ -17,6 +17,22 @@ pub proof fn constant_glow_leaves_peaks_unchanged(
   require has_glow(glowing, spectrum, glow)
   claim clean(glowing, ball).peaks == clean(spectrum, ball).peaks
   claim clean_plain(glowing, ball).peaks == clean_plain(spectrum, ball).peaks
+}
+
+pub proof fn baseline_has_no_peaks(spectrum: [i32], ball: Ball) {
+  spec baseline = clean(spectrum, ball).baseline
+
+  claim every at in 0..spectrum.size { clean(baseline, ball).peaks[at] == 0 }
+}
+
+// A dead or overexposed reading can't disturb a peak that's more than a diameter away.
+pub proof fn far_readings_dont_matter(spectrum: [i32], changed: [i32], ball: Ball, at: Size) {
+  require changed.size == spectrum.size, at < spectrum.size
+  require every near in 0..spectrum.size {
+    if (near - at).abs() <= 2 * ball.radius { changed[near] == spectrum[near] }
+  }
+
+  claim clean(changed, ball).peaks[at] == clean(spectrum, ball).peaks[at]
 }
 
 // The claims below are in terms of readings and peaks alone, so they would catch a mistake in the
@@ -56,6 +72,17 @@ spec fn touch_on_slope(ball: Ball, slope: Int, last: Int) -> Int {
 pub proof fn ball_with_no_radius_leaves_no_peaks(spectrum: [i32], ball: Ball) {
   require ball.radius == 0
   claim every at in 0..spectrum.size { clean(spectrum, ball).peaks[at] == 0 }
+}
+
+pub proof fn ends_are_taken_for_glow(spectrum: [i32], ball: Ball) {
+  require not spectrum.is_empty()
+  claim clean(spectrum, ball).peaks[0] == 0
+  claim clean(spectrum, ball).peaks[spectrum.size - 1] == 0
+
+  // With its rim on an end, the ball covers no other reading.
+  (last, rim) = (spectrum.size - 1, ball.drops[ball.radius])
+  prove fits(spectrum, ball, -ball.radius, spectrum[0] + rim)
+    and fits(spectrum, ball, last + ball.radius, spectrum[last] + rim)
 }
 
 // Take a line that's narrower than the ball, between two readings that are no brighter than
