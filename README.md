@@ -104,6 +104,7 @@ A `must not panic` line in your program doesn't accept the call.
   test/full_size.sh compares them with the plain version on 5,200 spectra of up to full size, the
   widest ball and spectra of a million readings. test/wide_balls.sh does so for 400 mostly shallow
   balls with radii from about 450 to 65,535. Each runs with and without AVX-512.
+- That both passes use vector instructions. test/vectors.sh looks for them in a build for AVX2.
 - That the demonstration finds its mineral lines.
 
 **Only measured:** the times above. No proof or test would notice if `clean` got slower.
