@@ -95,9 +95,12 @@ The claims are beside the code, and the reasoning is in ellipse.stet and proofs/
 compare two calls, or are about a shape of glow, are in proved.stet.
 
 Your own claims can rely on those of `clean`, `clean_plain` and `Ball`. `stet prove` then proves the
-package again in your program, which takes about half a minute the first time, and slow/caller.sh
-tries that. To show that a function which calls `clean` doesn't panic, give it `claim never panics`.
-A `must not panic` line in your program doesn't accept the call.
+package again in your program, which takes about half a minute the first time. To show that a
+function which calls `clean` doesn't panic, give it `claim never panics`.
+
+A `must` line in your program can't rely on `clean`'s claims. `must not panic` doesn't accept the
+call. `must only panic explicitly` does, but can't prove an index into the result, so write
+`peaks.get(at) else panic("each reading has a peak")`. slow/caller.sh tries that, and a claim.
 
 **Only tested:**
 - That the built vector instructions do what the source says, since the proofs are about the source.

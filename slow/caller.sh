@@ -25,3 +25,20 @@ fn put_together(spectrum: [i32], ball: Ball, at: Size) -> Int {
 fn main() { Console.print("{put_together([1, 9, 3], Ball(radius: 3, height: 2), 1)}") }
 END
 stet prove
+
+# The README's way to read the result under a `must` line.
+cat > src/main.stet <<'END'
+must only panic explicitly
+
+import rocks/rollingball { Ball }
+
+fn main() {
+  spectrum = List.filled(Env.args().size, i32(4))
+  peaks = rollingball.clean(spectrum, Ball(radius: 3, height: 2)).peaks
+  for at in 0..spectrum.size {
+    peak = peaks.get(at) else panic("each reading has a peak")
+    Console.print("{peak}")
+  }
+}
+END
+stet prove
