@@ -1,7 +1,9 @@
 # Notes
 
 ## Open questions
-None.
+- Which processor should `clean` be tuned for? It picks its method by times measured with AVX-512.
+  With only AVX2, the other method is up to 3 times as fast for a radius of 28 to 64, if the readings
+  have more than 22 bits or the ball is very shallow. The results are the same either way.
 
 ## Rules that must always hold
 1. The baseline never rises above my reading, even at the ends of the spectrum.
@@ -14,4 +16,3 @@ None.
 ## Other rules
 - An empty spectrum gives an empty baseline and no peaks.
 - A ball with a radius of 0 follows every reading, whatever its height, so it leaves no peaks.
-- Where the ellipse is exactly half way between two counts, the ball's surface takes the higher.

@@ -69,6 +69,10 @@ on. `clean` finds that place at every 16th center (contacts.stet), and then take
 the readings in between (tiles.stet). It dilates by doing the same upside down. A small ball simply
 tries every distance (sweep.stet).
 
+The exception is a very wide ball that's only a few counts tall, on readings of nearly 32 bits. That
+leaves too few bits to say just where it touches. With a radius of 65,535 and a height of 1, a call
+can take about 85 ms.
+
 ## What's proved and what's tested
 
 **Proved of `clean` and of `clean_plain`,** for every spectrum and ball:
