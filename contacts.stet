@@ -256,12 +256,15 @@ inline fn search_from_rim_to_rim<T: Lane + Number>(
 
   last_step = final.ceil_div(gap)
   for step in batches * batch..last_step + 1 {
+    // The contacts of the earlier steps are found.
     invariant are_found(levels, table, band, offsets, gap, step * gap)
     invariant step <= last_step or is_contact(levels, table, band, block * final, offsets[final])
 
     b = min(step * gap, final)
     row = block * b
     last = band.last(row, row + band.diameter)
+
+    // A search from rim to rim can't miss the contact.
     proof whole_row_has_contact(levels, table, band, row, end_of(last, row))
     offsets[b] = search_row(levels, table, band, row, row, last)
   }
@@ -292,8 +295,6 @@ inline fn search_half_way<T: Lane + Number>(
 
     (b, after) = (before + half, min(before + gap, final))
     row = block * b
-    proof is_multiple(passes, gap)
-    proof is_multiple(passes + 1, gap)
     first = band.first(row, block * before + offsets[before])
     last = band.last(row, block * after + offsets[after])
     proof contact_is_between(

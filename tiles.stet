@@ -349,9 +349,6 @@ inline fn lay_tiles<T: Lane + Number>(
     }
 
     least = restarted(least, done)
-    proof if done != 0 {
-      nothing_tried(old levels, drops.table, row + block, row + block + next, least)
-    }
 
     offset = next
     b -= done

@@ -118,10 +118,7 @@ proof fn least_of_lanes<T: Lane + Number>(
 
   claim is_least(levels, table, row, start, end, sum)
 
-  prove every column in start..end { sum.value() <= entry(levels, table, row, column) } by {
-    (k, v) = ((column - start) % block, (column - start) / block)
-    prove is_lane_least(levels, table, row, start + k, vectors, least[k])
-  }
+  prove every column in start..end { sum.value() <= entry(levels, table, row, column) }
 }
 
 // The columns that are searched hold a contact.
@@ -296,7 +293,6 @@ proof fn contact_is_between<T: Lane + Number>(
   } by {
     if column < low - band.margin {
       contact_stays_ahead(levels, table, band, earlier, first, row, column)
-      matches(levels, table, row, start, end, column, low)
     } else if column <= high + band.margin {
       matches(levels, table, row, start, end, column, column)
     } else {
@@ -453,11 +449,6 @@ spec fn is_gap(gap: Int) -> Bool {
     or gap == 256
     or gap == 512
     or gap == 1024
-}
-
-proof fn is_multiple(n: Int, gap: Int) {
-  require n >= 0, gap > 0
-  claim n * gap % gap == 0
 }
 
 // A step only changes an offset to a contact.

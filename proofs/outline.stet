@@ -142,7 +142,6 @@ proof fn parts_are_near(radius: Int, tall: Int, distance: Int, s: Int, q: Int) {
   if q > 12 {
     low = (q - 12) * (specks >> 16)
 
-    mul_monotonic(square(s - 12), squared, square(factor))
     ellipse.squares_are_in_order(low * radius, (s - 12) * factor)
     ellipse.compare_with_rise(radius, tall, distance, low)
   }

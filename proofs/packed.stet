@@ -351,7 +351,6 @@ proof fn finish_row(
     short_sum_is_sum(run, levels, packed, start, row, column)
     mul_monotonic(least, run.short_sum(packed, start, row, column), unit)
     if sum_at(levels, run.singles, row, column) <= run.ceiling() {
-      shifts_up(least, run.scale.shift())
       prove every other in from..end {
         if least == run.short_sum(packed, start, row, other) {
           is_sum(levels, run.singles, row, top)

@@ -463,12 +463,6 @@ proof fn erosion_is_baseline<T: Lane + Number>(plan: Plan<T>, levels: [T], at: I
     prove least <= plan.sum(levels, at, c + ball.radius)
   }
 
-  prove every column in at..at + 2 * ball.radius + 1 {
-    if least == plan.sum(levels, at, column) { is_highest(tops, ball, at, level) }
-  } by {
-    prove model.surface(tops, ball, column - ball.radius, at) == level
-  }
-
   dilation_is_baseline(plan.spectrum, ball, tops, at, level)
 }
 

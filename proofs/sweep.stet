@@ -212,7 +212,5 @@ proof fn surface_is_baseline<T: Lane + Number>(
     } by {
       prove model.surface(heights, ball, j - ball.radius, at) == level
     }
-
-    prove fits(spectrum, ball, at, lowest)
   }
 }

@@ -72,17 +72,6 @@ spec fn have_tried<T: Lane + Number>(
   every k in 0..block { has_tried(levels, table, row + k, start, end, least[k]) }
 }
 
-proof fn nothing_tried<T: Lane + Number>(
-  levels: [T],
-  table: [T],
-  row: Int,
-  start: Int,
-  least: [T; block],
-) {
-  require every k in 0..block { least[k] == T.highest() }
-  claim every k in 0..block { has_tried(levels, table, row + k, start, start, least[k]) }
-}
-
 proof fn try_tile<T: Lane + Number>(
   levels: [T],
   table: [T],
