@@ -1,9 +1,7 @@
 # Notes
 
 ## Open questions
-- Which processor should `clean` be tuned for? It picks its method by times measured with AVX-512.
-  With only AVX2, the other method is up to 3 times as fast for a radius of 28 to 64, if the readings
-  have more than 22 bits or the ball is very shallow. The results are the same either way.
+None.
 
 ## Rules that must always hold
 1. The baseline never rises above my reading, even at the ends of the spectrum.
@@ -12,7 +10,16 @@
 4. The vector code gives exactly what the plain version gives, one wavelength at a time.
 5. The baseline is as high as the ball can reach, so glow that it can follow never shows as a peak.
 6. Any spectrum can be cleaned with any ball, however short, bright or negative its readings.
+7. No light is counted twice or made up: no wavelength is in two lines, and each line's area is
+   exactly the signal in its stretch.
+8. Adding a constant glow changes nothing in my list of lines, nor its floor, noise or threshold.
+9. The list is exactly what a plain version gives, one wavelength at a time.
+10. Every spectrum, ball, threshold and least width, including 0, gets an exact list.
+11. Leaving out narrow lines changes no other line.
 
 ## Other rules
 - An empty spectrum gives an empty baseline and no peaks.
 - A ball with a radius of 0 follows every reading, whatever its height, so it leaves no peaks.
+- A threshold or a least width of 0 or less lists the same lines as 1 does. The threshold that I gave
+  is still the one that's returned.
+- Listing adds time roughly in line with the spectrum's size, whatever its shape.
