@@ -1,4 +1,5 @@
-// Removes the background glow from a spectrum, by rolling a ball beneath it.
+// Removes the background glow from a spectrum, by rolling a ball beneath it, and lists the mineral
+// lines that are left.
 
 pub module
 
@@ -7,11 +8,15 @@ must not panic
 import ./ball as shape
 import ./cleaned
 import ./fast
+import ./lines_plain
+import ./listing
 import ./model { is_baseline, only_one_split }
 import ./plain
 
 pub type Ball = shape.Ball
 pub type Cleaned = cleaned.Cleaned
+pub type Line = listing.Line
+pub type Listing = listing.Listing
 
 // Splits a spectrum, whose readings are at evenly spaced wavelengths, into its baseline and the
 // peaks above it. The baseline is the highest that the ball's surface gets as it rolls beneath the
@@ -43,4 +48,14 @@ pub fn clean_plain(spectrum: [i32], ball: Ball) -> Cleaned {
   claim every at in 0..spectrum.size { is_baseline(spectrum, ball, at, result.baseline[at]) }
 
   plain.clean(spectrum, ball)
+}
+
+// Lists a spectrum's mineral lines, one wavelength at a time.
+pub fn list_lines_plain(
+  spectrum: [i32],
+  ball: Ball,
+  threshold: Int? = none,
+  least_width: Int = 1,
+) -> Listing {
+  lines_plain.list(spectrum, clean_plain(spectrum, ball).peaks, threshold, least_width)
 }

@@ -1,0 +1,100 @@
+import rollingball { Ball, Line, Listing, list_lines_plain }
+
+const flat = Ball(radius: 20, height: 0)
+const low = i32.min_value()
+const high = i32.max_value()
+
+fn line(
+  position: Int,
+  height: Int,
+  first: Int,
+  last: Int,
+  area: Int,
+  width: Int,
+  center: Int,
+) -> Line {
+  Line { position, height, first, last, area, width, center }
+}
+
+fn listed(spectrum: [i32], ball: Ball, threshold: Int? = none, least_width: Int = 1) -> Listing {
+  list_lines_plain(spectrum, ball, threshold, least_width)
+}
+
+test "a line on a slope" {
+  spectrum: List<i32> = [100, 110, 120, 130, 190, 150, 160, 170, 180]
+  ball = Ball(radius: 3, height: 10)
+  only = line(4, 47, 4, 4, 47, 1, 400)
+  expect listed(spectrum, ball) == Listing { lines: [only], floor: 0, noise: 0, threshold: 3 }
+  expect listed(spectrum, ball, threshold: 47).lines == [only]
+  expect listed(spectrum, ball, threshold: 48).lines == []
+  expect listed(spectrum, ball, least_width: 2).lines == []
+}
+
+test "a pair is listed twice if the signal falls by the threshold between them" {
+  spectrum: List<i32> = [0, 0, 0, 0, 10, 60, 100, 50, 30, 70, 40, 0, 0, 0, 0]
+  (left, right) = (line(6, 100, 4, 8, 250, 3, 595), line(9, 70, 9, 10, 110, 2, 936))
+  expect listed(spectrum, flat, threshold: 40)
+    == Listing { lines: [left, right], floor: 0, noise: 10, threshold: 40 }
+  expect listed(spectrum, flat, threshold: 41).lines == [line(6, 100, 4, 10, 360, 4, 671)]
+  expect listed(spectrum, flat, threshold: 40, least_width: 3).lines == [left]
+}
+
+test "noise sets the floor and the threshold, whatever the glow" {
+  readings: List<i32> = [
+    500, 502, 503, 502, 504, 503, 502, 530, 562, 540, 502, 503, 509, 503, 502, 503, 500,
+  ]
+  glow = each(i32(0), -1000)
+  spectrum = readings.map(reading => reading + glow)
+  strong = line(8, 59, 7, 9, 123, 2, 839)
+  expect listed(spectrum, flat) == Listing { lines: [strong], floor: 3, noise: 4, threshold: 15 }
+  expect listed(spectrum, flat, threshold: 5).lines == [strong, line(12, 6, 12, 12, 6, 1, 1200)]
+}
+
+test "ties go to the left" {
+  spectrum: List<i32> = [0, 0, 0, 0, 50, 50, 50, 50, 45, 45, 50, 0, 0, 0, 0, 0]
+  expect listed(spectrum, flat, threshold: 6)
+    == Listing { lines: [line(5, 50, 4, 10, 340, 7, 696)], floor: 0, noise: 0, threshold: 6 }
+  expect listed(spectrum, flat, threshold: 5).lines
+    == [line(5, 50, 4, 8, 245, 5, 596), line(10, 50, 9, 10, 95, 2, 953)]
+}
+
+test "readings at the limits" {
+  tallest = line(2, 4_294_967_295, 2, 3, 8_589_934_590, 2, 250)
+  expect listed([low, low, high, high, low], flat, threshold: 1)
+    == Listing { lines: [tallest], floor: 0, noise: 4_294_967_295, threshold: 1 }
+  expect listed([low, high, low], flat)
+    == Listing { lines: [], floor: 0, noise: 8_589_934_590, threshold: 25_769_803_773 }
+}
+
+test "nothing to find" {
+  empty = Listing { lines: [], floor: 0, noise: 0, threshold: 3 }
+  expect listed([], flat) == empty
+  expect listed([5], flat) == empty
+  expect listed([5, 9], flat) == empty
+  expect listed([7, 7, 7, 7, 7, 7], flat, threshold: 0).lines == []
+}
+
+test "thresholds and least widths at the limits" {
+  spectrum: List<i32> = [0, 0, 0, 1, 1, 2, 1, 2, 0, 0, 0]
+  lines: List<Line> = [line(5, 2, 3, 6, 5, 4, 460), line(7, 2, 7, 7, 2, 1, 700)]
+  least = each(1, 0, -1, Int.min_value())
+  expect listed(spectrum, flat, least, least)
+    == Listing { lines, floor: 0, noise: 1, threshold: least }
+  expect listed(spectrum, flat, Int.max_value(), least).lines == []
+  expect listed(spectrum, flat, least, Int.max_value()).lines == []
+}
+
+test "a width counts wavelengths that don't adjoin, and half of an odd height isn't rounded down" {
+  expect listed([0, 0, 0, 9, 4, 5, 0, 0], flat, threshold: 2).lines
+    == [line(3, 9, 3, 5, 18, 2, 371)]
+}
+
+// The exact center is 3.375.
+test "half a hundredth goes up" {
+  expect listed([0, 0, 0, 5, 3, 0, 0], flat, threshold: 1).lines == [line(3, 5, 3, 4, 8, 2, 338)]
+}
+
+test "a median is the lower of two middles" {
+  listing = listed([0, 1, 4, 9, 20, 0], flat)  // It bends by 2, 2, 6 and 31.
+  expect (listing.floor, listing.noise) == (1, 2)
+}
