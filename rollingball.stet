@@ -8,6 +8,7 @@ must not panic
 import ./ball as shape
 import ./cleaned
 import ./fast
+import ./lines
 import ./lines_plain
 import ./listing
 import ./model { is_baseline, only_one_split }
@@ -50,7 +51,21 @@ pub fn clean_plain(spectrum: [i32], ball: Ball) -> Cleaned {
   plain.clean(spectrum, ball)
 }
 
-// Lists a spectrum's mineral lines, one wavelength at a time.
+// Cleans a spectrum, and lists its mineral lines from left to right. A summit is a line if it's at
+// least `threshold` counts above the floor, and the signal falls that far below it on the way to
+// any taller one. With no threshold, the noise sets it. Lines narrower than `least_width` are left
+// out.
+pub fn list_lines(
+  spectrum: [i32],
+  ball: Ball,
+  threshold: Int? = none,
+  least_width: Int = 1,
+) -> Listing {
+  lines.list(spectrum, clean(spectrum, ball).peaks, threshold, least_width)
+}
+
+// Gives the same result as `list_lines`, one wavelength at a time. It's much slower, and is here so
+// that the two can be compared.
 pub fn list_lines_plain(
   spectrum: [i32],
   ball: Ball,

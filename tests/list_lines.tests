@@ -1,4 +1,5 @@
-import rollingball { Ball, Line, Listing, list_lines_plain }
+import random
+import rollingball { Ball, Line, Listing, clean, list_lines, list_lines_plain }
 
 const flat = Ball(radius: 20, height: 0)
 const low = i32.min_value()
@@ -16,8 +17,11 @@ fn line(
   Line { position, height, first, last, area, width, center }
 }
 
+// Lists the lines both ways, and expects the same answer.
 fn listed(spectrum: [i32], ball: Ball, threshold: Int? = none, least_width: Int = 1) -> Listing {
-  list_lines_plain(spectrum, ball, threshold, least_width)
+  listing = list_lines(spectrum, ball, threshold, least_width)
+  expect listing == list_lines_plain(spectrum, ball, threshold, least_width)
+  listing
 }
 
 test "a line on a slope" {
@@ -97,4 +101,56 @@ test "half a hundredth goes up" {
 test "a median is the lower of two middles" {
   listing = listed([0, 1, 4, 9, 20, 0], flat)  // It bends by 2, 2, 6 and 31.
   expect (listing.floor, listing.noise) == (1, 2)
+}
+
+// Makes a walk in small steps, which has many runs, shoulders and ties.
+fn any_ragged_spectrum(seed: Int, size: Size) -> List<i32> {
+  var rng = random.new(seed), level = 0
+  step = rng.between(1, 4)
+  List.filled_by(size, _ => {
+    level = if rng.below(30) == 0 { 0 } else { (level + rng.between(-step, step)).clamp(0, 12) }
+    i32(level)
+  })
+}
+
+test "any readings give the plain version's list" (
+  spectrum: [i32],
+  radius: u8,
+  height: u32,
+  threshold: Int?,
+  least_width: Int,
+) {
+  _ = listed(spectrum, Ball(radius, height), threshold, least_width)
+}
+
+test "so does every small group of summits" {
+  threshold = each(1, 2, 3)
+  for digits in 0..1024 {
+    var spectrum = List.filled(11, i32(0))
+    for at in 0..5 { spectrum[at + 1] = i32((digits >> (2 * at)) % 4) }
+    _ = listed(spectrum, Ball(radius: 3, height: 0), threshold)
+  }
+}
+
+test "no light is counted twice or made up" (seed: Int, size: u8, threshold: u8) {
+  spectrum = any_ragged_spectrum(seed, size)
+  peaks = clean(spectrum, flat).peaks
+  listing = listed(spectrum, flat, Int(threshold % 6))
+  var previous_last = -1
+  for found in listing.lines {
+    expect previous_last < found.first <= found.position <= found.last
+    expect found.area == peaks[found.first..=found.last].sum(peak => max(peak - listing.floor, 0))
+    previous_last = found.last
+  }
+}
+
+test "a constant glow changes nothing in the list" (seed: Int, size: u8, glow: i16) {
+  spectrum = any_ragged_spectrum(seed, size)
+  expect listed(spectrum.map(reading => reading + glow), flat) == listed(spectrum, flat)
+}
+
+test "leaving out narrow lines changes no other" (seed: Int, size: u8) {
+  spectrum = any_ragged_spectrum(seed, size)
+  expect listed(spectrum, flat, threshold: 2, least_width: 3).lines
+    == listed(spectrum, flat, threshold: 2).lines.filter(found => found.width >= 3)
 }

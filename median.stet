@@ -1,0 +1,25 @@
+// Returns the lower of two middles, or 0 if there are no values. None of them may be negative.
+//
+// It halves the range that the median is in, so it makes one pass for each bit of the largest
+// value. Unlike a sort or a quickselect, it takes no longer for any order of the values.
+pub fn median(values: [Int]) -> Int {
+  var low = 0, high = values.max() else 0
+  while low < high {
+    guess = low + (high - low) / 2
+    if 2 * values.count(value => value <= guess) >= values.size {
+      high = guess
+    } else {
+      low = guess + 1
+    }
+  }
+
+  low
+}
+
+expect median([]) == 0
+expect median([9, 1, 4, 7]) == 4
+
+test "the median is the middle of the sorted values" (first: u32, rest: [u32]) {
+  values = rest.map(value => Int(value)) + [Int(first)]
+  expect median(values) == values.sorted()[rest.size / 2]
+}
