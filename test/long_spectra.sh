@@ -1,0 +1,7 @@
+#!/bin/sh
+# Lists the lines in a million readings of several shapes, each within a second.
+set -e
+mkdir -p tmp
+
+stet build examples/long_spectra.stet -o tmp/long_spectra
+tmp/long_spectra
