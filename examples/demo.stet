@@ -1,8 +1,8 @@
-// Makes up a few thousand spectra, cleans them all, and says how well their peaks were recovered.
+// Makes up a few thousand spectra, lists their lines, and says how well those were recovered.
 
 import math { tau }
 import random
-import rollingball { Ball }
+import rollingball { Ball, Listing }
 
 const spectrum_count = 4000
 const wavelengths = 4096
@@ -11,9 +11,6 @@ const noise = 4  // Each reading is off by up to this many counts.
 
 // The ball is several times as wide as a mineral's line, and tall enough to follow the glow.
 const ball = Ball(radius: 64, height: 100)
-
-// A peak counts as found if it's at least this tall.
-const threshold = 30
 
 // A mineral's line is a bell curve, whose standard deviation is `width` wavelengths.
 data Line { center: Int, strength: Int, width: F64 }
@@ -76,26 +73,52 @@ fn print_chart(title: Str, values: [Int]) {
   Console.print("")
 }
 
+fn print_row(cells: [Text]) {
+  Console.print(cells.map(cell => cell.pad_start(8)).join(" "))
+}
+
+fn print_table(listing: Listing) {
+  Listing { lines, floor, threshold, .. } = listing
+  Console.print(
+    "Its lines, with a floor of {floor}, a noise of {listing.noise} and a threshold of {threshold}"
+  )
+  print_row(["position", "height", "first", "last", "area", "width", "center"])
+  for line in lines {
+    numbers = [line.position, line.height, line.first, line.last, line.area, line.width]
+    center = "{line.center / 100}.{(line.center % 100).zero_pad(2)}"
+    print_row(numbers.map(number => "{number}") + [center])
+  }
+
+  Console.print("")
+}
+
 fn main() {
   var rng = random.new(1)
   samples = List.filled_by(spectrum_count, _ => make_up_sample(edit rng))
 
   start = Clock.monotonic()
-  results = samples.map(sample => rollingball.clean(sample.spectrum, ball))
+  listings = samples.map(sample => rollingball.list_lines(sample.spectrum, ball))
   elapsed = Clock.monotonic() - start
 
-  var found = 0, false_alarms = 0
+  // A line that's listed twice counts as found once, and as one false alarm.
+  var found = 0
   for i, sample in samples {
-    peaks = results[i].peaks
-    found += sample.lines.count(line => peaks[line.center] >= threshold)
-    for at, peak in peaks {
-      if peak >= threshold and not sample.lines.any(line => line.covers(at)) { false_alarms += 1 }
-    }
+    found += sample.lines.count(
+      line => listings[i].lines.any(
+        listed => listed.first <= line.center <= listed.last and line.covers(listed.position)
+      )
+    )
   }
 
-  print_chart("The first spectrum", samples[0].spectrum.map(reading => Int(reading)))
-  print_chart("Its peaks", results[0].peaks.map(peak => Int(peak)))
-  Console.print("Cleaned {spectrum_count} spectra of {wavelengths} readings in {elapsed.ms()} ms.")
+  false_alarms = listings.sum(listing => listing.lines.size) - found
+
+  first = samples[0].spectrum
+  print_chart("The first spectrum", first.map(reading => Int(reading)))
+  print_chart("Its peaks", rollingball.clean(first, ball).peaks.map(peak => Int(peak)))
+  print_table(listings[0])
+  Console.print(
+    "Cleaned and listed {spectrum_count} spectra of {wavelengths} readings in {elapsed.ms()} ms."
+  )
   Console.print(
     "Found {found} of {spectrum_count * lines_per_spectrum} mineral lines, with {false_alarms} false alarms."
   )
