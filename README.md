@@ -3,6 +3,7 @@
 A Stet package that removes the background glow from a spectrum, so that faint mineral peaks stand
 out. It rolls a ball beneath the readings, by eroding and then dilating with vector instructions.
 The highest that the ball's surface gets is the baseline, and what's left above it is the peaks.
+It can also list the mineral lines in those peaks, with their positions and strengths.
 
 ## Using it
 
@@ -25,6 +26,10 @@ fn main() {
 | `clean(spectrum: [i32], ball) -> Cleaned` | Splits readings that are at evenly spaced wavelengths |
 | `Cleaned { baseline: List<i32>, peaks: List<u32> }` | One of each for every reading, which they add up to |
 | `clean_plain(spectrum, ball)` | The same result, a wavelength at a time, for comparison |
+| `list_lines(spectrum, ball, threshold: Int? = none, least_width: Int = 1) -> Listing` | Cleans a spectrum, and lists its lines from left to right |
+| `Listing { lines: List<Line>, floor, noise, threshold }` | The lines, and the levels in counts that they were picked by |
+| `Line { position, height, first, last, area, width, center }` | One line. Each field is an Int, and positions count from 0 |
+| `list_lines_plain(…)` | The same list, a wavelength at a time, for comparison |
 
 **The ball** is an ellipse, rounded to the nearest count. It reaches `radius` wavelengths to each
 side of its center, and its top is `height` counts above its rim. Make the radius a few times the
@@ -35,15 +40,58 @@ into the peaks and so shortens them. A height of 0 is flat, and equal sizes make
 no false peak there. In return, the first and last readings are always taken for glow, so a peak
 that an end cuts off is shortened or lost.
 
-**Noise.** The ball rests on the lowest readings, so noise shows in the peaks as a low floor. Set
-your threshold for a peak above that.
+**Noise.** The ball rests on the lowest readings, so noise shows in the peaks as a low floor.
+`list_lines` takes that floor off for you.
+
+## Listing the lines
+
+```stet
+import rocks/rollingball { Ball }
+
+fn main() {
+  spectrum: List<i32> = [0, 0, 0, 0, 10, 60, 100, 50, 30, 70, 40, 0, 0, 0, 0]
+  listing = rollingball.list_lines(spectrum, Ball(radius: 20, height: 0), least_width: 2)
+  Console.print("{listing.floor} {listing.noise} {listing.threshold}")  // 0 10 33
+  for line in listing.lines {
+    Console.print("{line.position} {line.height} {line.area}")  // 6 100 250, and then 9 70 110
+  }
+}
+```
+
+- The **floor** is the median of the peaks. The **signal** at a wavelength is its peak less the floor,
+  or 0 if that's negative. A median is the lower of two middles, and the median of nothing is 0.
+- The **noise** is the median of |left − 2 × reading + right|, over every reading with two neighbors.
+  If you give no **threshold**, it's 3 × noise + 3.
+- A summit is a run of equal signals with a lower one on each side. Its **position** is the run's
+  middle, or the left of two middles, and its **height** is its signal.
+- A summit is a **line** if its height is at least the threshold, and the signal falls at least that
+  far below it on the way to every taller summit. Of two equal summits, the left counts as taller. So
+  a ragged line is listed once, and a real pair twice.
+- A line's stretch, from **first** to **last**, spreads each way while the signal is above 0.
+  Neighbors part at the lowest signal between them, the leftmost if several tie. That wavelength goes
+  to the left line, unless its signal is 0. The **area** is the sum of the signal over the stretch.
+- The **width** is how many wavelengths of the stretch have at least half the height. The **center**
+  is their mean position, weighted by signal, in hundredths, with a half going up. So 595 is 5.95.
+- Last, lines narrower than `least_width` are left out, which changes no other line. A least width of
+  2 rids you of one-reading spikes.
+
+Two warnings:
+
+**A spectrum that's mostly lines gets too high a floor,** since its median peak is then on a line.
+Every line is shortened by as much, and faint ones are lost.
+
+**A faint line on a steep glow is shortened or lost, and a taller ball helps.** On the flanks of a
+hump of 40,000 counts, the demonstration's ball (radius 64, height 100) reads lines of 100 as 7 or
+less. With a height of 1,000, it reads them as 62. Those figures are for lines with a width of about
+8, on a hump as broad as the demonstration's. Narrower lines lose less.
 
 ## The demonstration
 
     stet build examples/demo.stet -o tmp/demo && tmp/demo
 
-It makes up 4,000 spectra of 4,096 readings, cleans them, draws the first one before and after, and
-counts the mineral lines that it found. The whole run takes about a quarter of a second.
+It makes up 4,000 spectra of 4,096 readings, and lists their lines. It draws the first one before and
+after cleaning, prints its lines as a table, and counts the mineral lines that it found in them all.
+The whole run takes about half a second.
 
 ## Speed
 

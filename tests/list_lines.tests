@@ -154,3 +154,24 @@ test "leaving out narrow lines changes no other" (seed: Int, size: u8) {
   expect listed(spectrum, flat, threshold: 2, least_width: 3).lines
     == listed(spectrum, flat, threshold: 2).lines.filter(found => found.width >= 3)
 }
+
+test "the README's warning about a spectrum that's mostly lines" {
+  listing = listed([0, 40, 50, 90, 50, 40, 45, 40, 0], flat, threshold: 5)
+  expect listing.floor == 40
+  expect listing.lines.map(found => found.height) == [50, 5]
+}
+
+fn bell(distance: Int, width: F64) -> F64 { (-0.5 * (F64(distance) / width).powi(2)).exp() }
+
+test "the README's warning about faint lines on a steep glow" {
+  spectrum = List.filled_by(4096, at => {
+    light =
+      40_000.0 * bell(at - 2048, 1200.0) + 100.0 * (bell(at - 848, 3.5) + bell(at - 3248, 3.5))
+    i32(light.round().to_int() else panic("the light is finite"))
+  })
+
+  expect list_lines(spectrum, Ball(radius: 64, height: 100)).lines.all(found => found.height <= 7)
+  expect list_lines(spectrum, Ball(radius: 64, height: 1000)).lines
+      .map(found => (found.position, found.height))
+    == [(848, 62), (3248, 62)]
+}
