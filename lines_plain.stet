@@ -2,27 +2,52 @@
 // what the right answer is, so keep it obvious, and share no steps with the code that is compared
 // with it.
 
+import ./lines_model {
+  are_apart, are_lines, bends_of, border, core_is_bounded, core_of, is_center, has_dark_ends,
+  has_short_stretches, is_line_at, is_listing, is_measured, is_median, is_nth_line, is_stretch,
+  is_summit, is_summit_at, is_taller, falls_on_the_way, longest_stretch, middle_is_median,
+  parting_of, positions_are_apart, positions_before, signal_is_like_peaks, signal_of,
+}
 import ./listing { Line, Listing }
 
 pub fn list(spectrum: [i32], peaks: [u32], given_threshold: Int?, least_width: Int) -> Listing {
+  proved require has_dark_ends(peaks), has_short_stretches(peaks)
+  claim never panics
+  claim terminates
+  claim is_listing(spectrum, peaks, given_threshold, least_width, result)
+
   floor = median(peaks.map(peak => Int(peak)))
   signal = peaks.map(peak => if peak > floor { u32(peak - floor) } else { 0 })
+  prove signal == signal_of(peaks, floor)
+  proof signal_is_like_peaks(peaks, floor)
 
   var bends = List<Int>()
   for at in 1..spectrum.size - 1 {
+    invariant bends.size == at - 1
+    invariant every i in 0..bends.size {
+      bends[i] == bends_of(spectrum)[i] and 0 <= bends[i] < 1 << 33
+    }
+
     bends.push((Int(spectrum[at - 1]) - 2 * Int(spectrum[at]) + spectrum[at + 1]).abs())
   }
 
+  prove bends == bends_of(spectrum)
   noise = median(bends)
   threshold = given_threshold else (3 * noise + 3)
 
   var positions = List<Int>()
   for at in 0..signal.size {
+    invariant positions == positions_before(signal, threshold, at)
+
     if has_line_at(signal, threshold, at) { positions.push(at) }
   }
 
+  proof positions_are_apart(signal, threshold, signal.size)
   var lines = List<Line>()
   for i, position in positions {
+    invariant lines.size == i
+    invariant every j in 0..i { is_nth_line(signal, positions, j, lines[j]) }
+
     from = if i == 0 { 0 } else { parting(signal, positions[i - 1], position) + 1 }
     to = if i == positions.size - 1 {
       signal.size - 1
@@ -34,18 +59,40 @@ pub fn list(spectrum: [i32], peaks: [u32], given_threshold: Int?, least_width: I
     lines.push(measure(signal, position, first, last))
   }
 
+  prove are_lines(signal, positions, lines)
   Listing { lines: lines.filter(line => line.width >= least_width), floor, noise, threshold }
 }
 
 fn median(values: [Int]) -> Int {
-  if values.is_empty() { 0 } else { values.sorted()[(values.size - 1) / 2] }
+  claim is_median(values, result)
+  claim result == 0 or values.has(result)
+
+  if values.is_empty() { return 0 }
+  in_order = values.sorted()
+  proof middle_is_median(values, in_order)
+  in_order[(values.size - 1) / 2]
 }
 
 fn has_summit_at(signal: [u32], at: Int) -> Bool {
+  proved require 0 <= at < signal.size
+  claim result == is_summit_at(signal, at)
+
   var first = at, last = at
   while first > 0 and signal[first - 1] == signal[at] { first -= 1 }
   while last < signal.size - 1 and signal[last + 1] == signal[at] { last += 1 }
 
+  prove every other in first..last + 1 { signal[other] == signal[at] }
+  prove every a in 1..at + 1 {
+    every b in at..signal.size - 1 {
+      if is_summit(signal, a, b) { a == first and b == last }
+    }
+  }
+
+  prove is_summit(signal, first, last)
+    == (first > 0
+      and last < signal.size - 1
+      and signal[first - 1] < signal[at]
+      and signal[last + 1] < signal[at])
   first > 0
     and last < signal.size - 1
     and signal[first - 1] < signal[at]
@@ -54,6 +101,9 @@ fn has_summit_at(signal: [u32], at: Int) -> Bool {
 }
 
 fn has_line_at(signal: [u32], threshold: Int, at: Int) -> Bool {
+  proved require 0 <= at < signal.size
+  claim result == is_line_at(signal, threshold, at)
+
   signal[at] >= threshold
     and has_summit_at(signal, at)
     and is_clear_on_left(signal, threshold, at)
@@ -63,6 +113,13 @@ fn has_line_at(signal: [u32], threshold: Int, at: Int) -> Bool {
 // Walks away from a summit, and returns false if it meets a taller one before the signal has fallen
 // by the threshold. On this side, an equal summit counts as taller.
 fn is_clear_on_left(signal: [u32], threshold: Int, position: Int) -> Bool {
+  proved require is_summit_at(signal, position)
+  claim result == every other in 0..position {
+    if is_summit_at(signal, other) and is_taller(signal, other, position) {
+      falls_on_the_way(signal, threshold, position, other)
+    }
+  }
+
   height = Int(signal[position])
   for at in reverse 0..position {
     if signal[at] >= height and has_summit_at(signal, at) { return false }
@@ -73,6 +130,13 @@ fn is_clear_on_left(signal: [u32], threshold: Int, position: Int) -> Bool {
 }
 
 fn is_clear_on_right(signal: [u32], threshold: Int, position: Int) -> Bool {
+  proved require is_summit_at(signal, position)
+  claim result == every other in position + 1..signal.size {
+    if is_summit_at(signal, other) and is_taller(signal, other, position) {
+      falls_on_the_way(signal, threshold, position, other)
+    }
+  }
+
   height = Int(signal[position])
   for at in position + 1..signal.size {
     if signal[at] > height and has_summit_at(signal, at) { return false }
@@ -84,8 +148,15 @@ fn is_clear_on_right(signal: [u32], threshold: Int, position: Int) -> Bool {
 
 // Returns where the signal is lowest between two lines, or the leftmost of several such places.
 fn parting(signal: [u32], left: Int, right: Int) -> Int {
+  proved require 0 <= left, left + 1 < right <= signal.size
+  claim result == parting_of(signal, left, right)
+
   var lowest = left + 1
   for at in left + 1..right {
+    invariant left < lowest < right and lowest <= at
+    invariant every other in left + 1..at { signal[lowest] <= signal[other] }
+    invariant every other in left + 1..lowest { signal[lowest] < signal[other] }
+
     if signal[at] < signal[lowest] { lowest = at }
   }
 
@@ -94,6 +165,9 @@ fn parting(signal: [u32], left: Int, right: Int) -> Int {
 
 // Spreads each way from a position while the signal is above 0, within `from..=to`.
 fn spread(signal: [u32], position: Int, from: Int, to: Int) -> (Int, Int) {
+  proved require 0 <= from <= position <= to < signal.size, signal[position] > 0
+  claim is_stretch(signal, position, from, to, result.0, result.1)
+
   var first = position, last = position
   while first > from and signal[first - 1] > 0 { first -= 1 }
   while last < to and signal[last + 1] > 0 { last += 1 }
@@ -101,9 +175,21 @@ fn spread(signal: [u32], position: Int, from: Int, to: Int) -> (Int, Int) {
 }
 
 fn measure(signal: [u32], position: Int, first: Int, last: Int) -> Line {
+  proved require 0 <= first <= position <= last < signal.size, signal[position] > 0
+  proved require last - first < longest_stretch
+  claim (result.position, result.first, result.last) == (position, first, last)
+  claim is_measured(signal, result)
+
   height = Int(signal[position])
   var area = 0, width = 0, weight = i128(0), moment = i128(0)
   for at in first..last + 1 {
+    invariant area == signal[first..at].sum()
+    invariant width == core_of(signal, height, first, at).width
+    invariant weight == core_of(signal, height, first, at).weight
+    invariant moment == core_of(signal, height, first, at).moment
+    invariant 0 <= area <= (at - first) * u32.max_value()
+
+    proof core_is_bounded(signal, height, first, at + 1)
     area += signal[at]
     if 2 * Int(signal[at]) >= height {
       width += 1
@@ -112,6 +198,8 @@ fn measure(signal: [u32], position: Int, first: Int, last: Int) -> Line {
     }
   }
 
+  proof core_is_bounded(signal, height, first, last + 1)
   center = (100 * moment).div_round(weight, :half_up) else never
+  prove is_center(moment, weight, center)
   Line { position, height, first, last, area, width, center: Int(center) }
 }

@@ -9,9 +9,10 @@ import ./ball as shape
 import ./cleaned
 import ./fast
 import ./lines
+import ./lines_model { is_listing }
 import ./lines_plain
 import ./listing
-import ./model { is_baseline, only_one_split }
+import ./model { is_baseline, only_one_split, peaks_can_be_listed }
 import ./plain
 
 pub type Ball = shape.Ball
@@ -72,5 +73,11 @@ pub fn list_lines_plain(
   threshold: Int? = none,
   least_width: Int = 1,
 ) -> Listing {
-  lines_plain.list(spectrum, clean_plain(spectrum, ball).peaks, threshold, least_width)
+  claim never panics
+  claim terminates
+  claim is_listing(spectrum, clean_plain(spectrum, ball).peaks, threshold, least_width, result)
+
+  split = clean_plain(spectrum, ball)
+  proof peaks_can_be_listed(spectrum, ball, split)
+  lines_plain.list(spectrum, split.peaks, threshold, least_width)
 }

@@ -1,0 +1,227 @@
+// What a list of lines is, in the owner's words. Both ways of listing are proved against this.
+
+import ./listing { Line, Listing }
+
+part proofs/lines_model
+
+// The lower of two middles: under half of the values are below it, and at least half aren't above.
+pub spec fn is_median(values: [Int], median: Int) -> Bool {
+  if values.size == 0 { return median == 0 }
+  2 * values.count(value => value < median) < values.size
+    and values.size <= 2 * values.count(value => value <= median)
+}
+
+pub spec fn signal_of(peaks: [u32], floor: Int) -> [u32] {
+  require floor >= 0
+
+  peaks.map(peak => u32(max(peak - floor, 0)))
+}
+
+// The noise is the median of these.
+pub spec fn bends_of(spectrum: [i32]) -> [Int] {
+  range_list(1, spectrum.size - 1)
+    .map(at => (Int(spectrum[at - 1]) - 2 * Int(spectrum[at]) + spectrum[at + 1]).abs())
+}
+
+// A run of equal signals, with a lower signal on each side.
+pub spec fn is_summit(signal: [u32], first: Int, last: Int) -> Bool {
+  0 < first <= last < signal.size - 1
+    and (every at in first..last + 1 { signal[at] == signal[first] })
+    and signal[first - 1] < signal[first]
+    and signal[last + 1] < signal[first]
+}
+
+pub spec fn is_summit_at(signal: [u32], position: Int) -> Bool {
+  0 < position < signal.size - 1 and any first in 1..position + 1 {
+    any last in position..signal.size - 1 {
+      is_summit(signal, first, last) and position == (first + last) / 2
+    }
+  }
+}
+
+// Of two equal summits, the left counts as taller.
+pub spec fn is_taller(signal: [u32], other: Int, position: Int) -> Bool {
+  require 0 <= other < signal.size, 0 <= position < signal.size
+
+  signal[other] > signal[position] or (signal[other] == signal[position] and other < position)
+}
+
+pub spec fn falls_on_the_way(signal: [u32], threshold: Int, position: Int, other: Int) -> Bool {
+  require 0 <= other < signal.size, 0 <= position < signal.size
+
+  any at in min(position, other)..max(position, other) + 1 {
+    signal[position] - signal[at] >= threshold
+  }
+}
+
+pub spec fn is_line_at(signal: [u32], threshold: Int, position: Int) -> Bool {
+  opaque
+
+  is_summit_at(signal, position)
+    and signal[position] >= threshold
+    and every other in 0..signal.size {
+      if is_summit_at(signal, other) and is_taller(signal, other, position) {
+        falls_on_the_way(signal, threshold, position, other)
+      }
+    }
+}
+
+// The positions of the lines that are left of `end`, in order.
+pub spec fn positions_before(signal: [u32], threshold: Int, end: Int) -> [Int] {
+  if end <= 0 { return [] }
+  earlier = positions_before(signal, threshold, end - 1)
+  if is_line_at(signal, threshold, end - 1) { earlier + [end - 1] } else { earlier }
+}
+
+// Where the signal is lowest between two positions, or the leftmost of several such places.
+pub spec fn parting_of(signal: [u32], left: Int, right: Int) -> Int {
+  require 0 <= left, left + 1 < right <= signal.size
+  decreases right - left
+  claim left < result < right
+  claim every at in left + 1..right { signal[result] <= signal[at] }
+  claim every at in left + 1..result { signal[result] < signal[at] }
+
+  if right == left + 2 { return left + 1 }
+  lowest = parting_of(signal, left, right - 1)
+  if signal[right - 1] < signal[lowest] { right - 1 } else { lowest }
+}
+
+// Each position has a signal, and a wavelength between it and the next.
+pub spec fn are_apart(signal: [u32], positions: [Int]) -> Bool {
+  (every i in 0..positions.size {
+    0 < positions[i] < signal.size - 1 and signal[positions[i]] > 0
+  }) and every i in 1..positions.size { positions[i - 1] + 1 < positions[i] }
+}
+
+// The furthest right that line `i` may spread. The next line may spread left up to just after that.
+pub spec fn border(signal: [u32], positions: [Int], i: Int) -> Int {
+  require are_apart(signal, positions)
+
+  if i < 0 { return -1 }
+  if i + 1 >= positions.size { return signal.size - 1 }
+  parting_of(signal, positions[i], positions[i + 1])
+}
+
+pub spec fn is_lit(signal: [u32], first: Int, last: Int) -> Bool {
+  0 <= first <= last < signal.size and every at in first..last + 1 { signal[at] > 0 }
+}
+
+// A stretch spreads each way from its position while the signal is above 0, within `from..=to`.
+pub spec fn is_stretch(
+  signal: [u32],
+  position: Int,
+  from: Int,
+  to: Int,
+  first: Int,
+  last: Int,
+) -> Bool {
+  0 <= from <= first <= position <= last <= to < signal.size
+    and is_lit(signal, first, last)
+    and (first == from or signal[first - 1] == 0)
+    and (last == to or signal[last + 1] == 0)
+}
+
+// Of the wavelengths that have at least half of a line's height, how many there are, the sum of
+// their signals, and the sum of their signals times their positions.
+pub spec data Core { width: Int, weight: Int, moment: Int }
+
+pub spec fn core_of(signal: [u32], height: Int, first: Int, end: Int) -> Core {
+  require 0 <= first <= end <= signal.size
+  decreases end - first
+
+  if end == first { return Core { width: 0, weight: 0, moment: 0 } }
+  (at, earlier) = (end - 1, core_of(signal, height, first, end - 1))
+  if 2 * signal[at] < height { return earlier }
+  Core {
+    width: earlier.width + 1,
+    weight: earlier.weight + signal[at],
+    moment: earlier.moment + at * signal[at],
+  }
+}
+
+// center - 1/2 <= 100 * moment / weight < center + 1/2, with each side times twice the weight.
+pub spec fn is_center(moment: Int, weight: Int, center: Int) -> Bool {
+  (2 * center - 1) * weight <= 200 * moment < (2 * center + 1) * weight
+}
+
+pub spec fn is_measured(signal: [u32], line: Line) -> Bool {
+  opaque
+
+  if not (0 <= line.first <= line.position <= line.last < signal.size) { return false }
+  core = core_of(signal, line.height, line.first, line.last + 1)
+  line.height == signal[line.position]
+    and line.area == signal[line.first..line.last + 1].sum()
+    and line.width == core.width
+    and is_center(core.moment, core.weight, line.center)
+}
+
+pub spec fn is_nth_line(signal: [u32], positions: [Int], i: Int, line: Line) -> Bool {
+  are_apart(signal, positions)
+    and 0 <= i < positions.size
+    and line.position == positions[i]
+    and is_stretch(
+      signal,
+      line.position,
+      border(signal, positions, i - 1) + 1,
+      border(signal, positions, i),
+      line.first,
+      line.last,
+    )
+    and is_measured(signal, line)
+}
+
+pub spec fn are_lines(signal: [u32], positions: [Int], lines: [Line]) -> Bool {
+  lines.size == positions.size
+    and every i in 0..lines.size { is_nth_line(signal, positions, i, lines[i]) }
+}
+
+// Every line is measured first, and then the narrow ones are left out.
+pub spec fn are_wide_lines(signal: [u32], threshold: Int, least_width: Int, lines: [Line]) -> Bool {
+  opaque
+
+  any all: List<Line> {
+    are_lines(signal, positions_before(signal, threshold, signal.size), all)
+      and lines == all.filter(line => line.width >= least_width)
+  }
+}
+
+// The right result for a spectrum that has these peaks.
+pub spec fn is_listing(
+  spectrum: [i32],
+  peaks: [u32],
+  threshold: Int?,
+  least_width: Int,
+  listing: Listing,
+) -> Bool {
+  listing.floor >= 0
+    and is_median(peaks.map(peak => Int(peak)), listing.floor)
+    and is_median(bends_of(spectrum), listing.noise)
+    and (if threshold is some(given) {
+      listing.threshold == given
+    } else {
+      listing.threshold == 3 * listing.noise + 3
+    })
+    and are_wide_lines(
+      signal_of(peaks, listing.floor),
+      listing.threshold,
+      least_width,
+      listing.lines,
+    )
+}
+
+// Listing relies on the next two facts, which hold of any peaks that cleaning gives.
+
+pub spec fn has_dark_ends(signal: [u32]) -> Bool {
+  signal.size == 0 or (signal[0] == 0 and signal[signal.size - 1] == 0)
+}
+
+// No stretch is as long as the widest ball, so an area fits in an Int however long the spectrum is.
+pub spec fn has_short_stretches(signal: [u32]) -> Bool {
+  every first in 0..signal.size {
+    every last in first..signal.size {
+      if is_lit(signal, first, last) { last - first < longest_stretch }
+    }
+  }
+}
+
+pub const longest_stretch = 2 * Int(u16.max_value())
