@@ -1,14 +1,29 @@
 // Lists the lines in a spectrum's peaks, in time that's in line with its size.
 
+import ./lines_model {
+  are_apart, are_lines, bends_of, border, core_is_bounded, core_of, has_dark_ends,
+  has_short_stretches, is_center, is_listing, is_lit, is_measured, is_nth_line, longest_stretch,
+  parting_of, positions_are_apart, signal_is_like_peaks, signal_of,
+}
 import ./listing { Line, Listing }
 import ./median { median }
 import ./summits { line_positions }
 
 pub fn list(spectrum: [i32], peaks: [u32], given_threshold: Int?, least_width: Int) -> Listing {
+  proved require has_dark_ends(peaks), has_short_stretches(peaks)
+  claim never panics
+  claim terminates
+  claim is_listing(spectrum, peaks, given_threshold, least_width, result)
+
   floor = median(peaks.map(peak => Int(peak)))
   signal = peaks.map(peak => u32(max(peak - floor, 0)))
+  prove signal == signal_of(peaks, floor)
+  proof signal_is_like_peaks(peaks, floor)
+
   noise = median(bends(spectrum))
   threshold = given_threshold else (3 * noise + 3)
+
+  proof positions_are_apart(signal, threshold, signal.size)
 
   // Narrow lines are left out last, so that their neighbors still part from them.
   var lines = measure_all(signal, line_positions(signal, threshold))
@@ -17,6 +32,9 @@ pub fn list(spectrum: [i32], peaks: [u32], given_threshold: Int?, least_width: I
 }
 
 fn bends(spectrum: [i32]) -> List<Int> {
+  claim result == bends_of(spectrum)
+  claim every bend in result { 0 <= bend < 1 << 33 }
+
   List.filled_by(max(spectrum.size - 2, 0), left => {
     (Int(spectrum[left]) - 2 * Int(spectrum[left + 1]) + spectrum[left + 2]).abs()
   })
@@ -24,8 +42,15 @@ fn bends(spectrum: [i32]) -> List<Int> {
 
 // Each line looks no further than its neighbors, so no wavelength is read more than three times.
 fn measure_all(signal: [u32], positions: [Int]) -> List<Line> {
+  proved require are_apart(signal, positions), has_dark_ends(signal), has_short_stretches(signal)
+  claim are_lines(signal, positions, result)
+
   var lines = List<Line>(), taken = 0
   for i, position in positions {
+    invariant lines.size == i
+    invariant every j in 0..i { is_nth_line(signal, positions, j, lines[j]) }
+    invariant i == positions.size or ends_at(signal, border(signal, positions, i - 1), taken - 1)
+
     next = positions.get(i + 1) else signal.size
     first = stretch_start(signal, position, taken)
     last = stretch_end(signal, position, next)
@@ -36,8 +61,17 @@ fn measure_all(signal: [u32], positions: [Int]) -> List<Line> {
   lines
 }
 
+// The line on the left takes the wavelength where two part, unless its signal is 0.
+spec fn ends_at(signal: [u32], parting: Int, last: Int) -> Bool {
+  last == parting or (last == parting - 1 and 0 <= parting < signal.size and signal[parting] == 0)
+}
+
 // Earlier lines have taken all that they need of the first `taken` wavelengths.
 fn stretch_start(signal: [u32], position: Int, taken: Int) -> Int {
+  proved require 0 <= taken <= position < signal.size, signal[position] > 0
+  claim taken <= result and is_lit(signal, result, position)
+  claim result == taken or signal[result - 1] == 0
+
   var first = position
   while first > taken and signal[first - 1] > 0 { first -= 1 }
   first
@@ -45,8 +79,17 @@ fn stretch_start(signal: [u32], position: Int, taken: Int) -> Int {
 
 // A stretch ends just before the signal is 0, or else where it's first lowest before the next line.
 fn stretch_end(signal: [u32], position: Int, next: Int) -> Int {
+  proved require 0 <= position, position + 1 < next <= signal.size, signal[position] > 0
+  claim is_lit(signal, position, result)
+  claim ends_at(signal, parting_of(signal, position, next), result)
+
   var lowest = position + 1
   for at in position + 1..next {
+    invariant position < lowest < next and lowest <= at
+    invariant is_lit(signal, position, at - 1)
+    invariant every other in position + 1..at { signal[lowest] <= signal[other] }
+    invariant every other in position + 1..lowest { signal[lowest] < signal[other] }
+
     if signal[at] == 0 { return at - 1 }
     if signal[at] < signal[lowest] { lowest = at }
   }
@@ -55,10 +98,22 @@ fn stretch_end(signal: [u32], position: Int, next: Int) -> Int {
 }
 
 fn measure(signal: [u32], position: Int, first: Int, last: Int) -> Line {
+  proved require 0 <= first <= position <= last < signal.size, signal[position] > 0
+  proved require last - first < longest_stretch
+  claim (result.position, result.first, result.last) == (position, first, last)
+  claim is_measured(signal, result)
+
   height = Int(signal[position])
   half = height.ceil_div(2)
   var area = 0, width = 0, weight = 0, moment = i128(0)
   for at in first..last + 1 {
+    invariant area == signal[first..at].sum()
+    invariant width == core_of(signal, height, first, at).width
+    invariant weight == core_of(signal, height, first, at).weight
+    invariant moment == core_of(signal, height, first, at).moment
+    invariant 0 <= weight <= area <= (at - first) * u32.max_value()
+
+    proof core_is_bounded(signal, height, first, at + 1)
     area += signal[at]
     if signal[at] >= half {
       width += 1
@@ -67,7 +122,10 @@ fn measure(signal: [u32], position: Int, first: Int, last: Int) -> Line {
     }
   }
 
+  proof core_is_bounded(signal, height, first, last + 1)
+
   // Adding half of the divisor rounds to the nearest hundredth, with a half going up.
   center = Int((200 * moment + weight) / (2 * weight))
+  prove is_center(moment, weight, center)
   Line { position, height, first, last, area, width, center }
 }

@@ -62,7 +62,13 @@ pub fn list_lines(
   threshold: Int? = none,
   least_width: Int = 1,
 ) -> Listing {
-  lines.list(spectrum, clean(spectrum, ball).peaks, threshold, least_width)
+  claim never panics
+  claim terminates
+  claim is_listing(spectrum, clean(spectrum, ball).peaks, threshold, least_width, result)
+
+  split = clean(spectrum, ball)
+  proof peaks_can_be_listed(spectrum, ball, split)
+  lines.list(spectrum, split.peaks, threshold, least_width)
 }
 
 // Gives the same result as `list_lines`, one wavelength at a time. It's much slower, and is here so
