@@ -9,7 +9,7 @@ import ./ball as shape
 import ./cleaned
 import ./fast
 import ./lines
-import ./lines_model { is_listing }
+import ./lines_model { is_listing, only_one_listing }
 import ./lines_plain
 import ./listing
 import ./model { is_baseline, only_one_split, peaks_can_be_listed }
@@ -62,13 +62,19 @@ pub fn list_lines(
   threshold: Int? = none,
   least_width: Int = 1,
 ) -> Listing {
+  claim result == list_lines_plain(spectrum, ball, threshold, least_width)
   claim never panics
   claim terminates
   claim is_listing(spectrum, clean(spectrum, ball).peaks, threshold, least_width, result)
 
   split = clean(spectrum, ball)
   proof peaks_can_be_listed(spectrum, ball, split)
-  lines.list(spectrum, split.peaks, threshold, least_width)
+  found = lines.list(spectrum, split.peaks, threshold, least_width)
+
+  // As with cleaning, the model allows only one answer.
+  spec plainly = list_lines_plain(spectrum, ball, threshold, least_width)
+  proof only_one_listing(spectrum, split.peaks, threshold, least_width, found, plainly)
+  found
 }
 
 // Gives the same result as `list_lines`, one wavelength at a time. It's much slower, and is here so

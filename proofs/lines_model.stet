@@ -69,3 +69,81 @@ pub proof fn core_is_bounded(signal: [u32], height: Int, first: Int, end: Int) {
     prove 0 <= (end - 1) * signal[end - 1] <= (1 << 56) * signal[end - 1]
   }
 }
+
+proof fn only_one_median(values: [Int], a: Int, b: Int) {
+  require is_median(values, a), is_median(values, b)
+  claim a == b
+
+  if a < b {
+    prove values.count(value => value <= a) <= values.count(value => value < b)
+  }
+
+  if b < a {
+    prove values.count(value => value <= b) <= values.count(value => value < a)
+  }
+}
+
+proof fn only_one_center(moment: Int, weight: Int, a: Int, b: Int) {
+  require is_center(moment, weight, a), is_center(moment, weight, b), weight >= 0
+  claim a == b
+}
+
+proof fn only_one_line(signal: [u32], positions: [Int], i: Int, a: Line, b: Line) {
+  require is_nth_line(signal, positions, i, a), is_nth_line(signal, positions, i, b)
+  claim a == b
+
+  prove a.first == b.first and a.last == b.last
+
+  core = core_of(signal, a.height, a.first, a.last + 1)
+  prove core.weight >= 0
+  only_one_center(core.moment, core.weight, a.center, b.center)
+}
+
+proof fn only_one_set_of_lines(signal: [u32], positions: [Int], a: [Line], b: [Line]) {
+  require are_lines(signal, positions, a), are_lines(signal, positions, b)
+  claim a == b
+
+  prove every i in 0..a.size { a[i] == b[i] } by { only_one_line(signal, positions, i, a[i], b[i]) }
+}
+
+proof fn only_one_set_of_wide_lines(
+  signal: [u32],
+  threshold: Int,
+  least_width: Int,
+  a: [Line],
+  b: [Line],
+) {
+  spec positions = positions_before(signal, threshold, signal.size)
+
+  require are_wide_lines(signal, threshold, least_width, a)
+  require are_wide_lines(signal, threshold, least_width, b)
+
+  claim a == b
+
+  prove every all_a: List<Line> {
+    every all_b: List<Line> {
+      if are_lines(signal, positions, all_a) and are_lines(signal, positions, all_b) {
+        identical(all_a, all_b)
+      }
+    }
+  } by {
+    only_one_set_of_lines(signal, positions, all_a, all_b)
+  }
+}
+
+pub proof fn only_one_listing(
+  spectrum: [i32],
+  peaks: [u32],
+  threshold: Int?,
+  least_width: Int,
+  a: Listing,
+  b: Listing,
+) {
+  require is_listing(spectrum, peaks, threshold, least_width, a)
+  require is_listing(spectrum, peaks, threshold, least_width, b)
+  claim a == b
+
+  only_one_median(peaks.map(peak => Int(peak)), a.floor, b.floor)
+  only_one_median(bends_of(spectrum), a.noise, b.noise)
+  only_one_set_of_wide_lines(signal_of(peaks, a.floor), a.threshold, least_width, a.lines, b.lines)
+}

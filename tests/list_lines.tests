@@ -113,6 +113,14 @@ fn any_ragged_spectrum(seed: Int, size: Size) -> List<i32> {
   })
 }
 
+// The proof that the two agree doesn't cover their defaults, and `listed` has its own.
+test "both versions let the noise set the threshold, and keep a width of 1, unless told otherwise" {
+  spectrum: List<i32> = [0, 0, 0, 0, 0, 9, 0, 0, 0, 0, 0]
+  expected = Listing { lines: [line(5, 9, 5, 5, 9, 1, 500)], floor: 0, noise: 0, threshold: 3 }
+  expect list_lines(spectrum, flat) == expected
+  expect list_lines_plain(spectrum, flat) == expected
+}
+
 test "any readings give the plain version's list" (
   spectrum: [i32],
   radius: u8,
