@@ -128,6 +128,7 @@ pub spec data Core { width: Int, weight: Int, moment: Int }
 pub spec fn core_of(signal: [u32], height: Int, first: Int, end: Int) -> Core {
   require 0 <= first <= end <= signal.size
   decreases end - first
+  claim result.width >= 0
 
   if end == first { return Core { width: 0, weight: 0, moment: 0 } }
   (at, earlier) = (end - 1, core_of(signal, height, first, end - 1))

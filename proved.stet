@@ -1,7 +1,10 @@
 // Rules that compare two calls, and the harms of a false peak or a lost one.
 
+import ./lines_model {
+  bends_of, is_listing, lines_are_in_order, only_one_listing, signal_of, wide_lines_are_some_of_all,
+}
 import ./model { drop_at, fits }
-import ./rollingball { Ball, clean, clean_plain }
+import ./rollingball { Ball, clean, clean_plain, list_lines }
 
 spec fn has_glow(glowing: [i32], spectrum: [i32], glow: Int) -> Bool {
   glowing.size == spectrum.size
@@ -93,4 +96,75 @@ pub proof fn narrow_line_is_kept(spectrum: [i32], ball: Ball, left: Size, right:
   claim every at in left + 1..right {
     clean(spectrum, ball).peaks[at] >= spectrum[at] - floor - ball.height
   }
+}
+
+// The rest are about listing. Each holds of `list_lines_plain` too, which gives the same result.
+
+// No wavelength is in two lines, and each area is exactly the signal in its stretch.
+pub proof fn no_light_is_counted_twice_or_made_up(
+  spectrum: [i32],
+  ball: Ball,
+  threshold: Int?,
+  least_width: Int,
+) {
+  spec peaks = clean(spectrum, ball).peaks
+  spec listing = list_lines(spectrum, ball, threshold, least_width)
+  spec lines = listing.lines
+
+  claim every line in lines {
+    0 <= line.first <= line.position <= line.last < spectrum.size
+  }
+
+  claim every right in 0..lines.size {
+    every left in 0..right { lines[left].last < lines[right].first }
+  }
+
+  claim every line in lines {
+    line.area == peaks[line.first..line.last + 1].sum(peak => max(peak - listing.floor, 0))
+  }
+
+  lines_are_in_order(signal_of(peaks, listing.floor), listing.threshold, least_width, lines)
+}
+
+pub proof fn constant_glow_leaves_listing_unchanged(
+  spectrum: [i32],
+  glowing: [i32],
+  glow: Int,
+  ball: Ball,
+  threshold: Int?,
+  least_width: Int,
+) {
+  spec before = list_lines(spectrum, ball, threshold, least_width)
+  spec after = list_lines(glowing, ball, threshold, least_width)
+
+  require has_glow(glowing, spectrum, glow)
+
+  claim after == before
+
+  constant_glow_leaves_peaks_unchanged(spectrum, glowing, glow, ball)
+  prove bends_of(glowing) == bends_of(spectrum)
+  peaks = clean(spectrum, ball).peaks
+  prove is_listing(spectrum, peaks, threshold, least_width, after)
+  only_one_listing(spectrum, peaks, threshold, least_width, before, after)
+}
+
+pub proof fn leaving_out_narrow_lines_changes_no_other(
+  spectrum: [i32],
+  ball: Ball,
+  threshold: Int?,
+  least_width: Int,
+) {
+  spec all = list_lines(spectrum, ball, threshold, 0)
+  spec wide = list_lines(spectrum, ball, threshold, least_width)
+
+  claim wide.lines == all.lines.filter(line => line.width >= least_width)
+
+  wide_lines_are_some_of_all(
+    spectrum,
+    clean(spectrum, ball).peaks,
+    threshold,
+    least_width,
+    all,
+    wide,
+  )
 }

@@ -147,3 +147,92 @@ pub proof fn only_one_listing(
   only_one_median(bends_of(spectrum), a.noise, b.noise)
   only_one_set_of_wide_lines(signal_of(peaks, a.floor), a.threshold, least_width, a.lines, b.lines)
 }
+
+spec fn are_in_order(lines: [Line]) -> Bool {
+  every right in 0..lines.size {
+    every left in 0..right { lines[left].last < lines[right].first }
+  }
+}
+
+proof fn line_ends_before_later_one(
+  signal: [u32],
+  positions: [Int],
+  lines: [Line],
+  left: Int,
+  right: Int,
+) {
+  require are_lines(signal, positions, lines), 0 <= left < right < lines.size
+  decreases right - left
+  claim lines[left].last < lines[right].first
+
+  prove is_nth_line(signal, positions, right - 1, lines[right - 1])
+  prove is_nth_line(signal, positions, right, lines[right])
+
+  if left + 1 < right {
+    line_ends_before_later_one(signal, positions, lines, left, right - 1)
+  }
+}
+
+proof fn filter_keeps_order(lines: [Line], least_width: Int) {
+  require are_in_order(lines)
+  claim are_in_order(lines.filter(line => line.width >= least_width))
+}
+
+pub proof fn lines_are_in_order(signal: [u32], threshold: Int, least_width: Int, lines: [Line]) {
+  spec positions = positions_before(signal, threshold, signal.size)
+
+  require are_wide_lines(signal, threshold, least_width, lines)
+
+  claim are_in_order(lines) and every line in lines { is_measured(signal, line) }
+
+  prove every all: List<Line> {
+    if are_lines(signal, positions, all) {
+      are_in_order(all.filter(line => line.width >= least_width))
+        and every line in all { is_measured(signal, line) }
+    }
+  } by {
+    prove every right in 0..all.size {
+      every left in 0..right { all[left].last < all[right].first }
+    } by {
+      line_ends_before_later_one(signal, positions, all, left, right)
+    }
+
+    filter_keeps_order(all, least_width)
+  }
+}
+
+pub proof fn wide_lines_are_some_of_all(
+  spectrum: [i32],
+  peaks: [u32],
+  threshold: Int?,
+  least_width: Int,
+  all: Listing,
+  wide: Listing,
+) {
+  spec signal = signal_of(peaks, all.floor)
+  spec positions = positions_before(signal, all.threshold, signal.size)
+
+  require is_listing(spectrum, peaks, threshold, 0, all)
+  require is_listing(spectrum, peaks, threshold, least_width, wide)
+
+  claim wide.lines == all.lines.filter(line => line.width >= least_width)
+
+  only_one_median(peaks.map(peak => Int(peak)), all.floor, wide.floor)
+  only_one_median(bends_of(spectrum), all.noise, wide.noise)
+  prove every lines: List<Line> {
+    if are_lines(signal, positions, lines) {
+      identical(lines.filter(line => line.width >= 0), lines)
+    }
+  } by {
+    prove every i in 0..lines.size { lines[i].width >= 0 } by {
+      prove is_nth_line(signal, positions, i, lines[i])
+    }
+
+    filter_all(lines, line => line.width >= 0)
+  }
+
+  prove are_lines(signal, positions, all.lines)
+  kept = all.lines.filter(line => line.width >= least_width)
+  prove are_wide_lines(signal, all.threshold, least_width, kept)
+  only_one_set_of_wide_lines(signal, all.threshold, least_width, wide.lines, kept)
+}
