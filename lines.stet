@@ -48,6 +48,8 @@ fn measure_all(signal: [u32], positions: [Int]) -> List<Line> {
   var lines = List<Line>(), taken = 0
   for i, position in positions {
     invariant lines.size == i
+
+    // Each line so far is the model's.
     invariant every j in 0..i { is_nth_line(signal, positions, j, lines[j]) }
     invariant i == positions.size or ends_at(signal, border(signal, positions, i - 1), taken - 1)
 
@@ -86,9 +88,6 @@ fn stretch_end(signal: [u32], position: Int, next: Int) -> Int {
   var lowest = position + 1
   for at in position + 1..next {
     invariant position < lowest < next and lowest <= at
-    invariant is_lit(signal, position, at - 1)
-    invariant every other in position + 1..at { signal[lowest] <= signal[other] }
-    invariant every other in position + 1..lowest { signal[lowest] < signal[other] }
 
     if signal[at] == 0 { return at - 1 }
     if signal[at] < signal[lowest] { lowest = at }

@@ -3,10 +3,10 @@
 // with it.
 
 import ./lines_model {
-  are_apart, are_lines, bends_of, border, core_is_bounded, core_of, is_center, has_dark_ends,
-  has_short_stretches, is_line_at, is_listing, is_measured, is_median, is_nth_line, is_stretch,
-  is_summit, is_summit_at, is_taller, falls_on_the_way, longest_stretch, middle_is_median,
-  parting_of, positions_are_apart, positions_before, signal_is_like_peaks, signal_of,
+  are_lines, bends_of, core_is_bounded, core_of, falls_on_the_way, has_dark_ends,
+  has_short_stretches, is_center, is_line_at, is_listing, is_measured, is_median, is_nth_line,
+  is_stretch, is_summit_at, is_taller, longest_stretch, middle_is_median, parting_of,
+  positions_are_apart, positions_before, signal_is_like_peaks, signal_of,
 }
 import ./listing { Line, Listing }
 
@@ -82,17 +82,7 @@ fn has_summit_at(signal: [u32], at: Int) -> Bool {
   while last < signal.size - 1 and signal[last + 1] == signal[at] { last += 1 }
 
   prove every other in first..last + 1 { signal[other] == signal[at] }
-  prove every a in 1..at + 1 {
-    every b in at..signal.size - 1 {
-      if is_summit(signal, a, b) { a == first and b == last }
-    }
-  }
 
-  prove is_summit(signal, first, last)
-    == (first > 0
-      and last < signal.size - 1
-      and signal[first - 1] < signal[at]
-      and signal[last + 1] < signal[at])
   first > 0
     and last < signal.size - 1
     and signal[first - 1] < signal[at]
@@ -153,9 +143,7 @@ fn parting(signal: [u32], left: Int, right: Int) -> Int {
 
   var lowest = left + 1
   for at in left + 1..right {
-    invariant left < lowest < right and lowest <= at
     invariant every other in left + 1..at { signal[lowest] <= signal[other] }
-    invariant every other in left + 1..lowest { signal[lowest] < signal[other] }
 
     if signal[at] < signal[lowest] { lowest = at }
   }
@@ -183,11 +171,9 @@ fn measure(signal: [u32], position: Int, first: Int, last: Int) -> Line {
   height = Int(signal[position])
   var area = 0, width = 0, weight = i128(0), moment = i128(0)
   for at in first..last + 1 {
-    invariant area == signal[first..at].sum()
     invariant width == core_of(signal, height, first, at).width
     invariant weight == core_of(signal, height, first, at).weight
     invariant moment == core_of(signal, height, first, at).moment
-    invariant 0 <= area <= (at - first) * u32.max_value()
 
     proof core_is_bounded(signal, height, first, at + 1)
     area += signal[at]

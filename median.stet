@@ -11,7 +11,6 @@ pub fn median(values: [Int]) -> Int {
 
   var low = 0, high = values.max() else 0
   while low < high {
-    invariant 0 <= low <= high and (high == 0 or any value in values { high <= value })
     invariant values.size == 0 or 2 * values.count(value => value < low) < values.size
     invariant values.size <= 2 * values.count(value => value <= high)
 

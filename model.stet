@@ -102,7 +102,6 @@ proof fn touch_has_no_peak(spectrum: [i32], ball: Ball, cleaned: Cleaned, center
 
   touch = touch_of(spectrum, ball, center, first, last)
   prove fits(spectrum, ball, center, spectrum[touch] + drop_at(ball, center, touch))
-  prove cleaned.peaks[touch] == 0
 }
 
 // Which of the readings in `first..=last` the ball touches first, as it's pushed up.

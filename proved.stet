@@ -1,7 +1,7 @@
 // Rules that compare two calls, and the harms of a false peak or a lost one.
 
 import ./lines_model {
-  bends_of, is_listing, lines_are_in_order, only_one_listing, signal_of, wide_lines_are_some_of_all,
+  bends_of, lines_are_in_order, only_one_listing, signal_of, wide_lines_are_some_of_all,
 }
 import ./model { drop_at, fits }
 import ./rollingball { Ball, clean, clean_plain, list_lines }
@@ -143,9 +143,9 @@ pub proof fn constant_glow_leaves_listing_unchanged(
 
   constant_glow_leaves_peaks_unchanged(spectrum, glowing, glow, ball)
   prove bends_of(glowing) == bends_of(spectrum)
-  peaks = clean(spectrum, ball).peaks
-  prove is_listing(spectrum, peaks, threshold, least_width, after)
-  only_one_listing(spectrum, peaks, threshold, least_width, before, after)
+
+  // With the same peaks and the same bends, the model allows only one answer.
+  only_one_listing(spectrum, clean(spectrum, ball).peaks, threshold, least_width, before, after)
 }
 
 pub proof fn leaving_out_narrow_lines_changes_no_other(

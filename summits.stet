@@ -1,8 +1,6 @@
 // Finds which summits are lines, in one pass.
 
-import ./lines_model {
-  falls_on_the_way, has_dark_ends, is_line_at, is_summit, is_summit_at, is_taller, positions_before,
-}
+import ./lines_model { has_dark_ends, is_line_at, is_summit_at, positions_before }
 
 part proofs/summits
 
@@ -18,9 +16,13 @@ pub fn line_positions(signal: [u32], threshold: Int) -> List<Int> {
   var positions = List<Int>(), has_climbed = false, valley = 0, top_first = 0, top_last = 0
   spec var last_line = 0
   for at, level in signal {
-    invariant 0 <= valley <= at and (valley < at or at == 0)
+    // Everything left of the valley is settled.
     invariant positions == positions_before(signal, threshold, valley)
+
+    // The last line hides any summit that doesn't climb out of the valley.
     invariant valley == 0 or has_fallen_from(signal, swing, last_line, valley)
+
+    // So far, no summit since the valley is clear of a taller one on its right.
     invariant never_falls(signal, swing, valley, at)
     invariant if not has_climbed { stays_in_valley(signal, swing, valley, at) }
     invariant if has_climbed { is_top(signal, swing, valley, top_first, top_last, at) }
@@ -46,6 +48,8 @@ pub fn line_positions(signal: [u32], threshold: Int) -> List<Int> {
 
   // The signal ends at 0, so the last climb has been followed by a fall.
   prove not has_climbed
+
+  // What's left is a valley.
   proof valley_has_no_line(signal, threshold, last_line, valley, signal.size)
   positions
 }

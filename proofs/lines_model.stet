@@ -2,12 +2,6 @@
 
 part of lines_model
 
-// Two summits that share a wavelength or adjoin are the same one.
-proof fn summits_are_apart(signal: [u32], position: Int) {
-  require is_summit_at(signal, position)
-  claim signal[position] > 0 and not is_summit_at(signal, position - 1)
-}
-
 pub proof fn positions_are_apart(signal: [u32], threshold: Int, end: Int) {
   spec positions = positions_before(signal, threshold, end)
 
@@ -16,10 +10,7 @@ pub proof fn positions_are_apart(signal: [u32], threshold: Int, end: Int) {
   claim are_apart(signal, positions)
   claim every i in 0..positions.size { positions[i] < end and is_summit_at(signal, positions[i]) }
 
-  if end > 0 {
-    positions_are_apart(signal, threshold, end - 1)
-    if is_line_at(signal, threshold, end - 1) { summits_are_apart(signal, end - 1) }
-  }
+  if end > 0 { positions_are_apart(signal, threshold, end - 1) }
 }
 
 pub proof fn signal_is_like_peaks(peaks: [u32], floor: Int) {
@@ -28,12 +19,6 @@ pub proof fn signal_is_like_peaks(peaks: [u32], floor: Int) {
   require floor >= 0, has_dark_ends(peaks), has_short_stretches(peaks)
 
   claim has_dark_ends(signal) and has_short_stretches(signal)
-
-  prove every first in 0..signal.size {
-    every last in first..signal.size {
-      if is_lit(signal, first, last) { is_lit(peaks, first, last) }
-    }
-  }
 }
 
 pub proof fn middle_is_median(values: [Int], in_order: [Int]) {
@@ -42,13 +27,6 @@ pub proof fn middle_is_median(values: [Int], in_order: [Int]) {
     is_permutation(in_order, values),
     in_order.sorted((a, b) => a < b)
   claim is_median(values, in_order[(values.size - 1) / 2])
-
-  middle = (values.size - 1) / 2
-  median = in_order[middle]
-  prove in_order[middle..].count(value => value < median) == 0
-  prove in_order.count(value => value < median) <= middle
-  prove in_order[..middle + 1].count(value => value <= median) == middle + 1
-  prove in_order.count(value => value <= median) > middle
 }
 
 // Why measuring a line can't overflow, or divide by 0.
@@ -73,19 +51,6 @@ pub proof fn core_is_bounded(signal: [u32], height: Int, first: Int, end: Int) {
 proof fn only_one_median(values: [Int], a: Int, b: Int) {
   require is_median(values, a), is_median(values, b)
   claim a == b
-
-  if a < b {
-    prove values.count(value => value <= a) <= values.count(value => value < b)
-  }
-
-  if b < a {
-    prove values.count(value => value <= b) <= values.count(value => value < a)
-  }
-}
-
-proof fn only_one_center(moment: Int, weight: Int, a: Int, b: Int) {
-  require is_center(moment, weight, a), is_center(moment, weight, b), weight >= 0
-  claim a == b
 }
 
 proof fn only_one_line(signal: [u32], positions: [Int], i: Int, a: Line, b: Line) {
@@ -93,10 +58,6 @@ proof fn only_one_line(signal: [u32], positions: [Int], i: Int, a: Line, b: Line
   claim a == b
 
   prove a.first == b.first and a.last == b.last
-
-  core = core_of(signal, a.height, a.first, a.last + 1)
-  prove core.weight >= 0
-  only_one_center(core.moment, core.weight, a.center, b.center)
 }
 
 proof fn only_one_set_of_lines(signal: [u32], positions: [Int], a: [Line], b: [Line]) {
@@ -165,17 +126,9 @@ proof fn line_ends_before_later_one(
   decreases right - left
   claim lines[left].last < lines[right].first
 
-  prove is_nth_line(signal, positions, right - 1, lines[right - 1])
-  prove is_nth_line(signal, positions, right, lines[right])
-
   if left + 1 < right {
     line_ends_before_later_one(signal, positions, lines, left, right - 1)
   }
-}
-
-proof fn filter_keeps_order(lines: [Line], least_width: Int) {
-  require are_in_order(lines)
-  claim are_in_order(lines.filter(line => line.width >= least_width))
 }
 
 pub proof fn lines_are_in_order(signal: [u32], threshold: Int, least_width: Int, lines: [Line]) {
@@ -196,8 +149,6 @@ pub proof fn lines_are_in_order(signal: [u32], threshold: Int, least_width: Int,
     } by {
       line_ends_before_later_one(signal, positions, all, left, right)
     }
-
-    filter_keeps_order(all, least_width)
   }
 }
 
@@ -224,15 +175,9 @@ pub proof fn wide_lines_are_some_of_all(
       identical(lines.filter(line => line.width >= 0), lines)
     }
   } by {
-    prove every i in 0..lines.size { lines[i].width >= 0 } by {
-      prove is_nth_line(signal, positions, i, lines[i])
-    }
-
     filter_all(lines, line => line.width >= 0)
   }
 
-  prove are_lines(signal, positions, all.lines)
   kept = all.lines.filter(line => line.width >= least_width)
-  prove are_wide_lines(signal, all.threshold, least_width, kept)
   only_one_set_of_wide_lines(signal, all.threshold, least_width, wide.lines, kept)
 }

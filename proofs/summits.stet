@@ -39,21 +39,6 @@ proof fn skip_to(signal: [u32], threshold: Int, first: Int, end: Int) {
   if end > first { skip_to(signal, threshold, first, end - 1) }
 }
 
-// Even with a threshold below 1, the signal dips below a line on the way to any other summit.
-proof fn line_falls_by_swing(signal: [u32], threshold: Int, position: Int, other: Int) {
-  require is_line_at(signal, threshold, position), is_summit_at(signal, other)
-  require 0 <= position < signal.size, is_taller(signal, other, position)
-  claim falls_on_the_way(signal, max(threshold, 1), position, other)
-
-  prove every first in 1..position + 1 {
-    every last in position..signal.size - 1 {
-      if is_summit(signal, first, last) and position == (first + last) / 2 {
-        other < first or other > last
-      }
-    }
-  }
-}
-
 // A summit in a valley is too low, or else the last line is taller and there's no fall on the way.
 proof fn valley_has_no_line(signal: [u32], threshold: Int, last_line: Int, valley: Int, end: Int) {
   spec swing = max(threshold, 1)
@@ -62,14 +47,6 @@ proof fn valley_has_no_line(signal: [u32], threshold: Int, last_line: Int, valle
   require valley == 0 or has_fallen_from(signal, swing, last_line, valley)
 
   claim positions_before(signal, threshold, end) == positions_before(signal, threshold, valley)
-
-  prove every at in valley..end { not is_line_at(signal, threshold, at) } by {
-    if valley > 0 and is_line_at(signal, threshold, at) {
-      line_falls_by_swing(signal, threshold, at, last_line)
-    }
-  }
-
-  skip_to(signal, threshold, valley, end)
 }
 
 // The top is clear of taller summits on both sides, and no other summit since the valley is clear
@@ -92,28 +69,7 @@ proof fn top_is_the_only_line(
   claim positions_before(signal, threshold, end)
     == positions_before(signal, threshold, valley) + [top]
 
-  prove is_summit(signal, first, last)
   prove is_summit_at(signal, top)
-  prove every at in first..last + 1 {
-    if is_summit_at(signal, at) { at == top }
-  }
-
-  prove every other in 0..signal.size {
-    if is_summit_at(signal, other) and is_taller(signal, other, top) {
-      falls_on_the_way(signal, threshold, top, other)
-    }
-  } by {
-    prove other < valley or other > end
-  }
-
-  prove is_line_at(signal, threshold, top)
-  prove every at in valley..end { at == top or not is_line_at(signal, threshold, at) } by {
-    if at != top and is_line_at(signal, threshold, at) {
-      prove is_summit_at(signal, at)
-      prove at < first or at > last
-      line_falls_by_swing(signal, threshold, at, top)
-    }
-  }
 
   skip_to(signal, threshold, valley, top)
   skip_to(signal, threshold, top + 1, end)
