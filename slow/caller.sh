@@ -1,6 +1,7 @@
 #!/bin/sh
-# Adds this package to a new program, and proves a claim there that relies on `clean`'s. That proves
-# the package again, without proofs/found/, so it fails if a proof here needs a long search.
+# Adds this package to a new program, and proves claims there that rely on those of `clean` and
+# `list_lines`. That proves the package again, without proofs/found/, so it fails if a proof here
+# needs a long search.
 # Run it from the project's top.
 set -e
 package=$PWD
@@ -22,7 +23,17 @@ fn put_together(spectrum: [i32], ball: Ball, at: Size) -> Int {
   Int(cleaned.baseline[at]) + cleaned.peaks[at]
 }
 
-fn main() { Console.print("{put_together([1, 9, 3], Ball(radius: 3, height: 2), 1)}") }
+fn threshold_used(spectrum: [i32], ball: Ball, threshold: Int) -> Int {
+  claim never panics
+  claim result == threshold
+
+  rollingball.list_lines(spectrum, ball, threshold).threshold
+}
+
+fn main() {
+  Console.print("{put_together([1, 9, 3], Ball(radius: 3, height: 2), 1)}")
+  Console.print("{threshold_used([1, 9, 3], Ball(radius: 3, height: 2), 5)}")
+}
 END
 stet prove
 
@@ -38,6 +49,10 @@ fn main() {
   for at in 0..spectrum.size {
     peak = peaks.get(at) else panic("each reading has a peak")
     Console.print("{peak}")
+  }
+
+  for line in rollingball.list_lines(spectrum, Ball(radius: 3, height: 2)).lines {
+    Console.print("{line.position}")
   }
 }
 END
