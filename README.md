@@ -121,6 +121,9 @@ The exception is a very wide ball that's only a few counts tall, on readings of 
 leaves too few bits to say just where it touches. With a radius of 65,535 and a height of 1, a call
 can take about 85 ms.
 
+Listing adds time in line with the spectrum's size, whatever its shape. `list_lines` takes about 30 µs
+for one of the demonstration's spectra, and about 50 ms for a million readings, with the cleaning.
+
 ## What's proved and what's tested
 
 **Proved of `clean` and of `clean_plain`,** for every spectrum and ball:
@@ -146,13 +149,26 @@ contacts and its margins. It has no fallback on the plain version, and needs no 
 The claims are beside the code, and the reasoning is in ellipse.stet and proofs/. The rules that
 compare two calls, or are about a shape of glow, are in proved.stet.
 
-Your own claims can rely on those of `clean`, `clean_plain` and `Ball`. `stet prove` then proves the
-package again in your program, which takes about half a minute the first time. To show that a
-function which calls `clean` doesn't panic, give it `claim never panics`.
+**Proved of `list_lines` and of `list_lines_plain`,** for every spectrum, ball, threshold and least
+width:
+- The two give exactly the same result.
+- A call always returns. It can't overflow, panic or run forever, though it can run out of memory.
+- The floor, the noise, the threshold and every line are just as "Listing the lines" says, and no
+  line is missed. lines_model.stet has those rules in the prover's terms.
+- No light is counted twice or made up. The lines go from left to right, no wavelength is in two of
+  them, and each area is exactly the signal in its stretch.
+- Adding a constant glow changes nothing in the result, as long as the readings still fit in an i32.
+- Leaving out narrow lines changes no other line.
 
-A `must` line in your program can't rely on `clean`'s claims. `must not panic` doesn't accept the
-call. `must only panic explicitly` does, but can't prove an index into the result, so write
-`peaks.get(at) else panic("each reading has a peak")`. slow/caller.sh tries that, and a claim.
+Your own claims can rely on those of `clean`, `list_lines`, their plain versions and `Ball`.
+`stet prove` then proves the package again in your program, which takes a minute or two the first
+time. To show that a function which calls `clean` or `list_lines` doesn't panic, give it
+`claim never panics`.
+
+A `must` line in your program can't rely on the claims of `clean` or `list_lines`. `must not panic`
+doesn't accept either call. `must only panic explicitly` does, but can't prove an index into the
+result, so write `peaks.get(at) else panic("each reading has a peak")`. slow/caller.sh tries that,
+and a claim about each call.
 
 **Only tested:**
 - That the built vector instructions do what the source says, since the proofs are about the source.
@@ -160,6 +176,9 @@ call. `must only panic explicitly` does, but can't prove an index into the resul
   widest ball and spectra of a million readings. test/wide_balls.sh does so for 400 mostly shallow
   balls with radii from about 450 to 65,535. Each runs with and without AVX-512.
 - That both passes use vector instructions. test/vectors.sh looks for them in a build for AVX2.
-- That the demonstration finds its mineral lines.
+- That listing is quick whatever the shape. test/long_spectra.sh gives it a second for each of eight
+  spectra of a million readings, such as saws, mesas and noise, and checks their lines.
+- What the threshold and the least width are when a call leaves them out.
+- The two warnings about listing, and that the demonstration finds its mineral lines.
 
 **Only measured:** the times above. No proof or test would notice if `clean` got slower.
