@@ -1,21 +1,32 @@
 # Notes
 
 ## Open questions
-None.
+**Should the baseline dip at a dead pixel?** The ticket on bad pixels wants it to run smoothly across
+each one. But a dead pixel reads less than that smooth baseline, and rule 1 says that the baseline
+never rises above my reading. The ticket doesn't lift that rule, so it's kept: at just that
+wavelength, the baseline is my reading and the peak is 0. Its neighbors and the list aren't affected.
+A smooth baseline there would mean giving up rule 1, and either rule 2 or peaks that are never negative.
 
 ## Rules that must always hold
-1. The baseline never rises above my reading, even at the ends of the spectrum.
+These hold with or without marks. README.md says what the bridged spectrum is.
+
+1. The baseline never rises above my reading, even at the ends of the spectrum or at a marked pixel.
 2. Nothing is lost: at each wavelength, the baseline and the peak add up to my reading.
 3. Adding a constant glow doesn't change my peaks.
 4. The vector code gives exactly what the plain version gives, one wavelength at a time.
-5. The baseline is as high as the ball can reach, so glow that it can follow never shows as a peak.
-6. Any spectrum can be cleaned with any ball, however short, bright or negative its readings.
+5. The baseline is as high as the ball can reach beneath the bridged spectrum, as far as rule 1
+   allows. So glow that it can follow never shows as a peak.
+6. Any spectrum can be cleaned with any ball and marks, however short, bright or negative its readings.
 7. No light is counted twice or made up: no wavelength is in two lines, and each line's area is
-   exactly the signal in its stretch.
+   exactly the signal in its stretch. A bridged reading counts toward that signal.
 8. Adding a constant glow changes nothing in my list of lines, nor its floor, noise or threshold.
 9. The list is exactly what a plain version gives, one wavelength at a time.
-10. Every spectrum, ball, threshold and least width, including 0, gets an exact list.
+10. Every spectrum, ball, set of marks, threshold and least width, including 0, gets an exact list.
 11. Leaving out narrow lines changes no other line.
+12. With marks, my list is exactly the bridged spectrum's, with its floor, noise and threshold.
+13. So long as one reading is unmarked, what a marked pixel reads changes nothing in the list, and no
+    baseline or peak at any other wavelength.
+14. With no marks, calls that were written before there were marks keep their answers and speed.
 
 ## Other rules
 - An empty spectrum gives an empty baseline and no peaks.
@@ -23,3 +34,5 @@ None.
 - A threshold or a least width of 0 or less lists the same lines as 1 does. The threshold that I gave
   is still the one that's returned.
 - Listing adds time roughly in line with the spectrum's size, whatever its shape.
+- Marking adds time roughly in line with the spectrum's size and the number of marks, in the plain
+  versions too.
