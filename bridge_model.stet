@@ -1,0 +1,45 @@
+// What the bridged spectrum is, in the owner's words. Both ways of bridging are proved against it.
+
+// The nearest unmarked position that's at or left of this one, or -1 if there's none.
+pub spec fn unmarked_on_left(marks: [Int], at: Int) -> Int {
+  require at >= -1
+  decreases at + 1
+  claim -1 <= result <= at and (result == -1 or not marks.has(result))
+  claim every other in result + 1..at + 1 { marks.has(other) }
+
+  if at >= 0 and marks.has(at) { unmarked_on_left(marks, at - 1) } else { at }
+}
+
+// The nearest unmarked position that's at or right of this one, or `size` if there's none.
+pub spec fn unmarked_on_right(marks: [Int], size: Int, at: Int) -> Int {
+  require at <= size
+  decreases size - at
+  claim at <= result <= size and (result == size or not marks.has(result))
+  claim every other in at..result { marks.has(other) }
+
+  if at < size and marks.has(at) { unmarked_on_right(marks, size, at + 1) } else { at }
+}
+
+// The straight line between two readings, `step` wavelengths along its `steps`, and rounded down.
+pub spec fn on_line(from: i32, to: i32, step: Int, steps: Int) -> Int {
+  require 0 < step < steps
+  claim result * steps <= from * (steps - step) + to * step < (result + 1) * steps
+  claim min(from, to) <= result <= max(from, to)
+
+  from + ((Int(to) - from) * step).floor_div(steps)
+}
+
+pub spec fn bridged_at(spectrum: [i32], marks: [Int], at: Int) -> i32 {
+  require 0 <= at < spectrum.size
+
+  if not marks.has(at) { return spectrum[at] }
+  (left, right) = (unmarked_on_left(marks, at), unmarked_on_right(marks, spectrum.size, at))
+  if left == -1 and right == spectrum.size { return spectrum[at] }  // Every reading is marked.
+  if left == -1 { return spectrum[right] }
+  if right == spectrum.size { return spectrum[left] }
+  i32(on_line(spectrum[left], spectrum[right], at - left, right - left))
+}
+
+pub spec fn bridged_of(spectrum: [i32], marks: [Int]) -> [i32] {
+  range_list(0, spectrum.size).map(at => bridged_at(spectrum, marks, at))
+}

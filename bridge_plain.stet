@@ -1,0 +1,40 @@
+// The plain way to bridge bad pixels, which finds each wavelength's unmarked neighbors. It says
+// what the right answer is, so keep it obvious, and share no steps with the code that is compared
+// with it.
+
+import ./bridge_model { bridged_of }
+
+pub fn bridge(spectrum: [i32], marks: [Int]) -> List<i32> {
+  claim never panics
+  claim terminates
+  claim result == bridged_of(spectrum, marks)
+
+  size = spectrum.size
+  var is_marked = List.filled(size, false)
+  for mark in marks {
+    if 0 <= mark < size { is_marked[mark] = true }
+  }
+
+  // A search from each wavelength would take minutes in a long gap, so each asks its neighbor.
+  var lefts = List.filled(size, -1), rights = List.filled(size, size)
+  for at in 0..size {
+    lefts[at] = if not is_marked[at] { at } else if at == 0 { -1 } else { lefts[at - 1] }
+  }
+
+  for at in reverse 0..size {
+    rights[at] = if not is_marked[at] { at } else if at == size - 1 { size } else { rights[at + 1] }
+  }
+
+  List.filled_by(size, at => reading_between(spectrum, lefts[at], at, rights[at]))
+}
+
+// `left` and `right` are the nearest unmarked positions, or just beyond an end if there's none.
+fn reading_between(spectrum: [i32], left: Int, at: Int, right: Int) -> i32 {
+  (has_left, has_right) = (left >= 0, right < spectrum.size)
+  if left == at or not (has_left or has_right) { return spectrum[at] }
+  if not has_left { return spectrum[right] }
+  if not has_right { return spectrum[left] }
+
+  weighted = i128(spectrum[left]) * (right - at) + i128(spectrum[right]) * (at - left)
+  i32(weighted.floor_div(right - left))
+}
