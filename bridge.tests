@@ -1,0 +1,23 @@
+import ./bridge_plain
+
+test "every way to mark a short spectrum gives the plain version's bridge" {
+  (low, high) = (i32.min_value(), i32.max_value())
+  readings: List<i32> = [7, low, -3, high, 0, 500, low, high]
+  for size in 0..=readings.size {
+    for chosen in 0..1 << size {
+      marks = List.filled_by(size, at => if (chosen >> at) % 2 == 1 { at } else { size + at })
+      expect bridge(readings[..size], marks) == bridge_plain.bridge(readings[..size], marks)
+    }
+  }
+}
+
+test "so do any readings and marks" (spectrum: [i32], near: [u8], far: [Int]) {
+  marks = near.map(mark => mark % (spectrum.size + 2) - 1) + far
+  expect bridge(spectrum, marks) == bridge_plain.bridge(spectrum, marks)
+}
+
+test "a gap can be longer than any that a test could fill" {
+  (low, high, steps) = (i32.min_value(), i32.max_value(), 1 << 48)
+  expect interpolate(low, high, steps - 1, steps) == high - 1
+  expect interpolate(high, low, steps - 1, steps) == low
+}
