@@ -1,9 +1,10 @@
 // The vector version, which picks the quicker of two ways to get the same result.
 
 import ./ball { Ball }
+import ./bridge { bridge }
 import ./cleaned { Cleaned }
 import ./levels { extremes }
-import ./model { is_split }
+import ./model { is_marked_split, is_split }
 import ./staircase
 import ./sweep
 
@@ -21,4 +22,22 @@ pub fn clean(spectrum: [i32], ball: Ball) -> Cleaned {
   } else {
     staircase.clean(spectrum, ball, lowest, span)
   }
+}
+
+pub fn clean_marked(spectrum: [i32], ball: Ball, marks: [Int]) -> Cleaned {
+  claim never panics
+  claim terminates
+  claim is_marked_split(spectrum, ball, marks, result)
+
+  // Only a marked reading can differ from the bridged one, so only those need another look.
+  var split = clean(bridge(spectrum, marks), ball)
+  for at in marks {
+    if not 0 <= at < spectrum.size { continue }
+
+    // A dead pixel reads less than the ball reaches, and the baseline may never be above a reading.
+    split.baseline[at] = min(split.baseline[at], spectrum[at])
+    split.peaks[at] = u32(Int(spectrum[at]) - split.baseline[at])
+  }
+
+  split
 }

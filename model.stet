@@ -1,6 +1,7 @@
 // What a baseline is, in terms of the ball alone, and why eroding and then dilating finds it.
 
 import ./ball { Ball }
+import ./bridge_model { bridged_of }
 import ./cleaned { Cleaned }
 import ./lines_model { has_dark_ends, has_short_stretches, is_lit }
 
@@ -38,8 +39,35 @@ pub spec fn is_split(spectrum: [i32], ball: Ball, cleaned: Cleaned) -> Bool {
     }
 }
 
-pub proof fn only_one_split(spectrum: [i32], ball: Ball, a: Cleaned, b: Cleaned) {
-  require is_split(spectrum, ball, a), is_split(spectrum, ball, b)
+// With marks, the baseline is the highest level that the ball reaches beneath the bridged spectrum,
+// of those that aren't above the owner's own reading.
+pub spec fn is_marked_baseline(
+  spectrum: [i32],
+  ball: Ball,
+  marks: [Int],
+  at: Int,
+  level: Int,
+) -> Bool {
+  require 0 <= at < spectrum.size
+
+  bridged = bridged_of(spectrum, marks)
+  level <= spectrum[at]
+    and reaches(bridged, ball, at, level)
+    and (level == spectrum[at] or not reaches(bridged, ball, at, level + 1))
+}
+
+// The right result for a spectrum and its marks.
+pub spec fn is_marked_split(spectrum: [i32], ball: Ball, marks: [Int], cleaned: Cleaned) -> Bool {
+  cleaned.baseline.size == spectrum.size
+    and cleaned.peaks.size == spectrum.size
+    and every at in 0..spectrum.size {
+      is_marked_baseline(spectrum, ball, marks, at, cleaned.baseline[at])
+        and cleaned.baseline[at] + cleaned.peaks[at] == spectrum[at]
+    }
+}
+
+pub proof fn only_one_split(spectrum: [i32], ball: Ball, marks: [Int], a: Cleaned, b: Cleaned) {
+  require is_marked_split(spectrum, ball, marks, a), is_marked_split(spectrum, ball, marks, b)
   claim a == b
 }
 

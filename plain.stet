@@ -2,8 +2,9 @@
 // keep it obvious, and share no steps with the vector code that is compared with it.
 
 import ./ball { Ball }
+import ./bridge_plain { bridge }
 import ./cleaned { Cleaned }
-import ./model { dilation_is_baseline, is_baseline, is_highest, is_split, is_top }
+import ./model { dilation_is_baseline, is_baseline, is_highest, is_marked_split, is_split, is_top }
 
 pub fn clean(spectrum: [i32], ball: Ball) -> Cleaned {
   claim never panics
@@ -34,6 +35,17 @@ pub fn clean(spectrum: [i32], ball: Ball) -> Cleaned {
     peaks.push(u32(reading - level))
   }
 
+  Cleaned { baseline, peaks }
+}
+
+pub fn clean_marked(spectrum: [i32], ball: Ball, marks: [Int]) -> Cleaned {
+  claim never panics
+  claim terminates
+  claim is_marked_split(spectrum, ball, marks, result)
+
+  smooth = clean(bridge(spectrum, marks), ball).baseline
+  baseline = List.filled_by(spectrum.size, at => min(smooth[at], spectrum[at]))
+  peaks = List.filled_by(spectrum.size, at => u32(Int(spectrum[at]) - baseline[at]))
   Cleaned { baseline, peaks }
 }
 

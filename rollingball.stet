@@ -12,7 +12,7 @@ import ./lines
 import ./lines_model { is_listing, only_one_listing }
 import ./lines_plain
 import ./listing
-import ./model { is_baseline, only_one_split, peaks_can_be_listed }
+import ./model { is_baseline, is_marked_baseline, only_one_split, peaks_can_be_listed }
 import ./plain
 
 pub type Ball = shape.Ball
@@ -23,33 +23,54 @@ pub type Listing = listing.Listing
 // Splits a spectrum, whose readings are at evenly spaced wavelengths, into its baseline and the
 // peaks above it. The baseline is the highest that the ball's surface gets as it rolls beneath the
 // readings, in from beyond one end and out past the other.
-pub fn clean(spectrum: [i32], ball: Ball) -> Cleaned {
-  claim same as clean_plain
+//
+// `bad_pixels` are positions, in any order. The ball rolls beneath a straight bridge across them,
+// so what they read disturbs no other wavelength. Where one reads less than the ball reaches, the
+// baseline is that reading.
+pub fn clean(spectrum: [i32], ball: Ball, bad_pixels: [Int] = []) -> Cleaned {
+  claim result == clean_plain(spectrum, ball, bad_pixels)
   claim never panics
   claim terminates
   claim result.baseline.size == spectrum.size and result.peaks.size == spectrum.size
   claim every at in 0..spectrum.size { result.baseline[at] <= spectrum[at] }
   claim every at in 0..spectrum.size { result.baseline[at] + result.peaks[at] == spectrum[at] }
-  claim every at in 0..spectrum.size { is_baseline(spectrum, ball, at, result.baseline[at]) }
+  claim every at in 0..spectrum.size {
+    is_marked_baseline(spectrum, ball, bad_pixels, at, result.baseline[at])
+  }
 
-  split = fast.clean(spectrum, ball)
+  claim if bad_pixels.is_empty() {
+    every at in 0..spectrum.size { is_baseline(spectrum, ball, at, result.baseline[at]) }
+  }
+
+  split = if bad_pixels.is_empty() {
+    fast.clean(spectrum, ball)
+  } else {
+    fast.clean_marked(spectrum, ball, bad_pixels)
+  }
 
   // Each version is proved against the model, which allows only one answer.
-  proof only_one_split(spectrum, ball, split, clean_plain(spectrum, ball))
+  proof only_one_split(spectrum, ball, bad_pixels, split, clean_plain(spectrum, ball, bad_pixels))
   split
 }
 
 // Gives the same result as `clean`, one wavelength at a time. It's much slower, and is here so that
 // the two can be compared.
-pub fn clean_plain(spectrum: [i32], ball: Ball) -> Cleaned {
+pub fn clean_plain(spectrum: [i32], ball: Ball, bad_pixels: [Int] = []) -> Cleaned {
   claim never panics
   claim terminates
   claim result.baseline.size == spectrum.size and result.peaks.size == spectrum.size
   claim every at in 0..spectrum.size { result.baseline[at] <= spectrum[at] }
   claim every at in 0..spectrum.size { result.baseline[at] + result.peaks[at] == spectrum[at] }
-  claim every at in 0..spectrum.size { is_baseline(spectrum, ball, at, result.baseline[at]) }
+  claim every at in 0..spectrum.size {
+    is_marked_baseline(spectrum, ball, bad_pixels, at, result.baseline[at])
+  }
 
-  plain.clean(spectrum, ball)
+  claim if bad_pixels.is_empty() {
+    every at in 0..spectrum.size { is_baseline(spectrum, ball, at, result.baseline[at]) }
+  }
+
+  if bad_pixels.is_empty() { return plain.clean(spectrum, ball) }
+  plain.clean_marked(spectrum, ball, bad_pixels)
 }
 
 // Cleans a spectrum, and lists its mineral lines from left to right. A summit is a line if it's at
