@@ -6,6 +6,9 @@ pub module
 must not panic
 
 import ./ball as shape
+import ./bridge
+import ./bridge_model { bridged_of }
+import ./bridge_plain
 import ./cleaned
 import ./fast
 import ./lines
@@ -77,24 +80,33 @@ pub fn clean_plain(spectrum: [i32], ball: Ball, bad_pixels: [Int] = []) -> Clean
 // least `threshold` counts above the floor, and the signal falls that far below it on the way to
 // any taller one. With no threshold, the noise sets it. Lines narrower than `least_width` are left
 // out.
+//
+// With `bad_pixels`, it's the list of the spectrum that has a straight bridge across them.
 pub fn list_lines(
   spectrum: [i32],
   ball: Ball,
   threshold: Int? = none,
   least_width: Int = 1,
+  bad_pixels: [Int] = [],
 ) -> Listing {
-  claim result == list_lines_plain(spectrum, ball, threshold, least_width)
+  spec bridged = bridged_of(spectrum, bad_pixels)
+
+  claim result == list_lines_plain(spectrum, ball, threshold, least_width, bad_pixels)
   claim never panics
   claim terminates
-  claim is_listing(spectrum, clean(spectrum, ball).peaks, threshold, least_width, result)
+  claim is_listing(bridged, clean(bridged, ball).peaks, threshold, least_width, result)
+  claim if bad_pixels.is_empty() {
+    is_listing(spectrum, clean(spectrum, ball).peaks, threshold, least_width, result)
+  }
 
-  split = clean(spectrum, ball)
-  proof peaks_can_be_listed(spectrum, ball, split)
-  found = lines.list(spectrum, split.peaks, threshold, least_width)
+  readings = if bad_pixels.is_empty() { spectrum } else { bridge.bridge(spectrum, bad_pixels)[..] }
+  split = clean(readings, ball)
+  proof peaks_can_be_listed(readings, ball, split)
+  found = lines.list(readings, split.peaks, threshold, least_width)
 
   // As with cleaning, the model allows only one answer.
-  spec plainly = list_lines_plain(spectrum, ball, threshold, least_width)
-  proof only_one_listing(spectrum, split.peaks, threshold, least_width, found, plainly)
+  spec plainly = list_lines_plain(spectrum, ball, threshold, least_width, bad_pixels)
+  proof only_one_listing(readings, split.peaks, threshold, least_width, found, plainly)
   found
 }
 
@@ -105,12 +117,24 @@ pub fn list_lines_plain(
   ball: Ball,
   threshold: Int? = none,
   least_width: Int = 1,
+  bad_pixels: [Int] = [],
 ) -> Listing {
+  spec bridged = bridged_of(spectrum, bad_pixels)
+
   claim never panics
   claim terminates
-  claim is_listing(spectrum, clean_plain(spectrum, ball).peaks, threshold, least_width, result)
+  claim is_listing(bridged, clean_plain(bridged, ball).peaks, threshold, least_width, result)
+  claim if bad_pixels.is_empty() {
+    is_listing(spectrum, clean_plain(spectrum, ball).peaks, threshold, least_width, result)
+  }
 
-  split = clean_plain(spectrum, ball)
-  proof peaks_can_be_listed(spectrum, ball, split)
-  lines_plain.list(spectrum, split.peaks, threshold, least_width)
+  readings = if bad_pixels.is_empty() {
+    spectrum
+  } else {
+    bridge_plain.bridge(spectrum, bad_pixels)[..]
+  }
+
+  split = clean_plain(readings, ball)
+  proof peaks_can_be_listed(readings, ball, split)
+  lines_plain.list(readings, split.peaks, threshold, least_width)
 }

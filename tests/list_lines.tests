@@ -18,9 +18,15 @@ fn line(
 }
 
 // Lists the lines both ways, and expects the same answer.
-fn listed(spectrum: [i32], ball: Ball, threshold: Int? = none, least_width: Int = 1) -> Listing {
-  listing = list_lines(spectrum, ball, threshold, least_width)
-  expect listing == list_lines_plain(spectrum, ball, threshold, least_width)
+fn listed(
+  spectrum: [i32],
+  ball: Ball,
+  threshold: Int? = none,
+  least_width: Int = 1,
+  bad_pixels: [Int] = [],
+) -> Listing {
+  listing = list_lines(spectrum, ball, threshold, least_width, bad_pixels)
+  expect listing == list_lines_plain(spectrum, ball, threshold, least_width, bad_pixels)
   listing
 }
 
@@ -182,4 +188,61 @@ test "the README's warning about faint lines on a steep glow" {
   expect list_lines(spectrum, Ball(radius: 64, height: 1000)).lines
       .map(found => (found.position, found.height))
     == [(848, 62), (3248, 62)]
+}
+
+test "a marked dead pixel leaves no false lines" {
+  var spectrum = List.filled(19, i32(100))
+  (spectrum[5], spectrum[13]) = (0, 160)
+  ball = Ball(radius: 3, height: 30)
+  expect listed(spectrum, ball).lines.map(found => found.position) == [4, 6, 13]
+  expect listed(spectrum, ball, bad_pixels: [5])
+    == Listing { lines: [line(13, 58, 13, 13, 58, 1, 1300)], floor: 0, noise: 0, threshold: 3 }
+}
+
+test "a marked pixel doesn't split a line, whatever it reads" {
+  var spectrum: List<i32> = [
+    500, 500, 500, 500, 520, 560, 600, 0, 560, 520, 500, 500, 500, 500, 500,
+  ]
+  unmarked = listed(spectrum, flat, threshold: 20)
+  expect unmarked.noise == 20
+  expect unmarked.lines.map(found => found.position) == [6, 8]
+
+  spectrum[7] = each(0, 65_535, low, high)
+  expect listed(spectrum, flat, threshold: 20, bad_pixels: [7])
+    == Listing { lines: [line(6, 100, 4, 9, 340, 4, 647)], floor: 0, noise: 0, threshold: 20 }
+}
+
+test "a pixel that's stuck bright is no line if it's marked, unless every reading is" {
+  spectrum: List<i32> = [100, 110, 120, 130, 190, 150, 160, 170, 180]
+  ball = Ball(radius: 3, height: 10)
+  empty = Listing { lines: [], floor: 0, noise: 0, threshold: 3 }
+  expect listed(spectrum, ball, bad_pixels: [4]) == empty
+  expect listed(spectrum, ball, bad_pixels: [4, -1, 9, 4]) == empty
+  expect listed(spectrum, ball, bad_pixels: [0, 1, 2, 3, 4, 5, 6, 7, 8])
+    == Listing { ..empty, lines: [line(4, 47, 4, 4, 47, 1, 400)] }
+  expect listed([], flat, bad_pixels: [0]) == empty
+}
+
+test "marks give the bridged spectrum's list, whatever they read" (seed: Int, misreading: i32) {
+  var bridged = any_ragged_spectrum(seed, 60)
+  (bridged[0], bridged[59]) = (bridged[1], bridged[58])
+  bridged[30] = (bridged[29] + bridged[31]) / 2
+
+  marks = [30, 59, 0]
+  var spectrum = copy bridged
+  for at in marks { spectrum[at] = misreading }
+  expect listed(spectrum, flat, bad_pixels: marks) == listed(bridged, flat)
+  expect listed(spectrum, flat, 2, 3, marks) == listed(bridged, flat, 2, 3)
+}
+
+test "any marks give the plain version's list, whatever the glow" (
+  seed: Int,
+  size: u8,
+  numbers: [u8],
+  glow: i16,
+) {
+  spectrum = any_ragged_spectrum(seed, size)
+  marks = numbers.map(number => Int(number) - 1)
+  expect listed(spectrum.map(reading => reading + glow), flat, 2, bad_pixels: marks)
+    == listed(spectrum, flat, 2, bad_pixels: marks)
 }
