@@ -1,6 +1,6 @@
 // Bridges bad pixels a gap at a time, in linear time.
 
-import ./bridge_model { bridged_of }
+import ./bridge_model { bridged_at, bridged_of, on_line, unmarked_on_left, unmarked_on_right }
 
 pub fn bridge(spectrum: [i32], marks: [Int]) -> List<i32> {
   claim never panics
@@ -12,11 +12,23 @@ pub fn bridge(spectrum: [i32], marks: [Int]) -> List<i32> {
     if 0 <= mark < spectrum.size { is_marked[mark] = true }
   }
 
+  prove every at in 0..spectrum.size { is_marked[at] == marks.has(at) }
+
   var bridged = copy spectrum, left = -1
   for right in 0..spectrum.size {
+    invariant bridged.size == spectrum.size and left == unmarked_on_left(marks, right - 1)
+    invariant every i in 0..left + 1 { bridged[i] == bridged_at(spectrum, marks, i) }
+    invariant every i in left + 1..spectrum.size { bridged[i] == spectrum[i] }
+
     if is_marked[right] { continue }
 
     for at in left + 1..right {
+      invariant bridged.size == spectrum.size
+      invariant every i in 0..at { bridged[i] == bridged_at(spectrum, marks, i) }
+      invariant every i in at..spectrum.size { bridged[i] == spectrum[i] }
+
+      prove unmarked_on_left(marks, at) == left
+      prove unmarked_on_right(marks, spectrum.size, at) == right
       bridged[at] = if left == -1 {
         spectrum[right]
       } else {
@@ -29,13 +41,22 @@ pub fn bridge(spectrum: [i32], marks: [Int]) -> List<i32> {
 
   // If no reading was unmarked, they're all left as they are.
   if left != -1 {
-    for at in left + 1..spectrum.size { bridged[at] = spectrum[left] }
+    for at in left + 1..spectrum.size {
+      invariant bridged.size == spectrum.size
+      invariant every i in 0..at { bridged[i] == bridged_at(spectrum, marks, i) }
+
+      bridged[at] = spectrum[left]
+    }
   }
 
+  prove every at in 0..spectrum.size { bridged[at] == bridged_at(spectrum, marks, at) }
   bridged
 }
 
 // A rise of 32 bits times a step along a very long gap needs more than 64 bits.
 fn interpolate(from: i32, to: i32, step: Size, steps: Size) -> i32 {
+  proved require 0 < step < steps
+  claim result == on_line(from, to, step, steps)
+
   i32(from + ((i128(to) - from) * step).floor_div(steps))
 }

@@ -2,7 +2,7 @@
 // what the right answer is, so keep it obvious, and share no steps with the code that is compared
 // with it.
 
-import ./bridge_model { bridged_of }
+import ./bridge_model { bridged_at, bridged_of, on_line, unmarked_on_left, unmarked_on_right }
 
 pub fn bridge(spectrum: [i32], marks: [Int]) -> List<i32> {
   claim never panics
@@ -15,13 +15,20 @@ pub fn bridge(spectrum: [i32], marks: [Int]) -> List<i32> {
     if 0 <= mark < size { is_marked[mark] = true }
   }
 
+  prove every at in 0..size { is_marked[at] == marks.has(at) }
+
   // A search from each wavelength would take minutes in a long gap, so each asks its neighbor.
   var lefts = List.filled(size, -1), rights = List.filled(size, size)
   for at in 0..size {
+    invariant lefts.size == size and every i in 0..at { lefts[i] == unmarked_on_left(marks, i) }
+
     lefts[at] = if not is_marked[at] { at } else if at == 0 { -1 } else { lefts[at - 1] }
   }
 
   for at in reverse 0..size {
+    invariant rights.size == size
+    invariant every i in at..size { rights[i] == unmarked_on_right(marks, size, i) }
+
     rights[at] = if not is_marked[at] { at } else if at == size - 1 { size } else { rights[at + 1] }
   }
 
@@ -30,11 +37,21 @@ pub fn bridge(spectrum: [i32], marks: [Int]) -> List<i32> {
 
 // `left` and `right` are the nearest unmarked positions, or just beyond an end if there's none.
 fn reading_between(spectrum: [i32], left: Int, at: Int, right: Int) -> i32 {
+  proved require 0 <= at < spectrum.size
+  proved require left == at or -1 <= left < at < right <= spectrum.size
+
   (has_left, has_right) = (left >= 0, right < spectrum.size)
   if left == at or not (has_left or has_right) { return spectrum[at] }
   if not has_left { return spectrum[right] }
   if not has_right { return spectrum[left] }
 
-  weighted = i128(spectrum[left]) * (right - at) + i128(spectrum[right]) * (at - left)
-  i32(weighted.floor_div(right - left))
+  weighted_mean(spectrum[left], right - at, spectrum[right], at - left)
+}
+
+// It's rounded down.
+fn weighted_mean(a: i32, a_weight: Size, b: i32, b_weight: Size) -> i32 {
+  proved require a_weight > 0, b_weight > 0
+  claim result == on_line(a, b, b_weight, a_weight + b_weight)
+
+  i32((i128(a) * a_weight + i128(b) * b_weight).floor_div(a_weight + b_weight))
 }

@@ -31,7 +31,18 @@ pub fn clean_marked(spectrum: [i32], ball: Ball, marks: [Int]) -> Cleaned {
 
   // Only a marked reading can differ from the bridged one, so only those need another look.
   var split = clean(bridge(spectrum, marks), ball)
-  for at in marks {
+  spec smooth = split
+  for i, at in marks {
+    invariant split.baseline.size == spectrum.size and split.peaks.size == spectrum.size
+    invariant every j in 0..spectrum.size {
+      if marks[..i].has(j) {
+        split.baseline[j] == min(smooth.baseline[j], spectrum[j])
+          and split.baseline[j] + split.peaks[j] == spectrum[j]
+      } else {
+        split.baseline[j] == smooth.baseline[j] and split.peaks[j] == smooth.peaks[j]
+      }
+    }
+
     if not 0 <= at < spectrum.size { continue }
 
     // A dead pixel reads less than the ball reaches, and the baseline may never be above a reading.

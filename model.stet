@@ -41,13 +41,7 @@ pub spec fn is_split(spectrum: [i32], ball: Ball, cleaned: Cleaned) -> Bool {
 
 // With marks, the baseline is the highest level that the ball reaches beneath the bridged spectrum,
 // of those that aren't above the owner's own reading.
-pub spec fn is_marked_baseline(
-  spectrum: [i32],
-  ball: Ball,
-  marks: [Int],
-  at: Int,
-  level: Int,
-) -> Bool {
+spec fn is_marked_baseline(spectrum: [i32], ball: Ball, marks: [Int], at: Int, level: Int) -> Bool {
   require 0 <= at < spectrum.size
 
   bridged = bridged_of(spectrum, marks)

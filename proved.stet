@@ -3,8 +3,8 @@
 import ./lines_model {
   bends_of, lines_are_in_order, only_one_listing, signal_of, wide_lines_are_some_of_all,
 }
-import ./model { drop_at, fits }
-import ./rollingball { Ball, clean, clean_plain, list_lines }
+import ./model { drop_at, fits, is_baseline, is_split, reaches }
+import ./rollingball { Ball, Cleaned, clean, clean_plain, list_lines }
 
 spec fn has_glow(glowing: [i32], spectrum: [i32], glow: Int) -> Bool {
   glowing.size == spectrum.size
@@ -20,12 +20,73 @@ pub proof fn constant_glow_leaves_peaks_unchanged(
   require has_glow(glowing, spectrum, glow)
   claim clean(glowing, ball).peaks == clean(spectrum, ball).peaks
   claim clean_plain(glowing, ball).peaks == clean_plain(spectrum, ball).peaks
+
+  baseline_rises_with_glow(
+    spectrum,
+    glowing,
+    glow,
+    ball,
+    clean(spectrum, ball),
+    clean(glowing, ball),
+  )
+
+  baseline_rises_with_glow(
+    spectrum,
+    glowing,
+    glow,
+    ball,
+    clean_plain(spectrum, ball),
+    clean_plain(glowing, ball),
+  )
+}
+
+proof fn baseline_rises_with_glow(
+  spectrum: [i32],
+  glowing: [i32],
+  glow: Int,
+  ball: Ball,
+  before: Cleaned,
+  after: Cleaned,
+) {
+  require has_glow(glowing, spectrum, glow)
+  require is_split(spectrum, ball, before), is_split(glowing, ball, after)
+  claim has_glow(after.baseline, before.baseline, glow) and after.peaks == before.peaks
+
+  prove every at in 0..spectrum.size { after.baseline[at] == before.baseline[at] + glow } by {
+    (low, high) = (before.baseline[at], after.baseline[at])
+    baseline_rises_with_near_readings(spectrum, glowing, ball, at, glow, low, high)
+    baseline_rises_with_near_readings(glowing, spectrum, ball, at, -glow, high, low)
+  }
 }
 
 pub proof fn baseline_has_no_peaks(spectrum: [i32], ball: Ball) {
   spec baseline = clean(spectrum, ball).baseline
 
-  claim every at in 0..spectrum.size { clean(baseline, ball).peaks[at] == 0 }
+  claim every at in 0..spectrum.size { clean(baseline, ball).peaks[at] == 0 } by {
+    ball_reaches_all_of_baseline(spectrum, ball, baseline, at, clean(baseline, ball).baseline[at])
+  }
+}
+
+// Wherever the ball fits beneath a spectrum, it fits beneath that spectrum's baseline too.
+proof fn ball_reaches_all_of_baseline(
+  spectrum: [i32],
+  ball: Ball,
+  baseline: [i32],
+  at: Size,
+  level: Int,
+) {
+  require baseline.size == spectrum.size, at < spectrum.size
+  require every i in 0..spectrum.size { is_baseline(spectrum, ball, i, baseline[i]) }
+  require is_baseline(baseline, ball, at, level)
+  claim level == baseline[at]
+
+  prove every center in at - ball.radius..at + ball.radius + 1 {
+    if fits(spectrum, ball, center, baseline[at] + drop_at(ball, center, at)) {
+      fits(baseline, ball, center, baseline[at] + drop_at(ball, center, at))
+    }
+  }
+
+  prove reaches(baseline, ball, at, baseline[at])
 }
 
 // A dead or overexposed reading can't disturb a peak that's more than a diameter away.
@@ -36,6 +97,29 @@ pub proof fn far_readings_dont_matter(spectrum: [i32], changed: [i32], ball: Bal
   }
 
   claim clean(changed, ball).peaks[at] == clean(spectrum, ball).peaks[at]
+
+  (before, after) = (clean(spectrum, ball).baseline[at], clean(changed, ball).baseline[at])
+  baseline_rises_with_near_readings(spectrum, changed, ball, at, 0, before, after)
+  baseline_rises_with_near_readings(changed, spectrum, ball, at, 0, after, before)
+}
+
+// If every reading within a diameter rises by at least some amount, so does the baseline.
+proof fn baseline_rises_with_near_readings(
+  spectrum: [i32],
+  changed: [i32],
+  ball: Ball,
+  at: Size,
+  rise: Int,
+  before: Int,
+  after: Int,
+) {
+  require changed.size == spectrum.size
+  require every near in 0..spectrum.size {
+    if (near - at).abs() <= 2 * ball.radius { changed[near] >= spectrum[near] + rise }
+  }
+
+  require is_baseline(spectrum, ball, at, before), is_baseline(changed, ball, at, after)
+  claim after >= before + rise
 }
 
 // The claims below are in terms of readings and peaks alone, so they would catch a mistake in the

@@ -15,7 +15,7 @@ import ./lines
 import ./lines_model { is_listing, only_one_listing }
 import ./lines_plain
 import ./listing
-import ./model { is_baseline, is_marked_baseline, only_one_split, peaks_can_be_listed }
+import ./model { is_baseline, is_marked_split, only_one_split, peaks_can_be_listed }
 import ./plain
 
 pub type Ball = shape.Ball
@@ -37,12 +37,10 @@ pub fn clean(spectrum: [i32], ball: Ball, bad_pixels: [Int] = []) -> Cleaned {
   claim result.baseline.size == spectrum.size and result.peaks.size == spectrum.size
   claim every at in 0..spectrum.size { result.baseline[at] <= spectrum[at] }
   claim every at in 0..spectrum.size { result.baseline[at] + result.peaks[at] == spectrum[at] }
-  claim every at in 0..spectrum.size {
-    is_marked_baseline(spectrum, ball, bad_pixels, at, result.baseline[at])
-  }
-
   claim if bad_pixels.is_empty() {
     every at in 0..spectrum.size { is_baseline(spectrum, ball, at, result.baseline[at]) }
+  } else {
+    is_marked_split(spectrum, ball, bad_pixels, result)
   }
 
   split = if bad_pixels.is_empty() {
@@ -64,12 +62,10 @@ pub fn clean_plain(spectrum: [i32], ball: Ball, bad_pixels: [Int] = []) -> Clean
   claim result.baseline.size == spectrum.size and result.peaks.size == spectrum.size
   claim every at in 0..spectrum.size { result.baseline[at] <= spectrum[at] }
   claim every at in 0..spectrum.size { result.baseline[at] + result.peaks[at] == spectrum[at] }
-  claim every at in 0..spectrum.size {
-    is_marked_baseline(spectrum, ball, bad_pixels, at, result.baseline[at])
-  }
-
   claim if bad_pixels.is_empty() {
     every at in 0..spectrum.size { is_baseline(spectrum, ball, at, result.baseline[at]) }
+  } else {
+    is_marked_split(spectrum, ball, bad_pixels, result)
   }
 
   if bad_pixels.is_empty() { return plain.clean(spectrum, ball) }
