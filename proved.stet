@@ -1,9 +1,10 @@
 // Rules that compare two calls, and the harms of a false peak or a lost one.
 
+import ./bridge_model { bridged_at, bridged_of, on_line, unmarked_on_left, unmarked_on_right }
 import ./lines_model {
   bends_of, lines_are_in_order, only_one_listing, signal_of, wide_lines_are_some_of_all,
 }
-import ./model { drop_at, fits, is_baseline, is_split, reaches }
+import ./model { drop_at, fits, is_baseline, is_marked_split, is_split, reaches }
 import ./rollingball { Ball, Cleaned, clean, clean_plain, list_lines }
 
 spec fn has_glow(glowing: [i32], spectrum: [i32], glow: Int) -> Bool {
@@ -128,12 +129,19 @@ proof fn baseline_rises_with_near_readings(
 pub proof fn straight_glow_has_no_peaks(spectrum: [i32], first: Int, slope: Int, ball: Ball) {
   require every at in 0..spectrum.size { spectrum[at] == first + slope * at }
   claim every at in 0..spectrum.size { clean(spectrum, ball).peaks[at] == 0 } by {
-    touch = touch_on_slope(ball, slope, ball.radius)
-    center = at - touch
-    prove every other in 0..spectrum.size {
-      if (other - center).abs() <= ball.radius {
-        spectrum[at] + drop_at(ball, center, at) - drop_at(ball, center, other) <= spectrum[other]
-      }
+    ball_reaches_straight_glow(spectrum, first, slope, ball, at)
+  }
+}
+
+proof fn ball_reaches_straight_glow(spectrum: [i32], first: Int, slope: Int, ball: Ball, at: Size) {
+  require at < spectrum.size, every i in 0..spectrum.size { spectrum[i] == first + slope * i }
+  claim reaches(spectrum, ball, at, spectrum[at])
+
+  touch = touch_on_slope(ball, slope, ball.radius)
+  center = at - touch
+  prove every other in 0..spectrum.size {
+    if (other - center).abs() <= ball.radius {
+      spectrum[at] + drop_at(ball, center, at) - drop_at(ball, center, other) <= spectrum[other]
     }
   }
 }
@@ -251,4 +259,175 @@ pub proof fn leaving_out_narrow_lines_changes_no_other(
     all,
     wide,
   )
+}
+
+// The rest are about bad pixels, and hold of the plain versions too.
+
+// The ball rolls beneath the bridged spectrum. The baseline only leaves it for a marked reading
+// that's lower still.
+pub proof fn marks_clean_as_the_bridged_spectrum(spectrum: [i32], ball: Ball, marks: [Int]) {
+  spec smooth = clean(bridged_of(spectrum, marks), ball)
+  spec split = clean(spectrum, ball, marks)
+
+  claim every at in 0..spectrum.size {
+    split.baseline[at] == min(smooth.baseline[at], spectrum[at])
+  }
+
+  claim every at in 0..spectrum.size {
+    if not marks.has(at) {
+      split.baseline[at] == smooth.baseline[at] and split.peaks[at] == smooth.peaks[at]
+    }
+  }
+
+  marked_split_is_capped(spectrum, ball, marks, smooth, split)
+}
+
+proof fn marked_split_is_capped(
+  spectrum: [i32],
+  ball: Ball,
+  marks: [Int],
+  smooth: Cleaned,
+  split: Cleaned,
+) {
+  require is_split(bridged_of(spectrum, marks), ball, smooth)
+  require is_marked_split(spectrum, ball, marks, split)
+  claim every at in 0..spectrum.size {
+    split.baseline[at] == min(smooth.baseline[at], spectrum[at])
+  }
+}
+
+// So the laws of listing above hold of a marked spectrum's bridged readings.
+pub proof fn marks_list_as_the_bridged_spectrum(
+  spectrum: [i32],
+  ball: Ball,
+  threshold: Int?,
+  least_width: Int,
+  marks: [Int],
+) {
+  spec bridged = bridged_of(spectrum, marks)
+  spec marked = list_lines(spectrum, ball, threshold, least_width, marks)
+  spec unmarked = list_lines(bridged, ball, threshold, least_width)
+
+  claim marked == unmarked
+
+  only_one_listing(bridged, clean(bridged, ball).peaks, threshold, least_width, marked, unmarked)
+}
+
+// `changed` differs from `spectrum` only where it's marked.
+pub proof fn marked_readings_dont_matter(
+  spectrum: [i32],
+  changed: [i32],
+  ball: Ball,
+  threshold: Int?,
+  least_width: Int,
+  marks: [Int],
+) {
+  spec before = clean(spectrum, ball, marks)
+  spec after = clean(changed, ball, marks)
+
+  require changed.size == spectrum.size, any at in 0..spectrum.size { not marks.has(at) }
+  require every at in 0..spectrum.size { marks.has(at) or changed[at] == spectrum[at] }
+
+  claim list_lines(changed, ball, threshold, least_width, marks)
+    == list_lines(spectrum, ball, threshold, least_width, marks)
+  claim every at in 0..spectrum.size {
+    if changed[at] == spectrum[at] {
+      after.baseline[at] == before.baseline[at] and after.peaks[at] == before.peaks[at]
+    }
+  }
+
+  prove every at in 0..spectrum.size {
+    bridged_at(changed, marks, at) == bridged_at(spectrum, marks, at)
+  }
+
+  prove bridged_of(changed, marks) == bridged_of(spectrum, marks)
+  marks_clean_as_the_bridged_spectrum(spectrum, ball, marks)
+  marks_clean_as_the_bridged_spectrum(changed, ball, marks)
+  marks_list_as_the_bridged_spectrum(spectrum, ball, threshold, least_width, marks)
+  marks_list_as_the_bridged_spectrum(changed, ball, threshold, least_width, marks)
+}
+
+pub proof fn constant_glow_changes_nothing_with_marks(
+  spectrum: [i32],
+  glowing: [i32],
+  glow: Int,
+  ball: Ball,
+  threshold: Int?,
+  least_width: Int,
+  marks: [Int],
+) {
+  spec bridged = bridged_of(spectrum, marks)
+  spec bridged_glowing = bridged_of(glowing, marks)
+
+  require has_glow(glowing, spectrum, glow)
+
+  claim clean(glowing, ball, marks).peaks == clean(spectrum, ball, marks).peaks
+  claim list_lines(glowing, ball, threshold, least_width, marks)
+    == list_lines(spectrum, ball, threshold, least_width, marks)
+
+  bridge_rises_with_glow(spectrum, glowing, glow, marks)
+  constant_glow_leaves_peaks_unchanged(bridged, bridged_glowing, glow, ball)
+  constant_glow_leaves_listing_unchanged(
+    bridged, bridged_glowing, glow, ball, threshold, least_width,
+  )
+  marks_clean_as_the_bridged_spectrum(spectrum, ball, marks)
+  marks_clean_as_the_bridged_spectrum(glowing, ball, marks)
+  marks_list_as_the_bridged_spectrum(spectrum, ball, threshold, least_width, marks)
+  marks_list_as_the_bridged_spectrum(glowing, ball, threshold, least_width, marks)
+}
+
+proof fn bridge_rises_with_glow(spectrum: [i32], glowing: [i32], glow: Int, marks: [Int]) {
+  require has_glow(glowing, spectrum, glow)
+  claim has_glow(bridged_of(glowing, marks), bridged_of(spectrum, marks), glow)
+
+  prove every at in 0..spectrum.size {
+    bridged_at(glowing, marks, at) == bridged_at(spectrum, marks, at) + glow
+  }
+}
+
+// However wrong the marked pixels of a straight glow are, they leave no false peak beside them.
+// This is in terms of readings and peaks alone, so it would catch a mistake in the model of
+// bridging.
+pub proof fn bad_pixels_leave_no_false_peaks(
+  spectrum: [i32],
+  first: Int,
+  slope: Int,
+  ball: Ball,
+  marks: [Int],
+) {
+  spec peaks = clean(spectrum, ball, marks).peaks
+  spec bridged = bridged_of(spectrum, marks)
+
+  require not marks.has(0), not marks.has(spectrum.size - 1)
+  require every at in 0..spectrum.size { marks.has(at) or spectrum[at] == first + slope * at }
+
+  claim every at in 0..spectrum.size { marks.has(at) or peaks[at] == 0 }
+
+  prove every at in 0..spectrum.size { bridged_at(spectrum, marks, at) == first + slope * at } by {
+    bridge_follows_straight_glow(spectrum, first, slope, marks, at)
+  }
+
+  prove every at in 0..spectrum.size { reaches(bridged, ball, at, bridged[at]) } by {
+    ball_reaches_straight_glow(bridged, first, slope, ball, at)
+  }
+}
+
+proof fn bridge_follows_straight_glow(
+  spectrum: [i32],
+  first: Int,
+  slope: Int,
+  marks: [Int],
+  at: Size,
+) {
+  require at < spectrum.size, not marks.has(0), not marks.has(spectrum.size - 1)
+  require every i in 0..spectrum.size { marks.has(i) or spectrum[i] == first + slope * i }
+  claim bridged_at(spectrum, marks, at) == first + slope * at
+
+  if marks.has(at) {
+    (left, right) = (unmarked_on_left(marks, at), unmarked_on_right(marks, spectrum.size, at))
+    prove 0 <= left < at < right < spectrum.size
+    prove Int(spectrum[right]) - spectrum[left] == slope * (right - left)
+    prove on_line(spectrum[left], spectrum[right], at - left, right - left)
+      == spectrum[left] + slope * (at - left)
+  }
 }
