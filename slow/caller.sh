@@ -23,6 +23,14 @@ fn put_together(spectrum: [i32], ball: Ball, at: Size) -> Int {
   Int(cleaned.baseline[at]) + cleaned.peaks[at]
 }
 
+fn marked_baseline(spectrum: [i32], ball: Ball, at: Size) -> Int {
+  require at < spectrum.size
+  claim never panics
+  claim result <= spectrum[at]
+
+  rollingball.clean(spectrum, ball, bad_pixels: [at]).baseline[at]
+}
+
 fn threshold_used(spectrum: [i32], ball: Ball, threshold: Int) -> Int {
   claim never panics
   claim result == threshold
@@ -32,6 +40,7 @@ fn threshold_used(spectrum: [i32], ball: Ball, threshold: Int) -> Int {
 
 fn main() {
   Console.print("{put_together([1, 9, 3], Ball(radius: 3, height: 2), 1)}")
+  Console.print("{marked_baseline([9, 0, 9], Ball(radius: 3, height: 2), 1)}")
   Console.print("{threshold_used([1, 9, 3], Ball(radius: 3, height: 2), 5)}")
 }
 END
