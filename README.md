@@ -23,10 +23,10 @@ fn main() {
 | Name | What it is |
 |-|-|
 | `Ball(radius: u16, height: u32)` | The ball. Make it once, and use it for many spectra |
-| `clean(spectrum: [i32], ball) -> Cleaned` | Splits readings that are at evenly spaced wavelengths |
+| `clean(spectrum: [i32], ball, bad_pixels: [Int] = []) -> Cleaned` | Splits readings that are at evenly spaced wavelengths |
 | `Cleaned { baseline: List<i32>, peaks: List<u32> }` | One of each for every reading, which they add up to |
-| `clean_plain(spectrum, ball)` | The same result, a wavelength at a time, for comparison |
-| `list_lines(spectrum, ball, threshold: Int? = none, least_width: Int = 1) -> Listing` | Cleans a spectrum, and lists its lines from left to right |
+| `clean_plain(…)` | The same result, a wavelength at a time, for comparison |
+| `list_lines(spectrum, ball, threshold: Int? = none, least_width: Int = 1, bad_pixels: [Int] = []) -> Listing` | Cleans a spectrum, and lists its lines from left to right |
 | `Listing { lines: List<Line>, floor, noise, threshold }` | The lines, and the levels in counts that they were picked by |
 | `Line { position, height, first, last, area, width, center }` | One line. Each field is an Int, and positions count from 0 |
 | `list_lines_plain(…)` | The same list, a wavelength at a time, for comparison |
@@ -85,6 +85,39 @@ hump of 40,000 counts, the demonstration's ball (radius 64, height 100) reads li
 less. With a height of 1,000, it reads them as 62. Those figures are for lines with a width of about
 8, on a hump as broad as the demonstration's. Narrower lines lose less.
 
+## Marking bad pixels
+
+A dead pixel drags the ball down, which makes false lines beside it, or splits a real one. Give the
+positions of your dead or stuck pixels to `clean`, `list_lines` or their plain versions.
+
+```stet
+import rocks/rollingball { Ball }
+
+fn main() {
+  spectrum: List<i32> = [100, 110, 120, 130, 190, 150, 0, 170, 180]
+  ball = Ball(radius: 3, height: 10)
+  cleaned = rollingball.clean(spectrum, ball, bad_pixels: [4, 6])
+  Console.print("{cleaned.baseline}")  // [100, 110, 120, 130, 140, 150, 0, 170, 180]
+  Console.print("{cleaned.peaks}")  // [0, 0, 0, 0, 50, 0, 0, 0, 0]
+  Console.print("{rollingball.list_lines(spectrum, ball, bad_pixels: [4, 6]).lines.size}")  // 0
+}
+```
+
+- Positions count from 0, and may come in any order or be repeated. Any that's outside the spectrum
+  is ignored. If every reading is marked, none counts as marked.
+- In the **bridged spectrum**, each marked reading is replaced by the value on the straight line
+  between the nearest unmarked readings on its two sides, rounded down. If only one side has an
+  unmarked reading, it takes the nearest one's value.
+- When you clean, the ball rolls beneath the bridged spectrum. The peaks are what's left of your own
+  readings above that baseline, so a pixel that's stuck bright keeps its peak, as at position 4.
+- **The baseline still never rises above your reading.** Where a marked pixel reads less than the
+  ball reaches, the baseline is that reading and the peak is 0, as at position 6. Only that
+  wavelength dips.
+- When you list, you get exactly the bridged spectrum's list, with its floor, noise and threshold.
+
+**The strength of a line with a bad pixel in it is an estimate,** since the bridged reading counts
+toward its height and area. If the pixel hides the line's top, the estimate is too low.
+
 ## The demonstration
 
     stet build examples/demo.stet -o tmp/demo && tmp/demo
@@ -124,15 +157,25 @@ can take about 85 ms.
 Listing adds time in line with the spectrum's size, whatever its shape. `list_lines` takes about 30 µs
 for one of the demonstration's spectra, and about 50 ms for a million readings, with the cleaning.
 
+Marking adds time in line with the spectrum's size and the number of marks. Three marks add about 5 µs
+to 4,096 readings. With a million readings that are nearly all marked, `clean` or `list_lines` takes
+about 20 ms, and a plain version about 250 ms. With no marks, nothing is added.
+
 ## What's proved and what's tested
 
-**Proved of `clean` and of `clean_plain`,** for every spectrum and ball:
+**Proved of `clean` and of `clean_plain`,** for every spectrum and ball, with any marks or none:
 - The two give exactly the same result, with one baseline and one peak for each reading.
 - A call always returns. It can't panic or run forever, though it can run out of memory.
-- The baseline never rises above the reading, even at the ends.
+- The baseline never rises above the reading, even at the ends or at a marked pixel.
 - The baseline and the peak add up to the reading.
-- The baseline is exactly as high as the ball can reach from beneath, as model.stet defines that.
+- The baseline is exactly as high as the ball can reach from beneath the bridged spectrum, or is the
+  reading if that's lower. model.stet and bridge_model.stet define those terms.
 - Adding a constant glow leaves the peaks unchanged, as long as the readings still fit in an i32.
+- So long as one reading is unmarked, what a marked pixel reads changes no baseline or peak at any
+  other wavelength.
+- Marked pixels in a straight glow leave no peak at an unmarked one, if neither end is marked.
+
+And with no marks:
 - A level glow, or one that climbs or falls by the same count at each wavelength, leaves no peaks.
   Nor does a ball with a radius of 0.
 - Cleaning a baseline again leaves no peaks.
@@ -150,8 +193,10 @@ The claims are beside the code, and the reasoning is in ellipse.stet and proofs/
 compare two calls, or are about a shape of glow, are in proved.stet.
 
 **Proved of `list_lines` and of `list_lines_plain`,** for every spectrum, ball, threshold and least
-width:
+width, with any marks or none:
 - The two give exactly the same result.
+- With marks, it's exactly the bridged spectrum's list, so the signal below is that spectrum's. So
+  long as one reading is unmarked, what a marked pixel reads changes nothing in it.
 - A call always returns. It can't overflow, panic or run forever, though it can run out of memory.
 - The floor, the noise, the threshold and every line are just as "Listing the lines" says, and no
   line is missed. lines_model.stet has those rules in the prover's terms.
@@ -178,7 +223,9 @@ and a claim about each call.
 - That both passes use vector instructions. test/vectors.sh looks for them in a build for AVX2.
 - That listing is quick whatever the shape. test/long_spectra.sh gives it a second for each of eight
   spectra of a million readings, such as saws, mesas and noise, and checks their lines.
-- What the threshold and the least width are when a call leaves them out.
+- That marking is quick. test/long_gaps.sh marks up to a million pixels in three patterns, and checks
+  the answers. It gives `clean` and `list_lines` a second each, and the plain versions five.
+- What the threshold, the least width and the marks are when a call leaves them out.
 - The two warnings about listing, and that the demonstration finds its mineral lines.
 
 **Only measured:** the times above. No proof or test would notice if `clean` got slower.

@@ -1,4 +1,4 @@
-import rollingball { Ball, Cleaned, clean, clean_plain }
+import rollingball { Ball, Cleaned, clean, clean_plain, list_lines }
 
 const flat = Ball(radius: 20, height: 0)
 const small = Ball(radius: 3, height: 10)
@@ -16,6 +16,14 @@ fn cleaned(spectrum: [i32], ball: Ball, bad_pixels: [Int]) -> Cleaned {
 // Turns any numbers into positions that are in the spectrum, or just beyond an end.
 fn marks_for(spectrum: [i32], numbers: [u8]) -> List<Int> {
   numbers.map(number => number % (spectrum.size + 2) - 1)
+}
+
+test "the README's example" {
+  spectrum: List<i32> = [100, 110, 120, 130, 190, 150, 0, 170, 180]
+  split = cleaned(spectrum, small, [4, 6])
+  expect split.baseline == [100, 110, 120, 130, 140, 150, 0, 170, 180]
+  expect split.peaks == [0, 0, 0, 0, 50, 0, 0, 0, 0]
+  expect list_lines(spectrum, small, bad_pixels: [4, 6]).lines == []
 }
 
 test "the baseline runs smoothly under a pixel that's stuck bright, however it's marked" {
