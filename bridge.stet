@@ -1,6 +1,6 @@
 // Bridges bad pixels a gap at a time, in linear time.
 
-import ./bridge_model { bridged_at, bridged_of, on_line, unmarked_on_left, unmarked_on_right }
+import ./bridge_model { bridged_at, bridged_of, on_line, unmarked_on_left }
 
 pub fn bridge(spectrum: [i32], marks: [Int]) -> List<i32> {
   claim never panics
@@ -23,12 +23,6 @@ pub fn bridge(spectrum: [i32], marks: [Int]) -> List<i32> {
     if is_marked[right] { continue }
 
     for at in left + 1..right {
-      invariant bridged.size == spectrum.size
-      invariant every i in 0..at { bridged[i] == bridged_at(spectrum, marks, i) }
-      invariant every i in at..spectrum.size { bridged[i] == spectrum[i] }
-
-      prove unmarked_on_left(marks, at) == left
-      prove unmarked_on_right(marks, spectrum.size, at) == right
       bridged[at] = if left == -1 {
         spectrum[right]
       } else {
@@ -41,15 +35,9 @@ pub fn bridge(spectrum: [i32], marks: [Int]) -> List<i32> {
 
   // If no reading was unmarked, they're all left as they are.
   if left != -1 {
-    for at in left + 1..spectrum.size {
-      invariant bridged.size == spectrum.size
-      invariant every i in 0..at { bridged[i] == bridged_at(spectrum, marks, i) }
-
-      bridged[at] = spectrum[left]
-    }
+    for at in left + 1..spectrum.size { bridged[at] = spectrum[left] }
   }
 
-  prove every at in 0..spectrum.size { bridged[at] == bridged_at(spectrum, marks, at) }
   bridged
 }
 

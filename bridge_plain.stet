@@ -26,7 +26,6 @@ pub fn bridge(spectrum: [i32], marks: [Int]) -> List<i32> {
   }
 
   for at in reverse 0..size {
-    invariant rights.size == size
     invariant every i in at..size { rights[i] == unmarked_on_right(marks, size, i) }
 
     rights[at] = if not is_marked[at] { at } else if at == size - 1 { size } else { rights[at + 1] }

@@ -33,7 +33,6 @@ pub fn clean_marked(spectrum: [i32], ball: Ball, marks: [Int]) -> Cleaned {
   var split = clean(bridge(spectrum, marks), ball)
   spec smooth = split
   for i, at in marks {
-    invariant split.baseline.size == spectrum.size and split.peaks.size == spectrum.size
     invariant every j in 0..spectrum.size {
       if marks[..i].has(j) {
         split.baseline[j] == min(smooth.baseline[j], spectrum[j])

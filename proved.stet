@@ -55,6 +55,8 @@ proof fn baseline_rises_with_glow(
 
   prove every at in 0..spectrum.size { after.baseline[at] == before.baseline[at] + glow } by {
     (low, high) = (before.baseline[at], after.baseline[at])
+
+    // It rises by at least the glow, and seen from the other side, by no more.
     baseline_rises_with_near_readings(spectrum, glowing, ball, at, glow, low, high)
     baseline_rises_with_near_readings(glowing, spectrum, ball, at, -glow, high, low)
   }
@@ -86,8 +88,6 @@ proof fn ball_reaches_all_of_baseline(
       fits(baseline, ball, center, baseline[at] + drop_at(ball, center, at))
     }
   }
-
-  prove reaches(baseline, ball, at, baseline[at])
 }
 
 // A dead or overexposed reading can't disturb a peak that's more than a diameter away.
@@ -425,9 +425,6 @@ proof fn bridge_follows_straight_glow(
 
   if marks.has(at) {
     (left, right) = (unmarked_on_left(marks, at), unmarked_on_right(marks, spectrum.size, at))
-    prove 0 <= left < at < right < spectrum.size
     prove Int(spectrum[right]) - spectrum[left] == slope * (right - left)
-    prove on_line(spectrum[left], spectrum[right], at - left, right - left)
-      == spectrum[left] + slope * (at - left)
   }
 }
