@@ -163,6 +163,13 @@ about 20 ms, and a plain version about 250 ms. With no marks, nothing is added.
 
 ## What's proved and what's tested
 
+The proofs are about the rules for cleaning and listing. They don't show that each listed line is a
+real mineral line, or that each real one is listed. REVIEWS.md has cases where the two differ, such as
+a line that saturates the sensor and is listed twice.
+
+Below, a **straight glow** is one that's level, or climbs or falls by exactly the same count at each
+wavelength.
+
 **Proved of `clean` and of `clean_plain`,** for every spectrum and ball, with any marks or none:
 - The two give exactly the same result, with one baseline and one peak for each reading.
 - A call always returns. It can't panic or run forever, though it can run out of memory.
@@ -174,32 +181,33 @@ about 20 ms, and a plain version about 250 ms. With no marks, nothing is added.
 - So long as one reading is unmarked, what a marked pixel reads changes no baseline or peak at any
   other wavelength.
 - Marked pixels in a straight glow leave no peak at an unmarked one, if neither end is marked.
+  Marking even one pixel at the brighter end can make a false line beside it.
 
 And with no marks:
-- A level glow, or one that climbs or falls by the same count at each wavelength, leaves no peaks.
-  Nor does a ball with a radius of 0.
+- A straight glow leaves no peaks. Nor does a ball with a radius of 0.
 - Cleaning a baseline again leaves no peaks.
 - The first and last readings never have a peak.
 - A bad reading changes no peak that's more than twice the radius away.
-- A line that's narrower than the ball is kept. Its peak is at least its height above the brighter
-  of the readings on each side of it, less the ball's height.
+- A line that's narrower than the ball loses at most the ball's height, if you measure the line from
+  the brighter of the two readings beside it. So a faint line, which stands no higher than the ball
+  does, isn't proved to leave any peak.
 
 **Proved of `Ball`:** any radius and height make one, and its surface is the exact ellipse, to the
 nearest count.
 
-The proof of `clean` covers every type of lane, the tables that are made with floats, the search for
-contacts and its margins. It has no fallback on the plain version, and needs no check at run time.
-The claims are beside the code, and the reasoning is in ellipse.stet and proofs/. The rules that
-compare two calls, or are about a shape of glow, are in proved.stet.
+The proofs cover all of the vector code, so `clean` doesn't check its own answer as it runs, or
+fall back on the plain version. The claims are beside the code, and the reasoning is in ellipse.stet
+and proofs/. The rules that compare two calls, or are about a shape of glow, are in proved.stet.
 
 **Proved of `list_lines` and of `list_lines_plain`,** for every spectrum, ball, threshold and least
 width, with any marks or none:
 - The two give exactly the same result.
-- With marks, it's exactly the bridged spectrum's list, so the signal below is that spectrum's. So
-  long as one reading is unmarked, what a marked pixel reads changes nothing in it.
+- With marks, you get exactly the bridged spectrum's list. So in the rules below, a bridged reading
+  counts as light, and counts toward the floor and the noise.
+- So long as one reading is unmarked, what a marked pixel reads changes nothing in the list.
 - A call always returns. It can't overflow, panic or run forever, though it can run out of memory.
-- The floor, the noise, the threshold and every line are just as "Listing the lines" says, and no
-  line is missed. lines_model.stet has those rules in the prover's terms.
+- The floor, the noise, the threshold and every line are just as "Listing the lines" says, and every
+  summit that meets those rules is listed. lines_model.stet has them in the prover's terms.
 - No light is counted twice or made up. The lines go from left to right, no wavelength is in two of
   them, and each area is exactly the signal in its stretch.
 - Adding a constant glow changes nothing in the result, as long as the readings still fit in an i32.
