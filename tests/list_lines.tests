@@ -2,6 +2,7 @@ import random
 import rollingball { Ball, Line, Listing, clean, list_lines, list_lines_plain }
 
 const flat = Ball(radius: 20, height: 0)
+const usual = Ball(radius: 64, height: 100)
 const low = i32.min_value()
 const high = i32.max_value()
 
@@ -245,4 +246,18 @@ test "any marks give the plain version's list, whatever the glow" (
   marks = numbers.map(number => Int(number) - 1)
   expect listed(spectrum.map(reading => reading + glow), flat, 2, bad_pixels: marks)
     == listed(spectrum, flat, 2, bad_pixels: marks)
+}
+
+test "marking many pixels makes no false lines" {
+  spectrum = List.filled_by(4096, at => i32(1000 + at.pow(3) % 41))
+  expect listed(spectrum, usual, bad_pixels: List.filled_by(1500, i => 1000 + i))
+    == Listing { lines: [], floor: 17, noise: 21, threshold: 66 }
+}
+
+test "the unmarked readings are closed up to measure the noise" {
+  spectrum: List<i32> = [
+    500, 504, 502, 506, 500, 0, 0, 0, 0, 0, 0, 0, 0, 0, 500, 506, 502, 560, 503, 505, 500,
+  ]
+  expect listed(spectrum, flat, bad_pixels: List.filled_by(9, i => 5 + i))
+    == Listing { lines: [line(17, 58, 17, 19, 62, 1, 1700)], floor: 2, noise: 7, threshold: 24 }
 }
