@@ -261,3 +261,34 @@ test "the unmarked readings are closed up to measure the noise" {
   expect listed(spectrum, flat, bad_pixels: List.filled_by(9, i => 5 + i))
     == Listing { lines: [line(17, 58, 17, 19, 62, 1, 1700)], floor: 2, noise: 7, threshold: 24 }
 }
+
+// The noise stays within 20 counts of the glow, so nothing in it is a line.
+test "however much of a noisy glow is marked, it has no lines" (seed: Int) {
+  var rng = random.new(seed), marks = List<Int>()
+  spectrum = List.filled_by(1500, _ => i32(1000 + rng.between(-20, 20)))
+
+  // Up to four fifths of it is marked, in a few long gaps or in many short ones.
+  gaps = each(1, 4, 400)
+  for _ in 0..gaps {
+    size = rng.between(1, 1200 / gaps)
+    first = rng.below(spectrum.size - size + 1)
+    for at in first..first + size { marks.push(at) }
+  }
+
+  expect list_lines(spectrum, usual, bad_pixels: marks).lines == []
+}
+
+test "only unmarked readings set the floor and the noise" (seed: Int, size: u8) {
+  var rng = random.new(seed), marks = List<Int>(), unmarked = List<Int>()
+  spectrum = List.filled_by(size, _ => i32(rng.below(100)))
+  tenths_marked = rng.below(10)
+  for at in 0..spectrum.size {
+    if rng.below(10) < tenths_marked { marks.push(at) } else { unmarked.push(at) }
+  }
+
+  if unmarked.is_empty() { return }
+  peaks = clean(spectrum, flat, marks).peaks
+  listing = listed(spectrum, flat, bad_pixels: marks)
+  expect listing.floor == unmarked.map(at => peaks[at]).sorted()[(unmarked.size - 1) / 2]
+  expect listing.noise == list_lines(unmarked.map(at => spectrum[at]), flat).noise
+}
