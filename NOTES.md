@@ -1,12 +1,5 @@
 # Notes
 
-## Open questions
-**Should the baseline dip at a dead pixel?** The ticket on bad pixels wants it to run smoothly across
-each one. But a dead pixel reads less than that smooth baseline, and rule 1 says that the baseline
-never rises above my reading. The ticket doesn't lift that rule, so it's kept: at just that
-wavelength, the baseline is my reading and the peak is 0. Its neighbors and the list aren't affected.
-A smooth baseline there would mean giving up rule 1, and either rule 2 or peaks that are never negative.
-
 ## Rules that must always hold
 These hold with or without marks. README.md says what the bridged spectrum is.
 
@@ -23,7 +16,8 @@ These hold with or without marks. README.md says what the bridged spectrum is.
 9. The list is exactly what a plain version gives, one wavelength at a time.
 10. Every spectrum, ball, set of marks, threshold and least width, including 0, gets an exact list.
 11. Leaving out narrow lines changes no other line.
-12. With marks, my list is exactly the bridged spectrum's, with its floor, noise and threshold.
+12. With marks, my lines are found and measured in the bridged spectrum, but only my unmarked
+    readings set the floor, the noise and the default threshold.
 13. So long as one reading is unmarked, what a marked pixel reads changes nothing in the list, and no
     baseline or peak at any other wavelength.
 14. With no marks, calls that were written before there were marks keep their answers and speed.

@@ -113,7 +113,9 @@ fn main() {
 - **The baseline still never rises above your reading.** Where a marked pixel reads less than the
   ball reaches, the baseline is that reading and the peak is 0, as at position 6. Only that
   wavelength dips.
-- When you list, you get exactly the bridged spectrum's list, with its floor, noise and threshold.
+- When you list, the lines are found and measured in the bridged spectrum. But the floor is the
+  median of the peaks at unmarked wavelengths, and the noise comes from the unmarked readings alone,
+  closed up in order as if the marked ones weren't there.
 
 **The strength of a line with a bad pixel in it is an estimate,** since the bridged reading counts
 toward its height and area. If the pixel hides the line's top, the estimate is too low.
@@ -202,8 +204,8 @@ and proofs/. The rules that compare two calls, or are about a shape of glow, are
 **Proved of `list_lines` and of `list_lines_plain`,** for every spectrum, ball, threshold and least
 width, with any marks or none:
 - The two give exactly the same result.
-- With marks, you get exactly the bridged spectrum's list. So in the rules below, a bridged reading
-  counts as light, and counts toward the floor and the noise.
+- With marks, the lines are found and measured in the bridged spectrum, so in the rules below, a
+  bridged reading counts as light. Only unmarked readings set the floor and the noise.
 - So long as one reading is unmarked, what a marked pixel reads changes nothing in the list.
 - A call always returns. It can't overflow, panic or run forever, though it can run out of memory.
 - The floor, the noise, the threshold and every line are just as "Listing the lines" says, and every

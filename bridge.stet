@@ -1,13 +1,16 @@
 // Bridges bad pixels a gap at a time, in linear time.
 
 import ./bridge_model { bridged_at, bridged_of, on_line, unmarked_on_left }
+import ./bridged { Bridged }
 
-pub fn bridge(spectrum: [i32], marks: [Int]) -> List<i32> {
+pub fn bridge(spectrum: [i32], marks: [Int]) -> Bridged {
   claim never panics
   claim terminates
   claim result == bridged_of(spectrum, marks)
 
   var is_marked = List.filled(spectrum.size, false)
+  if marks.is_empty() { return Bridged { readings: spectrum, is_marked } }
+
   for mark in marks {
     if 0 <= mark < spectrum.size { is_marked[mark] = true }
   }
@@ -33,12 +36,13 @@ pub fn bridge(spectrum: [i32], marks: [Int]) -> List<i32> {
     left = right
   }
 
-  // If no reading was unmarked, they're all left as they are.
-  if left != -1 {
+  if left == -1 {
+    is_marked.fill(false)  // Every reading is marked, so none counts as marked.
+  } else {
     for at in left + 1..spectrum.size { bridged[at] = spectrum[left] }
   }
 
-  bridged
+  Bridged { readings: bridged, is_marked }
 }
 
 // A rise of 32 bits times a step along a very long gap needs more than 64 bits.

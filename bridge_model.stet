@@ -1,5 +1,7 @@
 // What the bridged spectrum is, in the owner's words. Both ways of bridging are proved against it.
 
+import ./bridged { Bridged }
+
 // The nearest unmarked position that's at or left of this one, or -1 if there's none.
 pub spec fn unmarked_on_left(marks: [Int], at: Int) -> Int {
   require at >= -1
@@ -40,6 +42,14 @@ pub spec fn bridged_at(spectrum: [i32], marks: [Int], at: Int) -> i32 {
   i32(on_line(spectrum[left], spectrum[right], at - left, right - left))
 }
 
-pub spec fn bridged_of(spectrum: [i32], marks: [Int]) -> [i32] {
-  range_list(0, spectrum.size).map(at => bridged_at(spectrum, marks, at))
+pub spec fn is_all_marked(marks: [Int], size: Size) -> Bool {
+  every at in 0..size { marks.has(at) }
+}
+
+pub spec fn bridged_of(spectrum: [i32], marks: [Int]) -> Bridged {
+  positions = range_list(0, spectrum.size)
+  Bridged {
+    readings: positions.map(at => bridged_at(spectrum, marks, at)),
+    is_marked: positions.map(at => marks.has(at) and not is_all_marked(marks, spectrum.size)),
+  }
 }

@@ -3,8 +3,9 @@
 // with it.
 
 import ./bridge_model { bridged_at, bridged_of, on_line, unmarked_on_left, unmarked_on_right }
+import ./bridged { Bridged }
 
-pub fn bridge(spectrum: [i32], marks: [Int]) -> List<i32> {
+pub fn bridge(spectrum: [i32], marks: [Int]) -> Bridged {
   claim never panics
   claim terminates
   claim result == bridged_of(spectrum, marks)
@@ -16,6 +17,10 @@ pub fn bridge(spectrum: [i32], marks: [Int]) -> List<i32> {
   }
 
   prove every at in 0..size { is_marked[at] == marks.has(at) }
+
+  if not is_marked.has(false) {
+    return Bridged { readings: spectrum, is_marked: List.filled(size, false) }
+  }
 
   // A search from each wavelength would take minutes in a long gap, so each asks its neighbor.
   var lefts = List.filled(size, -1), rights = List.filled(size, size)
@@ -31,7 +36,8 @@ pub fn bridge(spectrum: [i32], marks: [Int]) -> List<i32> {
     rights[at] = if not is_marked[at] { at } else if at == size - 1 { size } else { rights[at + 1] }
   }
 
-  List.filled_by(size, at => reading_between(spectrum, lefts[at], at, rights[at]))
+  readings = List.filled_by(size, at => reading_between(spectrum, lefts[at], at, rights[at]))
+  Bridged { readings, is_marked }
 }
 
 // `left` and `right` are the nearest unmarked positions, or just beyond an end if there's none.

@@ -30,7 +30,7 @@ pub fn clean_marked(spectrum: [i32], ball: Ball, marks: [Int]) -> Cleaned {
   claim is_marked_split(spectrum, ball, marks, result)
 
   // Only a marked reading can differ from the bridged one, so only those need another look.
-  var split = clean(bridge(spectrum, marks), ball)
+  var split = clean(bridge(spectrum, marks).readings, ball)
   spec smooth = split
   for i, at in marks {
     invariant every j in 0..spectrum.size {

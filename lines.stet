@@ -1,7 +1,8 @@
 // Lists the lines in a spectrum's peaks, in time that's in line with its size.
 
+import ./bridged { Bridged }
 import ./lines_model {
-  are_apart, are_lines, bends_of, border, core_is_bounded, core_of, has_dark_ends,
+  are_apart, are_lines, bends_of, closed_up, border, core_is_bounded, core_of, has_dark_ends,
   has_short_stretches, is_center, is_listing, is_lit, is_measured, is_nth_line, longest_stretch,
   parting_of, positions_are_apart, signal_is_like_peaks, signal_of,
 }
@@ -9,18 +10,20 @@ import ./listing { Line, Listing }
 import ./median { median }
 import ./summits { line_positions }
 
-pub fn list(spectrum: [i32], peaks: [u32], given_threshold: Int?, least_width: Int) -> Listing {
+pub fn list(bridged: Bridged, peaks: [u32], given_threshold: Int?, least_width: Int) -> Listing {
+  proved require peaks.size == bridged.readings.size
   proved require has_dark_ends(peaks), has_short_stretches(peaks)
   claim never panics
   claim terminates
-  claim is_listing(spectrum, peaks, given_threshold, least_width, result)
+  claim is_listing(bridged, peaks, given_threshold, least_width, result)
 
-  floor = median(peaks.map(peak => Int(peak)))
+  // A bridge has no noise, so it would make the floor and the threshold too low.
+  floor = median(without_marked(peaks, bridged.is_marked).map(peak => Int(peak)))
   signal = peaks.map(peak => u32(max(peak - floor, 0)))
   prove signal == signal_of(peaks, floor)
   proof signal_is_like_peaks(peaks, floor)
 
-  noise = median(bends(spectrum))
+  noise = median(bends(without_marked(bridged.readings, bridged.is_marked)))
   threshold = given_threshold else (3 * noise + 3)
 
   proof positions_are_apart(signal, threshold, signal.size)
@@ -29,6 +32,21 @@ pub fn list(spectrum: [i32], peaks: [u32], given_threshold: Int?, least_width: I
   var lines = measure_all(signal, line_positions(signal, threshold))
   lines.retain(line => line.width >= least_width)
   Listing { lines, floor, noise, threshold }
+}
+
+fn without_marked<T: Plain>(values: [T], is_marked: [Bool]) -> List<T> {
+  proved require values.size == is_marked.size
+  claim identical(result, closed_up(values, is_marked))
+
+  if not is_marked.has(true) { return values }
+
+  var kept = List<T>()
+  kept.reserve_exact(values.size)
+  for at, value in values {
+    if not is_marked[at] { kept.push(value) }
+  }
+
+  kept
 }
 
 fn bends(spectrum: [i32]) -> List<Int> {

@@ -1,5 +1,6 @@
 // What a list of lines is, in the owner's words. Both ways of listing are proved against this.
 
+import ./bridged { Bridged }
 import ./listing { Line, Listing }
 
 part proofs/lines_model
@@ -15,6 +16,20 @@ pub spec fn signal_of(peaks: [u32], floor: Int) -> [u32] {
   require floor >= 0
 
   peaks.map(peak => u32(max(peak - floor, 0)))
+}
+
+// The positions that aren't marked, in order.
+pub spec fn unmarked_of(is_marked: [Bool]) -> [Int] {
+  claim every at in result { 0 <= at < is_marked.size }
+
+  range_list(0, is_marked.size).filter(at => not is_marked[at])
+}
+
+// The values at those positions, as if the marked ones weren't there.
+pub spec fn closed_up<T: Exact>(values: [T], is_marked: [Bool]) -> [T] {
+  require values.size == is_marked.size
+
+  unmarked_of(is_marked).map(at => values[at])
 }
 
 // The noise is the median of these.
@@ -188,15 +203,16 @@ pub spec fn are_wide_lines(signal: [u32], threshold: Int, least_width: Int, line
 
 // The right result for a spectrum that has these peaks.
 pub spec fn is_listing(
-  spectrum: [i32],
+  bridged: Bridged,
   peaks: [u32],
   threshold: Int?,
   least_width: Int,
   listing: Listing,
 ) -> Bool {
-  listing.floor >= 0
-    and is_median(peaks.map(peak => Int(peak)), listing.floor)
-    and is_median(bends_of(spectrum), listing.noise)
+  peaks.size == bridged.readings.size
+    and listing.floor >= 0
+    and is_median(closed_up(peaks, bridged.is_marked).map(peak => Int(peak)), listing.floor)
+    and is_median(bends_of(closed_up(bridged.readings, bridged.is_marked)), listing.noise)
     and (if threshold is some(given) {
       listing.threshold == given
     } else {

@@ -2,37 +2,35 @@
 // what the right answer is, so keep it obvious, and share no steps with the code that is compared
 // with it.
 
+import ./bridged { Bridged }
 import ./lines_model {
-  are_lines, bends_of, core_is_bounded, core_of, falls_on_the_way, has_dark_ends,
+  are_lines, bends_of, closed_up, core_is_bounded, core_of, falls_on_the_way, has_dark_ends,
   has_short_stretches, is_center, is_line_at, is_listing, is_measured, is_median, is_nth_line,
   is_stretch, is_summit_at, is_taller, longest_stretch, middle_is_median, parting_of,
   positions_are_apart, positions_before, signal_is_like_peaks, signal_of,
 }
 import ./listing { Line, Listing }
 
-pub fn list(spectrum: [i32], peaks: [u32], given_threshold: Int?, least_width: Int) -> Listing {
+pub fn list(bridged: Bridged, peaks: [u32], given_threshold: Int?, least_width: Int) -> Listing {
+  proved require peaks.size == bridged.readings.size
   proved require has_dark_ends(peaks), has_short_stretches(peaks)
   claim never panics
   claim terminates
-  claim is_listing(spectrum, peaks, given_threshold, least_width, result)
+  claim is_listing(bridged, peaks, given_threshold, least_width, result)
 
-  floor = median(peaks.map(peak => Int(peak)))
+  var unmarked_peaks = List<Int>(), unmarked_readings = List<i32>()
+  for at, is_marked in bridged.is_marked {
+    if is_marked { continue }
+    unmarked_peaks.push(peaks[at])
+    unmarked_readings.push(bridged.readings[at])
+  }
+
+  floor = median(unmarked_peaks)
   signal = peaks.map(peak => if peak > floor { u32(peak - floor) } else { 0 })
   prove signal == signal_of(peaks, floor)
   proof signal_is_like_peaks(peaks, floor)
 
-  var bends = List<Int>()
-  for at in 1..spectrum.size - 1 {
-    invariant bends.size == at - 1
-    invariant every i in 0..bends.size {
-      bends[i] == bends_of(spectrum)[i] and 0 <= bends[i] < 1 << 33
-    }
-
-    bends.push((Int(spectrum[at - 1]) - 2 * Int(spectrum[at]) + spectrum[at + 1]).abs())
-  }
-
-  prove bends == bends_of(spectrum)
-  noise = median(bends)
+  noise = median(bends(unmarked_readings))
   threshold = given_threshold else (3 * noise + 3)
 
   var positions = List<Int>()
@@ -61,6 +59,23 @@ pub fn list(spectrum: [i32], peaks: [u32], given_threshold: Int?, least_width: I
 
   prove are_lines(signal, positions, lines)
   Listing { lines: lines.filter(line => line.width >= least_width), floor, noise, threshold }
+}
+
+fn bends(spectrum: [i32]) -> List<Int> {
+  claim result == bends_of(spectrum)
+  claim every bend in result { 0 <= bend < 1 << 33 }
+
+  var found = List<Int>()
+  for at in 1..spectrum.size - 1 {
+    invariant found.size == at - 1
+    invariant every i in 0..found.size {
+      found[i] == bends_of(spectrum)[i] and 0 <= found[i] < 1 << 33
+    }
+
+    found.push((Int(spectrum[at - 1]) - 2 * Int(spectrum[at]) + spectrum[at + 1]).abs())
+  }
+
+  found
 }
 
 fn median(values: [Int]) -> Int {

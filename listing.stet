@@ -13,7 +13,7 @@ pub data Line {
 // A spectrum's lines, and the levels in counts that they were picked by.
 pub data Listing {
   lines: List<Line>,  // From left to right.
-  floor: Int,         // The median of the peaks.
-  noise: Int,         // The median of |left - 2 * reading + right|.
+  floor: Int,         // The median of the peaks at unmarked wavelengths.
+  noise: Int,         // The median of |left - 2 * reading + right|, of the unmarked readings.
   threshold: Int,     // The one that was given, or else 3 * noise + 3.
 }

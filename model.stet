@@ -44,7 +44,7 @@ pub spec fn is_split(spectrum: [i32], ball: Ball, cleaned: Cleaned) -> Bool {
 spec fn is_marked_baseline(spectrum: [i32], ball: Ball, marks: [Int], at: Int, level: Int) -> Bool {
   require 0 <= at < spectrum.size
 
-  bridged = bridged_of(spectrum, marks)
+  bridged = bridged_of(spectrum, marks).readings
   level <= spectrum[at]
     and reaches(bridged, ball, at, level)
     and (level == spectrum[at] or not reaches(bridged, ball, at, level + 1))

@@ -43,7 +43,7 @@ pub fn clean_marked(spectrum: [i32], ball: Ball, marks: [Int]) -> Cleaned {
   claim terminates
   claim is_marked_split(spectrum, ball, marks, result)
 
-  smooth = clean(bridge(spectrum, marks), ball).baseline
+  smooth = clean(bridge(spectrum, marks).readings, ball).baseline
   baseline = List.filled_by(spectrum.size, at => min(smooth[at], spectrum[at]))
   peaks = List.filled_by(spectrum.size, at => u32(Int(spectrum[at]) - baseline[at]))
   Cleaned { baseline, peaks }

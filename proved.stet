@@ -1,11 +1,13 @@
 // Rules that compare two calls, and the harms of a false peak or a lost one.
 
 import ./bridge_model { bridged_at, bridged_of, on_line, unmarked_on_left, unmarked_on_right }
+import ./bridged { Bridged }
 import ./lines_model {
-  bends_of, lines_are_in_order, only_one_listing, signal_of, wide_lines_are_some_of_all,
+  bends_of, closed_up, is_listing, is_median, lines_are_in_order, only_one_listing, signal_of,
+  wide_lines_are_some_of_all,
 }
 import ./model { drop_at, fits, is_baseline, is_marked_split, is_split, reaches }
-import ./rollingball { Ball, Cleaned, clean, clean_plain, list_lines }
+import ./rollingball { Ball, Cleaned, Listing, clean, clean_plain, list_lines }
 
 spec fn has_glow(glowing: [i32], spectrum: [i32], glow: Int) -> Bool {
   glowing.size == spectrum.size
@@ -198,9 +200,10 @@ pub proof fn no_light_is_counted_twice_or_made_up(
   ball: Ball,
   threshold: Int?,
   least_width: Int,
+  marks: [Int],
 ) {
-  spec peaks = clean(spectrum, ball).peaks
-  spec listing = list_lines(spectrum, ball, threshold, least_width)
+  spec peaks = clean(bridged_of(spectrum, marks).readings, ball).peaks
+  spec listing = list_lines(spectrum, ball, threshold, least_width, marks)
   spec lines = listing.lines
 
   claim every line in lines {
@@ -218,47 +221,21 @@ pub proof fn no_light_is_counted_twice_or_made_up(
   lines_are_in_order(signal_of(peaks, listing.floor), listing.threshold, least_width, lines)
 }
 
-pub proof fn constant_glow_leaves_listing_unchanged(
-  spectrum: [i32],
-  glowing: [i32],
-  glow: Int,
-  ball: Ball,
-  threshold: Int?,
-  least_width: Int,
-) {
-  spec before = list_lines(spectrum, ball, threshold, least_width)
-  spec after = list_lines(glowing, ball, threshold, least_width)
-
-  require has_glow(glowing, spectrum, glow)
-
-  claim after == before
-
-  constant_glow_leaves_peaks_unchanged(spectrum, glowing, glow, ball)
-  prove bends_of(glowing) == bends_of(spectrum)
-
-  // With the same peaks and the same bends, the model allows only one answer.
-  only_one_listing(spectrum, clean(spectrum, ball).peaks, threshold, least_width, before, after)
-}
-
 pub proof fn leaving_out_narrow_lines_changes_no_other(
   spectrum: [i32],
   ball: Ball,
   threshold: Int?,
   least_width: Int,
+  marks: [Int],
 ) {
-  spec all = list_lines(spectrum, ball, threshold, 0)
-  spec wide = list_lines(spectrum, ball, threshold, least_width)
+  spec all = list_lines(spectrum, ball, threshold, 0, marks)
+  spec wide = list_lines(spectrum, ball, threshold, least_width, marks)
 
   claim wide.lines == all.lines.filter(line => line.width >= least_width)
 
-  wide_lines_are_some_of_all(
-    spectrum,
-    clean(spectrum, ball).peaks,
-    threshold,
-    least_width,
-    all,
-    wide,
-  )
+  bridged = bridged_of(spectrum, marks)
+  peaks = clean(bridged.readings, ball).peaks
+  wide_lines_are_some_of_all(bridged, peaks, threshold, least_width, all, wide)
 }
 
 // The rest are about bad pixels, and hold of the plain versions too.
@@ -266,7 +243,7 @@ pub proof fn leaving_out_narrow_lines_changes_no_other(
 // The ball rolls beneath the bridged spectrum. The baseline only leaves it for a marked reading
 // that's lower still.
 pub proof fn marks_clean_as_the_bridged_spectrum(spectrum: [i32], ball: Ball, marks: [Int]) {
-  spec smooth = clean(bridged_of(spectrum, marks), ball)
+  spec smooth = clean(bridged_of(spectrum, marks).readings, ball)
   spec split = clean(spectrum, ball, marks)
 
   claim every at in 0..spectrum.size {
@@ -289,28 +266,29 @@ proof fn marked_split_is_capped(
   smooth: Cleaned,
   split: Cleaned,
 ) {
-  require is_split(bridged_of(spectrum, marks), ball, smooth)
+  require is_split(bridged_of(spectrum, marks).readings, ball, smooth)
   require is_marked_split(spectrum, ball, marks, split)
   claim every at in 0..spectrum.size {
     split.baseline[at] == min(smooth.baseline[at], spectrum[at])
   }
 }
 
-// So the laws of listing above hold of a marked spectrum's bridged readings.
-pub proof fn marks_list_as_the_bridged_spectrum(
+// However many pixels are marked, their bridges don't pull down the floor or the noise.
+pub proof fn only_unmarked_readings_set_the_levels(
   spectrum: [i32],
   ball: Ball,
   threshold: Int?,
   least_width: Int,
   marks: [Int],
 ) {
-  spec bridged = bridged_of(spectrum, marks)
-  spec marked = list_lines(spectrum, ball, threshold, least_width, marks)
-  spec unmarked = list_lines(bridged, ball, threshold, least_width)
+  spec unmarked = range_list(0, spectrum.size).filter(at => not marks.has(at))
+  spec peaks = clean(spectrum, ball, marks).peaks
+  spec listing = list_lines(spectrum, ball, threshold, least_width, marks)
 
-  claim marked == unmarked
+  require unmarked.size > 0
 
-  only_one_listing(bridged, clean(bridged, ball).peaks, threshold, least_width, marked, unmarked)
+  claim is_median(unmarked.map(at => Int(peaks[at])), listing.floor)
+  claim is_median(bends_of(unmarked.map(at => spectrum[at])), listing.noise)
 }
 
 // `changed` differs from `spectrum` only where it's marked.
@@ -343,8 +321,16 @@ pub proof fn marked_readings_dont_matter(
   prove bridged_of(changed, marks) == bridged_of(spectrum, marks)
   marks_clean_as_the_bridged_spectrum(spectrum, ball, marks)
   marks_clean_as_the_bridged_spectrum(changed, ball, marks)
-  marks_list_as_the_bridged_spectrum(spectrum, ball, threshold, least_width, marks)
-  marks_list_as_the_bridged_spectrum(changed, ball, threshold, least_width, marks)
+
+  bridged = bridged_of(spectrum, marks)
+  only_one_listing(
+    bridged,
+    clean(bridged.readings, ball).peaks,
+    threshold,
+    least_width,
+    list_lines(spectrum, ball, threshold, least_width, marks),
+    list_lines(changed, ball, threshold, least_width, marks),
+  )
 }
 
 pub proof fn constant_glow_changes_nothing_with_marks(
@@ -366,19 +352,46 @@ pub proof fn constant_glow_changes_nothing_with_marks(
     == list_lines(spectrum, ball, threshold, least_width, marks)
 
   bridge_rises_with_glow(spectrum, glowing, glow, marks)
-  constant_glow_leaves_peaks_unchanged(bridged, bridged_glowing, glow, ball)
-  constant_glow_leaves_listing_unchanged(
-    bridged, bridged_glowing, glow, ball, threshold, least_width,
-  )
+  constant_glow_leaves_peaks_unchanged(bridged.readings, bridged_glowing.readings, glow, ball)
   marks_clean_as_the_bridged_spectrum(spectrum, ball, marks)
   marks_clean_as_the_bridged_spectrum(glowing, ball, marks)
-  marks_list_as_the_bridged_spectrum(spectrum, ball, threshold, least_width, marks)
-  marks_list_as_the_bridged_spectrum(glowing, ball, threshold, least_width, marks)
+  listing_ignores_glow(
+    bridged,
+    bridged_glowing,
+    glow,
+    clean(bridged.readings, ball).peaks,
+    threshold,
+    least_width,
+    list_lines(spectrum, ball, threshold, least_width, marks),
+    list_lines(glowing, ball, threshold, least_width, marks),
+  )
+}
+
+proof fn listing_ignores_glow(
+  bridged: Bridged,
+  glowing: Bridged,
+  glow: Int,
+  peaks: [u32],
+  threshold: Int?,
+  least_width: Int,
+  before: Listing,
+  after: Listing,
+) {
+  require has_glow(glowing.readings, bridged.readings, glow), glowing.is_marked == bridged.is_marked
+  require is_listing(bridged, peaks, threshold, least_width, before)
+  require is_listing(glowing, peaks, threshold, least_width, after)
+  claim after == before
+
+  prove bends_of(closed_up(glowing.readings, glowing.is_marked))
+    == bends_of(closed_up(bridged.readings, bridged.is_marked))
+
+  // With the same peaks and the same bends, the model allows only one answer.
+  only_one_listing(bridged, peaks, threshold, least_width, before, after)
 }
 
 proof fn bridge_rises_with_glow(spectrum: [i32], glowing: [i32], glow: Int, marks: [Int]) {
   require has_glow(glowing, spectrum, glow)
-  claim has_glow(bridged_of(glowing, marks), bridged_of(spectrum, marks), glow)
+  claim has_glow(bridged_of(glowing, marks).readings, bridged_of(spectrum, marks).readings, glow)
 
   prove every at in 0..spectrum.size {
     bridged_at(glowing, marks, at) == bridged_at(spectrum, marks, at) + glow
@@ -396,7 +409,7 @@ pub proof fn bad_pixels_leave_no_false_peaks(
   marks: [Int],
 ) {
   spec peaks = clean(spectrum, ball, marks).peaks
-  spec bridged = bridged_of(spectrum, marks)
+  spec bridged = bridged_of(spectrum, marks).readings
 
   require not marks.has(0), not marks.has(spectrum.size - 1)
   require every at in 0..spectrum.size { marks.has(at) or spectrum[at] == first + slope * at }

@@ -77,7 +77,8 @@ pub fn clean_plain(spectrum: [i32], ball: Ball, bad_pixels: [Int] = []) -> Clean
 // any taller one. With no threshold, the noise sets it. Lines narrower than `least_width` are left
 // out.
 //
-// With `bad_pixels`, it's the list of the spectrum that has a straight bridge across them.
+// With `bad_pixels`, the lines are those of the spectrum that has a straight bridge across them,
+// but only the unmarked readings set the floor and the noise.
 pub fn list_lines(
   spectrum: [i32],
   ball: Ball,
@@ -85,24 +86,24 @@ pub fn list_lines(
   least_width: Int = 1,
   bad_pixels: [Int] = [],
 ) -> Listing {
-  spec bridged = bridged_of(spectrum, bad_pixels)
+  spec model = bridged_of(spectrum, bad_pixels)
 
   claim result == list_lines_plain(spectrum, ball, threshold, least_width, bad_pixels)
   claim never panics
   claim terminates
-  claim is_listing(bridged, clean(bridged, ball).peaks, threshold, least_width, result)
+  claim is_listing(model, clean(model.readings, ball).peaks, threshold, least_width, result)
   claim if bad_pixels.is_empty() {
-    is_listing(spectrum, clean(spectrum, ball).peaks, threshold, least_width, result)
+    is_listing(model, clean(spectrum, ball).peaks, threshold, least_width, result)
   }
 
-  readings = if bad_pixels.is_empty() { spectrum } else { bridge.bridge(spectrum, bad_pixels)[..] }
-  split = clean(readings, ball)
-  proof peaks_can_be_listed(readings, ball, split)
-  found = lines.list(readings, split.peaks, threshold, least_width)
+  bridged = bridge.bridge(spectrum, bad_pixels)
+  split = clean(bridged.readings, ball)
+  proof peaks_can_be_listed(bridged.readings, ball, split)
+  found = lines.list(bridged, split.peaks, threshold, least_width)
 
   // As with cleaning, the model allows only one answer.
   spec plainly = list_lines_plain(spectrum, ball, threshold, least_width, bad_pixels)
-  proof only_one_listing(readings, split.peaks, threshold, least_width, found, plainly)
+  proof only_one_listing(bridged, split.peaks, threshold, least_width, found, plainly)
   found
 }
 
@@ -115,22 +116,17 @@ pub fn list_lines_plain(
   least_width: Int = 1,
   bad_pixels: [Int] = [],
 ) -> Listing {
-  spec bridged = bridged_of(spectrum, bad_pixels)
+  spec model = bridged_of(spectrum, bad_pixels)
 
   claim never panics
   claim terminates
-  claim is_listing(bridged, clean_plain(bridged, ball).peaks, threshold, least_width, result)
+  claim is_listing(model, clean_plain(model.readings, ball).peaks, threshold, least_width, result)
   claim if bad_pixels.is_empty() {
-    is_listing(spectrum, clean_plain(spectrum, ball).peaks, threshold, least_width, result)
+    is_listing(model, clean_plain(spectrum, ball).peaks, threshold, least_width, result)
   }
 
-  readings = if bad_pixels.is_empty() {
-    spectrum
-  } else {
-    bridge_plain.bridge(spectrum, bad_pixels)[..]
-  }
-
-  split = clean_plain(readings, ball)
-  proof peaks_can_be_listed(readings, ball, split)
-  lines_plain.list(readings, split.peaks, threshold, least_width)
+  bridged = bridge_plain.bridge(spectrum, bad_pixels)
+  split = clean_plain(bridged.readings, ball)
+  proof peaks_can_be_listed(bridged.readings, ball, split)
+  lines_plain.list(bridged, split.peaks, threshold, least_width)
 }

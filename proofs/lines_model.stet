@@ -93,19 +93,19 @@ proof fn only_one_set_of_wide_lines(
 }
 
 pub proof fn only_one_listing(
-  spectrum: [i32],
+  bridged: Bridged,
   peaks: [u32],
   threshold: Int?,
   least_width: Int,
   a: Listing,
   b: Listing,
 ) {
-  require is_listing(spectrum, peaks, threshold, least_width, a)
-  require is_listing(spectrum, peaks, threshold, least_width, b)
+  require is_listing(bridged, peaks, threshold, least_width, a)
+  require is_listing(bridged, peaks, threshold, least_width, b)
   claim a == b
 
-  only_one_median(peaks.map(peak => Int(peak)), a.floor, b.floor)
-  only_one_median(bends_of(spectrum), a.noise, b.noise)
+  only_one_median(closed_up(peaks, bridged.is_marked).map(peak => Int(peak)), a.floor, b.floor)
+  only_one_median(bends_of(closed_up(bridged.readings, bridged.is_marked)), a.noise, b.noise)
   only_one_set_of_wide_lines(signal_of(peaks, a.floor), a.threshold, least_width, a.lines, b.lines)
 }
 
@@ -153,7 +153,7 @@ pub proof fn lines_are_in_order(signal: [u32], threshold: Int, least_width: Int,
 }
 
 pub proof fn wide_lines_are_some_of_all(
-  spectrum: [i32],
+  bridged: Bridged,
   peaks: [u32],
   threshold: Int?,
   least_width: Int,
@@ -163,13 +163,13 @@ pub proof fn wide_lines_are_some_of_all(
   spec signal = signal_of(peaks, all.floor)
   spec positions = positions_before(signal, all.threshold, signal.size)
 
-  require is_listing(spectrum, peaks, threshold, 0, all)
-  require is_listing(spectrum, peaks, threshold, least_width, wide)
+  require is_listing(bridged, peaks, threshold, 0, all)
+  require is_listing(bridged, peaks, threshold, least_width, wide)
 
   claim wide.lines == all.lines.filter(line => line.width >= least_width)
 
-  only_one_median(peaks.map(peak => Int(peak)), all.floor, wide.floor)
-  only_one_median(bends_of(spectrum), all.noise, wide.noise)
+  only_one_median(closed_up(peaks, bridged.is_marked).map(peak => Int(peak)), all.floor, wide.floor)
+  only_one_median(bends_of(closed_up(bridged.readings, bridged.is_marked)), all.noise, wide.noise)
   prove every lines: List<Line> {
     if are_lines(signal, positions, lines) {
       identical(lines.filter(line => line.width >= 0), lines)
