@@ -116,3 +116,18 @@ test "with any marks, a constant glow changes nothing" (counts: [i16], numbers: 
   marks = marks_for(spectrum, numbers)
   expect cleaned(glowing, small, marks).peaks == cleaned(spectrum, small, marks).peaks
 }
+
+test "marking the bright end of a slope leaves no peak beside it" {
+  spectrum = List.filled_by(1000, at => i32(30_000 - 5 * at))
+  split = cleaned(spectrum, Ball(radius: 64, height: 100), List.filled_by(10, at => at))
+  expect split.baseline[..10].all(level => level == 29_950)
+  expect split.peaks[..10] == [50, 45, 40, 35, 30, 25, 20, 15, 10, 5]
+  expect split.peaks[10..].all(peak => peak == 0)
+}
+
+test "beyond the unmarked readings, the baseline is the nearest one, or a lower reading" {
+  spectrum: List<i32> = [999, 999, 100, 110, 120, 130, 190, 150, 160, 170, 180, 0, 999]
+  split = cleaned(spectrum, small, [0, 1, 11, 12])
+  expect split.baseline == [100, 100, 100, 110, 120, 130, 143, 150, 160, 170, 180, 0, 180]
+  expect split.peaks == [899, 899, 0, 0, 0, 0, 47, 0, 0, 0, 0, 0, 819]
+}

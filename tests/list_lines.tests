@@ -295,3 +295,17 @@ test "only unmarked readings set the floor and the noise" (seed: Int, size: u8) 
   expect listing.floor == unmarked.map(at => peaks[at]).sorted()[(unmarked.size - 1) / 2]
   expect listing.noise == list_lines(unmarked.map(at => spectrum[at]), flat).noise
 }
+
+test "marking the bright end of a slope makes no false line" {
+  falling = List.filled_by(1000, at => i32(30_000 - 5 * at))
+  expect listed(falling, usual, bad_pixels: List.filled_by(10, at => at)).lines == []
+
+  rising = List.filled_by(4096, at => i32(1000 + 10 * at))
+  expect listed(rising, usual, bad_pixels: [4093, 4094, 4095]).lines == []
+}
+
+test "with marked ends, positions still count from the true start" {
+  spectrum: List<i32> = [999, 999, 100, 110, 120, 130, 190, 150, 160, 170, 180, 0, 999]
+  expect listed(spectrum, Ball(radius: 3, height: 10), bad_pixels: [0, 1, 11, 12])
+    == Listing { lines: [line(6, 47, 6, 6, 47, 1, 600)], floor: 0, noise: 0, threshold: 3 }
+}
