@@ -398,8 +398,7 @@ proof fn bridge_rises_with_glow(spectrum: [i32], glowing: [i32], glow: Int, mark
   }
 }
 
-// However wrong the marked pixels of a straight glow are, they leave no false peak beside them.
-// This is in terms of readings and peaks alone, so it would catch a mistake in the model of
+// However wrong the marked pixels of a straight glow are, and even at its ends, they leave no false peak beside them. This is in terms of readings and peaks alone, so it would catch a mistake in the model of
 // bridging.
 pub proof fn bad_pixels_leave_no_false_peaks(
   spectrum: [i32],
@@ -411,7 +410,6 @@ pub proof fn bad_pixels_leave_no_false_peaks(
   spec peaks = clean(spectrum, ball, marks).peaks
   spec bridged = bridged_of(spectrum, marks).readings
 
-  require not marks.has(0), not marks.has(spectrum.size - 1)
   require every at in 0..spectrum.size { marks.has(at) or spectrum[at] == first + slope * at }
 
   claim every at in 0..spectrum.size { marks.has(at) or peaks[at] == 0 }

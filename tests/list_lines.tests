@@ -309,3 +309,54 @@ test "with marked ends, positions still count from the true start" {
   expect listed(spectrum, Ball(radius: 3, height: 10), bad_pixels: [0, 1, 11, 12])
     == Listing { lines: [line(6, 47, 6, 6, 47, 1, 600)], floor: 0, noise: 0, threshold: 3 }
 }
+
+test "marked pixels anywhere in a straight glow leave no line, and no peak beside them" (
+  seed: Int,
+  slope: i8,
+  radius: u8,
+  height: u8,
+) {
+  var rng = random.new(seed), marks = List<Int>()
+  var spectrum = List.filled_by(40, at => i32(at * slope))
+  unmarked = rng.below(40)
+  for at in 0..40 {
+    if at != unmarked and rng.below(2) == 0 {
+      marks.push(at)
+      spectrum[at] = i32(rng.between(low, high))
+    }
+  }
+
+  ball = Ball(radius, height)
+  expect listed(spectrum, ball, threshold: 1, bad_pixels: marks).lines == []
+  for at, peak in clean(spectrum, ball, marks).peaks { expect marks.has(at) or peak == 0 }
+}
+
+test "adding marked readings at the ends only shifts the answers" (
+  seed: Int,
+  before: [i32],
+  after: [i32],
+  numbers: [u8],
+) {
+  spectrum = any_ragged_spectrum(seed, 60)
+  marks = numbers.map(number => Int(number) % 60).filter(at => at != 30)
+  (shift, longer) = (before.size, before + spectrum + after)
+  more_marks = marks.map(at => at + shift)
+    + List.filled_by(shift, at => at)
+    + List.filled_by(after.size, i => shift + 60 + i)
+
+  ball = Ball(radius: 6, height: 8)
+  (split, longer_split) = (clean(spectrum, ball, marks), clean(longer, ball, more_marks))
+  expect longer_split.baseline[shift..shift + 60] == split.baseline
+  expect longer_split.peaks[shift..shift + 60] == split.peaks
+
+  listing = listed(spectrum, ball, 2, bad_pixels: marks)
+  lines = listing.lines.map(found => Line {
+    ..found,
+    position: found.position + shift,
+    first: found.first + shift,
+    last: found.last + shift,
+    center: found.center + 100 * shift,
+  })
+
+  expect listed(longer, ball, 2, bad_pixels: more_marks) == Listing { ..listing, lines }
+}
