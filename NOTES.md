@@ -8,7 +8,8 @@ These hold with or without marks. README.md says what the bridged spectrum is.
 3. Adding a constant glow doesn't change my peaks.
 4. The vector code gives exactly what the plain version gives, one wavelength at a time.
 5. The baseline is as high as the ball can reach beneath the bridged spectrum, as far as rule 1
-   allows. So glow that it can follow never shows as a peak.
+   allows. That spectrum leaves out any marked ends. So glow that it can follow never shows as a
+   peak.
 6. Any spectrum can be cleaned with any ball and marks, however short, bright or negative its readings.
 7. No light is counted twice or made up: no wavelength is in two lines, and each line's area is
    exactly the signal in its stretch. A bridged reading counts toward that signal.
@@ -21,6 +22,10 @@ These hold with or without marks. README.md says what the bridged spectrum is.
 13. So long as one reading is unmarked, what a marked pixel reads changes nothing in the list, and no
     baseline or peak at any other wavelength.
 14. With no marks, calls that were written before there were marks keep their answers and speed.
+15. Marked pixels in a straight glow, even at its ends, leave no line, and no peak at an unmarked
+    wavelength.
+16. So long as one reading is unmarked, adding marked readings at either end only shifts my list, and
+    my other baselines and peaks.
 
 ## Other rules
 - An empty spectrum gives an empty baseline and no peaks.

@@ -106,8 +106,10 @@ fn main() {
 - Positions count from 0, and may come in any order or be repeated. Any that's outside the spectrum
   is ignored. If every reading is marked, none counts as marked.
 - In the **bridged spectrum**, each marked reading is replaced by the value on the straight line
-  between the nearest unmarked readings on its two sides, rounded down. If only one side has an
-  unmarked reading, it takes the nearest one's value.
+  between the nearest unmarked readings on its two sides, rounded down.
+- **Marked ends are left out.** The bridged spectrum begins at the first unmarked reading and ends at
+  the last, though positions still count from the true start. Beyond those two, the baseline is the
+  nearest unmarked reading, or your own if that's lower, and no line reaches there.
 - When you clean, the ball rolls beneath the bridged spectrum. The peaks are what's left of your own
   readings above that baseline, so a pixel that's stuck bright keeps its peak, as at position 4.
 - **The baseline still never rises above your reading.** Where a marked pixel reads less than the
@@ -178,12 +180,12 @@ wavelength.
 - The baseline never rises above the reading, even at the ends or at a marked pixel.
 - The baseline and the peak add up to the reading.
 - The baseline is exactly as high as the ball can reach from beneath the bridged spectrum, or is the
-  reading if that's lower. model.stet and bridge_model.stet define those terms.
+  reading if that's lower. At a marked end, it's the lower of the reading and the nearest unmarked
+  one. model.stet and bridge_model.stet define those terms.
 - Adding a constant glow leaves the peaks unchanged, as long as the readings still fit in an i32.
 - So long as one reading is unmarked, what a marked pixel reads changes no baseline or peak at any
   other wavelength.
-- Marked pixels in a straight glow leave no peak at an unmarked one, if neither end is marked.
-  Marking even one pixel at the brighter end can make a false line beside it.
+- Marked pixels in a straight glow leave no peak at an unmarked one, even at its ends.
 
 And with no marks:
 - A straight glow leaves no peaks. Nor does a ball with a radius of 0.

@@ -8,41 +8,38 @@ pub fn bridge(spectrum: [i32], marks: [Int]) -> Bridged {
   claim terminates
   claim result == bridged_of(spectrum, marks)
 
-  var is_marked = List.filled(spectrum.size, false)
-  if marks.is_empty() { return Bridged { readings: spectrum, is_marked } }
+  if marks.is_empty() { return with_no_marks(spectrum) }
 
+  var is_marked = List.filled(spectrum.size, false)
   for mark in marks {
     if 0 <= mark < spectrum.size { is_marked[mark] = true }
   }
 
   prove every at in 0..spectrum.size { is_marked[at] == marks.has(at) }
 
-  var bridged = copy spectrum, left = -1
-  for right in 0..spectrum.size {
-    invariant bridged.size == spectrum.size and left == unmarked_on_left(marks, right - 1)
-    invariant every i in 0..left + 1 { bridged[i] == bridged_at(spectrum, marks, i) }
-    invariant every i in left + 1..spectrum.size { bridged[i] == spectrum[i] }
+  start = is_marked.find(false) else return with_no_marks(spectrum)
+  end = (is_marked.find_last_where(marked => not marked) else never) + 1
+
+  var readings = copy spectrum[start..end], left = start
+  for right in start + 1..end {
+    invariant readings.size == end - start and left == unmarked_on_left(marks, right - 1)
+    invariant every i in start..left + 1 { readings[i - start] == bridged_at(spectrum, marks, i) }
+    invariant every i in left + 1..end { readings[i - start] == spectrum[i] }
 
     if is_marked[right] { continue }
 
     for at in left + 1..right {
-      bridged[at] = if left == -1 {
-        spectrum[right]
-      } else {
-        interpolate(spectrum[left], spectrum[right], at - left, right - left)
-      }
+      readings[at - start] = interpolate(spectrum[left], spectrum[right], at - left, right - left)
     }
 
     left = right
   }
 
-  if left == -1 {
-    is_marked.fill(false)  // Every reading is marked, so none counts as marked.
-  } else {
-    for at in left + 1..spectrum.size { bridged[at] = spectrum[left] }
-  }
+  Bridged { start, readings, is_marked: is_marked[start..end] }
+}
 
-  Bridged { readings: bridged, is_marked }
+fn with_no_marks(spectrum: [i32]) -> Bridged {
+  Bridged { start: 0, readings: spectrum, is_marked: List.filled(spectrum.size, false) }
 }
 
 // A rise of 32 bits times a step along a very long gap needs more than 64 bits.

@@ -31,25 +31,26 @@ pub spec fn on_line(from: i32, to: i32, step: Int, steps: Int) -> Int {
   from + ((Int(to) - from) * step).floor_div(steps)
 }
 
+// A reading is only bridged if there's an unmarked one on each side.
 pub spec fn bridged_at(spectrum: [i32], marks: [Int], at: Int) -> i32 {
   require 0 <= at < spectrum.size
 
   if not marks.has(at) { return spectrum[at] }
   (left, right) = (unmarked_on_left(marks, at), unmarked_on_right(marks, spectrum.size, at))
-  if left == -1 and right == spectrum.size { return spectrum[at] }  // Every reading is marked.
-  if left == -1 { return spectrum[right] }
-  if right == spectrum.size { return spectrum[left] }
+  if left == -1 or right == spectrum.size { return spectrum[at] }
   i32(on_line(spectrum[left], spectrum[right], at - left, right - left))
 }
 
-pub spec fn is_all_marked(marks: [Int], size: Size) -> Bool {
-  every at in 0..size { marks.has(at) }
-}
-
 pub spec fn bridged_of(spectrum: [i32], marks: [Int]) -> Bridged {
-  positions = range_list(0, spectrum.size)
+  first = unmarked_on_right(marks, spectrum.size, 0)
+  if first == spectrum.size {
+    return Bridged { start: 0, readings: spectrum, is_marked: spectrum.map(_ => false) }
+  }
+
+  positions = range_list(first, unmarked_on_left(marks, spectrum.size - 1) + 1)
   Bridged {
+    start: first,
     readings: positions.map(at => bridged_at(spectrum, marks, at)),
-    is_marked: positions.map(at => marks.has(at) and not is_all_marked(marks, spectrum.size)),
+    is_marked: positions.map(at => marks.has(at)),
   }
 }

@@ -19,7 +19,7 @@ pub fn bridge(spectrum: [i32], marks: [Int]) -> Bridged {
   prove every at in 0..size { is_marked[at] == marks.has(at) }
 
   if not is_marked.has(false) {
-    return Bridged { readings: spectrum, is_marked: List.filled(size, false) }
+    return Bridged { start: 0, readings: spectrum, is_marked: List.filled(size, false) }
   }
 
   // A search from each wavelength would take minutes in a long gap, so each asks its neighbor.
@@ -36,20 +36,21 @@ pub fn bridge(spectrum: [i32], marks: [Int]) -> Bridged {
     rights[at] = if not is_marked[at] { at } else if at == size - 1 { size } else { rights[at + 1] }
   }
 
-  readings = List.filled_by(size, at => reading_between(spectrum, lefts[at], at, rights[at]))
-  Bridged { readings, is_marked }
+  (start, end) = (rights[0], lefts[size - 1] + 1)
+  readings = List.filled_by(end - start, i => {
+    at = start + i
+    reading_between(spectrum, lefts[at], at, rights[at])
+  })
+
+  Bridged { start, readings, is_marked: is_marked[start..end] }
 }
 
-// `left` and `right` are the nearest unmarked positions, or just beyond an end if there's none.
+// `left` and `right` are the nearest unmarked positions.
 fn reading_between(spectrum: [i32], left: Int, at: Int, right: Int) -> i32 {
   proved require 0 <= at < spectrum.size
-  proved require left == at or -1 <= left < at < right <= spectrum.size
+  proved require left == at or 0 <= left < at < right < spectrum.size
 
-  (has_left, has_right) = (left >= 0, right < spectrum.size)
-  if left == at or not (has_left or has_right) { return spectrum[at] }
-  if not has_left { return spectrum[right] }
-  if not has_right { return spectrum[left] }
-
+  if left == at { return spectrum[at] }
   weighted_mean(spectrum[left], right - at, spectrum[right], at - left)
 }
 

@@ -1,3 +1,7 @@
-// A spectrum whose bad pixels have been bridged. If every one was marked, none counts as marked.
-pub data Bridged { readings: List<i32>, is_marked: List<Bool> }
-  where is_marked.size == readings.size
+// A spectrum from its first unmarked reading to its last, with the bad pixels between them bridged.
+// `start` is where that is in the whole spectrum. If every pixel was marked, none counts as marked.
+pub data Bridged { start: Size, readings: List<i32>, is_marked: List<Bool> }
+  where is_marked.size == readings.size and start + readings.size <= 1 << 56
+
+// The position just after its last reading.
+pub fn Bridged.end(self) -> Size { @start + @readings.size }

@@ -29,8 +29,22 @@ pub fn clean_marked(spectrum: [i32], ball: Ball, marks: [Int]) -> Cleaned {
   claim terminates
   claim is_marked_split(spectrum, ball, marks, result)
 
+  bridged = bridge(spectrum, marks)
+  var split = clean(bridged.readings, ball)
+
+  // The ball doesn't roll beneath a marked end, where the baseline is the nearest unmarked reading.
+  (start, end) = (bridged.start, bridged.end())
+  if start > 0 {
+    split.baseline = List.filled(start, spectrum[start]) + split.baseline
+    split.peaks = List.filled(start, u32(0)) + split.peaks
+  }
+
+  if end < spectrum.size {
+    split.baseline.grow_to(spectrum.size, spectrum[end - 1])
+    split.peaks.grow_to(spectrum.size, 0)
+  }
+
   // Only a marked reading can differ from the bridged one, so only those need another look.
-  var split = clean(bridge(spectrum, marks).readings, ball)
   spec smooth = split
   for i, at in marks {
     invariant every j in 0..spectrum.size {

@@ -29,7 +29,7 @@ pub fn list(bridged: Bridged, peaks: [u32], given_threshold: Int?, least_width: 
   proof positions_are_apart(signal, threshold, signal.size)
 
   // Narrow lines are left out last, so that their neighbors still part from them.
-  var lines = measure_all(signal, line_positions(signal, threshold))
+  var lines = measure_all(signal, bridged.start, line_positions(signal, threshold))
   lines.retain(line => line.width >= least_width)
   Listing { lines, floor, noise, threshold }
 }
@@ -59,22 +59,23 @@ fn bends(spectrum: [i32]) -> List<Int> {
 }
 
 // Each line looks no further than its neighbors, so no wavelength is read more than three times.
-fn measure_all(signal: [u32], positions: [Int]) -> List<Line> {
+fn measure_all(signal: [u32], start: Size, positions: [Int]) -> List<Line> {
   proved require are_apart(signal, positions), has_dark_ends(signal), has_short_stretches(signal)
-  claim are_lines(signal, positions, result)
+  proved require start + signal.size <= 1 << 56
+  claim are_lines(signal, start, positions, result)
 
   var lines = List<Line>(), taken = 0
   for i, position in positions {
     invariant lines.size == i
 
     // Each line so far is the model's.
-    invariant every j in 0..i { is_nth_line(signal, positions, j, lines[j]) }
+    invariant every j in 0..i { is_nth_line(signal, start, positions, j, lines[j]) }
     invariant i == positions.size or ends_at(signal, border(signal, positions, i - 1), taken - 1)
 
     next = positions.get(i + 1) else signal.size
     first = stretch_start(signal, position, taken)
     last = stretch_end(signal, position, next)
-    lines.push(measure(signal, position, first, last))
+    lines.push(measure(signal, start, position, first, last))
     taken = last + 1
   }
 
@@ -114,11 +115,13 @@ fn stretch_end(signal: [u32], position: Int, next: Int) -> Int {
   lowest
 }
 
-fn measure(signal: [u32], position: Int, first: Int, last: Int) -> Line {
+// `start` is where the signal begins in the whole spectrum.
+fn measure(signal: [u32], start: Size, position: Int, first: Int, last: Int) -> Line {
   proved require 0 <= first <= position <= last < signal.size, signal[position] > 0
-  proved require last - first < longest_stretch
-  claim (result.position, result.first, result.last) == (position, first, last)
-  claim is_measured(signal, result)
+  proved require last - first < longest_stretch, start + signal.size <= 1 << 56
+  claim (result.position, result.first, result.last)
+    == (start + position, start + first, start + last)
+  claim is_measured(signal, start, result)
 
   height = Int(signal[position])
   half = height.ceil_div(2)
@@ -144,5 +147,13 @@ fn measure(signal: [u32], position: Int, first: Int, last: Int) -> Line {
   // Adding half of the divisor rounds to the nearest hundredth, with a half going up.
   center = Int((200 * moment + weight) / (2 * weight))
   prove is_center(moment, weight, center)
-  Line { position, height, first, last, area, width, center }
+  Line {
+    position: start + position,
+    height,
+    first: start + first,
+    last: start + last,
+    area,
+    width,
+    center: 100 * start + center,
+  }
 }

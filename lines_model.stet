@@ -160,43 +160,51 @@ pub spec fn is_center(moment: Int, weight: Int, center: Int) -> Bool {
   (2 * center - 1) * weight <= 200 * moment < (2 * center + 1) * weight
 }
 
-pub spec fn is_measured(signal: [u32], line: Line) -> Bool {
+// From here on, `signal[0]` is at position `start` of the whole spectrum, which a line counts from.
+pub spec fn is_measured(signal: [u32], start: Int, line: Line) -> Bool {
   opaque
 
-  if not (0 <= line.first <= line.position <= line.last < signal.size) { return false }
-  core = core_of(signal, line.height, line.first, line.last + 1)
-  line.height == signal[line.position]
-    and line.area == signal[line.first..line.last + 1].sum()
+  (first, position, last) = (line.first - start, line.position - start, line.last - start)
+  if not (0 <= first <= position <= last < signal.size) { return false }
+  core = core_of(signal, line.height, first, last + 1)
+  line.height == signal[position]
+    and line.area == signal[first..last + 1].sum()
     and line.width == core.width
-    and is_center(core.moment, core.weight, line.center)
+    and is_center(core.moment, core.weight, line.center - 100 * start)
 }
 
-pub spec fn is_nth_line(signal: [u32], positions: [Int], i: Int, line: Line) -> Bool {
+pub spec fn is_nth_line(signal: [u32], start: Int, positions: [Int], i: Int, line: Line) -> Bool {
   are_apart(signal, positions)
     and 0 <= i < positions.size
-    and line.position == positions[i]
+    and line.position == start + positions[i]
     and is_stretch(
       signal,
-      line.position,
+      positions[i],
       border(signal, positions, i - 1) + 1,
       border(signal, positions, i),
-      line.first,
-      line.last,
+      line.first - start,
+      line.last - start,
     )
-    and is_measured(signal, line)
+    and is_measured(signal, start, line)
 }
 
-pub spec fn are_lines(signal: [u32], positions: [Int], lines: [Line]) -> Bool {
+pub spec fn are_lines(signal: [u32], start: Int, positions: [Int], lines: [Line]) -> Bool {
   lines.size == positions.size
-    and every i in 0..lines.size { is_nth_line(signal, positions, i, lines[i]) }
+    and every i in 0..lines.size { is_nth_line(signal, start, positions, i, lines[i]) }
 }
 
 // Every line is measured first, and then the narrow ones are left out.
-pub spec fn are_wide_lines(signal: [u32], threshold: Int, least_width: Int, lines: [Line]) -> Bool {
+pub spec fn are_wide_lines(
+  signal: [u32],
+  start: Int,
+  threshold: Int,
+  least_width: Int,
+  lines: [Line],
+) -> Bool {
   opaque
 
   any all: List<Line> {
-    are_lines(signal, positions_before(signal, threshold, signal.size), all)
+    are_lines(signal, start, positions_before(signal, threshold, signal.size), all)
       and lines == all.filter(line => line.width >= least_width)
   }
 }
@@ -220,6 +228,7 @@ pub spec fn is_listing(
     })
     and are_wide_lines(
       signal_of(peaks, listing.floor),
+      bridged.start,
       listing.threshold,
       least_width,
       listing.lines,

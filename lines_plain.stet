@@ -44,7 +44,7 @@ pub fn list(bridged: Bridged, peaks: [u32], given_threshold: Int?, least_width: 
   var lines = List<Line>()
   for i, position in positions {
     invariant lines.size == i
-    invariant every j in 0..i { is_nth_line(signal, positions, j, lines[j]) }
+    invariant every j in 0..i { is_nth_line(signal, bridged.start, positions, j, lines[j]) }
 
     from = if i == 0 { 0 } else { parting(signal, positions[i - 1], position) + 1 }
     to = if i == positions.size - 1 {
@@ -54,10 +54,10 @@ pub fn list(bridged: Bridged, peaks: [u32], given_threshold: Int?, least_width: 
     }
 
     (first, last) = spread(signal, position, from, to)
-    lines.push(measure(signal, position, first, last))
+    lines.push(measure(signal, bridged.start, position, first, last))
   }
 
-  prove are_lines(signal, positions, lines)
+  prove are_lines(signal, bridged.start, positions, lines)
   Listing { lines: lines.filter(line => line.width >= least_width), floor, noise, threshold }
 }
 
@@ -177,11 +177,13 @@ fn spread(signal: [u32], position: Int, from: Int, to: Int) -> (Int, Int) {
   (first, last)
 }
 
-fn measure(signal: [u32], position: Int, first: Int, last: Int) -> Line {
+// `start` is where the signal begins in the whole spectrum.
+fn measure(signal: [u32], start: Size, position: Int, first: Int, last: Int) -> Line {
   proved require 0 <= first <= position <= last < signal.size, signal[position] > 0
-  proved require last - first < longest_stretch
-  claim (result.position, result.first, result.last) == (position, first, last)
-  claim is_measured(signal, result)
+  proved require last - first < longest_stretch, start + signal.size <= 1 << 56
+  claim (result.position, result.first, result.last)
+    == (start + position, start + first, start + last)
+  claim is_measured(signal, start, result)
 
   height = Int(signal[position])
   var area = 0, width = 0, weight = i128(0), moment = i128(0)
@@ -202,5 +204,13 @@ fn measure(signal: [u32], position: Int, first: Int, last: Int) -> Line {
   proof core_is_bounded(signal, height, first, last + 1)
   center = (100 * moment).div_round(weight, :half_up) else never
   prove is_center(moment, weight, center)
-  Line { position, height, first, last, area, width, center: Int(center) }
+  Line {
+    position: start + position,
+    height,
+    first: start + first,
+    last: start + last,
+    area,
+    width,
+    center: 100 * start + Int(center),
+  }
 }

@@ -40,14 +40,21 @@ pub spec fn is_split(spectrum: [i32], ball: Ball, cleaned: Cleaned) -> Bool {
 }
 
 // With marks, the baseline is the highest level that the ball reaches beneath the bridged spectrum,
-// of those that aren't above the owner's own reading.
+// of those that aren't above the owner's own reading. Beyond its ends, the baseline is the nearest
+// unmarked reading, or the owner's own if that's lower.
 spec fn is_marked_baseline(spectrum: [i32], ball: Ball, marks: [Int], at: Int, level: Int) -> Bool {
   require 0 <= at < spectrum.size
 
-  bridged = bridged_of(spectrum, marks).readings
+  bridged = bridged_of(spectrum, marks)
+  if at < bridged.start { return level == min(spectrum[bridged.start], spectrum[at]) }
+  if at >= bridged.end() {
+    return level == min(spectrum[bridged.end() - 1], spectrum[at])
+  }
+
   level <= spectrum[at]
-    and reaches(bridged, ball, at, level)
-    and (level == spectrum[at] or not reaches(bridged, ball, at, level + 1))
+    and reaches(bridged.readings, ball, at - bridged.start, level)
+    and (level == spectrum[at]
+      or not reaches(bridged.readings, ball, at - bridged.start, level + 1))
 }
 
 // The right result for a spectrum and its marks.

@@ -43,8 +43,13 @@ pub fn clean_marked(spectrum: [i32], ball: Ball, marks: [Int]) -> Cleaned {
   claim terminates
   claim is_marked_split(spectrum, ball, marks, result)
 
-  smooth = clean(bridge(spectrum, marks).readings, ball).baseline
-  baseline = List.filled_by(spectrum.size, at => min(smooth[at], spectrum[at]))
+  bridged = bridge(spectrum, marks)
+  smooth = clean(bridged.readings, ball).baseline
+  baseline = List.filled_by(spectrum.size, at => {
+    nearest = at.clamp(bridged.start, bridged.end() - 1)
+    min(spectrum[at], if nearest == at { smooth[at - bridged.start] } else { spectrum[nearest] })
+  })
+
   peaks = List.filled_by(spectrum.size, at => u32(Int(spectrum[at]) - baseline[at]))
   Cleaned { baseline, peaks }
 }

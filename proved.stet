@@ -202,12 +202,14 @@ pub proof fn no_light_is_counted_twice_or_made_up(
   least_width: Int,
   marks: [Int],
 ) {
-  spec peaks = clean(bridged_of(spectrum, marks).readings, ball).peaks
+  spec bridged = bridged_of(spectrum, marks)
+  spec start = bridged.start
+  spec peaks = clean(bridged.readings, ball).peaks
   spec listing = list_lines(spectrum, ball, threshold, least_width, marks)
   spec lines = listing.lines
 
   claim every line in lines {
-    0 <= line.first <= line.position <= line.last < spectrum.size
+    0 <= start <= line.first <= line.position <= line.last < bridged.end() <= spectrum.size
   }
 
   claim every right in 0..lines.size {
@@ -215,10 +217,11 @@ pub proof fn no_light_is_counted_twice_or_made_up(
   }
 
   claim every line in lines {
-    line.area == peaks[line.first..line.last + 1].sum(peak => max(peak - listing.floor, 0))
+    line.area
+      == peaks[line.first - start..line.last - start + 1].sum(peak => max(peak - listing.floor, 0))
   }
 
-  lines_are_in_order(signal_of(peaks, listing.floor), listing.threshold, least_width, lines)
+  lines_are_in_order(signal_of(peaks, listing.floor), start, listing.threshold, least_width, lines)
 }
 
 pub proof fn leaving_out_narrow_lines_changes_no_other(
@@ -243,16 +246,20 @@ pub proof fn leaving_out_narrow_lines_changes_no_other(
 // The ball rolls beneath the bridged spectrum. The baseline only leaves it for a marked reading
 // that's lower still.
 pub proof fn marks_clean_as_the_bridged_spectrum(spectrum: [i32], ball: Ball, marks: [Int]) {
-  spec smooth = clean(bridged_of(spectrum, marks).readings, ball)
+  spec bridged = bridged_of(spectrum, marks)
+  spec start = bridged.start
+  spec smooth = clean(bridged.readings, ball)
   spec split = clean(spectrum, ball, marks)
 
-  claim every at in 0..spectrum.size {
-    split.baseline[at] == min(smooth.baseline[at], spectrum[at])
+  claim every at in start..bridged.end() {
+    split.baseline[at] == min(smooth.baseline[at - start], spectrum[at])
   }
 
   claim every at in 0..spectrum.size {
     if not marks.has(at) {
-      split.baseline[at] == smooth.baseline[at] and split.peaks[at] == smooth.peaks[at]
+      start <= at < bridged.end()
+        and split.baseline[at] == smooth.baseline[at - start]
+        and split.peaks[at] == smooth.peaks[at - start]
     }
   }
 
@@ -266,10 +273,12 @@ proof fn marked_split_is_capped(
   smooth: Cleaned,
   split: Cleaned,
 ) {
-  require is_split(bridged_of(spectrum, marks).readings, ball, smooth)
-  require is_marked_split(spectrum, ball, marks, split)
-  claim every at in 0..spectrum.size {
-    split.baseline[at] == min(smooth.baseline[at], spectrum[at])
+  spec bridged = bridged_of(spectrum, marks)
+
+  require is_split(bridged.readings, ball, smooth), is_marked_split(spectrum, ball, marks, split)
+
+  claim every at in bridged.start..bridged.end() {
+    split.baseline[at] == min(smooth.baseline[at - bridged.start], spectrum[at])
   }
 }
 
@@ -377,7 +386,8 @@ proof fn listing_ignores_glow(
   before: Listing,
   after: Listing,
 ) {
-  require has_glow(glowing.readings, bridged.readings, glow), glowing.is_marked == bridged.is_marked
+  require has_glow(glowing.readings, bridged.readings, glow)
+  require glowing.start == bridged.start, glowing.is_marked == bridged.is_marked
   require is_listing(bridged, peaks, threshold, least_width, before)
   require is_listing(glowing, peaks, threshold, least_width, after)
   claim after == before
@@ -398,8 +408,9 @@ proof fn bridge_rises_with_glow(spectrum: [i32], glowing: [i32], glow: Int, mark
   }
 }
 
-// However wrong the marked pixels of a straight glow are, and even at its ends, they leave no false peak beside them. This is in terms of readings and peaks alone, so it would catch a mistake in the model of
-// bridging.
+// However wrong the marked pixels of a straight glow are, and even at its ends, they leave no false
+// peak beside them. This is in terms of readings and peaks alone, so it would catch a mistake in
+// the model of bridging.
 pub proof fn bad_pixels_leave_no_false_peaks(
   spectrum: [i32],
   first: Int,

@@ -29,7 +29,8 @@ pub type Listing = listing.Listing
 //
 // `bad_pixels` are positions, in any order. The ball rolls beneath a straight bridge across them,
 // so what they read disturbs no other wavelength. Where one reads less than the ball reaches, the
-// baseline is that reading.
+// baseline is that reading. It rolls only from the first unmarked reading to the last, and beyond
+// those the baseline is level.
 pub fn clean(spectrum: [i32], ball: Ball, bad_pixels: [Int] = []) -> Cleaned {
   claim result == clean_plain(spectrum, ball, bad_pixels)
   claim never panics
@@ -78,7 +79,7 @@ pub fn clean_plain(spectrum: [i32], ball: Ball, bad_pixels: [Int] = []) -> Clean
 // out.
 //
 // With `bad_pixels`, the lines are those of the spectrum that has a straight bridge across them,
-// but only the unmarked readings set the floor and the noise.
+// but only the unmarked readings set the floor and the noise. No line reaches into a marked end.
 pub fn list_lines(
   spectrum: [i32],
   ball: Ball,

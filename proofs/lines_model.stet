@@ -53,22 +53,25 @@ proof fn only_one_median(values: [Int], a: Int, b: Int) {
   claim a == b
 }
 
-proof fn only_one_line(signal: [u32], positions: [Int], i: Int, a: Line, b: Line) {
-  require is_nth_line(signal, positions, i, a), is_nth_line(signal, positions, i, b)
+proof fn only_one_line(signal: [u32], start: Int, positions: [Int], i: Int, a: Line, b: Line) {
+  require is_nth_line(signal, start, positions, i, a), is_nth_line(signal, start, positions, i, b)
   claim a == b
 
   prove a.first == b.first and a.last == b.last
 }
 
-proof fn only_one_set_of_lines(signal: [u32], positions: [Int], a: [Line], b: [Line]) {
-  require are_lines(signal, positions, a), are_lines(signal, positions, b)
+proof fn only_one_set_of_lines(signal: [u32], start: Int, positions: [Int], a: [Line], b: [Line]) {
+  require are_lines(signal, start, positions, a), are_lines(signal, start, positions, b)
   claim a == b
 
-  prove every i in 0..a.size { a[i] == b[i] } by { only_one_line(signal, positions, i, a[i], b[i]) }
+  prove every i in 0..a.size { a[i] == b[i] } by {
+    only_one_line(signal, start, positions, i, a[i], b[i])
+  }
 }
 
 proof fn only_one_set_of_wide_lines(
   signal: [u32],
+  start: Int,
   threshold: Int,
   least_width: Int,
   a: [Line],
@@ -76,19 +79,19 @@ proof fn only_one_set_of_wide_lines(
 ) {
   spec positions = positions_before(signal, threshold, signal.size)
 
-  require are_wide_lines(signal, threshold, least_width, a)
-  require are_wide_lines(signal, threshold, least_width, b)
+  require are_wide_lines(signal, start, threshold, least_width, a)
+  require are_wide_lines(signal, start, threshold, least_width, b)
 
   claim a == b
 
   prove every all_a: List<Line> {
     every all_b: List<Line> {
-      if are_lines(signal, positions, all_a) and are_lines(signal, positions, all_b) {
+      if are_lines(signal, start, positions, all_a) and are_lines(signal, start, positions, all_b) {
         identical(all_a, all_b)
       }
     }
   } by {
-    only_one_set_of_lines(signal, positions, all_a, all_b)
+    only_one_set_of_lines(signal, start, positions, all_a, all_b)
   }
 }
 
@@ -106,7 +109,14 @@ pub proof fn only_one_listing(
 
   only_one_median(closed_up(peaks, bridged.is_marked).map(peak => Int(peak)), a.floor, b.floor)
   only_one_median(bends_of(closed_up(bridged.readings, bridged.is_marked)), a.noise, b.noise)
-  only_one_set_of_wide_lines(signal_of(peaks, a.floor), a.threshold, least_width, a.lines, b.lines)
+  only_one_set_of_wide_lines(
+    signal_of(peaks, a.floor),
+    bridged.start,
+    a.threshold,
+    least_width,
+    a.lines,
+    b.lines,
+  )
 }
 
 spec fn are_in_order(lines: [Line]) -> Bool {
@@ -117,37 +127,44 @@ spec fn are_in_order(lines: [Line]) -> Bool {
 
 proof fn line_ends_before_later_one(
   signal: [u32],
+  start: Int,
   positions: [Int],
   lines: [Line],
   left: Int,
   right: Int,
 ) {
-  require are_lines(signal, positions, lines), 0 <= left < right < lines.size
+  require are_lines(signal, start, positions, lines), 0 <= left < right < lines.size
   decreases right - left
   claim lines[left].last < lines[right].first
 
   if left + 1 < right {
-    line_ends_before_later_one(signal, positions, lines, left, right - 1)
+    line_ends_before_later_one(signal, start, positions, lines, left, right - 1)
   }
 }
 
-pub proof fn lines_are_in_order(signal: [u32], threshold: Int, least_width: Int, lines: [Line]) {
+pub proof fn lines_are_in_order(
+  signal: [u32],
+  start: Int,
+  threshold: Int,
+  least_width: Int,
+  lines: [Line],
+) {
   spec positions = positions_before(signal, threshold, signal.size)
 
-  require are_wide_lines(signal, threshold, least_width, lines)
+  require are_wide_lines(signal, start, threshold, least_width, lines)
 
-  claim are_in_order(lines) and every line in lines { is_measured(signal, line) }
+  claim are_in_order(lines) and every line in lines { is_measured(signal, start, line) }
 
   prove every all: List<Line> {
-    if are_lines(signal, positions, all) {
+    if are_lines(signal, start, positions, all) {
       are_in_order(all.filter(line => line.width >= least_width))
-        and every line in all { is_measured(signal, line) }
+        and every line in all { is_measured(signal, start, line) }
     }
   } by {
     prove every right in 0..all.size {
       every left in 0..right { all[left].last < all[right].first }
     } by {
-      line_ends_before_later_one(signal, positions, all, left, right)
+      line_ends_before_later_one(signal, start, positions, all, left, right)
     }
   }
 }
@@ -161,6 +178,7 @@ pub proof fn wide_lines_are_some_of_all(
   wide: Listing,
 ) {
   spec signal = signal_of(peaks, all.floor)
+  spec start = bridged.start
   spec positions = positions_before(signal, all.threshold, signal.size)
 
   require is_listing(bridged, peaks, threshold, 0, all)
@@ -171,7 +189,7 @@ pub proof fn wide_lines_are_some_of_all(
   only_one_median(closed_up(peaks, bridged.is_marked).map(peak => Int(peak)), all.floor, wide.floor)
   only_one_median(bends_of(closed_up(bridged.readings, bridged.is_marked)), all.noise, wide.noise)
   prove every lines: List<Line> {
-    if are_lines(signal, positions, lines) {
+    if are_lines(signal, start, positions, lines) {
       identical(lines.filter(line => line.width >= 0), lines)
     }
   } by {
@@ -179,5 +197,5 @@ pub proof fn wide_lines_are_some_of_all(
   }
 
   kept = all.lines.filter(line => line.width >= least_width)
-  only_one_set_of_wide_lines(signal, all.threshold, least_width, wide.lines, kept)
+  only_one_set_of_wide_lines(signal, start, all.threshold, least_width, wide.lines, kept)
 }
