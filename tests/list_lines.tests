@@ -360,3 +360,39 @@ test "adding marked readings at the ends only shifts the answers" (
 
   expect listed(longer, ball, 2, bad_pixels: more_marks) == Listing { ..listing, lines }
 }
+
+const round = Ball(radius: 4, height: 40)
+
+// Makes `width` readings of `top`, with `margin` readings of `glow` on each side.
+fn mesa(margin: Size, glow: i32, width: Size, top: i32) -> List<i32> {
+  List.filled(margin, glow) + List.filled(width, top) + List.filled(margin, glow)
+}
+
+test "a line that saturates the sensor is listed once" {
+  expect listed(mesa(margin: 2000, glow: 1000, width: 35, top: 4095), usual).lines
+    == [line(2017, 3094, 2000, 2034, 108_290, 35, 201_700)]
+}
+
+test "a flat top is raised in the list but not in the peaks, even across a marked pixel" {
+  var spectrum = mesa(margin: 6, glow: 0, width: 5, top: 100)
+  only = line(8, 91, 6, 10, 455, 5, 800)
+  expect clean(spectrum, round).peaks[6..=10] == [91, 87, 86, 87, 91]
+  expect listed(spectrum, round).lines == [only]
+
+  spectrum[8] = each(0, 65_535)
+  expect listed(spectrum, round, bad_pixels: [8]).lines == [only]
+}
+
+test "a run isn't a flat top if another reading is higher" {
+  spectrum = mesa(margin: 6, glow: 0, width: 5, top: 100) + [101, 0]
+  expect listed(spectrum, round).lines == [
+    line(6, 91, 6, 8, 264, 3, 698),
+    line(10, 91, 9, 10, 178, 2, 951),
+    line(17, 100, 17, 17, 100, 1, 1700),
+  ]
+}
+
+test "nor is it if the ball reaches it" {
+  expect listed(mesa(margin: 8, glow: 0, width: 11, top: 100), round).lines
+    == [line(8, 40, 8, 11, 60, 1, 800), line(18, 40, 15, 18, 60, 1, 1800)]
+}
