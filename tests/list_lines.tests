@@ -396,3 +396,21 @@ test "nor is it if the ball reaches it" {
   expect listed(mesa(margin: 8, glow: 0, width: 11, top: 100), round).lines
     == [line(8, 40, 8, 11, 60, 1, 800), line(18, 40, 15, 18, 60, 1, 1800)]
 }
+
+// Each is narrower than the ball, and stands higher above the glow than the ball is tall.
+test "saturated lines on any straight glow are listed once each, at their middles" (
+  seed: Int,
+  height: u8,
+) {
+  var rng = random.new(seed), expected = List<(Int, Int, Int)>()
+  (radius, slope) = (rng.between(2, 20), rng.between(-3, 3))
+  var spectrum = List.filled_by(300, at => i32(1000 + slope * at))
+  for first in [20, 120, 220] {
+    last = first + rng.between(3, 2 * radius) - 1
+    spectrum[first..=last].fill(4095)
+    expected.push((first, (first + last) / 2, last))
+  }
+
+  lines = listed(spectrum, Ball(u16(radius), height)).lines
+  expect lines.map(found => (found.first, found.position, found.last)) == expected
+}
