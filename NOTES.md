@@ -1,5 +1,10 @@
 # Notes
 
+## Open questions
+**Should a flat top take in shoulders that are nearly as high?** Only its own signal is raised, as the
+ticket says. So six zeros, 99 100 100 100 99 and six zeros, with a ball of radius 4 and height 40, are
+still two lines, at 6 and 10. The ball pokes less into the 99s, which leaves them the higher signal.
+
 ## Rules that must always hold
 These hold with or without marks. README.md says what the bridged spectrum is.
 
@@ -12,7 +17,8 @@ These hold with or without marks. README.md says what the bridged spectrum is.
    peak.
 6. Any spectrum can be cleaned with any ball and marks, however short, bright or negative its readings.
 7. No light is counted twice or made up: no wavelength is in two lines, and each line's area is
-   exactly the signal in its stretch. A bridged reading counts toward that signal.
+   exactly the signal in its stretch. A bridged reading counts toward that signal, and so does what
+   a flat top is raised by.
 8. Adding a constant glow changes nothing in my list of lines, nor its floor, noise or threshold.
 9. The list is exactly what a plain version gives, one wavelength at a time.
 10. Every spectrum, ball, set of marks, threshold and least width, including 0, gets an exact list.
@@ -21,7 +27,8 @@ These hold with or without marks. README.md says what the bridged spectrum is.
     readings set the floor, the noise and the default threshold.
 13. So long as one reading is unmarked, what a marked pixel reads changes nothing in the list, and no
     baseline or peak at any other wavelength.
-14. With no marks, calls that were written before there were marks keep their answers and speed.
+14. With no marks and no flat top, calls that were written before there were either keep their
+    answers, and about their speed.
 15. Marked pixels in a straight glow, even at its ends, leave no line, and no peak at an unmarked
     wavelength.
 16. So long as one reading is unmarked, adding marked readings at either end only shifts my list, and

@@ -62,6 +62,10 @@ fn main() {
   or 0 if that's negative. A median is the lower of two middles, and the median of nothing is 0.
 - The **noise** is the median of |left − 2 × reading + right|, over every reading with two neighbors.
   If you give no **threshold**, it's 3 × noise + 3.
+- A **flat top** is a whole run of three or more readings that equal the spectrum's highest, after any
+  bridging, where the signal is above 0 all along the run. That's how a line looks if it saturates
+  the sensor. The signal along each flat top is raised to its highest there, before lines are found
+  and measured. That doesn't affect cleaning, the floor or the noise.
 - A summit is a run of equal signals with a lower one on each side. Its **position** is the run's
   middle, or the left of two middles, and its **height** is its signal.
 - A summit is a **line** if its height is at least the threshold, and the signal falls at least that
@@ -75,7 +79,12 @@ fn main() {
 - Last, lines narrower than `least_width` are left out, which changes no other line. A least width of
   2 rids you of one-reading spikes.
 
-Two warnings:
+Some warnings:
+
+**A saturated line's strength is too low,** since the light above its flat top was never read. **Any
+other clipped line may still be listed twice,** such as one that's clipped below the spectrum's
+highest reading, or is so wide that the ball reaches its top. So may a flat top, if the readings on
+both sides of it are very nearly as high.
 
 **A spectrum that's mostly lines gets too high a floor,** since its median peak is then on a line.
 Every line is shortened by as much, and faint ones are lost.
@@ -169,7 +178,7 @@ about 20 ms, and a plain version about 250 ms. With no marks, nothing is added.
 
 The proofs are about the rules for cleaning and listing. They don't show that each listed line is a
 real mineral line, or that each real one is listed. REVIEWS.md has cases where the two differ, such as
-a line that saturates the sensor and is listed twice.
+a step in the glow that's listed as a line.
 
 Below, a **straight glow** is one that's level, or climbs or falls by exactly the same count at each
 wavelength.
@@ -213,7 +222,7 @@ width, with any marks or none:
 - The floor, the noise, the threshold and every line are just as "Listing the lines" says, and every
   summit that meets those rules is listed. lines_model.stet has them in the prover's terms.
 - No light is counted twice or made up. The lines go from left to right, no wavelength is in two of
-  them, and each area is exactly the signal in its stretch.
+  them, and each area is exactly the signal in its stretch, once any flat top is raised.
 - Adding a constant glow changes nothing in the result, as long as the readings still fit in an i32.
 - Leaving out narrow lines changes no other line.
 
@@ -238,6 +247,6 @@ and a claim about each call.
 - That marking is quick. test/long_gaps.sh marks up to a million pixels in three patterns, and checks
   the answers. It gives `clean` and `list_lines` a second each, and the plain versions five.
 - What the threshold, the least width and the marks are when a call leaves them out.
-- The two warnings about listing, and that the demonstration finds its mineral lines.
+- The warnings about listing, and that the demonstration finds its mineral lines.
 
 **Only measured:** the times above. No proof or test would notice if `clean` got slower.

@@ -1,6 +1,7 @@
 // Lists the lines in a spectrum's peaks, in time that's in line with its size.
 
 import ./bridged { Bridged }
+import ./flat_tops { raise_flat_tops }
 import ./lines_model {
   are_apart, are_lines, bends_of, closed_up, border, core_is_bounded, core_of, has_dark_ends,
   has_short_stretches, is_center, is_listing, is_lit, is_measured, is_nth_line, longest_stretch,
@@ -19,9 +20,10 @@ pub fn list(bridged: Bridged, peaks: [u32], given_threshold: Int?, least_width: 
 
   // A bridge has no noise, so it would make the floor and the threshold too low.
   floor = median(without_marked(peaks, bridged.is_marked).map(peak => Int(peak)))
-  signal = peaks.map(peak => u32(max(peak - floor, 0)))
+  var signal = peaks.map(peak => u32(max(peak - floor, 0)))
   prove signal == signal_of(peaks, floor)
-  proof signal_is_like_peaks(peaks, floor)
+  raise_flat_tops(edit signal, bridged.readings)
+  proof signal_is_like_peaks(bridged.readings, peaks, floor)
 
   noise = median(bends(without_marked(bridged.readings, bridged.is_marked)))
   threshold = given_threshold else (3 * noise + 3)

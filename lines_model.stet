@@ -18,6 +18,63 @@ pub spec fn signal_of(peaks: [u32], floor: Int) -> [u32] {
   peaks.map(peak => u32(max(peak - floor, 0)))
 }
 
+// A whole run of three or more readings that equal the highest, with a signal all along it.
+pub spec fn is_flat_top(readings: [i32], signal: [u32], first: Int, last: Int) -> Bool {
+  0 <= first
+    and first + 2 <= last < readings.size
+    and (first, last) == (run_first(readings, first), run_last(readings, first))
+    and (every reading in readings { reading <= readings[first] })
+    and is_lit(signal, first, last)
+}
+
+// Where the run of equal readings around a position starts.
+pub spec fn run_first(readings: [i32], at: Int) -> Int {
+  require 0 <= at < readings.size
+  decreases at
+  claim 0 <= result <= at and (result == 0 or readings[result - 1] != readings[at])
+  claim every other in result..at + 1 { readings[other] == readings[at] }
+
+  if at > 0 and readings[at - 1] == readings[at] { run_first(readings, at - 1) } else { at }
+}
+
+pub spec fn run_last(readings: [i32], at: Int) -> Int {
+  require 0 <= at < readings.size
+  decreases readings.size - at
+  claim at <= result < readings.size
+  claim result == readings.size - 1 or readings[result + 1] != readings[at]
+  claim every other in at..result + 1 { readings[other] == readings[at] }
+
+  is_last = at == readings.size - 1 or readings[at + 1] != readings[at]
+  if is_last { at } else { run_last(readings, at + 1) }
+}
+
+pub spec fn highest_of(signal: [u32], first: Int, last: Int) -> u32 {
+  require 0 <= first <= last < signal.size
+  decreases last - first
+  claim every at in first..last + 1 { signal[at] <= result }
+  claim any at in first..last + 1 { signal[at] == result }
+
+  if first == last { signal[last] } else { max(highest_of(signal, first, last - 1), signal[last]) }
+}
+
+// The signal along each flat top is raised to its highest there.
+pub spec fn raised_at(readings: [i32], signal: [u32], at: Int) -> u32 {
+  require 0 <= at < signal.size, signal.size == readings.size
+
+  (first, last) = (run_first(readings, at), run_last(readings, at))
+  if is_flat_top(readings, signal, first, last) {
+    highest_of(signal, first, last)
+  } else {
+    signal[at]
+  }
+}
+
+pub spec fn raised_of(readings: [i32], signal: [u32]) -> [u32] {
+  require signal.size == readings.size
+
+  range_list(0, signal.size).map(at => raised_at(readings, signal, at))
+}
+
 // The positions that aren't marked, in order.
 pub spec fn unmarked_of(is_marked: [Bool]) -> [Int] {
   claim every at in result { 0 <= at < is_marked.size }
@@ -227,7 +284,7 @@ pub spec fn is_listing(
       listing.threshold == 3 * listing.noise + 3
     })
     and are_wide_lines(
-      signal_of(peaks, listing.floor),
+      raised_of(bridged.readings, signal_of(peaks, listing.floor)),
       bridged.start,
       listing.threshold,
       least_width,

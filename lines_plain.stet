@@ -7,7 +7,7 @@ import ./lines_model {
   are_lines, bends_of, closed_up, core_is_bounded, core_of, falls_on_the_way, has_dark_ends,
   has_short_stretches, is_center, is_line_at, is_listing, is_measured, is_median, is_nth_line,
   is_stretch, is_summit_at, is_taller, longest_stretch, middle_is_median, parting_of,
-  positions_are_apart, positions_before, signal_is_like_peaks, signal_of,
+  positions_are_apart, positions_before, raised_at, raised_of, signal_is_like_peaks, signal_of,
 }
 import ./listing { Line, Listing }
 
@@ -26,9 +26,10 @@ pub fn list(bridged: Bridged, peaks: [u32], given_threshold: Int?, least_width: 
   }
 
   floor = median(unmarked_peaks)
-  signal = peaks.map(peak => if peak > floor { u32(peak - floor) } else { 0 })
-  prove signal == signal_of(peaks, floor)
-  proof signal_is_like_peaks(peaks, floor)
+  above_floor = peaks.map(peak => if peak > floor { u32(peak - floor) } else { 0 })
+  prove above_floor == signal_of(peaks, floor)
+  signal = raised(bridged.readings, above_floor)
+  proof signal_is_like_peaks(bridged.readings, peaks, floor)
 
   noise = median(bends(unmarked_readings))
   threshold = given_threshold else (3 * noise + 3)
@@ -59,6 +60,38 @@ pub fn list(bridged: Bridged, peaks: [u32], given_threshold: Int?, least_width: 
 
   prove are_lines(signal, bridged.start, positions, lines)
   Listing { lines: lines.filter(line => line.width >= least_width), floor, noise, threshold }
+}
+
+fn raised(readings: [i32], signal: [u32]) -> List<u32> {
+  proved require signal.size == readings.size
+  claim result == raised_of(readings, signal)
+
+  highest = readings.max() else return []
+  List.filled_by(signal.size, at => raised_level(readings, signal, highest, at))
+}
+
+// Looks each way for the ends of a flat top. It gives up where the signal is 0, so it never walks
+// further than the ball is wide.
+fn raised_level(readings: [i32], signal: [u32], highest: i32, at: Int) -> u32 {
+  proved require signal.size == readings.size, 0 <= at < signal.size
+  proved require readings.has(highest), every reading in readings { reading <= highest }
+  claim result == raised_at(readings, signal, at)
+
+  if readings[at] != highest or signal[at] == 0 { return signal[at] }
+
+  var first = at, last = at
+  while first > 0 and readings[first - 1] == highest {
+    first -= 1
+    if signal[first] == 0 { return signal[at] }
+  }
+
+  while last < signal.size - 1 and readings[last + 1] == highest {
+    last += 1
+    if signal[last] == 0 { return signal[at] }
+  }
+
+  if last - first + 1 < 3 { return signal[at] }
+  signal[first..last + 1].max() else never
 }
 
 fn bends(spectrum: [i32]) -> List<Int> {

@@ -1,5 +1,5 @@
 // A mineral line. Positions count from 0. The signal at a wavelength is its peak less the floor, or
-// 0 if that's negative.
+// 0 if that's negative. Along a saturated line's flat top, it's raised to its highest there.
 pub data Line {
   position: Int,  // The middle of its summit, or the left of two middles.
   height: Int,    // The signal there.

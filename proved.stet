@@ -3,8 +3,8 @@
 import ./bridge_model { bridged_at, bridged_of, on_line, unmarked_on_left, unmarked_on_right }
 import ./bridged { Bridged }
 import ./lines_model {
-  bends_of, closed_up, is_listing, is_median, lines_are_in_order, only_one_listing, signal_of,
-  wide_lines_are_some_of_all,
+  bends_of, closed_up, is_listing, is_median, lines_are_in_order, only_one_listing, raised_of,
+  signal_of, wide_lines_are_some_of_all,
 }
 import ./model { drop_at, fits, is_baseline, is_marked_split, is_split, reaches }
 import ./rollingball { Ball, Cleaned, Listing, clean, clean_plain, list_lines }
@@ -194,7 +194,8 @@ pub proof fn narrow_line_is_kept(spectrum: [i32], ball: Ball, left: Size, right:
 
 // The rest are about listing. Each holds of `list_lines_plain` too, which gives the same result.
 
-// No wavelength is in two lines, and each area is exactly the signal in its stretch.
+// No wavelength is in two lines, and each area is exactly the signal in its stretch, once any flat
+// top is raised.
 pub proof fn no_light_is_counted_twice_or_made_up(
   spectrum: [i32],
   ball: Ball,
@@ -207,6 +208,7 @@ pub proof fn no_light_is_counted_twice_or_made_up(
   spec peaks = clean(bridged.readings, ball).peaks
   spec listing = list_lines(spectrum, ball, threshold, least_width, marks)
   spec lines = listing.lines
+  spec signal = raised_of(bridged.readings, signal_of(peaks, listing.floor))
 
   claim every line in lines {
     0 <= start <= line.first <= line.position <= line.last < bridged.end() <= spectrum.size
@@ -217,11 +219,10 @@ pub proof fn no_light_is_counted_twice_or_made_up(
   }
 
   claim every line in lines {
-    line.area
-      == peaks[line.first - start..line.last - start + 1].sum(peak => max(peak - listing.floor, 0))
+    line.area == signal[line.first - start..line.last - start + 1].sum()
   }
 
-  lines_are_in_order(signal_of(peaks, listing.floor), start, listing.threshold, least_width, lines)
+  lines_are_in_order(signal, start, listing.threshold, least_width, lines)
 }
 
 pub proof fn leaving_out_narrow_lines_changes_no_other(

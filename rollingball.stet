@@ -76,7 +76,7 @@ pub fn clean_plain(spectrum: [i32], ball: Ball, bad_pixels: [Int] = []) -> Clean
 // Cleans a spectrum, and lists its mineral lines from left to right. A summit is a line if it's at
 // least `threshold` counts above the floor, and the signal falls that far below it on the way to
 // any taller one. With no threshold, the noise sets it. Lines narrower than `least_width` are left
-// out.
+// out. The signal is leveled along the flat top of a line that saturates the sensor.
 //
 // With `bad_pixels`, the lines are those of the spectrum that has a straight bridge across them,
 // but only the unmarked readings set the floor and the noise. No line reaches into a marked end.

@@ -13,10 +13,10 @@ pub proof fn positions_are_apart(signal: [u32], threshold: Int, end: Int) {
   if end > 0 { positions_are_apart(signal, threshold, end - 1) }
 }
 
-pub proof fn signal_is_like_peaks(peaks: [u32], floor: Int) {
-  spec signal = signal_of(peaks, floor)
+pub proof fn signal_is_like_peaks(readings: [i32], peaks: [u32], floor: Int) {
+  spec signal = raised_of(readings, signal_of(peaks, floor))
 
-  require floor >= 0, has_dark_ends(peaks), has_short_stretches(peaks)
+  require readings.size == peaks.size, floor >= 0, has_dark_ends(peaks), has_short_stretches(peaks)
 
   claim has_dark_ends(signal) and has_short_stretches(signal)
 }
@@ -110,7 +110,7 @@ pub proof fn only_one_listing(
   only_one_median(closed_up(peaks, bridged.is_marked).map(peak => Int(peak)), a.floor, b.floor)
   only_one_median(bends_of(closed_up(bridged.readings, bridged.is_marked)), a.noise, b.noise)
   only_one_set_of_wide_lines(
-    signal_of(peaks, a.floor),
+    raised_of(bridged.readings, signal_of(peaks, a.floor)),
     bridged.start,
     a.threshold,
     least_width,
@@ -177,7 +177,7 @@ pub proof fn wide_lines_are_some_of_all(
   all: Listing,
   wide: Listing,
 ) {
-  spec signal = signal_of(peaks, all.floor)
+  spec signal = raised_of(bridged.readings, signal_of(peaks, all.floor))
   spec start = bridged.start
   spec positions = positions_before(signal, all.threshold, signal.size)
 

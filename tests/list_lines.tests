@@ -414,3 +414,41 @@ test "saturated lines on any straight glow are listed once each, at their middle
   lines = listed(spectrum, Ball(u16(radius), height)).lines
   expect lines.map(found => (found.first, found.position, found.last)) == expected
 }
+
+test "two highest readings aren't a flat top, but three are" {
+  pair: List<i32> = [0, 0, 0, 0, 0, 90, 100, 100, 0, 0, 0, 0, 0]
+  expect clean(pair, round).peaks[5..=7] == [86, 95, 96]
+  expect listed(pair, round).lines.map(found => found.area) == [86 + 95 + 96]
+
+  three: List<i32> = [0, 0, 0, 0, 0, 90, 100, 100, 100, 0, 0, 0, 0, 0]
+  expect clean(three, round).peaks[5..=8] == [86, 95, 95, 96]
+  expect listed(three, round).lines.map(found => found.area) == [86 + 3 * 96]
+}
+
+// These walks are clipped at 12, so they have runs of it that are short, long, lit and dark.
+test "only a flat top's signal is raised, and only to its highest" (seed: Int, size: u8) {
+  spectrum = any_ragged_spectrum(seed, size)
+  ball = Ball(radius: 8, height: 9)
+  listing = listed(spectrum, ball, threshold: 1)
+  var signal = clean(spectrum, ball).peaks.map(peak => max(peak - listing.floor, 0)), first = 0
+  for run in spectrum.chunks_by(reading => reading) {
+    along = signal[first..first + run.size].sorted()
+    if run.size >= 3 and run[0] == spectrum.max() and along[0] > 0 {
+      signal[first..first + run.size].fill(along[run.size - 1])
+    }
+
+    first += run.size
+  }
+
+  expect listing.lines.sum(found => found.area) == signal.sum()
+  for found in listing.lines {
+    expect (found.height, found.area)
+      == (signal[found.position], signal[found.first..=found.last].sum())
+  }
+}
+
+test "the README's warning about a flat top whose shoulders are nearly as high" {
+  var spectrum = mesa(margin: 6, glow: 0, width: 5, top: 100)
+  (spectrum[6], spectrum[10]) = (99, 99)
+  expect listed(spectrum, round).lines.map(found => found.position) == [6, 10]
+}
