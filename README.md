@@ -81,6 +81,11 @@ fn main() {
 
 Some warnings:
 
+**The default threshold is for raw readings whose noise is about even. Otherwise, give your own.**
+Smoothing the readings, or scaling up a quiet sensor's, makes the noise measure too low, and you get
+false lines. So does noise that's much stronger in one part of the spectrum. If you have the raw
+readings, their threshold is a place to start, scaled as they were.
+
 **A saturated line's strength is too low,** since the light above its flat top was never read. **Any
 other clipped line may still be listed twice,** such as one that's clipped below the spectrum's
 highest reading, or is so wide that the ball reaches its top. So may a flat top, if the readings on

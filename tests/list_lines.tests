@@ -452,3 +452,26 @@ test "the README's warning about a flat top whose shoulders are nearly as high" 
   (spectrum[6], spectrum[10]) = (99, 99)
   expect listed(spectrum, round).lines.map(found => found.position) == [6, 10]
 }
+
+// Makes 4,096 readings of 1000 with normal noise, each the mean of `smoothing` neighbors.
+fn normal_noise(sigma: F64, smoothing: Size) -> List<i32> {
+  var rng = random.new(1)
+  raw = List.filled_by(4096 + smoothing, _ => 1000.0 + sigma * rng.normal())
+  List.filled_by(4096, at => {
+    mean = raw[at..at + smoothing].sum() / F64(smoothing)
+    i32(mean.round().to_int() else panic("the noise is finite"))
+  })
+}
+
+test "the README's warning about smoothed or scaled readings" {
+  (raw, smoothed) = (normal_noise(10.0, smoothing: 1), normal_noise(10.0, smoothing: 5))
+  expect list_lines(raw, usual).lines == []
+  expect list_lines(smoothed, usual).lines.size > 10
+  expect list_lines(smoothed, usual, list_lines(raw, usual).threshold).lines == []
+
+  quiet = normal_noise(0.3, smoothing: 1)
+  scaled = quiet.map(reading => 16 * reading)
+  expect list_lines(quiet, usual).lines == []
+  expect list_lines(scaled, usual).lines.size > 100
+  expect list_lines(scaled, usual, 16 * list_lines(quiet, usual).threshold).lines == []
+}
