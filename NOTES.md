@@ -37,8 +37,8 @@ These hold with or without marks. README.md says what the bridged spectrum is.
 ## Other rules
 - An empty spectrum gives an empty baseline and no peaks.
 - A ball with a radius of 0 follows every reading, whatever its height, so it leaves no peaks.
-- A threshold or a least width of 0 or less lists the same lines as 1 does. The threshold that I gave
-  is still the one that's returned.
+- A threshold or a least width of 0 or less lists the same lines as 1 does, in about the same time,
+  and in the plain version too. The threshold that I gave is still the one that's returned.
 - Listing adds time roughly in line with the spectrum's size, whatever its shape.
 - Marking adds time roughly in line with the spectrum's size and the number of marks, in the plain
   versions too.

@@ -251,6 +251,8 @@ and a claim about each call.
   spectra of a million readings, such as saws, mesas and noise, and checks their lines.
 - That marking is quick. test/long_gaps.sh marks up to a million pixels in three patterns, and checks
   the answers. It gives `clean` and `list_lines` a second each, and the plain versions five.
+- That a threshold of 0 or less takes the plain listing about as long as 1 does.
+  test/low_thresholds.sh tries 20 mixes of shape and marks, and two spectra of a million readings.
 - What the threshold, the least width and the marks are when a call leaves them out.
 - The warnings about listing, and that the demonstration finds its mineral lines.
 

@@ -142,7 +142,9 @@ fn has_line_at(signal: [u32], threshold: Int, at: Int) -> Bool {
   proved require 0 <= at < signal.size
   claim result == is_line_at(signal, threshold, at)
 
-  signal[at] >= threshold
+  // A summit is above 0, and checking that first saves walking a dark run from each wavelength in
+  // it.
+  signal[at] >= max(threshold, 1)
     and has_summit_at(signal, at)
     and is_clear_on_left(signal, threshold, at)
     and is_clear_on_right(signal, threshold, at)
