@@ -19,13 +19,18 @@ pub fn list(bridged: Bridged, peaks: [u32], given_threshold: Int?, least_width: 
   claim is_listing(bridged, peaks, given_threshold, least_width, result)
 
   // A bridge has no noise, so it would make the floor and the threshold too low.
-  floor = median(without_marked(peaks, bridged.is_marked).map(peak => Int(peak)))
+  is_marked = bridged.is_marked
+  (floor, noise) = if is_marked.has(true) {
+    floor_and_noise(without_marked(bridged.readings, is_marked), without_marked(peaks, is_marked))
+  } else {
+    floor_and_noise(bridged.readings, peaks)
+  }
+
   var signal = peaks.map(peak => u32(max(peak - floor, 0)))
   prove signal == signal_of(peaks, floor)
   raise_flat_tops(edit signal, bridged.readings)
   proof signal_is_like_peaks(bridged.readings, peaks, floor)
 
-  noise = median(bends(without_marked(bridged.readings, bridged.is_marked)))
   threshold = given_threshold else (3 * noise + 3)
 
   proof positions_are_apart(signal, threshold, signal.size)
@@ -36,11 +41,13 @@ pub fn list(bridged: Bridged, peaks: [u32], given_threshold: Int?, least_width: 
   Listing { lines, floor, noise, threshold }
 }
 
+fn floor_and_noise(readings: [i32], peaks: [u32]) -> (Int, Int) {
+  (median(peaks.map(peak => Int(peak))), median(bends(readings)))
+}
+
 fn without_marked<T: Plain>(values: [T], is_marked: [Bool]) -> List<T> {
   proved require values.size == is_marked.size
   claim identical(result, closed_up(values, is_marked))
-
-  if not is_marked.has(true) { return values }
 
   var kept = List<T>()
   kept.reserve_exact(values.size)
