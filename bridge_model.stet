@@ -42,6 +42,13 @@ pub spec fn bridged_at(spectrum: [i32], marks: [Int], at: Int) -> i32 {
 }
 
 pub spec fn bridged_of(spectrum: [i32], marks: [Int]) -> Bridged {
+  opaque
+
+  require spectrum.size <= Size.max_items()
+
+  claim result.end() <= spectrum.size and (spectrum.size == 0 or result.readings.size > 0)
+  claim if marks.size == 0 { result.start == 0 and result.readings == spectrum }
+
   first = unmarked_on_right(marks, spectrum.size, 0)
   if first == spectrum.size {
     return Bridged { start: 0, readings: spectrum, is_marked: spectrum.map(_ => false) }

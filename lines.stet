@@ -3,9 +3,10 @@
 import ./bridged { Bridged }
 import ./flat_tops { raise_flat_tops }
 import ./lines_model {
-  are_apart, are_lines, bends_of, closed_up, border, core_is_bounded, core_of, has_dark_ends,
-  has_short_stretches, is_center, is_listing, is_lit, is_measured, is_nth_line, longest_stretch,
-  parting_of, positions_are_apart, signal_is_like_peaks, signal_of,
+  are_apart, are_lines, bends_of, closed_up, border, center_is_bounded, core_is_bounded, core_of,
+  has_dark_ends, has_short_stretches, is_center, is_listing, is_lit, is_measured, is_median,
+  is_nth_line, longest_stretch, parting_of, positions_are_apart, signal_is_like_peaks, signal_of,
+  no_marks_close_up_nothing, unmarked_before,
 }
 import ./listing { Line, Listing }
 import ./median { median }
@@ -23,6 +24,8 @@ pub fn list(bridged: Bridged, peaks: [u32], given_threshold: Int?, least_width: 
   (floor, noise) = if is_marked.has(true) {
     floor_and_noise(without_marked(bridged.readings, is_marked), without_marked(peaks, is_marked))
   } else {
+    proof no_marks_close_up_nothing(bridged.readings, is_marked)
+    proof no_marks_close_up_nothing(peaks, is_marked)
     floor_and_noise(bridged.readings, peaks)
   }
 
@@ -42,6 +45,9 @@ pub fn list(bridged: Bridged, peaks: [u32], given_threshold: Int?, least_width: 
 }
 
 fn floor_and_noise(readings: [i32], peaks: [u32]) -> (Int, Int) {
+  claim is_median(peaks.map(peak => Int(peak)), result.0) and result.0 >= 0
+  claim is_median(bends_of(readings), result.1) and 0 <= result.1 < 1 << 33
+
   (median(peaks.map(peak => Int(peak))), median(bends(readings)))
 }
 
@@ -52,6 +58,8 @@ fn without_marked<T: Plain>(values: [T], is_marked: [Bool]) -> List<T> {
   var kept = List<T>()
   kept.reserve_exact(values.size)
   for at, value in values {
+    invariant identical(kept, unmarked_before(is_marked, at).map(i => values[i]))
+
     if not is_marked[at] { kept.push(value) }
   }
 
@@ -156,6 +164,7 @@ fn measure(signal: [u32], start: Size, position: Int, first: Int, last: Int) -> 
   // Adding half of the divisor rounds to the nearest hundredth, with a half going up.
   center = Int((200 * moment + weight) / (2 * weight))
   prove is_center(moment, weight, center)
+  proof center_is_bounded(moment, weight, center, last + 1)
   Line {
     position: start + position,
     height,

@@ -75,18 +75,22 @@ pub spec fn raised_of(readings: [i32], signal: [u32]) -> [u32] {
   range_list(0, signal.size).map(at => raised_at(readings, signal, at))
 }
 
-// The positions that aren't marked, in order.
-pub spec fn unmarked_of(is_marked: [Bool]) -> [Int] {
-  claim every at in result { 0 <= at < is_marked.size }
+// The unmarked positions that are left of `end`, in order.
+pub spec fn unmarked_before(is_marked: [Bool], end: Int) -> [Int] {
+  require 0 <= end <= is_marked.size
+  decreases end
+  claim result.size <= end and every at in result { 0 <= at < end and not is_marked[at] }
 
-  range_list(0, is_marked.size).filter(at => not is_marked[at])
+  if end == 0 { return [] }
+  earlier = unmarked_before(is_marked, end - 1)
+  if is_marked[end - 1] { earlier } else { earlier + [end - 1] }
 }
 
-// The values at those positions, as if the marked ones weren't there.
+// The unmarked values, in order, as if the marked ones weren't there.
 pub spec fn closed_up<T: Exact>(values: [T], is_marked: [Bool]) -> [T] {
   require values.size == is_marked.size
 
-  unmarked_of(is_marked).map(at => values[at])
+  unmarked_before(is_marked, values.size).map(at => values[at])
 }
 
 // The noise is the median of these.

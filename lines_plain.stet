@@ -4,10 +4,11 @@
 
 import ./bridged { Bridged }
 import ./lines_model {
-  are_lines, bends_of, closed_up, core_is_bounded, core_of, falls_on_the_way, has_dark_ends,
+  are_lines, bends_of, center_is_bounded, core_is_bounded, core_of, falls_on_the_way, has_dark_ends,
   has_short_stretches, is_center, is_line_at, is_listing, is_measured, is_median, is_nth_line,
   is_stretch, is_summit_at, is_taller, longest_stretch, middle_is_median, parting_of,
   positions_are_apart, positions_before, raised_at, raised_of, signal_is_like_peaks, signal_of,
+  unmarked_before,
 }
 import ./listing { Line, Listing }
 
@@ -18,20 +19,14 @@ pub fn list(bridged: Bridged, peaks: [u32], given_threshold: Int?, least_width: 
   claim terminates
   claim is_listing(bridged, peaks, given_threshold, least_width, result)
 
-  var unmarked_peaks = List<Int>(), unmarked_readings = List<i32>()
-  for at, is_marked in bridged.is_marked {
-    if is_marked { continue }
-    unmarked_peaks.push(peaks[at])
-    unmarked_readings.push(bridged.readings[at])
-  }
-
-  floor = median(unmarked_peaks)
+  unmarked = unmarked_positions(bridged.is_marked)
+  floor = median(unmarked.map(at => peaks[at]).map(peak => Int(peak)))
   above_floor = peaks.map(peak => if peak > floor { u32(peak - floor) } else { 0 })
   prove above_floor == signal_of(peaks, floor)
   signal = raised(bridged.readings, above_floor)
   proof signal_is_like_peaks(bridged.readings, peaks, floor)
 
-  noise = median(bends(unmarked_readings))
+  noise = median(bends(unmarked.map(at => bridged.readings[at])))
   threshold = given_threshold else (3 * noise + 3)
 
   var positions = List<Int>()
@@ -60,6 +55,19 @@ pub fn list(bridged: Bridged, peaks: [u32], given_threshold: Int?, least_width: 
 
   prove are_lines(signal, bridged.start, positions, lines)
   Listing { lines: lines.filter(line => line.width >= least_width), floor, noise, threshold }
+}
+
+fn unmarked_positions(is_marked: [Bool]) -> List<Int> {
+  claim result == unmarked_before(is_marked, is_marked.size)
+
+  var unmarked = List<Int>()
+  for at in 0..is_marked.size {
+    invariant unmarked == unmarked_before(is_marked, at)
+
+    if not is_marked[at] { unmarked.push(at) }
+  }
+
+  unmarked
 }
 
 fn raised(readings: [i32], signal: [u32]) -> List<u32> {
@@ -239,6 +247,7 @@ fn measure(signal: [u32], start: Size, position: Int, first: Int, last: Int) -> 
   proof core_is_bounded(signal, height, first, last + 1)
   center = (100 * moment).div_round(weight, :half_up) else never
   prove is_center(moment, weight, center)
+  proof center_is_bounded(moment, weight, center, last + 1)
   Line {
     position: start + position,
     height,

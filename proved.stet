@@ -3,8 +3,8 @@
 import ./bridge_model { bridged_at, bridged_of, on_line, unmarked_on_left, unmarked_on_right }
 import ./bridged { Bridged }
 import ./lines_model {
-  bends_of, closed_up, is_listing, is_median, lines_are_in_order, only_one_listing, raised_of,
-  signal_of, wide_lines_are_some_of_all,
+  bends_of, closed_up, is_listing, is_median, lines_are_in_order, only_one_listing, raised_at,
+  raised_of, run_first, run_last, unmarked_before, signal_of, wide_lines_are_some_of_all,
 }
 import ./model { drop_at, fits, is_baseline, is_marked_split, is_split, reaches }
 import ./rollingball { Ball, Cleaned, Listing, clean, clean_plain, list_lines }
@@ -245,7 +245,7 @@ pub proof fn leaving_out_narrow_lines_changes_no_other(
 // The rest are about bad pixels, and hold of the plain versions too.
 
 // The ball rolls beneath the bridged spectrum. The baseline only leaves it for a marked reading
-// that's lower still.
+// that's lower still. Beyond its ends, the nearest unmarked reading takes the ball's place.
 pub proof fn marks_clean_as_the_bridged_spectrum(spectrum: [i32], ball: Ball, marks: [Int]) {
   spec bridged = bridged_of(spectrum, marks)
   spec start = bridged.start
@@ -256,6 +256,11 @@ pub proof fn marks_clean_as_the_bridged_spectrum(spectrum: [i32], ball: Ball, ma
     split.baseline[at] == min(smooth.baseline[at - start], spectrum[at])
   }
 
+  claim every at in 0..start { split.baseline[at] == min(spectrum[start], spectrum[at]) }
+  claim every at in bridged.end()..spectrum.size {
+    split.baseline[at] == min(spectrum[bridged.end() - 1], spectrum[at])
+  }
+
   claim every at in 0..spectrum.size {
     if not marks.has(at) {
       start <= at < bridged.end()
@@ -264,7 +269,16 @@ pub proof fn marks_clean_as_the_bridged_spectrum(spectrum: [i32], ball: Ball, ma
     }
   }
 
+  no_marks_split_alike(spectrum, ball, marks, split)
   marked_split_is_capped(spectrum, ball, marks, smooth, split)
+}
+
+// `clean` words its claim more simply when there are no marks, but it means the same.
+proof fn no_marks_split_alike(spectrum: [i32], ball: Ball, marks: [Int], split: Cleaned) {
+  require spectrum.size <= Size.max_items()
+  claim if marks.size == 0 and is_split(spectrum, ball, split) {
+    is_marked_split(spectrum, ball, marks, split)
+  }
 }
 
 proof fn marked_split_is_capped(
@@ -281,6 +295,12 @@ proof fn marked_split_is_capped(
   claim every at in bridged.start..bridged.end() {
     split.baseline[at] == min(smooth.baseline[at - bridged.start], spectrum[at])
   }
+
+  claim every at in 0..spectrum.size {
+    marks.has(at)
+      or (bridged.start <= at < bridged.end()
+        and split.peaks[at] == smooth.peaks[at - bridged.start])
+  }
 }
 
 // However many pixels are marked, their bridges don't pull down the floor or the noise.
@@ -290,15 +310,59 @@ pub proof fn only_unmarked_readings_set_the_levels(
   threshold: Int?,
   least_width: Int,
   marks: [Int],
+  peaks: [u32],
 ) {
   spec unmarked = range_list(0, spectrum.size).filter(at => not marks.has(at))
-  spec peaks = clean(spectrum, ball, marks).peaks
   spec listing = list_lines(spectrum, ball, threshold, least_width, marks)
 
-  require unmarked.size > 0
+  require peaks == clean(spectrum, ball, marks).peaks
+  require any at in 0..spectrum.size { not marks.has(at) }
 
   claim is_median(unmarked.map(at => Int(peaks[at])), listing.floor)
   claim is_median(bends_of(unmarked.map(at => spectrum[at])), listing.noise)
+
+  bridged = bridged_of(spectrum, marks)
+  smooth = clean(bridged.readings, ball).peaks
+  marks_clean_as_the_bridged_spectrum(spectrum, ball, marks)
+  closing_up_keeps_the_unmarked(spectrum, marks, spectrum, bridged.readings)
+  closing_up_keeps_the_unmarked(spectrum, marks, peaks, smooth)
+  prove unmarked.map(at => Int(peaks[at]))
+    == closed_up(smooth, bridged.is_marked).map(peak => Int(peak))
+}
+
+// `values` has an item for each wavelength, and `inner` for each of the bridged spectrum's.
+proof fn closing_up_keeps_the_unmarked<T: Exact>(
+  spectrum: [i32],
+  marks: [Int],
+  values: [T],
+  inner: [T],
+) {
+  spec bridged = bridged_of(spectrum, marks)
+  spec unmarked = range_list(0, spectrum.size).filter(at => not marks.has(at))
+
+  require values.size == spectrum.size <= Size.max_items(), inner.size == bridged.readings.size
+  require any at in 0..spectrum.size { not marks.has(at) }
+  require every at in bridged.start..bridged.end() {
+    marks.has(at) or identical(inner[at - bridged.start], values[at])
+  }
+
+  claim identical(closed_up(inner, bridged.is_marked), unmarked.map(at => values[at]))
+
+  unmarked_are_inside(marks, bridged.start, bridged.is_marked, spectrum.size)
+}
+
+proof fn unmarked_are_inside(marks: [Int], start: Size, is_marked: [Bool], end: Size) {
+  spec inner = unmarked_before(is_marked, (end - start).clamp(0, is_marked.size))
+
+  require every at in 0..end {
+    marks.has(at) == (not start <= at < start + is_marked.size or is_marked[at - start])
+  }
+
+  decreases end
+
+  claim range_list(0, end).filter(at => not marks.has(at)) == inner.map(at => start + at)
+
+  if end > 0 { unmarked_are_inside(marks, start, is_marked, end - 1) }
 }
 
 // `changed` differs from `spectrum` only where it's marked.
@@ -324,11 +388,7 @@ pub proof fn marked_readings_dont_matter(
     }
   }
 
-  prove every at in 0..spectrum.size {
-    bridged_at(changed, marks, at) == bridged_at(spectrum, marks, at)
-  }
-
-  prove bridged_of(changed, marks) == bridged_of(spectrum, marks)
+  bridge_ignores_marked_readings(spectrum, changed, marks)
   marks_clean_as_the_bridged_spectrum(spectrum, ball, marks)
   marks_clean_as_the_bridged_spectrum(changed, ball, marks)
 
@@ -341,6 +401,21 @@ pub proof fn marked_readings_dont_matter(
     list_lines(spectrum, ball, threshold, least_width, marks),
     list_lines(changed, ball, threshold, least_width, marks),
   )
+}
+
+proof fn bridge_ignores_marked_readings(spectrum: [i32], changed: [i32], marks: [Int]) {
+  spec bridged = bridged_of(spectrum, marks)
+
+  require changed.size == spectrum.size <= Size.max_items()
+  require any at in 0..spectrum.size { not marks.has(at) }
+  require every at in 0..spectrum.size { marks.has(at) or changed[at] == spectrum[at] }
+
+  claim bridged_of(changed, marks) == bridged
+  claim not marks.has(bridged.start) and not marks.has(bridged.end() - 1)
+
+  prove every at in bridged.start..bridged.end() {
+    bridged_at(changed, marks, at) == bridged_at(spectrum, marks, at)
+  }
 }
 
 pub proof fn constant_glow_changes_nothing_with_marks(
@@ -362,19 +437,52 @@ pub proof fn constant_glow_changes_nothing_with_marks(
     == list_lines(spectrum, ball, threshold, least_width, marks)
 
   bridge_rises_with_glow(spectrum, glowing, glow, marks)
-  constant_glow_leaves_peaks_unchanged(bridged.readings, bridged_glowing.readings, glow, ball)
-  marks_clean_as_the_bridged_spectrum(spectrum, ball, marks)
-  marks_clean_as_the_bridged_spectrum(glowing, ball, marks)
+  (smooth, smooth_glowing) = (clean(bridged.readings, ball), clean(bridged_glowing.readings, ball))
+  baseline_rises_with_glow(
+    bridged.readings, bridged_glowing.readings, glow, ball, smooth, smooth_glowing,
+  )
+
+  (before, after) = (clean(spectrum, ball, marks), clean(glowing, ball, marks))
+  no_marks_split_alike(spectrum, ball, marks, before)
+  no_marks_split_alike(glowing, ball, marks, after)
+  marked_peaks_ignore_glow(
+    spectrum, glowing, glow, ball, marks, smooth, smooth_glowing, before, after,
+  )
   listing_ignores_glow(
     bridged,
     bridged_glowing,
     glow,
-    clean(bridged.readings, ball).peaks,
+    smooth.peaks,
     threshold,
     least_width,
     list_lines(spectrum, ball, threshold, least_width, marks),
     list_lines(glowing, ball, threshold, least_width, marks),
   )
+}
+
+proof fn marked_peaks_ignore_glow(
+  spectrum: [i32],
+  glowing: [i32],
+  glow: Int,
+  ball: Ball,
+  marks: [Int],
+  smooth: Cleaned,
+  smooth_glowing: Cleaned,
+  before: Cleaned,
+  after: Cleaned,
+) {
+  require has_glow(glowing, spectrum, glow), spectrum.size <= Size.max_items()
+  require is_split(bridged_of(spectrum, marks).readings, ball, smooth)
+  require is_split(bridged_of(glowing, marks).readings, ball, smooth_glowing)
+  require has_glow(smooth_glowing.baseline, smooth.baseline, glow)
+  require is_marked_split(spectrum, ball, marks, before),
+    is_marked_split(glowing, ball, marks, after)
+  claim after.peaks == before.peaks
+
+  bridge_rises_with_glow(spectrum, glowing, glow, marks)
+  marked_split_is_capped(spectrum, ball, marks, smooth, before)
+  marked_split_is_capped(glowing, ball, marks, smooth_glowing, after)
+  prove every at in 0..spectrum.size { after.baseline[at] == before.baseline[at] + glow }
 }
 
 proof fn listing_ignores_glow(
@@ -387,22 +495,48 @@ proof fn listing_ignores_glow(
   before: Listing,
   after: Listing,
 ) {
+  spec signal = signal_of(peaks, after.floor)
+
   require has_glow(glowing.readings, bridged.readings, glow)
   require glowing.start == bridged.start, glowing.is_marked == bridged.is_marked
   require is_listing(bridged, peaks, threshold, least_width, before)
   require is_listing(glowing, peaks, threshold, least_width, after)
+
   claim after == before
 
   prove bends_of(closed_up(glowing.readings, glowing.is_marked))
     == bends_of(closed_up(bridged.readings, bridged.is_marked))
 
-  // With the same peaks and the same bends, the model allows only one answer.
+  prove raised_of(glowing.readings, signal) == raised_of(bridged.readings, signal) by {
+    raising_ignores_glow(bridged.readings, glowing.readings, glow, signal)
+  }
+
+  // With the same peaks, bends and flat tops, the model allows only one answer.
   only_one_listing(bridged, peaks, threshold, least_width, before, after)
 }
 
+proof fn raising_ignores_glow(readings: [i32], glowing: [i32], glow: Int, signal: [u32]) {
+  require has_glow(glowing, readings, glow), signal.size == readings.size
+  claim raised_of(glowing, signal) == raised_of(readings, signal)
+
+  prove every at in 0..signal.size {
+    run_first(glowing, at) == run_first(readings, at)
+      and run_last(glowing, at) == run_last(readings, at)
+  }
+
+  prove every at in 0..signal.size {
+    raised_at(glowing, signal, at) == raised_at(readings, signal, at)
+  }
+}
+
 proof fn bridge_rises_with_glow(spectrum: [i32], glowing: [i32], glow: Int, marks: [Int]) {
-  require has_glow(glowing, spectrum, glow)
-  claim has_glow(bridged_of(glowing, marks).readings, bridged_of(spectrum, marks).readings, glow)
+  spec before = bridged_of(spectrum, marks)
+  spec after = bridged_of(glowing, marks)
+
+  require has_glow(glowing, spectrum, glow), spectrum.size <= Size.max_items()
+
+  claim has_glow(after.readings, before.readings, glow)
+  claim after.start == before.start and after.is_marked == before.is_marked
 
   prove every at in 0..spectrum.size {
     bridged_at(glowing, marks, at) == bridged_at(spectrum, marks, at) + glow
@@ -420,18 +554,61 @@ pub proof fn bad_pixels_leave_no_false_peaks(
   marks: [Int],
 ) {
   spec peaks = clean(spectrum, ball, marks).peaks
-  spec bridged = bridged_of(spectrum, marks).readings
 
+  require any at in 0..spectrum.size { not marks.has(at) }
   require every at in 0..spectrum.size { marks.has(at) or spectrum[at] == first + slope * at }
 
   claim every at in 0..spectrum.size { marks.has(at) or peaks[at] == 0 }
 
-  prove every at in 0..spectrum.size { bridged_at(spectrum, marks, at) == first + slope * at } by {
-    bridge_follows_straight_glow(spectrum, first, slope, marks, at)
+  ball_reaches_bridged_glow(spectrum, first, slope, ball, marks)
+  split = clean(spectrum, ball, marks)
+  no_marks_split_alike(spectrum, ball, marks, split)
+  reached_readings_have_no_peaks(spectrum, ball, marks, split)
+}
+
+// The ball reaches every reading.
+spec fn is_followed(readings: [i32], ball: Ball) -> Bool {
+  every at in 0..readings.size { reaches(readings, ball, at, readings[at]) }
+}
+
+proof fn reached_readings_have_no_peaks(spectrum: [i32], ball: Ball, marks: [Int], split: Cleaned) {
+  spec bridged = bridged_of(spectrum, marks)
+
+  require spectrum.size <= Size.max_items(), is_marked_split(spectrum, ball, marks, split)
+  require is_followed(bridged.readings, ball)
+
+  claim every at in 0..spectrum.size { marks.has(at) or split.peaks[at] == 0 } by {
+    if not marks.has(at) {
+      prove bridged.start <= at < bridged.end()
+        and bridged.readings[at - bridged.start] == spectrum[at]
+      prove reaches(bridged.readings, ball, at - bridged.start, spectrum[at])
+    }
+  }
+}
+
+proof fn ball_reaches_bridged_glow(
+  spectrum: [i32],
+  first: Int,
+  slope: Int,
+  ball: Ball,
+  marks: [Int],
+) {
+  spec bridged = bridged_of(spectrum, marks)
+  spec readings = bridged.readings
+
+  require spectrum.size <= Size.max_items(), any at in 0..spectrum.size { not marks.has(at) }
+  require every at in 0..spectrum.size { marks.has(at) or spectrum[at] == first + slope * at }
+
+  claim is_followed(readings, ball)
+
+  prove every i in 0..readings.size {
+    readings[i] == first + slope * bridged.start + slope * i
+  } by {
+    bridge_follows_straight_glow(spectrum, first, slope, marks, i)
   }
 
-  prove every at in 0..spectrum.size { reaches(bridged, ball, at, bridged[at]) } by {
-    ball_reaches_straight_glow(bridged, first, slope, ball, at)
+  prove every i in 0..readings.size { reaches(readings, ball, i, readings[i]) } by {
+    ball_reaches_straight_glow(readings, first + slope * bridged.start, slope, ball, i)
   }
 }
 
@@ -440,14 +617,28 @@ proof fn bridge_follows_straight_glow(
   first: Int,
   slope: Int,
   marks: [Int],
-  at: Size,
+  i: Size,
 ) {
-  require at < spectrum.size, not marks.has(0), not marks.has(spectrum.size - 1)
-  require every i in 0..spectrum.size { marks.has(i) or spectrum[i] == first + slope * i }
-  claim bridged_at(spectrum, marks, at) == first + slope * at
+  spec bridged = bridged_of(spectrum, marks)
 
+  require spectrum.size <= Size.max_items(), any at in 0..spectrum.size { not marks.has(at) }
+  require every at in 0..spectrum.size { marks.has(at) or spectrum[at] == first + slope * at }
+  require i < bridged.readings.size
+
+  claim bridged.readings[i] == first + slope * bridged.start + slope * i
+
+  at = bridged.start + i
+  prove bridged.readings[i] == bridged_at(spectrum, marks, at)
   if marks.has(at) {
     (left, right) = (unmarked_on_left(marks, at), unmarked_on_right(marks, spectrum.size, at))
+    prove 0 <= left < at < right < spectrum.size
     prove Int(spectrum[right]) - spectrum[left] == slope * (right - left)
+    line_follows_slope(spectrum[left], spectrum[right], slope, at - left, right - left)
+    prove bridged_at(spectrum, marks, at) == first + slope * at
   }
+}
+
+proof fn line_follows_slope(from: i32, to: i32, slope: Int, step: Int, steps: Int) {
+  require 0 < step < steps, Int(to) - from == slope * steps
+  claim on_line(from, to, step, steps) == from + slope * step
 }

@@ -21,6 +21,32 @@ pub proof fn signal_is_like_peaks(readings: [i32], peaks: [u32], floor: Int) {
   claim has_dark_ends(signal) and has_short_stretches(signal)
 }
 
+pub proof fn run_is_raised_as_one(readings: [i32], signal: [u32], first: Int, last: Int) {
+  spec is_raised = first + 2 <= last and is_lit(signal, first, last)
+
+  require signal.size == readings.size, 0 <= first <= last < readings.size
+  require every reading in readings { reading <= readings[first] }
+  require every at in first..last + 1 { readings[at] == readings[first] }
+  require first == 0 or readings[first - 1] != readings[first]
+  require last == readings.size - 1 or readings[last + 1] != readings[first]
+
+  claim every at in first..last + 1 {
+    raised_at(readings, signal, at)
+      == if is_raised { highest_of(signal, first, last) } else { signal[at] }
+  }
+
+  prove every at in first..last + 1 {
+    run_first(readings, at) == first and run_last(readings, at) == last
+  }
+}
+
+pub proof fn no_marks_close_up_nothing<T: Exact>(values: [T], is_marked: [Bool]) {
+  require values.size == is_marked.size, not is_marked.has(true)
+  claim identical(closed_up(values, is_marked), values)
+
+  prove every end in 0..=values.size { unmarked_before(is_marked, end) == range_list(0, end) }
+}
+
 pub proof fn middle_is_median(values: [Int], in_order: [Int]) {
   require values.size > 0,
     in_order.size == values.size,
@@ -37,7 +63,7 @@ pub proof fn core_is_bounded(signal: [u32], height: Int, first: Int, end: Int) {
   decreases end - first
 
   claim 0 <= core.weight <= (end - first) * u32.max_value()
-  claim 0 <= core.moment <= (1 << 56) * core.weight
+  claim 0 <= core.moment <= (1 << 56) * core.weight and core.moment <= end * core.weight
   claim every at in first..end {
     if 2 * signal[at] >= height { core.weight >= signal[at] }
   }
@@ -46,6 +72,12 @@ pub proof fn core_is_bounded(signal: [u32], height: Int, first: Int, end: Int) {
     core_is_bounded(signal, height, first, end - 1)
     prove 0 <= (end - 1) * signal[end - 1] <= (1 << 56) * signal[end - 1]
   }
+}
+
+// So moving a center along by where the signal starts can't overflow.
+pub proof fn center_is_bounded(moment: Int, weight: Int, center: Int, end: Int) {
+  require is_center(moment, weight, center), weight > 0, 0 <= moment <= end * weight
+  claim 0 <= center <= 100 * end
 }
 
 proof fn only_one_median(values: [Int], a: Int, b: Int) {
