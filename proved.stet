@@ -3,8 +3,9 @@
 import ./bridge_model { bridged_at, bridged_of, on_line, unmarked_on_left, unmarked_on_right }
 import ./bridged { Bridged }
 import ./lines_model {
-  bends_of, closed_up, is_listing, is_median, lines_are_in_order, only_one_listing, raised_at,
-  raised_of, run_first, run_last, unmarked_before, signal_of, wide_lines_are_some_of_all,
+  bends_of, closed_up, flat_top_has_one_summit, is_flat_top, no_peaks_make_no_lines, is_listing,
+  is_median, lines_are_in_order, only_one_listing, raised_at, raised_of, run_first, run_last,
+  unmarked_before, signal_of, wide_lines_are_some_of_all,
 }
 import ./model { drop_at, fits, is_baseline, is_marked_split, is_split, reaches }
 import ./rollingball { Ball, Cleaned, Listing, clean, clean_plain, list_lines }
@@ -223,6 +224,49 @@ pub proof fn no_light_is_counted_twice_or_made_up(
   }
 
   lines_are_in_order(signal, start, listing.threshold, least_width, lines)
+}
+
+// No two lines have their positions on the same flat top.
+pub proof fn flat_top_is_listed_at_most_once(
+  spectrum: [i32],
+  ball: Ball,
+  threshold: Int?,
+  least_width: Int,
+  marks: [Int],
+  first: Int,
+  last: Int,
+) {
+  spec bridged = bridged_of(spectrum, marks)
+  spec start = bridged.start
+  spec listing = list_lines(spectrum, ball, threshold, least_width, marks)
+  spec lines = listing.lines
+  spec signal = signal_of(clean(bridged.readings, ball).peaks, listing.floor)
+
+  require is_flat_top(bridged.readings, signal, first - start, last - start)
+
+  claim every right in 0..lines.size {
+    every left in 0..right { lines[left].position < first or lines[right].position > last }
+  } by {
+    lines_are_in_order(
+      raised_of(bridged.readings, signal),
+      start,
+      listing.threshold,
+      least_width,
+      lines,
+    )
+    (a, b) = (lines[left].position, lines[right].position)
+    prove a < b
+    if first <= a and b <= last {
+      flat_top_has_one_summit(
+        bridged.readings,
+        signal,
+        first - start,
+        last - start,
+        a - start,
+        b - start,
+      )
+    }
+  }
 }
 
 pub proof fn leaving_out_narrow_lines_changes_no_other(
@@ -564,6 +608,35 @@ pub proof fn bad_pixels_leave_no_false_peaks(
   split = clean(spectrum, ball, marks)
   no_marks_split_alike(spectrum, ball, marks, split)
   reached_readings_have_no_peaks(spectrum, ball, marks, split)
+}
+
+// Nor do they leave a line, however low the threshold is.
+pub proof fn bad_pixels_leave_no_false_lines(
+  spectrum: [i32],
+  first: Int,
+  slope: Int,
+  ball: Ball,
+  threshold: Int?,
+  least_width: Int,
+  marks: [Int],
+) {
+  spec listing = list_lines(spectrum, ball, threshold, least_width, marks)
+
+  require any at in 0..spectrum.size { not marks.has(at) }
+  require every at in 0..spectrum.size { marks.has(at) or spectrum[at] == first + slope * at }
+
+  claim listing.lines.size == 0
+
+  bridged = bridged_of(spectrum, marks)
+  smooth = clean(bridged.readings, ball)
+  ball_reaches_bridged_glow(spectrum, first, slope, ball, marks)
+  followed_readings_have_no_peaks(bridged.readings, ball, smooth)
+  no_peaks_make_no_lines(bridged, smooth.peaks, threshold, least_width, listing)
+}
+
+proof fn followed_readings_have_no_peaks(readings: [i32], ball: Ball, split: Cleaned) {
+  require is_split(readings, ball, split), is_followed(readings, ball)
+  claim every at in 0..readings.size { split.peaks[at] == 0 }
 }
 
 // The ball reaches every reading.

@@ -186,11 +186,14 @@ pub proof fn lines_are_in_order(
   require are_wide_lines(signal, start, threshold, least_width, lines)
 
   claim are_in_order(lines) and every line in lines { is_measured(signal, start, line) }
+  claim every line in lines { is_summit_at(signal, line.position - start) }
 
+  positions_are_apart(signal, threshold, signal.size)
   prove every all: List<Line> {
     if are_lines(signal, start, positions, all) {
-      are_in_order(all.filter(line => line.width >= least_width))
-        and every line in all { is_measured(signal, start, line) }
+      are_in_order(all.filter(line => line.width >= least_width)) and every line in all {
+        is_measured(signal, start, line) and is_summit_at(signal, line.position - start)
+      }
     }
   } by {
     prove every right in 0..all.size {
@@ -199,6 +202,54 @@ pub proof fn lines_are_in_order(
       line_ends_before_later_one(signal, start, positions, all, left, right)
     }
   }
+}
+
+pub proof fn no_peaks_make_no_lines(
+  bridged: Bridged,
+  peaks: [u32],
+  threshold: Int?,
+  least_width: Int,
+  listing: Listing,
+) {
+  spec signal = raised_of(bridged.readings, signal_of(peaks, listing.floor))
+
+  require is_listing(bridged, peaks, threshold, least_width, listing)
+  require every at in 0..peaks.size { peaks[at] == 0 }
+
+  claim listing.lines.size == 0
+
+  prove every at in 0..signal.size { signal[at] == 0 }
+  lines_are_in_order(signal, bridged.start, listing.threshold, least_width, listing.lines)
+  if listing.lines.size > 0 {
+    prove is_summit_at(signal, listing.lines[0].position - bridged.start)
+  }
+}
+
+// A flat top is level once it's raised, so it holds the middle of at most one summit.
+pub proof fn flat_top_has_one_summit(
+  readings: [i32],
+  signal: [u32],
+  first: Int,
+  last: Int,
+  a: Int,
+  b: Int,
+) {
+  spec raised = raised_of(readings, signal)
+
+  require signal.size == readings.size, is_flat_top(readings, signal, first, last)
+  require first <= a <= b <= last, is_summit_at(raised, a), is_summit_at(raised, b)
+
+  claim a == b
+
+  run_is_raised_as_one(readings, signal, first, last)
+  prove every at in first..last + 1 { raised[at] == highest_of(signal, first, last) }
+  level_run_has_one_summit(raised, a, b)
+}
+
+proof fn level_run_has_one_summit(signal: [u32], a: Int, b: Int) {
+  require a <= b, is_summit_at(signal, a), is_summit_at(signal, b)
+  require every at in a..b + 1 { signal[at] == signal[a] }
+  claim a == b
 }
 
 pub proof fn wide_lines_are_some_of_all(
