@@ -3,9 +3,9 @@
 import ./bridge_model { bridged_at, bridged_of, on_line, unmarked_on_left, unmarked_on_right }
 import ./bridged { Bridged }
 import ./lines_model {
-  bends_of, closed_up, flat_top_has_one_summit, is_flat_top, no_peaks_make_no_lines, is_listing,
-  is_median, lines_are_in_order, only_one_listing, raised_at, raised_of, run_first, run_last,
-  unmarked_before, signal_of, wide_lines_are_some_of_all,
+  are_shifted, start_only_shifts_listing, bends_of, closed_up, flat_top_has_one_summit, is_flat_top,
+  no_peaks_make_no_lines, is_listing, is_median, lines_are_in_order, only_one_listing, raised_at,
+  raised_of, run_first, run_last, unmarked_before, signal_of, wide_lines_are_some_of_all,
 }
 import ./model { drop_at, fits, is_baseline, is_marked_split, is_split, reaches }
 import ./rollingball { Ball, Cleaned, Listing, clean, clean_plain, list_lines }
@@ -714,4 +714,110 @@ proof fn bridge_follows_straight_glow(
 proof fn line_follows_slope(from: i32, to: i32, slope: Int, step: Int, steps: Int) {
   require 0 < step < steps, Int(to) - from == slope * steps
   claim on_line(from, to, step, steps) == from + slope * step
+}
+
+// `longer` is `spectrum` with `shift` marked readings before it, and any number after it.
+spec fn has_more_marked_ends(
+  longer: [i32],
+  more_marks: [Int],
+  spectrum: [i32],
+  marks: [Int],
+  shift: Int,
+) -> Bool {
+  0 <= shift and shift + spectrum.size <= longer.size and every at in 0..longer.size {
+    if shift <= at < shift + spectrum.size {
+      longer[at] == spectrum[at - shift] and more_marks.has(at) == marks.has(at - shift)
+    } else {
+      more_marks.has(at)
+    }
+  }
+}
+
+pub proof fn marked_ends_only_shift_the_answers(
+  spectrum: [i32],
+  longer: [i32],
+  shift: Size,
+  ball: Ball,
+  threshold: Int?,
+  least_width: Int,
+  marks: [Int],
+  more_marks: [Int],
+) {
+  spec split = clean(spectrum, ball, marks)
+  spec longer_split = clean(longer, ball, more_marks)
+  spec listing = list_lines(spectrum, ball, threshold, least_width, marks)
+  spec moved = list_lines(longer, ball, threshold, least_width, more_marks)
+
+  require any at in 0..spectrum.size { not marks.has(at) }
+  require has_more_marked_ends(longer, more_marks, spectrum, marks, shift)
+
+  claim longer_split.baseline[shift..shift + spectrum.size] == split.baseline
+  claim longer_split.peaks[shift..shift + spectrum.size] == split.peaks
+  claim (moved.floor, moved.noise, moved.threshold)
+    == (listing.floor, listing.noise, listing.threshold)
+  claim are_shifted(listing.lines, moved.lines, shift)
+
+  marked_ends_only_shift_the_bridge(spectrum, longer, shift, marks, more_marks)
+  no_marks_split_alike(spectrum, ball, marks, split)
+  no_marks_split_alike(longer, ball, more_marks, longer_split)
+  marked_ends_only_shift_the_split(
+    spectrum, longer, shift, ball, marks, more_marks, split, longer_split,
+  )
+
+  (bridged, moved_bridged) = (bridged_of(spectrum, marks), bridged_of(longer, more_marks))
+  peaks = clean(bridged.readings, ball).peaks
+  start_only_shifts_listing(bridged, moved_bridged, peaks, threshold, least_width, listing, moved)
+}
+
+proof fn marked_ends_only_shift_the_split(
+  spectrum: [i32],
+  longer: [i32],
+  shift: Size,
+  ball: Ball,
+  marks: [Int],
+  more_marks: [Int],
+  split: Cleaned,
+  moved: Cleaned,
+) {
+  require longer.size <= Size.max_items(), any at in 0..spectrum.size { not marks.has(at) }
+  require has_more_marked_ends(longer, more_marks, spectrum, marks, shift)
+  require is_marked_split(spectrum, ball, marks, split),
+    is_marked_split(longer, ball, more_marks, moved)
+  claim moved.baseline[shift..shift + spectrum.size] == split.baseline
+  claim moved.peaks[shift..shift + spectrum.size] == split.peaks
+
+  marked_ends_only_shift_the_bridge(spectrum, longer, shift, marks, more_marks)
+  prove every at in 0..spectrum.size { moved.baseline[shift + at] == split.baseline[at] }
+}
+
+proof fn marked_ends_only_shift_the_bridge(
+  spectrum: [i32],
+  longer: [i32],
+  shift: Size,
+  marks: [Int],
+  more_marks: [Int],
+) {
+  spec bridged = bridged_of(spectrum, marks)
+  spec moved = bridged_of(longer, more_marks)
+
+  require longer.size <= Size.max_items(), any at in 0..spectrum.size { not marks.has(at) }
+  require has_more_marked_ends(longer, more_marks, spectrum, marks, shift)
+
+  claim moved.start == bridged.start + shift
+  claim moved.readings == bridged.readings and moved.is_marked == bridged.is_marked
+
+  (first, last) =
+    (unmarked_on_right(marks, spectrum.size, 0), unmarked_on_left(marks, spectrum.size - 1))
+  prove first <= last and not more_marks.has(shift + first) and not more_marks.has(shift + last)
+  prove unmarked_on_right(more_marks, longer.size, 0) == shift + first
+  prove unmarked_on_left(more_marks, longer.size - 1) == shift + last
+  prove every at in first..last + 1 {
+    bridged_at(longer, more_marks, shift + at) == bridged_at(spectrum, marks, at)
+  } by {
+    (left, right) = (unmarked_on_left(marks, at), unmarked_on_right(marks, spectrum.size, at))
+    prove first <= left and right <= last
+    prove not more_marks.has(shift + left) and not more_marks.has(shift + right)
+    prove unmarked_on_left(more_marks, shift + at) == shift + left
+    prove unmarked_on_right(more_marks, longer.size, shift + at) == shift + right
+  }
 }

@@ -282,3 +282,104 @@ pub proof fn wide_lines_are_some_of_all(
   kept = all.lines.filter(line => line.width >= least_width)
   only_one_set_of_wide_lines(signal, start, all.threshold, least_width, wide.lines, kept)
 }
+
+// `moved` is the same line, `shift` wavelengths further right.
+spec fn is_shifted(line: Line, moved: Line, shift: Int) -> Bool {
+  (moved.height, moved.area, moved.width) == (line.height, line.area, line.width)
+    and moved.position == line.position + shift
+    and moved.first == line.first + shift
+    and moved.last == line.last + shift
+    and moved.center == line.center + 100 * shift
+}
+
+pub spec fn are_shifted(lines: [Line], moved: [Line], shift: Int) -> Bool {
+  moved.size == lines.size and every i in 0..lines.size { is_shifted(lines[i], moved[i], shift) }
+}
+
+// Where the bridged spectrum starts changes nothing in its list but the positions.
+pub proof fn start_only_shifts_listing(
+  bridged: Bridged,
+  moved: Bridged,
+  peaks: [u32],
+  threshold: Int?,
+  least_width: Int,
+  a: Listing,
+  b: Listing,
+) {
+  require moved.readings == bridged.readings, moved.is_marked == bridged.is_marked
+  require is_listing(bridged, peaks, threshold, least_width, a)
+  require is_listing(moved, peaks, threshold, least_width, b)
+  claim (b.floor, b.noise, b.threshold) == (a.floor, a.noise, a.threshold)
+  claim are_shifted(a.lines, b.lines, moved.start - bridged.start)
+
+  only_one_median(closed_up(peaks, bridged.is_marked).map(peak => Int(peak)), a.floor, b.floor)
+  only_one_median(bends_of(closed_up(bridged.readings, bridged.is_marked)), a.noise, b.noise)
+  signal = raised_of(bridged.readings, signal_of(peaks, a.floor))
+  start_only_shifts_lines(
+    signal, bridged.start, moved.start, a.threshold, least_width, a.lines, b.lines,
+  )
+}
+
+proof fn start_only_shifts_lines(
+  signal: [u32],
+  from: Int,
+  to: Int,
+  threshold: Int,
+  least_width: Int,
+  a: [Line],
+  b: [Line],
+) {
+  spec positions = positions_before(signal, threshold, signal.size)
+
+  require are_wide_lines(signal, from, threshold, least_width, a)
+  require are_wide_lines(signal, to, threshold, least_width, b)
+
+  claim are_shifted(a, b, to - from)
+
+  prove every all_a: List<Line> {
+    every all_b: List<Line> {
+      if are_lines(signal, from, positions, all_a) and are_lines(signal, to, positions, all_b) {
+        are_shifted(
+          all_a.filter(line => line.width >= least_width),
+          all_b.filter(line => line.width >= least_width),
+          to - from,
+        )
+      }
+    }
+  } by {
+    prove every i in 0..all_a.size { is_shifted(all_a[i], all_b[i], to - from) } by {
+      start_only_shifts_line(signal, from, to, positions, i, all_a[i], all_b[i])
+    }
+
+    wide_lines_stay_shifted(all_a, all_b, to - from, least_width)
+  }
+}
+
+proof fn start_only_shifts_line(
+  signal: [u32],
+  from: Int,
+  to: Int,
+  positions: [Int],
+  i: Int,
+  a: Line,
+  b: Line,
+) {
+  require is_nth_line(signal, from, positions, i, a), is_nth_line(signal, to, positions, i, b)
+  claim is_shifted(a, b, to - from)
+
+  prove a.first - from == b.first - to and a.last - from == b.last - to
+}
+
+proof fn wide_lines_stay_shifted(a: [Line], b: [Line], shift: Int, least_width: Int) {
+  require are_shifted(a, b, shift)
+  decreases a.size
+  claim are_shifted(
+    a.filter(line => line.width >= least_width),
+    b.filter(line => line.width >= least_width),
+    shift,
+  )
+
+  if a.size > 0 {
+    wide_lines_stay_shifted(a[..a.size - 1], b[..b.size - 1], shift, least_width)
+  }
+}
