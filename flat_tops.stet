@@ -12,7 +12,6 @@ pub fn raise_flat_tops(edit signal: [u32], readings: [i32]) {
   var done = 0
   while readings[done..].find(highest) is some(skipped) {
     decreases readings.size - done
-    invariant 0 <= done <= readings.size and signal.size == readings.size
     invariant done == 0 or done == readings.size or readings[done] != highest
     invariant every at in 0..done { signal[at] == raised_at(readings, before, at) }
     invariant every at in done..signal.size { signal[at] == before[at] }

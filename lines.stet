@@ -3,10 +3,10 @@
 import ./bridged { Bridged }
 import ./flat_tops { raise_flat_tops }
 import ./lines_model {
-  are_apart, are_lines, bends_of, closed_up, border, center_is_bounded, core_is_bounded, core_of,
-  has_dark_ends, has_short_stretches, is_center, is_listing, is_lit, is_measured, is_median,
-  is_nth_line, longest_stretch, parting_of, positions_are_apart, signal_is_like_peaks, signal_of,
-  no_marks_close_up_nothing, unmarked_before,
+  are_apart, are_lines, bends_of, border, center_is_bounded, closed_up, core_is_bounded, core_of,
+  has_dark_ends, has_short_stretches, is_listing, is_lit, is_measured, is_median, is_nth_line,
+  longest_stretch, no_marks_close_up_nothing, parting_of, positions_are_apart, signal_is_like_peaks,
+  signal_of,
 }
 import ./listing { Line, Listing }
 import ./median { median }
@@ -58,8 +58,6 @@ fn without_marked<T: Plain>(values: [T], is_marked: [Bool]) -> List<T> {
   var kept = List<T>()
   kept.reserve_exact(values.size)
   for at, value in values {
-    invariant identical(kept, unmarked_before(is_marked, at).map(i => values[i]))
-
     if not is_marked[at] { kept.push(value) }
   }
 
@@ -83,8 +81,6 @@ fn measure_all(signal: [u32], start: Size, positions: [Int]) -> List<Line> {
 
   var lines = List<Line>(), taken = 0
   for i, position in positions {
-    invariant lines.size == i
-
     // Each line so far is the model's.
     invariant every j in 0..i { is_nth_line(signal, start, positions, j, lines[j]) }
     invariant i == positions.size or ends_at(signal, border(signal, positions, i - 1), taken - 1)
@@ -144,11 +140,9 @@ fn measure(signal: [u32], start: Size, position: Int, first: Int, last: Int) -> 
   half = height.ceil_div(2)
   var area = 0, width = 0, weight = 0, moment = i128(0)
   for at in first..last + 1 {
-    invariant area == signal[first..at].sum()
     invariant width == core_of(signal, height, first, at).width
     invariant weight == core_of(signal, height, first, at).weight
     invariant moment == core_of(signal, height, first, at).moment
-    invariant 0 <= weight <= area <= (at - first) * u32.max_value()
 
     proof core_is_bounded(signal, height, first, at + 1)
     area += signal[at]
@@ -163,7 +157,6 @@ fn measure(signal: [u32], start: Size, position: Int, first: Int, last: Int) -> 
 
   // Adding half of the divisor rounds to the nearest hundredth, with a half going up.
   center = Int((200 * moment + weight) / (2 * weight))
-  prove is_center(moment, weight, center)
   proof center_is_bounded(moment, weight, center, last + 1)
   Line {
     position: start + position,

@@ -5,10 +5,9 @@
 import ./bridged { Bridged }
 import ./lines_model {
   are_lines, bends_of, center_is_bounded, core_is_bounded, core_of, falls_on_the_way, has_dark_ends,
-  has_short_stretches, is_center, is_line_at, is_listing, is_measured, is_median, is_nth_line,
-  is_stretch, is_summit_at, is_taller, longest_stretch, middle_is_median, parting_of,
-  positions_are_apart, positions_before, raised_at, raised_of, signal_is_like_peaks, signal_of,
-  unmarked_before,
+  has_short_stretches, is_line_at, is_listing, is_measured, is_median, is_nth_line, is_stretch,
+  is_summit_at, is_taller, longest_stretch, parting_of, positions_are_apart, positions_before,
+  raised_at, raised_of, signal_is_like_peaks, signal_of, unmarked_before,
 }
 import ./listing { Line, Listing }
 
@@ -62,8 +61,6 @@ fn unmarked_positions(is_marked: [Bool]) -> List<Int> {
 
   var unmarked = List<Int>()
   for at in 0..is_marked.size {
-    invariant unmarked == unmarked_before(is_marked, at)
-
     if not is_marked[at] { unmarked.push(at) }
   }
 
@@ -108,11 +105,6 @@ fn bends(spectrum: [i32]) -> List<Int> {
 
   var found = List<Int>()
   for at in 1..spectrum.size - 1 {
-    invariant found.size == at - 1
-    invariant every i in 0..found.size {
-      found[i] == bends_of(spectrum)[i] and 0 <= found[i] < 1 << 33
-    }
-
     found.push((Int(spectrum[at - 1]) - 2 * Int(spectrum[at]) + spectrum[at + 1]).abs())
   }
 
@@ -125,7 +117,6 @@ fn median(values: [Int]) -> Int {
 
   if values.is_empty() { return 0 }
   in_order = values.sorted()
-  proof middle_is_median(values, in_order)
   in_order[(values.size - 1) / 2]
 }
 
@@ -246,7 +237,6 @@ fn measure(signal: [u32], start: Size, position: Int, first: Int, last: Int) -> 
 
   proof core_is_bounded(signal, height, first, last + 1)
   center = (100 * moment).div_round(weight, :half_up) else never
-  prove is_center(moment, weight, center)
   proof center_is_bounded(moment, weight, center, last + 1)
   Line {
     position: start + position,

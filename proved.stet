@@ -3,9 +3,9 @@
 import ./bridge_model { bridged_at, bridged_of, on_line, unmarked_on_left, unmarked_on_right }
 import ./bridged { Bridged }
 import ./lines_model {
-  are_shifted, start_only_shifts_listing, bends_of, closed_up, flat_top_has_one_summit, is_flat_top,
-  no_peaks_make_no_lines, is_listing, is_median, lines_are_in_order, only_one_listing, raised_at,
-  raised_of, run_first, run_last, unmarked_before, signal_of, wide_lines_are_some_of_all,
+  are_shifted, bends_of, closed_up, flat_top_has_one_summit, is_flat_top, is_listing, is_median,
+  lines_are_in_order, no_peaks_make_no_lines, only_one_listing, raised_of, signal_of,
+  start_only_shifts_listing, unmarked_before, wide_lines_are_some_of_all,
 }
 import ./model { drop_at, fits, is_baseline, is_marked_split, is_split, reaches }
 import ./rollingball { Ball, Cleaned, Listing, clean, clean_plain, list_lines }
@@ -59,8 +59,10 @@ proof fn baseline_rises_with_glow(
   prove every at in 0..spectrum.size { after.baseline[at] == before.baseline[at] + glow } by {
     (low, high) = (before.baseline[at], after.baseline[at])
 
-    // It rises by at least the glow, and seen from the other side, by no more.
+    // It rises by at least the glow.
     baseline_rises_with_near_readings(spectrum, glowing, ball, at, glow, low, high)
+
+    // Seen from the other side, it rises by no more.
     baseline_rises_with_near_readings(glowing, spectrum, ball, at, -glow, high, low)
   }
 }
@@ -255,7 +257,6 @@ pub proof fn flat_top_is_listed_at_most_once(
       lines,
     )
     (a, b) = (lines[left].position, lines[right].position)
-    prove a < b
     if first <= a and b <= last {
       flat_top_has_one_summit(
         bridged.readings,
@@ -313,7 +314,6 @@ pub proof fn marks_clean_as_the_bridged_spectrum(spectrum: [i32], ball: Ball, ma
     }
   }
 
-  no_marks_split_alike(spectrum, ball, marks, split)
   marked_split_is_capped(spectrum, ball, marks, smooth, split)
 }
 
@@ -370,8 +370,6 @@ pub proof fn only_unmarked_readings_set_the_levels(
   marks_clean_as_the_bridged_spectrum(spectrum, ball, marks)
   closing_up_keeps_the_unmarked(spectrum, marks, spectrum, bridged.readings)
   closing_up_keeps_the_unmarked(spectrum, marks, peaks, smooth)
-  prove unmarked.map(at => Int(peaks[at]))
-    == closed_up(smooth, bridged.is_marked).map(peak => Int(peak))
 }
 
 // `values` has an item for each wavelength, and `inner` for each of the bridged spectrum's.
@@ -435,16 +433,6 @@ pub proof fn marked_readings_dont_matter(
   bridge_ignores_marked_readings(spectrum, changed, marks)
   marks_clean_as_the_bridged_spectrum(spectrum, ball, marks)
   marks_clean_as_the_bridged_spectrum(changed, ball, marks)
-
-  bridged = bridged_of(spectrum, marks)
-  only_one_listing(
-    bridged,
-    clean(bridged.readings, ball).peaks,
-    threshold,
-    least_width,
-    list_lines(spectrum, ball, threshold, least_width, marks),
-    list_lines(changed, ball, threshold, least_width, marks),
-  )
 }
 
 proof fn bridge_ignores_marked_readings(spectrum: [i32], changed: [i32], marks: [Int]) {
@@ -456,10 +444,6 @@ proof fn bridge_ignores_marked_readings(spectrum: [i32], changed: [i32], marks: 
 
   claim bridged_of(changed, marks) == bridged
   claim not marks.has(bridged.start) and not marks.has(bridged.end() - 1)
-
-  prove every at in bridged.start..bridged.end() {
-    bridged_at(changed, marks, at) == bridged_at(spectrum, marks, at)
-  }
 }
 
 pub proof fn constant_glow_changes_nothing_with_marks(
@@ -524,9 +508,6 @@ proof fn marked_peaks_ignore_glow(
   claim after.peaks == before.peaks
 
   bridge_rises_with_glow(spectrum, glowing, glow, marks)
-  marked_split_is_capped(spectrum, ball, marks, smooth, before)
-  marked_split_is_capped(glowing, ball, marks, smooth_glowing, after)
-  prove every at in 0..spectrum.size { after.baseline[at] == before.baseline[at] + glow }
 }
 
 proof fn listing_ignores_glow(
@@ -562,15 +543,6 @@ proof fn listing_ignores_glow(
 proof fn raising_ignores_glow(readings: [i32], glowing: [i32], glow: Int, signal: [u32]) {
   require has_glow(glowing, readings, glow), signal.size == readings.size
   claim raised_of(glowing, signal) == raised_of(readings, signal)
-
-  prove every at in 0..signal.size {
-    run_first(glowing, at) == run_first(readings, at)
-      and run_last(glowing, at) == run_last(readings, at)
-  }
-
-  prove every at in 0..signal.size {
-    raised_at(glowing, signal, at) == raised_at(readings, signal, at)
-  }
 }
 
 proof fn bridge_rises_with_glow(spectrum: [i32], glowing: [i32], glow: Int, marks: [Int]) {
@@ -630,13 +602,7 @@ pub proof fn bad_pixels_leave_no_false_lines(
   bridged = bridged_of(spectrum, marks)
   smooth = clean(bridged.readings, ball)
   ball_reaches_bridged_glow(spectrum, first, slope, ball, marks)
-  followed_readings_have_no_peaks(bridged.readings, ball, smooth)
   no_peaks_make_no_lines(bridged, smooth.peaks, threshold, least_width, listing)
-}
-
-proof fn followed_readings_have_no_peaks(readings: [i32], ball: Ball, split: Cleaned) {
-  require is_split(readings, ball, split), is_followed(readings, ball)
-  claim every at in 0..readings.size { split.peaks[at] == 0 }
 }
 
 // The ball reaches every reading.
@@ -650,13 +616,7 @@ proof fn reached_readings_have_no_peaks(spectrum: [i32], ball: Ball, marks: [Int
   require spectrum.size <= Size.max_items(), is_marked_split(spectrum, ball, marks, split)
   require is_followed(bridged.readings, ball)
 
-  claim every at in 0..spectrum.size { marks.has(at) or split.peaks[at] == 0 } by {
-    if not marks.has(at) {
-      prove bridged.start <= at < bridged.end()
-        and bridged.readings[at - bridged.start] == spectrum[at]
-      prove reaches(bridged.readings, ball, at - bridged.start, spectrum[at])
-    }
-  }
+  claim every at in 0..spectrum.size { marks.has(at) or split.peaks[at] == 0 }
 }
 
 proof fn ball_reaches_bridged_glow(
@@ -701,13 +661,9 @@ proof fn bridge_follows_straight_glow(
   claim bridged.readings[i] == first + slope * bridged.start + slope * i
 
   at = bridged.start + i
-  prove bridged.readings[i] == bridged_at(spectrum, marks, at)
   if marks.has(at) {
     (left, right) = (unmarked_on_left(marks, at), unmarked_on_right(marks, spectrum.size, at))
-    prove 0 <= left < at < right < spectrum.size
-    prove Int(spectrum[right]) - spectrum[left] == slope * (right - left)
     line_follows_slope(spectrum[left], spectrum[right], slope, at - left, right - left)
-    prove bridged_at(spectrum, marks, at) == first + slope * at
   }
 }
 
@@ -787,7 +743,6 @@ proof fn marked_ends_only_shift_the_split(
   claim moved.peaks[shift..shift + spectrum.size] == split.peaks
 
   marked_ends_only_shift_the_bridge(spectrum, longer, shift, marks, more_marks)
-  prove every at in 0..spectrum.size { moved.baseline[shift + at] == split.baseline[at] }
 }
 
 proof fn marked_ends_only_shift_the_bridge(
@@ -809,15 +764,10 @@ proof fn marked_ends_only_shift_the_bridge(
   (first, last) =
     (unmarked_on_right(marks, spectrum.size, 0), unmarked_on_left(marks, spectrum.size - 1))
   prove first <= last and not more_marks.has(shift + first) and not more_marks.has(shift + last)
-  prove unmarked_on_right(more_marks, longer.size, 0) == shift + first
-  prove unmarked_on_left(more_marks, longer.size - 1) == shift + last
   prove every at in first..last + 1 {
     bridged_at(longer, more_marks, shift + at) == bridged_at(spectrum, marks, at)
   } by {
     (left, right) = (unmarked_on_left(marks, at), unmarked_on_right(marks, spectrum.size, at))
-    prove first <= left and right <= last
-    prove not more_marks.has(shift + left) and not more_marks.has(shift + right)
     prove unmarked_on_left(more_marks, shift + at) == shift + left
-    prove unmarked_on_right(more_marks, longer.size, shift + at) == shift + right
   }
 }

@@ -34,10 +34,6 @@ pub proof fn run_is_raised_as_one(readings: [i32], signal: [u32], first: Int, la
     raised_at(readings, signal, at)
       == if is_raised { highest_of(signal, first, last) } else { signal[at] }
   }
-
-  prove every at in first..last + 1 {
-    run_first(readings, at) == first and run_last(readings, at) == last
-  }
 }
 
 pub proof fn no_marks_close_up_nothing<T: Exact>(values: [T], is_marked: [Bool]) {
@@ -45,14 +41,6 @@ pub proof fn no_marks_close_up_nothing<T: Exact>(values: [T], is_marked: [Bool])
   claim identical(closed_up(values, is_marked), values)
 
   prove every end in 0..=values.size { unmarked_before(is_marked, end) == range_list(0, end) }
-}
-
-pub proof fn middle_is_median(values: [Int], in_order: [Int]) {
-  require values.size > 0,
-    in_order.size == values.size,
-    is_permutation(in_order, values),
-    in_order.sorted((a, b) => a < b)
-  claim is_median(values, in_order[(values.size - 1) / 2])
 }
 
 // Why measuring a line can't overflow, or divide by 0.
@@ -68,10 +56,7 @@ pub proof fn core_is_bounded(signal: [u32], height: Int, first: Int, end: Int) {
     if 2 * signal[at] >= height { core.weight >= signal[at] }
   }
 
-  if end > first {
-    core_is_bounded(signal, height, first, end - 1)
-    prove 0 <= (end - 1) * signal[end - 1] <= (1 << 56) * signal[end - 1]
-  }
+  if end > first { core_is_bounded(signal, height, first, end - 1) }
 }
 
 // So moving a center along by where the signal starts can't overflow.
@@ -219,10 +204,6 @@ pub proof fn no_peaks_make_no_lines(
   claim listing.lines.size == 0
 
   prove every at in 0..signal.size { signal[at] == 0 }
-  lines_are_in_order(signal, bridged.start, listing.threshold, least_width, listing.lines)
-  if listing.lines.size > 0 {
-    prove is_summit_at(signal, listing.lines[0].position - bridged.start)
-  }
 }
 
 // A flat top is level once it's raised, so it holds the middle of at most one summit.
@@ -242,14 +223,6 @@ pub proof fn flat_top_has_one_summit(
   claim a == b
 
   run_is_raised_as_one(readings, signal, first, last)
-  prove every at in first..last + 1 { raised[at] == highest_of(signal, first, last) }
-  level_run_has_one_summit(raised, a, b)
-}
-
-proof fn level_run_has_one_summit(signal: [u32], a: Int, b: Int) {
-  require a <= b, is_summit_at(signal, a), is_summit_at(signal, b)
-  require every at in a..b + 1 { signal[at] == signal[a] }
-  claim a == b
 }
 
 pub proof fn wide_lines_are_some_of_all(
@@ -366,8 +339,6 @@ proof fn start_only_shifts_line(
 ) {
   require is_nth_line(signal, from, positions, i, a), is_nth_line(signal, to, positions, i, b)
   claim is_shifted(a, b, to - from)
-
-  prove a.first - from == b.first - to and a.last - from == b.last - to
 }
 
 proof fn wide_lines_stay_shifted(a: [Line], b: [Line], shift: Int, least_width: Int) {
