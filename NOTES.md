@@ -27,8 +27,8 @@ These hold with or without marks. README.md says what the bridged spectrum is.
     readings set the floor, the noise and the default threshold.
 13. So long as one reading is unmarked, what a marked pixel reads changes nothing in the list, and no
     baseline or peak at any other wavelength.
-14. With no marks and no flat top, calls that were written before there were either keep their
-    answers, and about their speed.
+14. With no marks and no flat top, calls keep the answers that they had before there were marks, and
+    are about as fast.
 15. Marked pixels in a straight glow, even at its ends, leave no line, and no peak at an unmarked
     wavelength.
 16. So long as one reading is unmarked, adding marked readings at either end only shifts my list, and

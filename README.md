@@ -175,15 +175,15 @@ can take about 85 ms.
 Listing adds time in line with the spectrum's size, whatever its shape. `list_lines` takes about 30 µs
 for one of the demonstration's spectra, and about 50 ms for a million readings, with the cleaning.
 
-Marking adds time in line with the spectrum's size and the number of marks. Three marks add about 5 µs
-to 4,096 readings. With a million readings that are nearly all marked, `clean` or `list_lines` takes
-about 20 ms, and a plain version about 250 ms. With no marks, nothing is added.
+Marking adds time in line with the spectrum's size and the number of marks. On 4,096 readings, three
+marks add about 5 µs to `clean`, and 10 µs to `list_lines`. With a million readings that are nearly
+all marked, either takes about 20 ms, and a plain version about 250 ms.
 
 ## What's proved and what's tested
 
 The proofs are about the rules for cleaning and listing. They don't show that each listed line is a
-real mineral line, or that each real one is listed. REVIEWS.md has cases where the two differ, such as
-a step in the glow that's listed as a line.
+real mineral line, or that each real one is listed. REVIEWS.md has cases where the two can differ, such
+as a step in the glow that's listed as a line.
 
 Below, a **straight glow** is one that's level, or climbs or falls by exactly the same count at each
 wavelength.
@@ -200,6 +200,8 @@ wavelength.
 - So long as one reading is unmarked, what a marked pixel reads changes no baseline or peak at any
   other wavelength.
 - Marked pixels in a straight glow leave no peak at an unmarked one, even at its ends.
+- So long as one reading is unmarked, adding marked readings at either end only shifts the other
+  baselines and peaks.
 
 And with no marks:
 - A straight glow leaves no peaks. Nor does a ball with a radius of 0.
@@ -221,13 +223,17 @@ and proofs/. The rules that compare two calls, or are about a shape of glow, are
 width, with any marks or none:
 - The two give exactly the same result.
 - With marks, the lines are found and measured in the bridged spectrum, so in the rules below, a
-  bridged reading counts as light. Only unmarked readings set the floor and the noise.
-- So long as one reading is unmarked, what a marked pixel reads changes nothing in the list.
+  bridged reading counts as light. Only unmarked readings set the floor and the noise, and no line
+  reaches into a marked end.
+- So long as one reading is unmarked, what a marked pixel reads changes nothing in the list. Adding
+  marked readings at either end only shifts it. And marks in a straight glow leave no line.
 - A call always returns. It can't overflow, panic or run forever, though it can run out of memory.
 - The floor, the noise, the threshold and every line are just as "Listing the lines" says, and every
   summit that meets those rules is listed. lines_model.stet has them in the prover's terms.
 - No light is counted twice or made up. The lines go from left to right, no wavelength is in two of
   them, and each area is exactly the signal in its stretch, once any flat top is raised.
+- No two lines have their positions on the same flat top. That a saturated line is listed at its
+  middle, with no other line on its shoulders, is only tested, on lines with sheer sides.
 - Adding a constant glow changes nothing in the result, as long as the readings still fit in an i32.
 - Leaving out narrow lines changes no other line.
 
@@ -254,6 +260,8 @@ and a claim about each call.
 - That a threshold of 0 or less takes the plain listing about as long as 1 does.
   test/low_thresholds.sh tries 20 mixes of shape and marks, and two spectra of a million readings.
 - What the threshold, the least width and the marks are when a call leaves them out.
-- The warnings about listing, and that the demonstration finds its mineral lines.
+- That a noisy glow has no lines at the default threshold, with up to four fifths of it marked.
+- The warnings about listing, other than that about uneven noise, and that the demonstration finds
+  its mineral lines.
 
 **Only measured:** the times above. No proof or test would notice if `clean` got slower.
