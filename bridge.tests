@@ -1,7 +1,7 @@
 import ./bridge_plain
+import ./tests/helpers { high, low }
 
 test "every way to mark a short spectrum gives the plain version's bridge" {
-  (low, high) = (i32.min_value(), i32.max_value())
   readings: List<i32> = [7, low, -3, high, 0, 500, low, high]
   for size in 0..=readings.size {
     for chosen in 0..1 << size {
@@ -17,7 +17,7 @@ test "so do any readings and marks" (spectrum: [i32], near: [u8], far: [Int]) {
 }
 
 test "a gap can be longer than any that a test could fill" {
-  (low, high, steps) = (i32.min_value(), i32.max_value(), 1 << 48)
+  steps = 1 << 48
   expect interpolate(low, high, steps - 1, steps) == high - 1
   expect interpolate(high, low, steps - 1, steps) == low
 }

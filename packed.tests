@@ -1,12 +1,10 @@
 import ./levels { extremes }
-import ./plain
-import ./staircase
+import ./rollingball { expect_same_as_plain }
 
-fn expect_same_as_plain(spectrum: [i32], ball: Ball) {
+fn expect_packed_same_as_plain(spectrum: [i32], ball: Ball) {
   (lowest, highest) = extremes(spectrum)
-  span = u32(highest - lowest)
-  expect suits(ball, span + 2 * Int(ball.height), spectrum.size)
-  expect staircase.clean(spectrum, ball, lowest, span) == plain.clean(spectrum, ball)
+  expect suits(ball, Int(highest) - lowest + 2 * Int(ball.height), spectrum.size)
+  expect_same_as_plain(spectrum, ball)
 }
 
 // A run's base is half the room below its ends. A cliff also puts the lowest level just beyond the
@@ -21,30 +19,30 @@ test "levels on each side of the room above and below a run's base" {
   spectrum[700..760].fill(i32(high))
   spectrum[760..800].fill(i32(low))
   spectrum[1199] = 0
-  expect_same_as_plain(spectrum, Ball(radius: 12, height: u32(height)))
+  expect_packed_same_as_plain(spectrum, Ball(radius: 12, height: u32(height)))
 }
 
 test "ceilings on each side of fitting with no base" {
   height = each(2, 900)
   span = (65_535 - height) / 2 - 2 * height + each(-1, 0)
   spectrum = List.filled_by(600, at => i32(if at % 90 < 45 { span } else { 0 }))
-  expect_same_as_plain(spectrum, Ball(radius: 15, height: u32(height)))
+  expect_packed_same_as_plain(spectrum, Ball(radius: 15, height: u32(height)))
 }
 
 test "runs that fit beside runs that don't" {
   var spectrum = List.filled_by(1700, at => i32(20 * at + at * at % 97))
   spectrum[each(3, 500, 530, 1699)] = 65_535
-  expect_same_as_plain(spectrum, Ball(radius: 30, height: 2000))
+  expect_packed_same_as_plain(spectrum, Ball(radius: 30, height: 2000))
 }
 
 test "a spectrum of several long runs" {
   spectrum = List.filled_by(4200, at => i32(at / 3 + at * at % 29))
-  expect_same_as_plain(spectrum, Ball(radius: 11, height: 40))
+  expect_packed_same_as_plain(spectrum, Ball(radius: 11, height: 40))
 }
 
 // The contact goes from one rim to the other, so a run has as many columns as it can.
 test "the widest run" {
   ball = Ball(radius: each(u16(40), 47), height: 9)
   spectrum = List.filled_by(1100, at => i32(40_000 - 60 * (at - 700).abs()))
-  expect_same_as_plain(spectrum, ball)
+  expect_packed_same_as_plain(spectrum, ball)
 }

@@ -1,16 +1,18 @@
-const flat = Ball(radius: 1, height: 0)
-const round = Ball(radius: 2, height: 30)  // Its drops are 0, 4 and 30.
+import ./tests/helpers { high, low }
 
-expect clean([], round) == Cleaned { baseline: [], peaks: [] }
-expect clean([-7], round) == Cleaned { baseline: [-7], peaks: [0] }
+const narrow_flat = Ball(radius: 1, height: 0)
+const narrow_round = Ball(radius: 2, height: 30)  // Its drops are 0, 4 and 30.
+
+expect clean([], narrow_round) == Cleaned { baseline: [], peaks: [] }
+expect clean([-7], narrow_round) == Cleaned { baseline: [-7], peaks: [0] }
 
 test "a flat ball leaves what is narrower than itself, and removes what is as wide" {
-  expect clean([5, 9, 8, 5, 7, 7, 7, 5], flat)
+  expect clean([5, 9, 8, 5, 7, 7, 7, 5], narrow_flat)
     == Cleaned { baseline: [5, 5, 5, 5, 7, 7, 7, 5], peaks: [0, 4, 3, 0, 0, 0, 0, 0] }
 }
 
 test "a round ball pokes a little way into a peak" {
-  expect clean([10, 10, 110, 10, 10], round)
+  expect clean([10, 10, 110, 10, 10], narrow_round)
     == Cleaned { baseline: [10, 10, 14, 10, 10], peaks: [0, 0, 96, 0, 0] }
 }
 
@@ -24,10 +26,9 @@ test "a sloping glow leaves no false peak, even at the ends" (slope: i16, radius
 }
 
 test "a peak next to an end is kept, and one that the end cuts off is taken for glow" {
-  expect clean([0, 50, 0, 0, 0, 20, 50], flat).peaks == [0, 50, 0, 0, 0, 0, 0]
+  expect clean([0, 50, 0, 0, 0, 20, 50], narrow_flat).peaks == [0, 50, 0, 0, 0, 0, 0]
 }
 
 test "a peak can span the whole range of readings" {
-  (low, high) = (i32.min_value(), i32.max_value())
-  expect clean([low, high, low], flat).peaks == [0, u32.max_value(), 0]
+  expect clean([low, high, low], narrow_flat).peaks == [0, u32.max_value(), 0]
 }

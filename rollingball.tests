@@ -31,7 +31,7 @@ fn any_glow(seed: Int, size: Size, span: Int) -> List<i32> {
 }
 
 // This also tries both of the ways that `clean` picks between, whichever it would pick.
-fn expect_same_as_plain(spectrum: [i32], ball: Ball) {
+pub fn expect_same_as_plain(spectrum: [i32], ball: Ball) {
   expected = clean_plain(spectrum, ball)
   expect clean(spectrum, ball) == expected
   if spectrum.is_empty() { return }

@@ -1,17 +1,5 @@
-import rollingball { Ball, Cleaned, clean, clean_plain, list_lines }
-
-const flat = Ball(radius: 20, height: 0)
-const small = Ball(radius: 3, height: 10)
-const low = i32.min_value()
-const high = i32.max_value()
-const stuck_bright: List<i32> = [100, 110, 120, 130, 190, 150, 160, 170, 180]
-
-// Cleans both ways, and expects the same answer.
-fn cleaned(spectrum: [i32], ball: Ball, bad_pixels: [Int]) -> Cleaned {
-  split = clean(spectrum, ball, bad_pixels)
-  expect split == clean_plain(spectrum, ball, bad_pixels)
-  split
-}
+import rollingball { Ball, Cleaned, clean, list_lines }
+import ./helpers { cleaned, flat, high, low, small, spike_on_slope, usual }
 
 // Turns any numbers into positions that are in the spectrum, or just beyond an end.
 fn marks_for(spectrum: [i32], numbers: [u8]) -> List<Int> {
@@ -28,7 +16,7 @@ test "the README's example" {
 
 test "the baseline runs smoothly under a pixel that's stuck bright, however it's marked" {
   for marks in [List.filled(1, 4), [4, -1, 9, 4], [Int.min_value(), 4, Int.max_value()]] {
-    split = cleaned(stuck_bright, small, marks)
+    split = cleaned(spike_on_slope, small, marks)
     expect split.baseline == [100, 110, 120, 130, 140, 150, 160, 170, 180]
     expect split.peaks == [0, 0, 0, 0, 50, 0, 0, 0, 0]
   }
@@ -46,8 +34,8 @@ test "a marked pixel in a line keeps what it reads above the baseline" {
 }
 
 test "marking every reading cleans as marking none does" {
-  split = cleaned(stuck_bright, small, [0, 1, 2, 3, 4, 5, 6, 7, 8])
-  expect split == clean(stuck_bright, small)
+  split = cleaned(spike_on_slope, small, [0, 1, 2, 3, 4, 5, 6, 7, 8])
+  expect split == clean(spike_on_slope, small)
   expect (split.baseline[4], split.peaks[4]) == (143, 47)
   expect cleaned([], flat, [0]) == Cleaned { baseline: [], peaks: [] }
 }
@@ -119,7 +107,7 @@ test "with any marks, a constant glow changes nothing" (counts: [i16], numbers: 
 
 test "marking the bright end of a slope leaves no peak beside it" {
   spectrum = List.filled_by(1000, at => i32(30_000 - 5 * at))
-  split = cleaned(spectrum, Ball(radius: 64, height: 100), List.filled_by(10, at => at))
+  split = cleaned(spectrum, usual, List.filled_by(10, at => at))
   expect split.baseline[..10].all(level => level == 29_950)
   expect split.peaks[..10] == [50, 45, 40, 35, 30, 25, 20, 15, 10, 5]
   expect split.peaks[10..].all(peak => peak == 0)

@@ -1,44 +1,17 @@
 import random
 import rollingball { Ball, Line, Listing, clean, list_lines, list_lines_plain }
-
-const flat = Ball(radius: 20, height: 0)
-const usual = Ball(radius: 64, height: 100)
-const low = i32.min_value()
-const high = i32.max_value()
-
-fn line(
-  position: Int,
-  height: Int,
-  first: Int,
-  last: Int,
-  area: Int,
-  width: Int,
-  center: Int,
-) -> Line {
-  Line { position, height, first, last, area, width, center }
-}
-
-// Lists the lines both ways, and expects the same answer.
-fn listed(
-  spectrum: [i32],
-  ball: Ball,
-  threshold: Int? = none,
-  least_width: Int = 1,
-  bad_pixels: [Int] = [],
-) -> Listing {
-  listing = list_lines(spectrum, ball, threshold, least_width, bad_pixels)
-  expect listing == list_lines_plain(spectrum, ball, threshold, least_width, bad_pixels)
-  listing
+import ./helpers {
+  any_ragged_spectrum, flat, high, line, listed, low, mesa, no_lines, round, small, spike_on_slope,
+  usual,
 }
 
 test "a line on a slope" {
-  spectrum: List<i32> = [100, 110, 120, 130, 190, 150, 160, 170, 180]
-  ball = Ball(radius: 3, height: 10)
   only = line(4, 47, 4, 4, 47, 1, 400)
-  expect listed(spectrum, ball) == Listing { lines: [only], floor: 0, noise: 0, threshold: 3 }
-  expect listed(spectrum, ball, threshold: 47).lines == [only]
-  expect listed(spectrum, ball, threshold: 48).lines == []
-  expect listed(spectrum, ball, least_width: 2).lines == []
+  expect listed(spike_on_slope, small)
+    == Listing { lines: [only], floor: 0, noise: 0, threshold: 3 }
+  expect listed(spike_on_slope, small, threshold: 47).lines == [only]
+  expect listed(spike_on_slope, small, threshold: 48).lines == []
+  expect listed(spike_on_slope, small, least_width: 2).lines == []
 }
 
 test "a pair is listed twice if the signal falls by the threshold between them" {
@@ -78,10 +51,9 @@ test "readings at the limits" {
 }
 
 test "nothing to find" {
-  empty = Listing { lines: [], floor: 0, noise: 0, threshold: 3 }
-  expect listed([], flat) == empty
-  expect listed([5], flat) == empty
-  expect listed([5, 9], flat) == empty
+  expect listed([], flat) == no_lines
+  expect listed([5], flat) == no_lines
+  expect listed([5, 9], flat) == no_lines
   expect listed([7, 7, 7, 7, 7, 7], flat, threshold: 0).lines == []
 }
 
@@ -108,16 +80,6 @@ test "half a hundredth goes up" {
 test "a median is the lower of two middles" {
   listing = listed([0, 1, 4, 9, 20, 0], flat)  // It bends by 2, 2, 6 and 31.
   expect (listing.floor, listing.noise) == (1, 2)
-}
-
-// Makes a walk in small steps, which has many runs, shoulders and ties.
-fn any_ragged_spectrum(seed: Int, size: Size) -> List<i32> {
-  var rng = random.new(seed), level = 0
-  step = rng.between(1, 4)
-  List.filled_by(size, _ => {
-    level = if rng.below(30) == 0 { 0 } else { (level + rng.between(-step, step)).clamp(0, 12) }
-    i32(level)
-  })
 }
 
 // The proof that the two agree doesn't cover their defaults, and `listed` has its own.
@@ -185,7 +147,7 @@ test "the README's warning about faint lines on a steep glow" {
     i32(light.round().to_int() else panic("the light is finite"))
   })
 
-  expect list_lines(spectrum, Ball(radius: 64, height: 100)).lines.all(found => found.height <= 7)
+  expect list_lines(spectrum, usual).lines.all(found => found.height <= 7)
   expect list_lines(spectrum, Ball(radius: 64, height: 1000)).lines
       .map(found => (found.position, found.height))
     == [(848, 62), (3248, 62)]
@@ -214,14 +176,11 @@ test "a marked pixel doesn't split a line, whatever it reads" {
 }
 
 test "a pixel that's stuck bright is no line if it's marked, unless every reading is" {
-  spectrum: List<i32> = [100, 110, 120, 130, 190, 150, 160, 170, 180]
-  ball = Ball(radius: 3, height: 10)
-  empty = Listing { lines: [], floor: 0, noise: 0, threshold: 3 }
-  expect listed(spectrum, ball, bad_pixels: [4]) == empty
-  expect listed(spectrum, ball, bad_pixels: [4, -1, 9, 4]) == empty
-  expect listed(spectrum, ball, bad_pixels: [0, 1, 2, 3, 4, 5, 6, 7, 8])
-    == Listing { ..empty, lines: [line(4, 47, 4, 4, 47, 1, 400)] }
-  expect listed([], flat, bad_pixels: [0]) == empty
+  expect listed(spike_on_slope, small, bad_pixels: [4]) == no_lines
+  expect listed(spike_on_slope, small, bad_pixels: [4, -1, 9, 4]) == no_lines
+  expect listed(spike_on_slope, small, bad_pixels: [0, 1, 2, 3, 4, 5, 6, 7, 8])
+    == Listing { ..no_lines, lines: [line(4, 47, 4, 4, 47, 1, 400)] }
+  expect listed([], flat, bad_pixels: [0]) == no_lines
 }
 
 test "marks give the bridged spectrum's lines, whatever they read" (seed: Int, misreading: i32) {
@@ -306,7 +265,7 @@ test "marking the bright end of a slope makes no false line" {
 
 test "with marked ends, positions still count from the true start" {
   spectrum: List<i32> = [999, 999, 100, 110, 120, 130, 190, 150, 160, 170, 180, 0, 999]
-  expect listed(spectrum, Ball(radius: 3, height: 10), bad_pixels: [0, 1, 11, 12])
+  expect listed(spectrum, small, bad_pixels: [0, 1, 11, 12])
     == Listing { lines: [line(6, 47, 6, 6, 47, 1, 600)], floor: 0, noise: 0, threshold: 3 }
 }
 
@@ -359,13 +318,6 @@ test "adding marked readings at the ends only shifts the answers" (
   })
 
   expect listed(longer, ball, 2, bad_pixels: more_marks) == Listing { ..listing, lines }
-}
-
-const round = Ball(radius: 4, height: 40)
-
-// Makes `width` readings of `top`, with `margin` readings of `glow` on each side.
-fn mesa(margin: Size, glow: i32, width: Size, top: i32) -> List<i32> {
-  List.filled(margin, glow) + List.filled(width, top) + List.filled(margin, glow)
 }
 
 test "a line that saturates the sensor is listed once" {
