@@ -19,13 +19,11 @@ test "a ball is an ellipse, to the nearest count" (radius: u8, height: u32) {
   expect is_ellipse(Ball(u16(radius) + 1, height))
 }
 
-test "the largest ball is an ellipse too" {
-  expect is_ellipse(Ball(u16.max_value(), u32.max_value()))
-}
+test "the largest ball is an ellipse" { expect is_ellipse(Ball(u16.max_value(), u32.max_value())) }
 
 // These were worked out to ten places by another program. The first is a millionth of a count from
 // half way, and the others are a few hundred-thousandths from it.
-test "drops that are all but half way between two counts" {
+test "drops that are all but half way between two counts round the right way" {
   drops = Ball(u16.max_value(), u32.max_value()).drops
   expect [drops[37_529], drops[1], drops[54_597]] == [773_970_770, 1, 1_919_304_093]
 }

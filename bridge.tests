@@ -11,7 +11,11 @@ test "every way to mark a short spectrum gives the plain version's bridge" {
   }
 }
 
-test "so do any readings and marks" (spectrum: [i32], near: [u8], far: [Int]) {
+test "any readings and marks give the plain version's bridge" (
+  spectrum: [i32],
+  near: [u8],
+  far: [Int],
+) {
   marks = near.map(mark => mark % (spectrum.size + 2) - 1) + far
   expect bridge(spectrum, marks) == bridge_plain.bridge(spectrum, marks)
 }

@@ -40,7 +40,7 @@ test "a contact is the least entry of its row" (seed: Int, radius: u8, height: u
 }
 
 // The contact jumps further than the tags' period, from one pit to the next.
-test "contacts that are far apart" {
+test "contacts that are far apart are found" {
   ball = Ball(each(u16(95), 96, 300, 900), each(u32(0), 500))
   expect_contacts<u32>(ball, 1500, at => if at % 601 == 7 { 0 } else { 900 })
   expect_contacts<Int>(ball, 700, at => if at % 333 == 0 { 0 } else { 1 << 32 })
@@ -50,7 +50,7 @@ test "a flat ball on level ground touches everywhere" {
   expect_contacts<u32>(Ball(each(u16(20), 200, 700), height: 0), 1200, _ => 5)
 }
 
-test "a ball so wide that the gaps between its first rows are halved" {
+test "contacts are found for a ball so wide that the gaps between its first rows are halved" {
   expect_contacts<u32>(
     Ball(each(u16(520), 1100), height: 3000),
     5200,
@@ -79,7 +79,7 @@ test "the true contact is within the overlap of one that was found with too few 
 
 // With no fraction, a shallow ball is a few wide steps, and its contacts move back and forth on
 // them. So the search has to look beyond both of the contacts that it starts from.
-test "a contact is the least entry of its row, with too few bits too" {
+test "a contact is the least entry of its row, even with too few bits" {
   ball = Ball(radius: 300, height: each(u32(2), 5))
   (run, rise) = each((70, 1), (70, -1), (200, 1), (200, -1))
   expect_contacts_with<u32>(0, ball, 640, at => 20 + rise * at / run)
@@ -87,7 +87,7 @@ test "a contact is the least entry of its row, with too few bits too" {
 
 // The last row of a batch looks for its contact near the row before's, which is at the far rim. The
 // first column there with the right tag is past the rim, and past the end of the levels.
-test "a guess at a contact that is beyond the last column" {
+test "a guess at a contact that is beyond the last column is passed over" {
   expect_contacts<u32>(Ball(radius: 520, height: 3000), 2688, at => match at {
     2576 => 4000
     2676 => 0

@@ -1,7 +1,7 @@
+// Compares the vector code with the plain version.
+
 import random
-import ./levels { extremes }
-import ./staircase
-import ./sweep
+import ./rollingball
 
 // Makes readings from `lowest` to `lowest + span`. Runs at the two extremes give the sums that are
 // likeliest to overflow a lane.
@@ -32,8 +32,8 @@ fn any_glow(seed: Int, size: Size, span: Int) -> List<i32> {
 
 // This also tries both of the ways that `clean` picks between, whichever it would pick.
 pub fn expect_same_as_plain(spectrum: [i32], ball: Ball) {
-  expected = clean_plain(spectrum, ball)
-  expect clean(spectrum, ball) == expected
+  expected = rollingball.clean_plain(spectrum, ball)
+  expect rollingball.clean(spectrum, ball) == expected
   if spectrum.is_empty() { return }
 
   (lowest, highest) = extremes(spectrum)
@@ -42,62 +42,65 @@ pub fn expect_same_as_plain(spectrum: [i32], ball: Ball) {
   expect staircase.clean(spectrum, ball, lowest, span) == expected
 }
 
-test "the README's example" {
-  cleaned = clean([100, 110, 120, 130, 190, 150, 160, 170, 180], Ball(radius: 3, height: 10))
-  expect cleaned.baseline == [100, 110, 120, 130, 143, 150, 160, 170, 180]
-  expect cleaned.peaks == [0, 0, 0, 0, 47, 0, 0, 0, 0]
-}
-
 test "any readings give the plain version's result" (spectrum: [i32], radius: u8, height: u32) {
   expect_same_as_plain(spectrum, Ball(radius, height))
 }
 
-test "so do long spectra, in each type of lane" (seed: Int, size: u8, radius: u8) {
+test "long spectra give the plain version's result, in each type of lane" (
+  seed: Int,
+  size: u8,
+  radius: u8,
+) {
   span = each(u32(4095), 1_000_000, u32.max_value())
   spectrum = any_spectrum(seed, 2 * Int(size), i32.min_value(), span)
   expect_same_as_plain(spectrum, Ball(radius / 4, span / 8))
 }
 
-test "so do glows, with balls from flat to tall" (seed: Int, size: u8, radius: u8, tallness: u8) {
+test "glows give the plain version's result, with balls from flat to tall" (
+  seed: Int,
+  size: u8,
+  radius: u8,
+  tallness: u8,
+) {
   span = each(4095, 65_535, 1 << 22, 1 << 30)
   ball = Ball(radius, u32(span >> (tallness % 24)))
   expect_same_as_plain(any_glow(seed, 2 * Int(size), span), ball)
 }
 
-test "so do the collection's sensors and balls" {
+test "the collection's sensors and balls give the plain version's result" {
   span = each(4095, 65_535, 1 << 22)
   (radius, share) = each((25, 5), (64, 10), (150, 20), (400, 50))
   expect_same_as_plain(any_glow(radius, 1700, span), Ball(u16(radius), u32(span / share)))
 }
 
 // The ball touches both pits to within a sixteenth of a count, but they round to different counts.
-test "a near tie between two contacts" {
+test "a near tie between two contacts is cleaned exactly" {
   var spectrum = List.filled(200, i32(6000))
   (spectrum[127], spectrum[142]) = (3837, 4017)
   expect_same_as_plain(spectrum, Ball(radius: 400, height: 13_107))
 }
 
 // One very bright reading leaves too few bits for the fraction that these shallow balls need.
-test "contacts that are only known to within a margin" (seed: Int) {
+test "contacts that are only known to within a margin give an exact baseline" (seed: Int) {
   (brightest, radius, height) = each((1 << 16, 40, 3), (1 << 20, 120, 300), (1 << 21, 300, 5000))
   var spectrum = any_glow(seed, 300, 4 * height)
   spectrum[150] = i32(brightest)
   expect_same_as_plain(spectrum, Ball(u16(radius), u32(height)))
 }
 
-test "a margin in 64-bit lanes" {
+test "a margin in 64-bit lanes gives an exact baseline" {
   var spectrum = any_glow(3, 60, 3)
   (spectrum[0], spectrum[30]) = (i32.max_value(), -1)
   expect_same_as_plain(spectrum, Ball(radius: 3000, height: 1))
 }
 
-test "every size around the edges of a group" {
+test "every size around the edges of a group is cleaned exactly" {
   ball = Ball(each(u16(10), 96), height: 200)
   from = each(1, 110)
   for size in from..from + 25 { expect_same_as_plain(any_glow(size, size, 4095), ball) }
 }
 
-test "ceilings on each side of what 32-bit lanes can hold" {
+test "ceilings on each side of what 32-bit lanes can hold are cleaned exactly" {
   (radius, height, bits) = each((20, 1000, 0), (20, 1 << 21, 0), (100, 2600, 2), (100, 700, 0))
   span = u32((1 << (23 - bits)) - 2 * height + each(-2, -1, 0))
   (low, high) = (i32.min_value(), i32(Int(i32.min_value()) + span))
@@ -107,7 +110,7 @@ test "ceilings on each side of what 32-bit lanes can hold" {
   expect_same_as_plain(any_spectrum(1, 150, low, span), ball)
 }
 
-test "every size around the edges of a block" {
+test "every size around the edges of a block is cleaned exactly" {
   span = each(u32(4095), 1_000_000, u32.max_value())
   ball = Ball(each(u16(0), 1, 3), span / 8)
   for size in 0..=130 {
@@ -115,7 +118,7 @@ test "every size around the edges of a block" {
   }
 }
 
-test "spans and heights on each side of what a lane can hold" {
+test "spans and heights on each side of what a lane can hold are cleaned exactly" {
   limit = each(Int(u16.max_value()), Int(u32.max_value()))
   height = each(1, 1000, limit / 4, limit / 3 - 1)
   span = u32(limit - 3 * height + each(-1, 0, 1, 2))
@@ -126,57 +129,27 @@ test "spans and heights on each side of what a lane can hold" {
   expect_same_as_plain(any_spectrum(1, 150, low, span), ball)
 }
 
-test "a ball that is wider than the spectrum" {
+test "a ball that is wider than the spectrum cleans it exactly" {
   spectrum = any_spectrum(2, each(1, 2, 40), -500, 1000)
   expect_same_as_plain(spectrum, Ball(300, each(u32(0), 700, 100_000, u32.max_value())))
 }
 
 // On a steep slope, only the ball's rim touches, so skipping one distance too many would show.
-test "a ball that overhangs the ends by whole blocks" {
+test "a ball that overhangs the ends by whole blocks cleans exactly" {
   slope = each(-1000, 1000)
   spectrum = List.filled_by(each(1, 2, 5), at => i32(at * slope))
   height = each(u32(0), 5000)
   for radius in 60..=135 { expect_same_as_plain(spectrum, Ball(u16(radius), height)) }
 }
 
-test "the baseline is never above a reading, and the peak is the rest" (
-  spectrum: [i32],
-  radius: u8,
-  height: u32,
-) {
-  Cleaned { baseline, peaks } = clean(spectrum, Ball(radius, height))
-  expect baseline.size == spectrum.size and peaks.size == spectrum.size
-  for at, reading in spectrum {
-    expect baseline[at] <= reading
-    expect Int(baseline[at]) + peaks[at] == reading
-  }
-}
-
-test "a constant glow leaves the peaks unchanged" (
-  counts: [u16],
-  glow: i32,
-  radius: u8,
-  height: u16,
-) {
-  // The readings are on the side of zero that leaves room for any glow.
-  spectrum = counts.map(count => if glow > 0 { -i32(count) } else { i32(count) })
-  ball = Ball(radius, height)
-  expect clean(spectrum.map(reading => reading + glow), ball).peaks == clean(spectrum, ball).peaks
-}
-
-test "a baseline has no peaks of its own" (spectrum: [i32], radius: u8, height: u32) {
-  ball = Ball(radius, height)
-  expect clean(clean(spectrum, ball).baseline, ball).peaks.all(peak => peak == 0)
-}
-
 // Every column under a flat ball ties, so its contacts are found out of order.
-test "a flat ball on long level stretches" {
+test "a flat ball cleans long level stretches exactly" {
   stretch = each(500, 2000)
   spectrum = List.filled_by(1300, at => i32(at / stretch % 2))
   expect_same_as_plain(spectrum, Ball(radius: each(u16(90), 300), height: 0))
 }
 
-test "shallow balls on long ramps, beside one very bright reading" {
+test "shallow balls clean long ramps exactly, beside one very bright reading" {
   (run, rise) = each((7, 1), (7, -1), (40, 1), (40, -1))
   var spectrum = List.filled_by(900, at => i32(300 + rise * at / run))
   spectrum[899] = 1 << 16
@@ -184,14 +157,14 @@ test "shallow balls on long ramps, beside one very bright reading" {
 }
 
 // Here those contacts would be outside their run's columns, if a flat ball were eroded in 16 bits.
-test "a flat ball on a level glow that's long enough to pack" {
+test "a flat ball exactly cleans a level glow that's long enough to pack" {
   var spectrum = List.filled(each(512, 1100), i32(1))
   spectrum[0] = 0
   expect_same_as_plain(spectrum, Ball(radius: 200, height: 0))
 }
 
 // Beyond an end, the ball's rim rests on the padding, so its top is two heights above the readings.
-test "a wide ball that rises to the ceiling" {
+test "a wide ball that rises to the ceiling cleans exactly" {
   spectrum = List.filled(600, i32(1))
   expect_same_as_plain(spectrum, Ball(radius: 450, height: 100))
 }
