@@ -3,8 +3,8 @@
 import random
 import rollingball { Ball, Cleaned, Line, Listing, clean, list_lines }
 import ./helpers {
-  any_ragged_spectrum, cleaned, flat, high, line, listed, low, no_lines, small, spike_on_slope,
-  usual,
+  any_ragged_spectrum, cleaned, flat, high, line, listed, low, mesa, no_lines, round, small,
+  spike_on_slope, usual,
 }
 
 // Turns any numbers into positions that are in the spectrum, or just beyond an end.
@@ -299,4 +299,25 @@ test "adding marked readings at the ends only shifts the answers" (
   })
 
   expect listed(longer, ball, 2, bad_pixels: more_marks) == Listing { ..listing, lines }
+}
+
+test "a bright marked end doesn't spoil a flat top" {
+  spectrum = List.filled(2, i32(65_535)) + mesa(margin: 6, glow: 0, width: 5, top: 100)
+  expect listed(spectrum, round, bad_pixels: [0, 1]).lines == [line(10, 91, 8, 12, 455, 5, 1000)]
+}
+
+test "a marked end that meets a clipped line cuts it off, as the spectrum's end would" {
+  spectrum = mesa(margin: 6, glow: 0, width: 5, top: 100)
+  marks = List.filled_by(6, i => 11 + i)
+  expect cleaned(spectrum, round, marks).peaks
+    == [0, 0, 0, 0, 0, 0, 40, 14, 5, 1, 0, 0, 0, 0, 0, 0, 0]
+  expect listed(spectrum, round, bad_pixels: marks).lines == [line(6, 40, 6, 9, 60, 1, 600)]
+}
+
+test "one unmarked reading is the baseline wherever no reading is lower, and has no lines" {
+  spectrum: List<i32> = [900, -5, 40, 7, 40]
+  marks = [0, 1, 3, 4]
+  expect cleaned(spectrum, small, marks)
+    == Cleaned { baseline: [40, -5, 40, 7, 40], peaks: [860, 0, 0, 0, 0] }
+  expect listed(spectrum, small, bad_pixels: marks) == no_lines
 }
