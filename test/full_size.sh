@@ -3,11 +3,11 @@
 set -e
 mkdir -p tmp
 
-stet build examples/compare.stet -o tmp/compare
+stet build tests/programs/compare.stet -o tmp/compare
 tmp/compare
 
 # The same again, as a processor without AVX-512 would run it.
-stet build examples/compare.stet --no-avx512 -o tmp/compare_avx2
+stet build tests/programs/compare.stet --no-avx512 -o tmp/compare_avx2
 tmp/compare_avx2
 
 stet build examples/demo.stet -o tmp/demo

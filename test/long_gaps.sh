@@ -3,5 +3,5 @@
 set -e
 mkdir -p tmp
 
-stet build examples/long_gaps.stet -o tmp/long_gaps
+stet build tests/programs/long_gaps.stet -o tmp/long_gaps
 tmp/long_gaps

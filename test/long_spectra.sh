@@ -3,5 +3,5 @@
 set -e
 mkdir -p tmp
 
-stet build examples/long_spectra.stet -o tmp/long_spectra
+stet build tests/programs/long_spectra.stet -o tmp/long_spectra
 tmp/long_spectra

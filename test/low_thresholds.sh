@@ -3,7 +3,7 @@
 set -e
 mkdir -p tmp
 
-stet build examples/low_thresholds.stet -o tmp/low_thresholds
+stet build tests/programs/low_thresholds.stet -o tmp/low_thresholds
 
 # A call is only timed once it returns, and a quadratic one would take ten minutes.
 timeout 120 tmp/low_thresholds

@@ -8,7 +8,7 @@ if [ "$(uname -m)" != x86_64 ]; then
 fi
 
 mkdir -p tmp
-stet build examples/compare.stet --no-avx512 -o tmp/vectors
+stet build tests/programs/compare.stet --no-avx512 -o tmp/vectors
 
 # Takes a function, and the instructions that it has to use on vectors of 32 bytes.
 expect_vectors() {

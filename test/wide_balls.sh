@@ -3,8 +3,8 @@
 set -e
 mkdir -p tmp
 
-stet build examples/compare.stet -o tmp/wide
-stet build examples/compare.stet --no-avx512 -o tmp/wide_avx2
+stet build tests/programs/compare.stet -o tmp/wide
+stet build tests/programs/compare.stet --no-avx512 -o tmp/wide_avx2
 tmp/wide_avx2 wide &
 avx2=$!
 status=0

@@ -2,6 +2,7 @@
 // is wrong, or a call is too slow.
 
 import rollingball { Ball, Cleaned, Listing }
+import ./checks { check_answer, in_time }
 
 const size = 1_000_001
 const ball = Ball(radius: 64, height: 100)
@@ -12,16 +13,8 @@ const limit = 1s
 // The plain versions take a quarter of a second even with no marks, so a busy machine needs room.
 const plain_limit = 5s
 
-data TooSlow { call: Text, ms: Int }
-data WrongAnswer { call: Text }
-
-fn check_call<T: Equal>(call: Str, allowed: Duration, expected: T, run: fn() -> T) {
-  start = Clock.monotonic()
-  answer = run()
-  elapsed = Clock.monotonic() - start
-  Console.print("{call}: {elapsed.ms()} ms")
-  if elapsed > allowed { fail TooSlow { call, ms: elapsed.ms() } }
-  if answer != expected { fail WrongAnswer { call } }
+fn check_call<T: Equal + Owned>(call: Str, allowed: Duration, expected: T, run: fn() -> T) {
+  check_answer(call, in_time(call, allowed, run), expected)
 }
 
 // The marked pixels of a straight glow are stuck bright, so the glow is the baseline.

@@ -2,38 +2,32 @@
 // or a call is too slow.
 
 import random
-import rollingball { Ball, Listing }
+import rollingball { Ball, Line }
+import ./checks { check_answer, in_time, timed }
 
 const ball = Ball(radius: 64, height: 100)
 
-data TooSlow { shape: Text, threshold: Int, ms: Int }
-data WrongLines { shape: Text, threshold: Int }
-
-fn timed(spectrum: [i32], threshold: Int, marks: [Int]) -> (Listing, Duration) {
-  start = Clock.monotonic()
-  listing = rollingball.list_lines_plain(spectrum, ball, threshold, bad_pixels: marks)
-  (listing, Clock.monotonic() - start)
+fn plain_lines(spectrum: [i32], threshold: Int, marks: [Int]) -> List<Line> {
+  rollingball.list_lines_plain(spectrum, ball, threshold, bad_pixels: marks).lines
 }
 
 fn check_no_lines(shape: Str, spectrum: [i32], marks: [Int]) {
   for threshold in [0, -1] {
-    (listing, elapsed) = timed(spectrum, threshold, marks)
-    Console.print("{shape}, threshold {threshold}: {elapsed.ms()} ms")
-    if elapsed > 5s { fail TooSlow { shape, threshold, ms: elapsed.ms() } }
-    if not listing.lines.is_empty() { fail WrongLines { shape, threshold } }
+    call = "{shape}, threshold {threshold}"
+    check_answer(call, in_time(call, 5s, () => plain_lines(spectrum, threshold, marks)), [])
   }
 }
 
 // Whatever the shape, a lower threshold lists the same lines as 1 does, in about the same time.
 fn check_like_one(shape: Str, spectrum: [i32], marks: [Int]) {
-  (expected, usual) = timed(spectrum, 1, marks)
-  for threshold in [0, -1, Int.min_value()] {
-    (listing, elapsed) = timed(spectrum, threshold, marks)
-    Console.print("{shape}, threshold {threshold}: {elapsed.ms()} ms, against {usual.ms()}")
+  (expected, usual) = timed("{shape}, threshold 1", () => plain_lines(spectrum, 1, marks))
 
-    // The extra second is for a busy machine.
-    if elapsed > usual * 3 + 1s { fail TooSlow { shape, threshold, ms: elapsed.ms() } }
-    if listing.lines != expected.lines { fail WrongLines { shape, threshold } }
+  // The extra second is for a busy machine.
+  limit = usual * 3 + 1s
+  for threshold in [0, -1, Int.min_value()] {
+    call = "{shape}, threshold {threshold}"
+    lines = in_time(call, limit, () => plain_lines(spectrum, threshold, marks))
+    check_answer(call, lines, expected)
   }
 }
 

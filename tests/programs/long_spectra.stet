@@ -3,6 +3,7 @@
 
 import random
 import rollingball { Ball, Line, Listing }
+import ./checks { check_answer, in_time }
 
 const size = 1_000_001
 const narrowest = Ball(radius: 1, height: 0)
@@ -11,16 +12,8 @@ const widest = Ball(radius: u16.max_value(), height: 0)
 // The longest line that the widest ball can't get into.
 const longest = 2 * Int(u16.max_value())
 
-data TooSlow { shape: Text, ms: Int }
-data WrongLines { shape: Text }
-
 fn list_in_time(shape: Str, spectrum: [i32], ball: Ball, threshold: Int?) -> Listing {
-  start = Clock.monotonic()
-  listing = rollingball.list_lines(spectrum, ball, threshold)
-  elapsed = Clock.monotonic() - start
-  Console.print("{shape}: {listing.lines.size} lines in {elapsed.ms()} ms")
-  if elapsed > 1s { fail TooSlow { shape, ms: elapsed.ms() } }
-  listing
+  in_time(shape, 1s, () => rollingball.list_lines(spectrum, ball, threshold))
 }
 
 // Each odd position is a line of its own.
@@ -33,7 +26,8 @@ fn check_saw(shape: Str, tooth: fn(Int) -> Int) {
   })
 
   listing = list_in_time(shape, spectrum, narrowest, threshold: 1)
-  if listing.floor != 0 or listing.lines != expected { fail WrongLines { shape } }
+  check_answer(shape, listing.floor, 0)
+  check_answer(shape, listing.lines, expected)
 }
 
 // Three of the longest and brightest lines that there can be, whose centers need more than 64 bits.
@@ -48,11 +42,10 @@ fn check_mesas(shape: Str, threshold: Int, dip: fn(Int) -> Int) {
 
   lines = list_in_time(shape, spectrum, widest, threshold).lines
   area = mesa.sum(reading => Int(reading) - i32.min_value())
-  if lines.size != 3 { fail WrongLines { shape } }
+  check_answer(shape, lines.size, 3)
   for line in lines {
-    if (line.area, line.width, line.center) != (area, longest, 50 * (line.first + line.last)) {
-      fail WrongLines { shape }
-    }
+    center = 50 * (line.first + line.last)
+    check_answer(shape, (line.area, line.width, line.center), (area, longest, center))
   }
 }
 
@@ -61,10 +54,8 @@ fn check_noise(bits: Int) {
   shape = "Noise of {bits} bits"
   spectrum = List.filled_by(size, _ => i32(rng.below(1 << bits) - (1 << (bits - 1))))
   (ball, threshold) = (Ball(radius: 30, height: 2), 1 << (bits - 2))
-  if list_in_time(shape, spectrum, ball, threshold)
-      != rollingball.list_lines_plain(spectrum, ball, threshold) {
-    fail WrongLines { shape }
-  }
+  expected = rollingball.list_lines_plain(spectrum, ball, threshold)
+  check_answer(shape, list_in_time(shape, spectrum, ball, threshold), expected)
 }
 
 fn main() {
