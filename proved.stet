@@ -1,13 +1,15 @@
 // Rules that compare two calls, and the harms of a false peak or a lost one.
 
-import ./bridge_model { bridged_at, bridged_of, on_line, unmarked_on_left, unmarked_on_right }
-import ./bridged { Bridged }
-import ./lines_model {
+import ./bridging/bridged { Bridged }
+import ./bridging/bridging_model {
+  bridged_at, bridged_of, on_line, unmarked_on_left, unmarked_on_right,
+}
+import ./cleaning/cleaning_model { drop_at, fits, is_baseline, is_marked_split, is_split, reaches }
+import ./listing/listing_model {
   are_shifted, bends_of, closed_up, flat_top_has_one_summit, is_flat_top, is_listing, is_median,
   lines_are_in_order, no_peaks_make_no_lines, only_one_listing, raised_of, signal_of,
   start_only_shifts_listing, unmarked_before, wide_lines_are_some_of_all,
 }
-import ./model { drop_at, fits, is_baseline, is_marked_split, is_split, reaches }
 import ./rollingball { Ball, Cleaned, Listing, clean, clean_plain, list_lines }
 
 spec fn has_glow(glowing: [i32], spectrum: [i32], glow: Int) -> Bool {

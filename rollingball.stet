@@ -5,18 +5,20 @@ pub module
 
 must not panic
 
-import ./ball as shape
-import ./bridge
-import ./bridge_model { bridged_of }
-import ./bridge_plain
-import ./cleaned
-import ./fast
-import ./lines
-import ./lines_model { is_listing, only_one_listing }
-import ./lines_plain
-import ./listing
-import ./model { is_baseline, is_marked_split, only_one_split, peaks_can_be_listed }
-import ./plain
+import ./bridging/bridging_model { bridged_of }
+import ./bridging/fast_bridging
+import ./bridging/plain_bridging
+import ./cleaning/ball as shape
+import ./cleaning/cleaned
+import ./cleaning/cleaning_model {
+  is_baseline, is_marked_split, only_one_split, peaks_can_be_listed,
+}
+import ./cleaning/fast_cleaning
+import ./cleaning/plain_cleaning
+import ./listing/fast_listing
+import ./listing/listing
+import ./listing/listing_model { is_listing, only_one_listing }
+import ./listing/plain_listing
 
 pub type Ball = shape.Ball
 pub type Cleaned = cleaned.Cleaned
@@ -45,9 +47,9 @@ pub fn clean(spectrum: [i32], ball: Ball, bad_pixels: [Int] = []) -> Cleaned {
   }
 
   split = if bad_pixels.is_empty() {
-    fast.clean(spectrum, ball)
+    fast_cleaning.clean(spectrum, ball)
   } else {
-    fast.clean_marked(spectrum, ball, bad_pixels)
+    fast_cleaning.clean_marked(spectrum, ball, bad_pixels)
   }
 
   // Each version is proved against the model, which allows only one answer.
@@ -69,8 +71,8 @@ pub fn clean_plain(spectrum: [i32], ball: Ball, bad_pixels: [Int] = []) -> Clean
     is_marked_split(spectrum, ball, bad_pixels, result)
   }
 
-  if bad_pixels.is_empty() { return plain.clean(spectrum, ball) }
-  plain.clean_marked(spectrum, ball, bad_pixels)
+  if bad_pixels.is_empty() { return plain_cleaning.clean(spectrum, ball) }
+  plain_cleaning.clean_marked(spectrum, ball, bad_pixels)
 }
 
 // Cleans a spectrum, and lists its mineral lines from left to right. A summit is a line if it's at
@@ -97,10 +99,10 @@ pub fn list_lines(
     is_listing(model, clean(spectrum, ball).peaks, threshold, least_width, result)
   }
 
-  bridged = bridge.bridge(spectrum, bad_pixels)
+  bridged = fast_bridging.bridge(spectrum, bad_pixels)
   split = clean(bridged.readings, ball)
   proof peaks_can_be_listed(bridged.readings, ball, split)
-  found = lines.list(bridged, split.peaks, threshold, least_width)
+  found = fast_listing.list(bridged, split.peaks, threshold, least_width)
 
   // As with cleaning, the model allows only one answer.
   spec plainly = list_lines_plain(spectrum, ball, threshold, least_width, bad_pixels)
@@ -126,8 +128,8 @@ pub fn list_lines_plain(
     is_listing(model, clean_plain(spectrum, ball).peaks, threshold, least_width, result)
   }
 
-  bridged = bridge_plain.bridge(spectrum, bad_pixels)
+  bridged = plain_bridging.bridge(spectrum, bad_pixels)
   split = clean_plain(bridged.readings, ball)
   proof peaks_can_be_listed(bridged.readings, ball, split)
-  lines_plain.list(bridged, split.peaks, threshold, least_width)
+  plain_listing.list(bridged, split.peaks, threshold, least_width)
 }

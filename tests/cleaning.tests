@@ -1,4 +1,4 @@
-// The rules of cleaning. fast.tests compares the vector code with the plain version.
+// The rules of cleaning. fast_cleaning.tests compares the vector code with the plain version.
 
 import rollingball { Ball, Cleaned, clean }
 import ./helpers { small, spike_on_slope }

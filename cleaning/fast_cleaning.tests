@@ -1,7 +1,7 @@
 // Compares the vector code with the plain version.
 
 import random
-import ./rollingball
+import ../rollingball
 
 // Makes readings from `lowest` to `lowest + span`. Runs at the two extremes give the sums that are
 // likeliest to overflow a lane.

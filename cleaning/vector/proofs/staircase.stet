@@ -458,7 +458,7 @@ proof fn erosion_is_baseline<T: Lane + Number>(plan: Plan<T>, levels: [T], at: I
   (ball, level) = (plan.ball, plan.scale.lowest + plan.scale.ceiling - least)
   tops = range_list(0, plan.centers()).map(i => plan.top(levels, i))
   prove every c in at - ball.radius..at + ball.radius + 1 {
-    model.surface(tops, ball, c, at) <= level
+    cleaning_model.surface(tops, ball, c, at) <= level
   } by {
     prove least <= plan.sum(levels, at, c + ball.radius)
   }

@@ -1,4 +1,4 @@
-import ./lines_model { is_median }
+import ./listing_model { is_median }
 
 // Returns the lower of two middles, or 0 if there are no values. None of them may be negative.
 //

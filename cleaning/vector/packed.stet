@@ -5,11 +5,11 @@
 // short run of rows usually do, once they're measured from a nearby base. A run whose levels are
 // too far apart is eroded in 32-bit lanes.
 
-import ./ball { Ball }
+import ../ball { Ball }
 import ./contacts { block }
 import ./lane { Lane, Shift, shifts_up }
-import ./levels { Scale }
 import ./outline { is_paired, is_whole, short_drop }
+import ./scale { Scale }
 import ./tiles {
   Drops, first_column, from_last_rim, is_eroded, is_laid, is_same_from, is_staircase, is_sum,
   last_column, sum_at, tile_vectors,

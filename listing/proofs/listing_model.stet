@@ -1,6 +1,6 @@
 // What follows from the model alone.
 
-part of lines_model
+part of listing_model
 
 pub proof fn positions_are_apart(signal: [u32], threshold: Int, end: Int) {
   spec positions = positions_before(signal, threshold, end)

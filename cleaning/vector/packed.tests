@@ -1,5 +1,5 @@
-import ./levels { extremes }
-import ./fast { expect_same_as_plain }
+import ../fast_cleaning { expect_same_as_plain }
+import ./scale { extremes }
 
 fn expect_packed_same_as_plain(spectrum: [i32], ball: Ball) {
   (lowest, highest) = extremes(spectrum)

@@ -1,9 +1,9 @@
 // What a baseline is, in terms of the ball alone, and why eroding and then dilating finds it.
 
+import ../bridging/bridging_model { bridged_of }
+import ../listing/listing_model { has_dark_ends, has_short_stretches, is_lit }
 import ./ball { Ball }
-import ./bridge_model { bridged_of }
 import ./cleaned { Cleaned }
-import ./lines_model { has_dark_ends, has_short_stretches, is_lit }
 
 // How far the ball's surface is below its top, at a wavelength that it covers.
 pub spec fn drop_at(ball: Ball, center: Int, at: Int) -> Int {

@@ -1,9 +1,9 @@
 // What a list of lines is, in the owner's words. Both ways of listing are proved against this.
 
-import ./bridged { Bridged }
+import ../bridging/bridged { Bridged }
 import ./listing { Line, Listing }
 
-part proofs/lines_model
+part proofs/listing_model
 
 // The lower of two middles: under half of the values are below it, and at least half aren't above.
 pub spec fn is_median(values: [Int], median: Int) -> Bool {

@@ -1,7 +1,7 @@
 // Bridges bad pixels a gap at a time, in linear time.
 
-import ./bridge_model { bridged_at, bridged_of, on_line, unmarked_on_left }
 import ./bridged { Bridged }
+import ./bridging_model { bridged_at, bridged_of, on_line, unmarked_on_left }
 
 pub fn bridge(spectrum: [i32], marks: [Int]) -> Bridged {
   claim never panics

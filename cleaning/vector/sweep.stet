@@ -9,11 +9,11 @@
 //
 // So a constant glow has no effect on which type of lane is used.
 
-import ./ball { Ball }
-import ./cleaned { Cleaned }
+import ../ball { Ball }
+import ../cleaned { Cleaned }
+import ../cleaning_model { drop_at, fits, is_baseline, is_highest, is_split, is_top }
 import ./lane { Lane }
-import ./levels { is_within }
-import ./model { drop_at, fits, is_baseline, is_highest, is_split, is_top }
+import ./scale { is_within }
 
 part proofs/sweep
 

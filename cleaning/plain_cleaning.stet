@@ -1,10 +1,12 @@
 // The plain version, which handles one wavelength at a time. It says what the right answer is, so
 // keep it obvious, and share no steps with the vector code that is compared with it.
 
+import ../bridging/plain_bridging { bridge }
 import ./ball { Ball }
-import ./bridge_plain { bridge }
 import ./cleaned { Cleaned }
-import ./model { dilation_is_baseline, is_baseline, is_highest, is_marked_split, is_split, is_top }
+import ./cleaning_model {
+  dilation_is_baseline, is_baseline, is_highest, is_marked_split, is_split, is_top,
+}
 
 pub fn clean(spectrum: [i32], ball: Ball) -> Cleaned {
   claim never panics

@@ -1,12 +1,12 @@
 // Turns readings into the levels that the vector code works on, and levels back into a result.
 
-import ./ball { Ball }
-import ./cleaned { Cleaned }
+import ../ball { Ball }
+import ../cleaned { Cleaned }
 import ./contacts { block }
 import ./lane { Lane, Shift, shifts_up }
 import ./outline { FractionBits, has_room, tag_bits }
 
-part proofs/levels
+part proofs/scale
 
 // A level is a reading less `lowest`, shifted up to make room for a fraction and a tag. `ceiling`
 // is in counts, and no level is above it.

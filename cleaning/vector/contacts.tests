@@ -1,5 +1,5 @@
 import random
-import ./ball { Ball }
+import ../ball { Ball }
 import ./outline
 
 // Expects each contact to be its row's least entry, by looking at them all.

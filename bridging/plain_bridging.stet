@@ -2,8 +2,8 @@
 // what the right answer is, so keep it obvious, and share no steps with the code that is compared
 // with it.
 
-import ./bridge_model { bridged_of, on_line, unmarked_on_left, unmarked_on_right }
 import ./bridged { Bridged }
+import ./bridging_model { bridged_of, on_line, unmarked_on_left, unmarked_on_right }
 
 pub fn bridge(spectrum: [i32], marks: [Int]) -> Bridged {
   claim never panics

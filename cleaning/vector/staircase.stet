@@ -10,14 +10,16 @@
 // The type of lane and the shift keep the ceiling below `out_of_reach`, so no sum overflows. A
 // constant glow has no effect on either.
 
-import ./ball { Ball }
-import ./cleaned { Cleaned }
+import ../ball { Ball }
+import ../cleaned { Cleaned }
+import ../cleaning_model {
+  dilation_is_baseline, drop_at, fits, is_baseline, is_highest, is_split, is_top,
+}
 import ./contacts { Band, block, entry, group, is_contact, is_convex, is_searchable }
 import ./lane { Lane }
-import ./levels { Scale, counts_make_level, is_padded, is_within, padded, padded_counts, split }
-import ./model { dilation_is_baseline, drop_at, fits, is_baseline, is_highest, is_split, is_top }
 import ./outline { FractionBits, bend, drop_along, is_tagged, is_whole, tag_bits, tag_period }
 import ./packed { Packer, is_in_order }
+import ./scale { Scale, counts_make_level, is_padded, is_within, padded, padded_counts, split }
 import ./tiles {
   first_column, is_eroded, is_laid, is_same_from, is_staircase, is_sum, last_column, sum_at,
 }

@@ -1,12 +1,12 @@
-import ./bridge_plain
-import ./tests/helpers { high, low }
+import ../tests/helpers { high, low }
+import ./plain_bridging
 
 test "every way to mark a short spectrum gives the plain version's bridge" {
   readings: List<i32> = [7, low, -3, high, 0, 500, low, high]
   for size in 0..=readings.size {
     for chosen in 0..1 << size {
       marks = List.filled_by(size, at => if (chosen >> at) % 2 == 1 { at } else { size + at })
-      expect bridge(readings[..size], marks) == bridge_plain.bridge(readings[..size], marks)
+      expect bridge(readings[..size], marks) == plain_bridging.bridge(readings[..size], marks)
     }
   }
 }
@@ -17,7 +17,7 @@ test "any readings and marks give the plain version's bridge" (
   far: [Int],
 ) {
   marks = near.map(mark => mark % (spectrum.size + 2) - 1) + far
-  expect bridge(spectrum, marks) == bridge_plain.bridge(spectrum, marks)
+  expect bridge(spectrum, marks) == plain_bridging.bridge(spectrum, marks)
 }
 
 test "a gap can be longer than any that a test could fill" {

@@ -1,12 +1,12 @@
 // The vector version, which picks the quicker of two ways to get the same result.
 
+import ../bridging/fast_bridging { bridge }
 import ./ball { Ball }
-import ./bridge { bridge }
 import ./cleaned { Cleaned }
-import ./levels { extremes }
-import ./model { is_marked_split, is_split }
-import ./staircase
-import ./sweep
+import ./cleaning_model { is_marked_split, is_split }
+import ./vector/scale { extremes }
+import ./vector/staircase
+import ./vector/sweep
 
 pub fn clean(spectrum: [i32], ball: Ball) -> Cleaned {
   claim never panics

@@ -1,14 +1,14 @@
 // Lists the lines in a spectrum's peaks, in time that's in line with its size.
 
-import ./bridged { Bridged }
+import ../bridging/bridged { Bridged }
 import ./flat_tops { raise_flat_tops }
-import ./lines_model {
+import ./listing { Line, Listing }
+import ./listing_model {
   are_apart, are_lines, bends_of, border, center_is_bounded, closed_up, core_is_bounded, core_of,
   has_dark_ends, has_short_stretches, is_listing, is_lit, is_measured, is_median, is_nth_line,
   longest_stretch, no_marks_close_up_nothing, parting_of, positions_are_apart, signal_is_like_peaks,
   signal_of,
 }
-import ./listing { Line, Listing }
 import ./median { median }
 import ./summits { line_positions }
 

@@ -8,11 +8,11 @@
 // Nothing that's still needed is there. So in each function here, `levels[block..]` are the
 // columns.
 
-import ./ball { Ball }
+import ../ball { Ball }
 import ./contacts { block }
 import ./lane { Lane }
-import ./levels { Scale }
 import ./outline { drop_along, is_whole, overhang }
+import ./scale { Scale }
 
 part proofs/tiles
 

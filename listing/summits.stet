@@ -1,6 +1,6 @@
 // Finds which summits are lines, in one pass.
 
-import ./lines_model { has_dark_ends, is_line_at, is_summit_at, positions_before }
+import ./listing_model { has_dark_ends, is_line_at, is_summit_at, positions_before }
 
 part proofs/summits
 

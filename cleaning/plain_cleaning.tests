@@ -1,4 +1,4 @@
-import ./tests/helpers { high, low }
+import ../tests/helpers { high, low }
 
 const narrow_flat = Ball(radius: 1, height: 0)
 const narrow_round = Ball(radius: 2, height: 30)  // Its drops are 0, 4 and 30.

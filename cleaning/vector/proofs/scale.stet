@@ -1,6 +1,6 @@
 // Why readings and levels convert exactly.
 
-part of levels
+part of scale
 
 pub proof fn counts_make_level(scale: Scale, counts: Int) {
   spec level = counts * scale.unit()

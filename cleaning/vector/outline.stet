@@ -4,7 +4,7 @@
 // touches a spectrum. So a lane holds a fixed-point number. From the top, it has whole counts, then
 // some bits of fraction, and then a tag that says which part of the ball a sum came from.
 
-import ./ball { Ball, square }
+import ../ball { Ball, square }
 import ./ellipse { enough, exact_rise, specks }
 import ./lane { Lane, Shift }
 

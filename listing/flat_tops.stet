@@ -1,7 +1,7 @@
 // The ball pokes up into a line that saturates the sensor, and leaves a summit at each edge of it.
 // This levels the signal there again, in one pass.
 
-import ./lines_model { raised_at, raised_of, run_is_raised_as_one }
+import ./listing_model { raised_at, raised_of, run_is_raised_as_one }
 
 pub fn raise_flat_tops(edit signal: [u32], readings: [i32]) {
   proved require signal.size == readings.size

@@ -3,7 +3,7 @@
 // It's measured in specks, which are so small that rounding to them leaves it convex. `tall` is the
 // ball's height in the units of a table from outline.stet, and a unit has `specks` of them.
 
-import ./ball { is_rise, square }
+import ../ball { is_rise, square }
 
 pub const specks = 1 << 50
 

@@ -2,14 +2,14 @@
 // what the right answer is, so keep it obvious, and share no steps with the code that is compared
 // with it.
 
-import ./bridged { Bridged }
-import ./lines_model {
+import ../bridging/bridged { Bridged }
+import ./listing { Line, Listing }
+import ./listing_model {
   are_lines, bends_of, center_is_bounded, core_is_bounded, core_of, falls_on_the_way, has_dark_ends,
   has_short_stretches, is_line_at, is_listing, is_measured, is_median, is_nth_line, is_stretch,
   is_summit_at, is_taller, longest_stretch, parting_of, positions_are_apart, positions_before,
   raised_at, raised_of, signal_is_like_peaks, signal_of, unmarked_before,
 }
-import ./listing { Line, Listing }
 
 pub fn list(bridged: Bridged, peaks: [u32], given_threshold: Int?, least_width: Int) -> Listing {
   proved require peaks.size == bridged.readings.size

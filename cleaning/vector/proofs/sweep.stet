@@ -202,7 +202,7 @@ proof fn surface_is_baseline<T: Lane + Number>(
       surface[at],
     )
     prove every c in at - ball.radius..at + ball.radius + 1 {
-      model.surface(heights, ball, c, at) <= level
+      cleaning_model.surface(heights, ball, c, at) <= level
     }
 
     prove every j in at..at + 2 * ball.radius + 1 {
@@ -210,7 +210,7 @@ proof fn surface_is_baseline<T: Lane + Number>(
         is_highest(heights, ball, at, level)
       }
     } by {
-      prove model.surface(heights, ball, j - ball.radius, at) == level
+      prove cleaning_model.surface(heights, ball, j - ball.radius, at) == level
     }
   }
 }
