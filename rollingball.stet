@@ -10,12 +10,11 @@ import ./bridging/fast_bridging
 import ./bridging/plain_bridging
 import ./cleaning/ball as shape
 import ./cleaning/cleaned
-import ./cleaning/cleaning_model {
-  is_baseline, is_marked_split, only_one_split, peaks_can_be_listed,
-}
+import ./cleaning/cleaning_model { is_baseline, is_marked_split, only_one_split }
 import ./cleaning/fast_cleaning
 import ./cleaning/plain_cleaning
 import ./listing/fast_listing
+import ./listing/listable_peaks { peaks_can_be_listed }
 import ./listing/listing
 import ./listing/listing_model { is_listing, only_one_listing }
 import ./listing/plain_listing

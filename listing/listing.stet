@@ -10,7 +10,7 @@ pub data Line {
   center: Int,    // Their mean position, weighted by signal, in hundredths.
 }
 
-// A spectrum's lines, and the levels in counts that they were picked by.
+// A spectrum's lines, and the three figures, in counts, that they were picked by.
 pub data Listing {
   lines: List<Line>,  // From left to right.
   floor: Int,         // The median of the peaks at unmarked wavelengths.

@@ -296,7 +296,7 @@ pub spec fn is_listing(
     )
 }
 
-// Listing relies on the next two facts, which hold of any peaks that cleaning gives.
+// Listing relies on the next two facts, which listable_peaks.stet proves of cleaning's peaks.
 
 pub spec fn has_dark_ends(signal: [u32]) -> Bool {
   signal.size == 0 or (signal[0] == 0 and signal[signal.size - 1] == 0)
