@@ -38,6 +38,44 @@ fn threshold_used(spectrum: [i32], ball: Ball, threshold: Int) -> Int {
   rollingball.list_lines(spectrum, ball, threshold).threshold
 }
 
+// These rely on what a call with no marks says of the spectrum itself.
+
+pub fn first_peak(spectrum: [i32], ball: Ball) -> u32 {
+  require not spectrum.is_empty()
+  claim result == 0
+
+  rollingball.clean(spectrum, ball).peaks[0]
+}
+
+pub fn spike_peak(spectrum: [i32], ball: Ball, at: Size) -> u32 {
+  require 0 < at < spectrum.size - 1, ball.radius > 0
+  claim result >= spectrum[at] - max(spectrum[at - 1], spectrum[at + 1]) - ball.height
+
+  rollingball.clean(spectrum, ball).peaks[at]
+}
+
+pub fn low_floor(spectrum: [i32], ball: Ball) -> Int {
+  require every peak in rollingball.clean(spectrum, ball).peaks { peak <= 5 }
+  claim result <= 5
+
+  rollingball.list_lines(spectrum, ball).floor
+}
+
+// These rely on where the lines are, and how wide.
+
+pub fn lines_inside(spectrum: [i32], ball: Ball, bad_pixels: [Int]) -> List<rollingball.Line> {
+  claim every line in result { 0 <= line.position < spectrum.size }
+
+  rollingball.list_lines(spectrum, ball, bad_pixels: bad_pixels).lines
+}
+
+pub fn wide_lines(spectrum: [i32], ball: Ball) -> List<rollingball.Line> {
+  claim every line in result { line.width >= 2 }
+  claim every line in result { 0 <= line.first <= line.position <= line.last < spectrum.size }
+
+  rollingball.list_lines(spectrum, ball, least_width: 2).lines
+}
+
 fn main() {
   Console.print("{put_together([1, 9, 3], Ball(radius: 3, height: 2), 1)}")
   Console.print("{marked_baseline([9, 0, 9], Ball(radius: 3, height: 2), 1)}")
