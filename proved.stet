@@ -4,7 +4,7 @@ import ./bridging/bridged { Bridged }
 import ./bridging/bridging_model {
   bridged_at, bridged_of, on_line, unmarked_on_left, unmarked_on_right,
 }
-import ./cleaning/cleaning_model { drop_at, fits, is_baseline, is_marked_split, is_split, reaches }
+import ./cleaning/cleaning_model { drop_at, fits, is_baseline, is_cleaned, is_split, reaches }
 import ./listing/listing_model {
   are_shifted, bends_of, closed_up, flat_top_has_one_summit, is_flat_top, is_listing, is_median,
   lines_are_in_order, no_peaks_make_no_lines, only_one_listing, raised_of, signal_of,
@@ -206,12 +206,12 @@ pub proof fn no_light_is_counted_twice_or_made_up(
   ball: Ball,
   threshold: Int?,
   least_width: Int,
-  marks: [Int],
+  bad_pixels: [Int],
 ) {
-  spec bridged = bridged_of(spectrum, marks)
+  spec bridged = bridged_of(spectrum, bad_pixels)
   spec start = bridged.start
   spec peaks = clean(bridged.readings, ball).peaks
-  spec listing = list_lines(spectrum, ball, threshold, least_width, marks)
+  spec listing = list_lines(spectrum, ball, threshold, least_width, bad_pixels)
   spec lines = listing.lines
   spec signal = raised_of(bridged.readings, signal_of(peaks, listing.floor))
 
@@ -236,13 +236,13 @@ pub proof fn flat_top_is_listed_at_most_once(
   ball: Ball,
   threshold: Int?,
   least_width: Int,
-  marks: [Int],
+  bad_pixels: [Int],
   first: Int,
   last: Int,
 ) {
-  spec bridged = bridged_of(spectrum, marks)
+  spec bridged = bridged_of(spectrum, bad_pixels)
   spec start = bridged.start
-  spec listing = list_lines(spectrum, ball, threshold, least_width, marks)
+  spec listing = list_lines(spectrum, ball, threshold, least_width, bad_pixels)
   spec lines = listing.lines
   spec signal = signal_of(clean(bridged.readings, ball).peaks, listing.floor)
 
@@ -277,14 +277,14 @@ pub proof fn leaving_out_narrow_lines_changes_no_other(
   ball: Ball,
   threshold: Int?,
   least_width: Int,
-  marks: [Int],
+  bad_pixels: [Int],
 ) {
-  spec all = list_lines(spectrum, ball, threshold, 0, marks)
-  spec wide = list_lines(spectrum, ball, threshold, least_width, marks)
+  spec all = list_lines(spectrum, ball, threshold, 0, bad_pixels)
+  spec wide = list_lines(spectrum, ball, threshold, least_width, bad_pixels)
 
   claim wide.lines == all.lines.filter(line => line.width >= least_width)
 
-  bridged = bridged_of(spectrum, marks)
+  bridged = bridged_of(spectrum, bad_pixels)
   peaks = clean(bridged.readings, ball).peaks
   wide_lines_are_some_of_all(bridged, peaks, threshold, least_width, all, wide)
 }
@@ -293,11 +293,11 @@ pub proof fn leaving_out_narrow_lines_changes_no_other(
 
 // The ball rolls beneath the bridged spectrum. The baseline only leaves it for a marked reading
 // that's lower still. Beyond its ends, the nearest unmarked reading takes the ball's place.
-pub proof fn marks_clean_as_the_bridged_spectrum(spectrum: [i32], ball: Ball, marks: [Int]) {
-  spec bridged = bridged_of(spectrum, marks)
+pub proof fn marks_clean_as_the_bridged_spectrum(spectrum: [i32], ball: Ball, bad_pixels: [Int]) {
+  spec bridged = bridged_of(spectrum, bad_pixels)
   spec start = bridged.start
   spec smooth = clean(bridged.readings, ball)
-  spec split = clean(spectrum, ball, marks)
+  spec split = clean(spectrum, ball, bad_pixels)
 
   claim every at in start..bridged.end() {
     split.baseline[at] == min(smooth.baseline[at - start], spectrum[at])
@@ -309,41 +309,33 @@ pub proof fn marks_clean_as_the_bridged_spectrum(spectrum: [i32], ball: Ball, ma
   }
 
   claim every at in 0..spectrum.size {
-    if not marks.has(at) {
+    if not bad_pixels.has(at) {
       start <= at < bridged.end()
         and split.baseline[at] == smooth.baseline[at - start]
         and split.peaks[at] == smooth.peaks[at - start]
     }
   }
 
-  marked_split_is_capped(spectrum, ball, marks, smooth, split)
-}
-
-// `clean` words its claim more simply when there are no marks, but it means the same.
-proof fn no_marks_split_alike(spectrum: [i32], ball: Ball, marks: [Int], split: Cleaned) {
-  require spectrum.size <= Size.max_items()
-  claim if marks.size == 0 and is_split(spectrum, ball, split) {
-    is_marked_split(spectrum, ball, marks, split)
-  }
+  marked_split_is_capped(spectrum, ball, bad_pixels, smooth, split)
 }
 
 proof fn marked_split_is_capped(
   spectrum: [i32],
   ball: Ball,
-  marks: [Int],
+  bad_pixels: [Int],
   smooth: Cleaned,
   split: Cleaned,
 ) {
-  spec bridged = bridged_of(spectrum, marks)
+  spec bridged = bridged_of(spectrum, bad_pixels)
 
-  require is_split(bridged.readings, ball, smooth), is_marked_split(spectrum, ball, marks, split)
+  require is_split(bridged.readings, ball, smooth), is_cleaned(spectrum, ball, bad_pixels, split)
 
   claim every at in bridged.start..bridged.end() {
     split.baseline[at] == min(smooth.baseline[at - bridged.start], spectrum[at])
   }
 
   claim every at in 0..spectrum.size {
-    marks.has(at)
+    bad_pixels.has(at)
       or (bridged.start <= at < bridged.end()
         and split.peaks[at] == smooth.peaks[at - bridged.start])
   }
@@ -355,58 +347,58 @@ pub proof fn only_unmarked_readings_set_the_levels(
   ball: Ball,
   threshold: Int?,
   least_width: Int,
-  marks: [Int],
+  bad_pixels: [Int],
   peaks: [u32],
 ) {
-  spec unmarked = range_list(0, spectrum.size).filter(at => not marks.has(at))
-  spec listing = list_lines(spectrum, ball, threshold, least_width, marks)
+  spec unmarked = range_list(0, spectrum.size).filter(at => not bad_pixels.has(at))
+  spec listing = list_lines(spectrum, ball, threshold, least_width, bad_pixels)
 
-  require peaks == clean(spectrum, ball, marks).peaks
-  require any at in 0..spectrum.size { not marks.has(at) }
+  require peaks == clean(spectrum, ball, bad_pixels).peaks
+  require any at in 0..spectrum.size { not bad_pixels.has(at) }
 
   claim is_median(unmarked.map(at => Int(peaks[at])), listing.floor)
   claim is_median(bends_of(unmarked.map(at => spectrum[at])), listing.noise)
 
-  bridged = bridged_of(spectrum, marks)
+  bridged = bridged_of(spectrum, bad_pixels)
   smooth = clean(bridged.readings, ball).peaks
-  marks_clean_as_the_bridged_spectrum(spectrum, ball, marks)
-  closing_up_keeps_the_unmarked(spectrum, marks, spectrum, bridged.readings)
-  closing_up_keeps_the_unmarked(spectrum, marks, peaks, smooth)
+  marks_clean_as_the_bridged_spectrum(spectrum, ball, bad_pixels)
+  closing_up_keeps_the_unmarked(spectrum, bad_pixels, spectrum, bridged.readings)
+  closing_up_keeps_the_unmarked(spectrum, bad_pixels, peaks, smooth)
 }
 
 // `values` has an item for each wavelength, and `inner` for each of the bridged spectrum's.
 proof fn closing_up_keeps_the_unmarked<T: Exact>(
   spectrum: [i32],
-  marks: [Int],
+  bad_pixels: [Int],
   values: [T],
   inner: [T],
 ) {
-  spec bridged = bridged_of(spectrum, marks)
-  spec unmarked = range_list(0, spectrum.size).filter(at => not marks.has(at))
+  spec bridged = bridged_of(spectrum, bad_pixels)
+  spec unmarked = range_list(0, spectrum.size).filter(at => not bad_pixels.has(at))
 
   require values.size == spectrum.size <= Size.max_items(), inner.size == bridged.readings.size
-  require any at in 0..spectrum.size { not marks.has(at) }
+  require any at in 0..spectrum.size { not bad_pixels.has(at) }
   require every at in bridged.start..bridged.end() {
-    marks.has(at) or identical(inner[at - bridged.start], values[at])
+    bad_pixels.has(at) or identical(inner[at - bridged.start], values[at])
   }
 
   claim identical(closed_up(inner, bridged.is_marked), unmarked.map(at => values[at]))
 
-  unmarked_are_inside(marks, bridged.start, bridged.is_marked, spectrum.size)
+  unmarked_are_inside(bad_pixels, bridged.start, bridged.is_marked, spectrum.size)
 }
 
-proof fn unmarked_are_inside(marks: [Int], start: Size, is_marked: [Bool], end: Size) {
+proof fn unmarked_are_inside(bad_pixels: [Int], start: Size, is_marked: [Bool], end: Size) {
   spec inner = unmarked_before(is_marked, (end - start).clamp(0, is_marked.size))
 
   require every at in 0..end {
-    marks.has(at) == (not start <= at < start + is_marked.size or is_marked[at - start])
+    bad_pixels.has(at) == (not start <= at < start + is_marked.size or is_marked[at - start])
   }
 
   decreases end
 
-  claim range_list(0, end).filter(at => not marks.has(at)) == inner.map(at => start + at)
+  claim range_list(0, end).filter(at => not bad_pixels.has(at)) == inner.map(at => start + at)
 
-  if end > 0 { unmarked_are_inside(marks, start, is_marked, end - 1) }
+  if end > 0 { unmarked_are_inside(bad_pixels, start, is_marked, end - 1) }
 }
 
 // `changed` differs from `spectrum` only where it's marked.
@@ -416,36 +408,36 @@ pub proof fn marked_readings_dont_matter(
   ball: Ball,
   threshold: Int?,
   least_width: Int,
-  marks: [Int],
+  bad_pixels: [Int],
 ) {
-  spec before = clean(spectrum, ball, marks)
-  spec after = clean(changed, ball, marks)
+  spec before = clean(spectrum, ball, bad_pixels)
+  spec after = clean(changed, ball, bad_pixels)
 
-  require changed.size == spectrum.size, any at in 0..spectrum.size { not marks.has(at) }
-  require every at in 0..spectrum.size { marks.has(at) or changed[at] == spectrum[at] }
+  require changed.size == spectrum.size, any at in 0..spectrum.size { not bad_pixels.has(at) }
+  require every at in 0..spectrum.size { bad_pixels.has(at) or changed[at] == spectrum[at] }
 
-  claim list_lines(changed, ball, threshold, least_width, marks)
-    == list_lines(spectrum, ball, threshold, least_width, marks)
+  claim list_lines(changed, ball, threshold, least_width, bad_pixels)
+    == list_lines(spectrum, ball, threshold, least_width, bad_pixels)
   claim every at in 0..spectrum.size {
     if changed[at] == spectrum[at] {
       after.baseline[at] == before.baseline[at] and after.peaks[at] == before.peaks[at]
     }
   }
 
-  bridge_ignores_marked_readings(spectrum, changed, marks)
-  marks_clean_as_the_bridged_spectrum(spectrum, ball, marks)
-  marks_clean_as_the_bridged_spectrum(changed, ball, marks)
+  bridge_ignores_marked_readings(spectrum, changed, bad_pixels)
+  marks_clean_as_the_bridged_spectrum(spectrum, ball, bad_pixels)
+  marks_clean_as_the_bridged_spectrum(changed, ball, bad_pixels)
 }
 
-proof fn bridge_ignores_marked_readings(spectrum: [i32], changed: [i32], marks: [Int]) {
-  spec bridged = bridged_of(spectrum, marks)
+proof fn bridge_ignores_marked_readings(spectrum: [i32], changed: [i32], bad_pixels: [Int]) {
+  spec bridged = bridged_of(spectrum, bad_pixels)
 
   require changed.size == spectrum.size <= Size.max_items()
-  require any at in 0..spectrum.size { not marks.has(at) }
-  require every at in 0..spectrum.size { marks.has(at) or changed[at] == spectrum[at] }
+  require any at in 0..spectrum.size { not bad_pixels.has(at) }
+  require every at in 0..spectrum.size { bad_pixels.has(at) or changed[at] == spectrum[at] }
 
-  claim bridged_of(changed, marks) == bridged
-  claim not marks.has(bridged.start) and not marks.has(bridged.end() - 1)
+  claim bridged_of(changed, bad_pixels) == bridged
+  claim not bad_pixels.has(bridged.start) and not bad_pixels.has(bridged.end() - 1)
 }
 
 pub proof fn constant_glow_changes_nothing_with_marks(
@@ -455,28 +447,26 @@ pub proof fn constant_glow_changes_nothing_with_marks(
   ball: Ball,
   threshold: Int?,
   least_width: Int,
-  marks: [Int],
+  bad_pixels: [Int],
 ) {
-  spec bridged = bridged_of(spectrum, marks)
-  spec bridged_glowing = bridged_of(glowing, marks)
+  spec bridged = bridged_of(spectrum, bad_pixels)
+  spec bridged_glowing = bridged_of(glowing, bad_pixels)
 
   require has_glow(glowing, spectrum, glow)
 
-  claim clean(glowing, ball, marks).peaks == clean(spectrum, ball, marks).peaks
-  claim list_lines(glowing, ball, threshold, least_width, marks)
-    == list_lines(spectrum, ball, threshold, least_width, marks)
+  claim clean(glowing, ball, bad_pixels).peaks == clean(spectrum, ball, bad_pixels).peaks
+  claim list_lines(glowing, ball, threshold, least_width, bad_pixels)
+    == list_lines(spectrum, ball, threshold, least_width, bad_pixels)
 
-  bridge_rises_with_glow(spectrum, glowing, glow, marks)
+  bridge_rises_with_glow(spectrum, glowing, glow, bad_pixels)
   (smooth, smooth_glowing) = (clean(bridged.readings, ball), clean(bridged_glowing.readings, ball))
   baseline_rises_with_glow(
     bridged.readings, bridged_glowing.readings, glow, ball, smooth, smooth_glowing,
   )
 
-  (before, after) = (clean(spectrum, ball, marks), clean(glowing, ball, marks))
-  no_marks_split_alike(spectrum, ball, marks, before)
-  no_marks_split_alike(glowing, ball, marks, after)
+  (before, after) = (clean(spectrum, ball, bad_pixels), clean(glowing, ball, bad_pixels))
   marked_peaks_ignore_glow(
-    spectrum, glowing, glow, ball, marks, smooth, smooth_glowing, before, after,
+    spectrum, glowing, glow, ball, bad_pixels, smooth, smooth_glowing, before, after,
   )
   listing_ignores_glow(
     bridged,
@@ -485,8 +475,8 @@ pub proof fn constant_glow_changes_nothing_with_marks(
     smooth.peaks,
     threshold,
     least_width,
-    list_lines(spectrum, ball, threshold, least_width, marks),
-    list_lines(glowing, ball, threshold, least_width, marks),
+    list_lines(spectrum, ball, threshold, least_width, bad_pixels),
+    list_lines(glowing, ball, threshold, least_width, bad_pixels),
   )
 }
 
@@ -495,21 +485,21 @@ proof fn marked_peaks_ignore_glow(
   glowing: [i32],
   glow: Int,
   ball: Ball,
-  marks: [Int],
+  bad_pixels: [Int],
   smooth: Cleaned,
   smooth_glowing: Cleaned,
   before: Cleaned,
   after: Cleaned,
 ) {
   require has_glow(glowing, spectrum, glow), spectrum.size <= Size.max_items()
-  require is_split(bridged_of(spectrum, marks).readings, ball, smooth)
-  require is_split(bridged_of(glowing, marks).readings, ball, smooth_glowing)
+  require is_split(bridged_of(spectrum, bad_pixels).readings, ball, smooth)
+  require is_split(bridged_of(glowing, bad_pixels).readings, ball, smooth_glowing)
   require has_glow(smooth_glowing.baseline, smooth.baseline, glow)
-  require is_marked_split(spectrum, ball, marks, before),
-    is_marked_split(glowing, ball, marks, after)
+  require is_cleaned(spectrum, ball, bad_pixels, before),
+    is_cleaned(glowing, ball, bad_pixels, after)
   claim after.peaks == before.peaks
 
-  bridge_rises_with_glow(spectrum, glowing, glow, marks)
+  bridge_rises_with_glow(spectrum, glowing, glow, bad_pixels)
 }
 
 proof fn listing_ignores_glow(
@@ -547,9 +537,9 @@ proof fn raising_ignores_glow(readings: [i32], glowing: [i32], glow: Int, signal
   claim raised_of(glowing, signal) == raised_of(readings, signal)
 }
 
-proof fn bridge_rises_with_glow(spectrum: [i32], glowing: [i32], glow: Int, marks: [Int]) {
-  spec before = bridged_of(spectrum, marks)
-  spec after = bridged_of(glowing, marks)
+proof fn bridge_rises_with_glow(spectrum: [i32], glowing: [i32], glow: Int, bad_pixels: [Int]) {
+  spec before = bridged_of(spectrum, bad_pixels)
+  spec after = bridged_of(glowing, bad_pixels)
 
   require has_glow(glowing, spectrum, glow), spectrum.size <= Size.max_items()
 
@@ -557,7 +547,7 @@ proof fn bridge_rises_with_glow(spectrum: [i32], glowing: [i32], glow: Int, mark
   claim after.start == before.start and after.is_marked == before.is_marked
 
   prove every at in 0..spectrum.size {
-    bridged_at(glowing, marks, at) == bridged_at(spectrum, marks, at) + glow
+    bridged_at(glowing, bad_pixels, at) == bridged_at(spectrum, bad_pixels, at) + glow
   }
 }
 
@@ -569,19 +559,18 @@ pub proof fn bad_pixels_leave_no_false_peaks(
   first: Int,
   slope: Int,
   ball: Ball,
-  marks: [Int],
+  bad_pixels: [Int],
 ) {
-  spec peaks = clean(spectrum, ball, marks).peaks
+  spec peaks = clean(spectrum, ball, bad_pixels).peaks
 
-  require any at in 0..spectrum.size { not marks.has(at) }
-  require every at in 0..spectrum.size { marks.has(at) or spectrum[at] == first + slope * at }
+  require any at in 0..spectrum.size { not bad_pixels.has(at) }
+  require every at in 0..spectrum.size { bad_pixels.has(at) or spectrum[at] == first + slope * at }
 
-  claim every at in 0..spectrum.size { marks.has(at) or peaks[at] == 0 }
+  claim every at in 0..spectrum.size { bad_pixels.has(at) or peaks[at] == 0 }
 
-  ball_reaches_bridged_glow(spectrum, first, slope, ball, marks)
-  split = clean(spectrum, ball, marks)
-  no_marks_split_alike(spectrum, ball, marks, split)
-  reached_readings_have_no_peaks(spectrum, ball, marks, split)
+  ball_reaches_bridged_glow(spectrum, first, slope, ball, bad_pixels)
+  split = clean(spectrum, ball, bad_pixels)
+  reached_readings_have_no_peaks(spectrum, ball, bad_pixels, split)
 }
 
 // Nor do they leave a line, however low the threshold is.
@@ -592,18 +581,18 @@ pub proof fn bad_pixels_leave_no_false_lines(
   ball: Ball,
   threshold: Int?,
   least_width: Int,
-  marks: [Int],
+  bad_pixels: [Int],
 ) {
-  spec listing = list_lines(spectrum, ball, threshold, least_width, marks)
+  spec listing = list_lines(spectrum, ball, threshold, least_width, bad_pixels)
 
-  require any at in 0..spectrum.size { not marks.has(at) }
-  require every at in 0..spectrum.size { marks.has(at) or spectrum[at] == first + slope * at }
+  require any at in 0..spectrum.size { not bad_pixels.has(at) }
+  require every at in 0..spectrum.size { bad_pixels.has(at) or spectrum[at] == first + slope * at }
 
   claim listing.lines.size == 0
 
-  bridged = bridged_of(spectrum, marks)
+  bridged = bridged_of(spectrum, bad_pixels)
   smooth = clean(bridged.readings, ball)
-  ball_reaches_bridged_glow(spectrum, first, slope, ball, marks)
+  ball_reaches_bridged_glow(spectrum, first, slope, ball, bad_pixels)
   no_peaks_make_no_lines(bridged, smooth.peaks, threshold, least_width, listing)
 }
 
@@ -612,13 +601,18 @@ spec fn is_followed(readings: [i32], ball: Ball) -> Bool {
   every at in 0..readings.size { reaches(readings, ball, at, readings[at]) }
 }
 
-proof fn reached_readings_have_no_peaks(spectrum: [i32], ball: Ball, marks: [Int], split: Cleaned) {
-  spec bridged = bridged_of(spectrum, marks)
+proof fn reached_readings_have_no_peaks(
+  spectrum: [i32],
+  ball: Ball,
+  bad_pixels: [Int],
+  split: Cleaned,
+) {
+  spec bridged = bridged_of(spectrum, bad_pixels)
 
-  require spectrum.size <= Size.max_items(), is_marked_split(spectrum, ball, marks, split)
+  require spectrum.size <= Size.max_items(), is_cleaned(spectrum, ball, bad_pixels, split)
   require is_followed(bridged.readings, ball)
 
-  claim every at in 0..spectrum.size { marks.has(at) or split.peaks[at] == 0 }
+  claim every at in 0..spectrum.size { bad_pixels.has(at) or split.peaks[at] == 0 }
 }
 
 proof fn ball_reaches_bridged_glow(
@@ -626,20 +620,20 @@ proof fn ball_reaches_bridged_glow(
   first: Int,
   slope: Int,
   ball: Ball,
-  marks: [Int],
+  bad_pixels: [Int],
 ) {
-  spec bridged = bridged_of(spectrum, marks)
+  spec bridged = bridged_of(spectrum, bad_pixels)
   spec readings = bridged.readings
 
-  require spectrum.size <= Size.max_items(), any at in 0..spectrum.size { not marks.has(at) }
-  require every at in 0..spectrum.size { marks.has(at) or spectrum[at] == first + slope * at }
+  require spectrum.size <= Size.max_items(), any at in 0..spectrum.size { not bad_pixels.has(at) }
+  require every at in 0..spectrum.size { bad_pixels.has(at) or spectrum[at] == first + slope * at }
 
   claim is_followed(readings, ball)
 
   prove every i in 0..readings.size {
     readings[i] == first + slope * bridged.start + slope * i
   } by {
-    bridge_follows_straight_glow(spectrum, first, slope, marks, i)
+    bridge_follows_straight_glow(spectrum, first, slope, bad_pixels, i)
   }
 
   prove every i in 0..readings.size { reaches(readings, ball, i, readings[i]) } by {
@@ -651,20 +645,21 @@ proof fn bridge_follows_straight_glow(
   spectrum: [i32],
   first: Int,
   slope: Int,
-  marks: [Int],
+  bad_pixels: [Int],
   i: Size,
 ) {
-  spec bridged = bridged_of(spectrum, marks)
+  spec bridged = bridged_of(spectrum, bad_pixels)
 
-  require spectrum.size <= Size.max_items(), any at in 0..spectrum.size { not marks.has(at) }
-  require every at in 0..spectrum.size { marks.has(at) or spectrum[at] == first + slope * at }
+  require spectrum.size <= Size.max_items(), any at in 0..spectrum.size { not bad_pixels.has(at) }
+  require every at in 0..spectrum.size { bad_pixels.has(at) or spectrum[at] == first + slope * at }
   require i < bridged.readings.size
 
   claim bridged.readings[i] == first + slope * bridged.start + slope * i
 
   at = bridged.start + i
-  if marks.has(at) {
-    (left, right) = (unmarked_on_left(marks, at), unmarked_on_right(marks, spectrum.size, at))
+  if bad_pixels.has(at) {
+    (left, right) =
+      (unmarked_on_left(bad_pixels, at), unmarked_on_right(bad_pixels, spectrum.size, at))
     line_follows_slope(spectrum[left], spectrum[right], slope, at - left, right - left)
   }
 }
@@ -677,16 +672,16 @@ proof fn line_follows_slope(from: i32, to: i32, slope: Int, step: Int, steps: In
 // `longer` is `spectrum` with `shift` marked readings before it, and any number after it.
 spec fn has_more_marked_ends(
   longer: [i32],
-  more_marks: [Int],
+  more_bad_pixels: [Int],
   spectrum: [i32],
-  marks: [Int],
+  bad_pixels: [Int],
   shift: Int,
 ) -> Bool {
   0 <= shift and shift + spectrum.size <= longer.size and every at in 0..longer.size {
     if shift <= at < shift + spectrum.size {
-      longer[at] == spectrum[at - shift] and more_marks.has(at) == marks.has(at - shift)
+      longer[at] == spectrum[at - shift] and more_bad_pixels.has(at) == bad_pixels.has(at - shift)
     } else {
-      more_marks.has(at)
+      more_bad_pixels.has(at)
     }
   }
 }
@@ -698,16 +693,16 @@ pub proof fn marked_ends_only_shift_the_answers(
   ball: Ball,
   threshold: Int?,
   least_width: Int,
-  marks: [Int],
-  more_marks: [Int],
+  bad_pixels: [Int],
+  more_bad_pixels: [Int],
 ) {
-  spec split = clean(spectrum, ball, marks)
-  spec longer_split = clean(longer, ball, more_marks)
-  spec listing = list_lines(spectrum, ball, threshold, least_width, marks)
-  spec moved = list_lines(longer, ball, threshold, least_width, more_marks)
+  spec split = clean(spectrum, ball, bad_pixels)
+  spec longer_split = clean(longer, ball, more_bad_pixels)
+  spec listing = list_lines(spectrum, ball, threshold, least_width, bad_pixels)
+  spec moved = list_lines(longer, ball, threshold, least_width, more_bad_pixels)
 
-  require any at in 0..spectrum.size { not marks.has(at) }
-  require has_more_marked_ends(longer, more_marks, spectrum, marks, shift)
+  require any at in 0..spectrum.size { not bad_pixels.has(at) }
+  require has_more_marked_ends(longer, more_bad_pixels, spectrum, bad_pixels, shift)
 
   claim longer_split.baseline[shift..shift + spectrum.size] == split.baseline
   claim longer_split.peaks[shift..shift + spectrum.size] == split.peaks
@@ -715,14 +710,12 @@ pub proof fn marked_ends_only_shift_the_answers(
     == (listing.floor, listing.noise, listing.threshold)
   claim are_shifted(listing.lines, moved.lines, shift)
 
-  marked_ends_only_shift_the_bridge(spectrum, longer, shift, marks, more_marks)
-  no_marks_split_alike(spectrum, ball, marks, split)
-  no_marks_split_alike(longer, ball, more_marks, longer_split)
+  marked_ends_only_shift_the_bridge(spectrum, longer, shift, bad_pixels, more_bad_pixels)
   marked_ends_only_shift_the_split(
-    spectrum, longer, shift, ball, marks, more_marks, split, longer_split,
+    spectrum, longer, shift, ball, bad_pixels, more_bad_pixels, split, longer_split,
   )
 
-  (bridged, moved_bridged) = (bridged_of(spectrum, marks), bridged_of(longer, more_marks))
+  (bridged, moved_bridged) = (bridged_of(spectrum, bad_pixels), bridged_of(longer, more_bad_pixels))
   peaks = clean(bridged.readings, ball).peaks
   start_only_shifts_listing(bridged, moved_bridged, peaks, threshold, least_width, listing, moved)
 }
@@ -732,44 +725,49 @@ proof fn marked_ends_only_shift_the_split(
   longer: [i32],
   shift: Size,
   ball: Ball,
-  marks: [Int],
-  more_marks: [Int],
+  bad_pixels: [Int],
+  more_bad_pixels: [Int],
   split: Cleaned,
   moved: Cleaned,
 ) {
-  require longer.size <= Size.max_items(), any at in 0..spectrum.size { not marks.has(at) }
-  require has_more_marked_ends(longer, more_marks, spectrum, marks, shift)
-  require is_marked_split(spectrum, ball, marks, split),
-    is_marked_split(longer, ball, more_marks, moved)
+  require longer.size <= Size.max_items(), any at in 0..spectrum.size { not bad_pixels.has(at) }
+  require has_more_marked_ends(longer, more_bad_pixels, spectrum, bad_pixels, shift)
+  require is_cleaned(spectrum, ball, bad_pixels, split),
+    is_cleaned(longer, ball, more_bad_pixels, moved)
   claim moved.baseline[shift..shift + spectrum.size] == split.baseline
   claim moved.peaks[shift..shift + spectrum.size] == split.peaks
 
-  marked_ends_only_shift_the_bridge(spectrum, longer, shift, marks, more_marks)
+  marked_ends_only_shift_the_bridge(spectrum, longer, shift, bad_pixels, more_bad_pixels)
 }
 
 proof fn marked_ends_only_shift_the_bridge(
   spectrum: [i32],
   longer: [i32],
   shift: Size,
-  marks: [Int],
-  more_marks: [Int],
+  bad_pixels: [Int],
+  more_bad_pixels: [Int],
 ) {
-  spec bridged = bridged_of(spectrum, marks)
-  spec moved = bridged_of(longer, more_marks)
+  spec bridged = bridged_of(spectrum, bad_pixels)
+  spec moved = bridged_of(longer, more_bad_pixels)
 
-  require longer.size <= Size.max_items(), any at in 0..spectrum.size { not marks.has(at) }
-  require has_more_marked_ends(longer, more_marks, spectrum, marks, shift)
+  require longer.size <= Size.max_items(), any at in 0..spectrum.size { not bad_pixels.has(at) }
+  require has_more_marked_ends(longer, more_bad_pixels, spectrum, bad_pixels, shift)
 
   claim moved.start == bridged.start + shift
   claim moved.readings == bridged.readings and moved.is_marked == bridged.is_marked
 
-  (first, last) =
-    (unmarked_on_right(marks, spectrum.size, 0), unmarked_on_left(marks, spectrum.size - 1))
-  prove first <= last and not more_marks.has(shift + first) and not more_marks.has(shift + last)
+  (first, last) = (
+    unmarked_on_right(bad_pixels, spectrum.size, 0),
+    unmarked_on_left(bad_pixels, spectrum.size - 1),
+  )
+  prove first <= last
+    and not more_bad_pixels.has(shift + first)
+    and not more_bad_pixels.has(shift + last)
   prove every at in first..last + 1 {
-    bridged_at(longer, more_marks, shift + at) == bridged_at(spectrum, marks, at)
+    bridged_at(longer, more_bad_pixels, shift + at) == bridged_at(spectrum, bad_pixels, at)
   } by {
-    (left, right) = (unmarked_on_left(marks, at), unmarked_on_right(marks, spectrum.size, at))
-    prove unmarked_on_left(more_marks, shift + at) == shift + left
+    (left, right) =
+      (unmarked_on_left(bad_pixels, at), unmarked_on_right(bad_pixels, spectrum.size, at))
+    prove unmarked_on_left(more_bad_pixels, shift + at) == shift + left
   }
 }

@@ -10,7 +10,7 @@ import ./bridging/fast_bridging
 import ./bridging/plain_bridging
 import ./cleaning/ball as shape
 import ./cleaning/cleaned
-import ./cleaning/cleaning_model { is_baseline, is_marked_split, only_one_split }
+import ./cleaning/cleaning_model { is_cleaned, only_one_cleaning }
 import ./cleaning/fast_cleaning
 import ./cleaning/plain_cleaning
 import ./listing/fast_listing
@@ -39,20 +39,13 @@ pub fn clean(spectrum: [i32], ball: Ball, bad_pixels: [Int] = []) -> Cleaned {
   claim result.baseline.size == spectrum.size and result.peaks.size == spectrum.size
   claim every at in 0..spectrum.size { result.baseline[at] <= spectrum[at] }
   claim every at in 0..spectrum.size { result.baseline[at] + result.peaks[at] == spectrum[at] }
-  claim if bad_pixels.is_empty() {
-    every at in 0..spectrum.size { is_baseline(spectrum, ball, at, result.baseline[at]) }
-  } else {
-    is_marked_split(spectrum, ball, bad_pixels, result)
-  }
+  claim is_cleaned(spectrum, ball, bad_pixels, result)
 
-  split = if bad_pixels.is_empty() {
-    fast_cleaning.clean(spectrum, ball)
-  } else {
-    fast_cleaning.clean_marked(spectrum, ball, bad_pixels)
-  }
+  split = fast_cleaning.clean(spectrum, ball, bad_pixels)
 
   // Each version is proved against the model, which allows only one answer.
-  proof only_one_split(spectrum, ball, bad_pixels, split, clean_plain(spectrum, ball, bad_pixels))
+  spec plainly = clean_plain(spectrum, ball, bad_pixels)
+  proof only_one_cleaning(spectrum, ball, bad_pixels, split, plainly)
   split
 }
 
@@ -64,14 +57,9 @@ pub fn clean_plain(spectrum: [i32], ball: Ball, bad_pixels: [Int] = []) -> Clean
   claim result.baseline.size == spectrum.size and result.peaks.size == spectrum.size
   claim every at in 0..spectrum.size { result.baseline[at] <= spectrum[at] }
   claim every at in 0..spectrum.size { result.baseline[at] + result.peaks[at] == spectrum[at] }
-  claim if bad_pixels.is_empty() {
-    every at in 0..spectrum.size { is_baseline(spectrum, ball, at, result.baseline[at]) }
-  } else {
-    is_marked_split(spectrum, ball, bad_pixels, result)
-  }
+  claim is_cleaned(spectrum, ball, bad_pixels, result)
 
-  if bad_pixels.is_empty() { return plain_cleaning.clean(spectrum, ball) }
-  plain_cleaning.clean_marked(spectrum, ball, bad_pixels)
+  plain_cleaning.clean(spectrum, ball, bad_pixels)
 }
 
 // Cleans a spectrum, and lists its mineral lines from left to right. A summit is a line if it's at
@@ -88,14 +76,12 @@ pub fn list_lines(
   least_width: Int = 1,
   bad_pixels: [Int] = [],
 ) -> Listing {
-  spec model = bridged_of(spectrum, bad_pixels)
-
   claim result == list_lines_plain(spectrum, ball, threshold, least_width, bad_pixels)
   claim never panics
   claim terminates
-  claim is_listing(model, clean(model.readings, ball).peaks, threshold, least_width, result)
-  claim if bad_pixels.is_empty() {
-    is_listing(model, clean(spectrum, ball).peaks, threshold, least_width, result)
+  claim {
+    bridged = bridged_of(spectrum, bad_pixels)
+    is_listing(bridged, clean(bridged.readings, ball).peaks, threshold, least_width, result)
   }
 
   bridged = fast_bridging.bridge(spectrum, bad_pixels)
@@ -118,13 +104,11 @@ pub fn list_lines_plain(
   least_width: Int = 1,
   bad_pixels: [Int] = [],
 ) -> Listing {
-  spec model = bridged_of(spectrum, bad_pixels)
-
   claim never panics
   claim terminates
-  claim is_listing(model, clean_plain(model.readings, ball).peaks, threshold, least_width, result)
-  claim if bad_pixels.is_empty() {
-    is_listing(model, clean_plain(spectrum, ball).peaks, threshold, least_width, result)
+  claim {
+    bridged = bridged_of(spectrum, bad_pixels)
+    is_listing(bridged, clean_plain(bridged.readings, ball).peaks, threshold, least_width, result)
   }
 
   bridged = plain_bridging.bridge(spectrum, bad_pixels)

@@ -3,27 +3,30 @@
 import ./bridged { Bridged }
 import ./bridging_model { bridged_at, bridged_of, on_line, unmarked_on_left }
 
-pub fn bridge(spectrum: [i32], marks: [Int]) -> Bridged {
+pub fn bridge(spectrum: [i32], bad_pixels: [Int]) -> Bridged {
   claim never panics
   claim terminates
-  claim result == bridged_of(spectrum, marks)
+  claim result == bridged_of(spectrum, bad_pixels)
 
-  if marks.is_empty() { return with_no_marks(spectrum) }
+  if bad_pixels.is_empty() { return with_no_marks(spectrum) }
 
   var is_marked = List.filled(spectrum.size, false)
-  for mark in marks {
-    if 0 <= mark < spectrum.size { is_marked[mark] = true }
+  for pixel in bad_pixels {
+    if 0 <= pixel < spectrum.size { is_marked[pixel] = true }
   }
 
-  prove every at in 0..spectrum.size { is_marked[at] == marks.has(at) }
+  prove every at in 0..spectrum.size { is_marked[at] == bad_pixels.has(at) }
 
   start = is_marked.find(false) else return with_no_marks(spectrum)
   end = (is_marked.find_last_where(marked => not marked) else never) + 1
 
   var readings = copy spectrum[start..end], left = start
   for right in start + 1..end {
-    invariant readings.size == end - start and left == unmarked_on_left(marks, right - 1)
-    invariant every i in start..left + 1 { readings[i - start] == bridged_at(spectrum, marks, i) }
+    invariant readings.size == end - start and left == unmarked_on_left(bad_pixels, right - 1)
+    invariant every i in start..left + 1 {
+      readings[i - start] == bridged_at(spectrum, bad_pixels, i)
+    }
+
     invariant every i in left + 1..end { readings[i - start] == spectrum[i] }
 
     if is_marked[right] { continue }

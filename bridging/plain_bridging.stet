@@ -5,18 +5,18 @@
 import ./bridged { Bridged }
 import ./bridging_model { bridged_of, on_line, unmarked_on_left, unmarked_on_right }
 
-pub fn bridge(spectrum: [i32], marks: [Int]) -> Bridged {
+pub fn bridge(spectrum: [i32], bad_pixels: [Int]) -> Bridged {
   claim never panics
   claim terminates
-  claim result == bridged_of(spectrum, marks)
+  claim result == bridged_of(spectrum, bad_pixels)
 
   size = spectrum.size
   var is_marked = List.filled(size, false)
-  for mark in marks {
-    if 0 <= mark < size { is_marked[mark] = true }
+  for pixel in bad_pixels {
+    if 0 <= pixel < size { is_marked[pixel] = true }
   }
 
-  prove every at in 0..size { is_marked[at] == marks.has(at) }
+  prove every at in 0..size { is_marked[at] == bad_pixels.has(at) }
 
   if not is_marked.has(false) {
     return Bridged { start: 0, readings: spectrum, is_marked: List.filled(size, false) }
@@ -25,13 +25,14 @@ pub fn bridge(spectrum: [i32], marks: [Int]) -> Bridged {
   // A search from each wavelength would take minutes in a long gap, so each asks its neighbor.
   var lefts = List.filled(size, -1), rights = List.filled(size, size)
   for at in 0..size {
-    invariant lefts.size == size and every i in 0..at { lefts[i] == unmarked_on_left(marks, i) }
+    invariant lefts.size == size
+      and every i in 0..at { lefts[i] == unmarked_on_left(bad_pixels, i) }
 
     lefts[at] = if not is_marked[at] { at } else if at == 0 { -1 } else { lefts[at - 1] }
   }
 
   for at in reverse 0..size {
-    invariant every i in at..size { rights[i] == unmarked_on_right(marks, size, i) }
+    invariant every i in at..size { rights[i] == unmarked_on_right(bad_pixels, size, i) }
 
     rights[at] = if not is_marked[at] { at } else if at == size - 1 { size } else { rights[at + 1] }
   }

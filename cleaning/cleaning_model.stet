@@ -28,7 +28,8 @@ pub spec fn is_baseline(spectrum: [i32], ball: Ball, at: Int, level: Int) -> Boo
   reaches(spectrum, ball, at, level) and not reaches(spectrum, ball, at, level + 1)
 }
 
-// The right result for a spectrum.
+// The readings are split at their baseline. This is what rolling the ball does, once any bad pixels
+// have been bridged.
 pub spec fn is_split(spectrum: [i32], ball: Ball, cleaned: Cleaned) -> Bool {
   cleaned.baseline.size == spectrum.size
     and cleaned.peaks.size == spectrum.size
@@ -38,13 +39,13 @@ pub spec fn is_split(spectrum: [i32], ball: Ball, cleaned: Cleaned) -> Bool {
     }
 }
 
-// With marks, the baseline is the highest level that the ball reaches beneath the bridged spectrum,
+// A call's baseline is the highest level that the ball reaches beneath the bridged spectrum,
 // of those that aren't above the owner's own reading. Beyond its ends, the baseline is the nearest
 // unmarked reading, or the owner's own if that's lower.
-spec fn is_marked_baseline(spectrum: [i32], ball: Ball, marks: [Int], at: Int, level: Int) -> Bool {
-  require 0 <= at < spectrum.size
+spec fn is_cleaned_at(spectrum: [i32], ball: Ball, bad_pixels: [Int], at: Int, level: Int) -> Bool {
+  require 0 <= at < spectrum.size <= Size.max_items()
 
-  bridged = bridged_of(spectrum, marks)
+  bridged = bridged_of(spectrum, bad_pixels)
   if at < bridged.start { return level == min(spectrum[bridged.start], spectrum[at]) }
   if at >= bridged.end() {
     return level == min(spectrum[bridged.end() - 1], spectrum[at])
@@ -56,18 +57,24 @@ spec fn is_marked_baseline(spectrum: [i32], ball: Ball, marks: [Int], at: Int, l
       or not reaches(bridged.readings, ball, at - bridged.start, level + 1))
 }
 
-// The right result for a spectrum and its marks.
-pub spec fn is_marked_split(spectrum: [i32], ball: Ball, marks: [Int], cleaned: Cleaned) -> Bool {
+// The right result of cleaning, with any bad pixels or none.
+pub spec fn is_cleaned(spectrum: [i32], ball: Ball, bad_pixels: [Int], cleaned: Cleaned) -> Bool {
   cleaned.baseline.size == spectrum.size
     and cleaned.peaks.size == spectrum.size
     and every at in 0..spectrum.size {
-      is_marked_baseline(spectrum, ball, marks, at, cleaned.baseline[at])
+      is_cleaned_at(spectrum, ball, bad_pixels, at, cleaned.baseline[at])
         and cleaned.baseline[at] + cleaned.peaks[at] == spectrum[at]
     }
 }
 
-pub proof fn only_one_split(spectrum: [i32], ball: Ball, marks: [Int], a: Cleaned, b: Cleaned) {
-  require is_marked_split(spectrum, ball, marks, a), is_marked_split(spectrum, ball, marks, b)
+pub proof fn only_one_cleaning(
+  spectrum: [i32],
+  ball: Ball,
+  bad_pixels: [Int],
+  a: Cleaned,
+  b: Cleaned,
+) {
+  require is_cleaned(spectrum, ball, bad_pixels, a), is_cleaned(spectrum, ball, bad_pixels, b)
   claim a == b
 }
 

@@ -3,34 +3,21 @@
 import ../bridging/fast_bridging { bridge }
 import ./ball { Ball }
 import ./cleaned { Cleaned }
-import ./cleaning_model { is_marked_split, is_split }
+import ./cleaning_model { is_cleaned, is_split }
 import ./vector/scale { extremes }
 import ./vector/staircase
 import ./vector/sweep
 
-pub fn clean(spectrum: [i32], ball: Ball) -> Cleaned {
+pub fn clean(spectrum: [i32], ball: Ball, bad_pixels: [Int]) -> Cleaned {
   claim never panics
   claim terminates
-  claim is_split(spectrum, ball, result)
+  claim is_cleaned(spectrum, ball, bad_pixels, result)
 
-  if spectrum.is_empty() { return Cleaned { baseline: [], peaks: [] } }
+  // With nothing to bridge, this only saves copying the spectrum.
+  if bad_pixels.is_empty() { return roll_ball(spectrum, ball) }
 
-  (lowest, highest) = extremes(spectrum)
-  span = u32(Int(highest) - lowest)
-  if sweep.cost(ball, span) < staircase.cost(ball, span, spectrum.size) {
-    sweep.clean(spectrum, ball, lowest, span)
-  } else {
-    staircase.clean(spectrum, ball, lowest, span)
-  }
-}
-
-pub fn clean_marked(spectrum: [i32], ball: Ball, marks: [Int]) -> Cleaned {
-  claim never panics
-  claim terminates
-  claim is_marked_split(spectrum, ball, marks, result)
-
-  bridged = bridge(spectrum, marks)
-  var split = clean(bridged.readings, ball)
+  bridged = bridge(spectrum, bad_pixels)
+  var split = roll_ball(bridged.readings, ball)
 
   // The ball doesn't roll beneath a marked end, where the baseline is the nearest unmarked reading.
   (start, end) = (bridged.start, bridged.end())
@@ -46,9 +33,9 @@ pub fn clean_marked(spectrum: [i32], ball: Ball, marks: [Int]) -> Cleaned {
 
   // Only a marked reading can differ from the bridged one, so only those need another look.
   spec smooth = split
-  for i, at in marks {
+  for i, at in bad_pixels {
     invariant every j in 0..spectrum.size {
-      if marks[..i].has(j) {
+      if bad_pixels[..i].has(j) {
         split.baseline[j] == min(smooth.baseline[j], spectrum[j])
           and split.baseline[j] + split.peaks[j] == spectrum[j]
       } else {
@@ -64,4 +51,21 @@ pub fn clean_marked(spectrum: [i32], ball: Ball, marks: [Int]) -> Cleaned {
   }
 
   split
+}
+
+// Splits readings that have no bad pixels, or whose bad pixels have been bridged.
+fn roll_ball(spectrum: [i32], ball: Ball) -> Cleaned {
+  claim never panics
+  claim terminates
+  claim is_split(spectrum, ball, result)
+
+  if spectrum.is_empty() { return Cleaned { baseline: [], peaks: [] } }
+
+  (lowest, highest) = extremes(spectrum)
+  span = u32(Int(highest) - lowest)
+  if sweep.cost(ball, span) < staircase.cost(ball, span, spectrum.size) {
+    sweep.clean(spectrum, ball, lowest, span)
+  } else {
+    staircase.clean(spectrum, ball, lowest, span)
+  }
 }

@@ -5,10 +5,30 @@ import ../bridging/plain_bridging { bridge }
 import ./ball { Ball }
 import ./cleaned { Cleaned }
 import ./cleaning_model {
-  dilation_is_baseline, is_baseline, is_highest, is_marked_split, is_split, is_top,
+  dilation_is_baseline, is_baseline, is_cleaned, is_highest, is_split, is_top,
 }
 
-pub fn clean(spectrum: [i32], ball: Ball) -> Cleaned {
+pub fn clean(spectrum: [i32], ball: Ball, bad_pixels: [Int]) -> Cleaned {
+  claim never panics
+  claim terminates
+  claim is_cleaned(spectrum, ball, bad_pixels, result)
+
+  // With nothing to bridge, this only saves copying the spectrum.
+  if bad_pixels.is_empty() { return roll_ball(spectrum, ball) }
+
+  bridged = bridge(spectrum, bad_pixels)
+  smooth = roll_ball(bridged.readings, ball).baseline
+  baseline = List.filled_by(spectrum.size, at => {
+    nearest = at.clamp(bridged.start, bridged.end() - 1)
+    min(spectrum[at], if nearest == at { smooth[at - bridged.start] } else { spectrum[nearest] })
+  })
+
+  peaks = List.filled_by(spectrum.size, at => u32(Int(spectrum[at]) - baseline[at]))
+  Cleaned { baseline, peaks }
+}
+
+// Splits readings that have no bad pixels, or whose bad pixels have been bridged.
+fn roll_ball(spectrum: [i32], ball: Ball) -> Cleaned {
   claim never panics
   claim terminates
   claim is_split(spectrum, ball, result)
@@ -37,22 +57,6 @@ pub fn clean(spectrum: [i32], ball: Ball) -> Cleaned {
     peaks.push(u32(reading - level))
   }
 
-  Cleaned { baseline, peaks }
-}
-
-pub fn clean_marked(spectrum: [i32], ball: Ball, marks: [Int]) -> Cleaned {
-  claim never panics
-  claim terminates
-  claim is_marked_split(spectrum, ball, marks, result)
-
-  bridged = bridge(spectrum, marks)
-  smooth = clean(bridged.readings, ball).baseline
-  baseline = List.filled_by(spectrum.size, at => {
-    nearest = at.clamp(bridged.start, bridged.end() - 1)
-    min(spectrum[at], if nearest == at { smooth[at - bridged.start] } else { spectrum[nearest] })
-  })
-
-  peaks = List.filled_by(spectrum.size, at => u32(Int(spectrum[at]) - baseline[at]))
   Cleaned { baseline, peaks }
 }
 

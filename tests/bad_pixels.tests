@@ -8,7 +8,7 @@ import ./helpers {
 }
 
 // Turns any numbers into positions that are in the spectrum, or just beyond an end.
-fn marks_for(spectrum: [i32], numbers: [u8]) -> List<Int> {
+fn pixels_in(spectrum: [i32], numbers: [u8]) -> List<Int> {
   numbers.map(number => number % (spectrum.size + 2) - 1)
 }
 
@@ -23,8 +23,8 @@ test "marking a bright pixel and a dead one keeps the bright one's peak, and lis
 }
 
 test "the baseline runs smoothly under a pixel that's stuck bright, however it's marked" {
-  for marks in [List.filled(1, 4), [4, -1, 9, 4], [Int.min_value(), 4, Int.max_value()]] {
-    split = cleaned(spike_on_slope, small, marks)
+  for bad_pixels in [List.filled(1, 4), [4, -1, 9, 4], [Int.min_value(), 4, Int.max_value()]] {
+    split = cleaned(spike_on_slope, small, bad_pixels)
     expect split.baseline == [100, 110, 120, 130, 140, 150, 160, 170, 180]
     expect split.peaks == [0, 0, 0, 0, 50, 0, 0, 0, 0]
   }
@@ -69,7 +69,7 @@ test "with any marks, the baseline is never above a reading, and the peak is the
   height: u32,
 ) {
   Cleaned { baseline, peaks } =
-    cleaned(spectrum, Ball(radius, height), marks_for(spectrum, numbers))
+    cleaned(spectrum, Ball(radius, height), pixels_in(spectrum, numbers))
   expect baseline.size == spectrum.size and peaks.size == spectrum.size
   for at, reading in spectrum {
     expect baseline[at] <= reading
@@ -85,17 +85,17 @@ test "what a marked pixel reads changes no other wavelength" (
   radius: u8,
 ) {
   spectrum = rest + [first]
-  marks = marks_for(spectrum, numbers)
-  if every at in 0..spectrum.size { marks.has(at) } { return }
+  bad_pixels = pixels_in(spectrum, numbers)
+  if every at in 0..spectrum.size { bad_pixels.has(at) } { return }
 
   ball = Ball(radius, height: 1000)
-  before = cleaned(spectrum, ball, marks)
-  for mark in marks.filter(at => 0 <= at < spectrum.size) {
+  before = cleaned(spectrum, ball, bad_pixels)
+  for pixel in bad_pixels.filter(at => 0 <= at < spectrum.size) {
     var changed = copy spectrum
-    changed[mark] = misreading
-    after = clean(changed, ball, marks)
+    changed[pixel] = misreading
+    after = clean(changed, ball, bad_pixels)
     for at in 0..spectrum.size {
-      if at == mark { continue }
+      if at == pixel { continue }
       expect (after.baseline[at], after.peaks[at]) == (before.baseline[at], before.peaks[at])
     }
   }
@@ -104,8 +104,8 @@ test "what a marked pixel reads changes no other wavelength" (
 test "with any marks, a constant glow changes no peak" (counts: [i16], numbers: [u8], glow: i16) {
   spectrum = counts.map(count => i32(count))
   glowing = spectrum.map(reading => reading + glow)
-  marks = marks_for(spectrum, numbers)
-  expect cleaned(glowing, small, marks).peaks == cleaned(spectrum, small, marks).peaks
+  bad_pixels = pixels_in(spectrum, numbers)
+  expect cleaned(glowing, small, bad_pixels).peaks == cleaned(spectrum, small, bad_pixels).peaks
 }
 
 // Listing
@@ -145,13 +145,14 @@ test "marks give the bridged spectrum's lines, whatever they read" (seed: Int, m
   (bridged[0], bridged[59]) = (bridged[1], bridged[58])
   bridged[30] = (bridged[29] + bridged[31]) / 2
 
-  marks = [30, 59, 0]
+  bad_pixels = [30, 59, 0]
   var spectrum = copy bridged
-  for at in marks { spectrum[at] = misreading }
-  expect listed(spectrum, flat, bad_pixels: marks) == listed(bridged, flat, bad_pixels: marks)
+  for at in bad_pixels { spectrum[at] = misreading }
+  expect listed(spectrum, flat, bad_pixels: bad_pixels)
+    == listed(bridged, flat, bad_pixels: bad_pixels)
 
   // Leaving the marked peaks out can move the floor, and every line with it.
-  (marked, unmarked) = (listed(spectrum, flat, 2, 3, marks), listed(bridged, flat, 2, 3))
+  (marked, unmarked) = (listed(spectrum, flat, 2, 3, bad_pixels), listed(bridged, flat, 2, 3))
   if marked.floor == unmarked.floor { expect marked.lines == unmarked.lines }
 }
 
@@ -162,9 +163,9 @@ test "any marks give the plain version's list, whatever the glow" (
   glow: i16,
 ) {
   spectrum = any_ragged_spectrum(seed, size)
-  marks = numbers.map(number => Int(number) - 1)
-  expect listed(spectrum.map(reading => reading + glow), flat, 2, bad_pixels: marks)
-    == listed(spectrum, flat, 2, bad_pixels: marks)
+  bad_pixels = numbers.map(number => Int(number) - 1)
+  expect listed(spectrum.map(reading => reading + glow), flat, 2, bad_pixels: bad_pixels)
+    == listed(spectrum, flat, 2, bad_pixels: bad_pixels)
 }
 
 test "marked pixels anywhere in a straight glow leave no line, and no peak beside them" (
@@ -173,19 +174,19 @@ test "marked pixels anywhere in a straight glow leave no line, and no peak besid
   radius: u8,
   height: u8,
 ) {
-  var rng = random.new(seed), marks = List<Int>()
+  var rng = random.new(seed), bad_pixels = List<Int>()
   var spectrum = List.filled_by(40, at => i32(at * slope))
   unmarked = rng.below(40)
   for at in 0..40 {
     if at != unmarked and rng.below(2) == 0 {
-      marks.push(at)
+      bad_pixels.push(at)
       spectrum[at] = i32(rng.between(low, high))
     }
   }
 
   ball = Ball(radius, height)
-  expect listed(spectrum, ball, threshold: 1, bad_pixels: marks).lines == []
-  for at, peak in clean(spectrum, ball, marks).peaks { expect marks.has(at) or peak == 0 }
+  expect listed(spectrum, ball, threshold: 1, bad_pixels: bad_pixels).lines == []
+  for at, peak in clean(spectrum, ball, bad_pixels).peaks { expect bad_pixels.has(at) or peak == 0 }
 }
 
 // The floor and the noise
@@ -206,7 +207,7 @@ test "the unmarked readings are closed up to measure the noise" {
 
 // The noise stays within 20 counts of the glow, so nothing in it is a line.
 test "however much of a noisy glow is marked, it has no lines" (seed: Int) {
-  var rng = random.new(seed), marks = List<Int>()
+  var rng = random.new(seed), bad_pixels = List<Int>()
   spectrum = List.filled_by(1500, _ => i32(1000 + rng.between(-20, 20)))
 
   // Up to four fifths of it is marked, in a few long gaps or in many short ones.
@@ -214,23 +215,23 @@ test "however much of a noisy glow is marked, it has no lines" (seed: Int) {
   for _ in 0..gaps {
     size = rng.between(1, 1200 / gaps)
     first = rng.below(spectrum.size - size + 1)
-    for at in first..first + size { marks.push(at) }
+    for at in first..first + size { bad_pixels.push(at) }
   }
 
-  expect list_lines(spectrum, usual, bad_pixels: marks).lines == []
+  expect list_lines(spectrum, usual, bad_pixels: bad_pixels).lines == []
 }
 
 test "only unmarked readings set the floor and the noise" (seed: Int, size: u8) {
-  var rng = random.new(seed), marks = List<Int>(), unmarked = List<Int>()
+  var rng = random.new(seed), bad_pixels = List<Int>(), unmarked = List<Int>()
   spectrum = List.filled_by(size, _ => i32(rng.below(100)))
   tenths_marked = rng.below(10)
   for at in 0..spectrum.size {
-    if rng.below(10) < tenths_marked { marks.push(at) } else { unmarked.push(at) }
+    if rng.below(10) < tenths_marked { bad_pixels.push(at) } else { unmarked.push(at) }
   }
 
   if unmarked.is_empty() { return }
-  peaks = clean(spectrum, flat, marks).peaks
-  listing = listed(spectrum, flat, bad_pixels: marks)
+  peaks = clean(spectrum, flat, bad_pixels).peaks
+  listing = listed(spectrum, flat, bad_pixels: bad_pixels)
   expect listing.floor == unmarked.map(at => peaks[at]).sorted()[(unmarked.size - 1) / 2]
   expect listing.noise == list_lines(unmarked.map(at => spectrum[at]), flat).noise
 }
@@ -278,18 +279,18 @@ test "adding marked readings at the ends only shifts the answers" (
   numbers: [u8],
 ) {
   spectrum = any_ragged_spectrum(seed, 60)
-  marks = numbers.map(number => Int(number) % 60).filter(at => at != 30)
+  bad_pixels = numbers.map(number => Int(number) % 60).filter(at => at != 30)
   (shift, longer) = (before.size, before + spectrum + after)
-  more_marks = marks.map(at => at + shift)
+  more_bad_pixels = bad_pixels.map(at => at + shift)
     + List.filled_by(shift, at => at)
     + List.filled_by(after.size, i => shift + 60 + i)
 
   ball = Ball(radius: 6, height: 8)
-  (split, longer_split) = (clean(spectrum, ball, marks), clean(longer, ball, more_marks))
+  (split, longer_split) = (clean(spectrum, ball, bad_pixels), clean(longer, ball, more_bad_pixels))
   expect longer_split.baseline[shift..shift + 60] == split.baseline
   expect longer_split.peaks[shift..shift + 60] == split.peaks
 
-  listing = listed(spectrum, ball, 2, bad_pixels: marks)
+  listing = listed(spectrum, ball, 2, bad_pixels: bad_pixels)
   lines = listing.lines.map(found => Line {
     ..found,
     position: found.position + shift,
@@ -298,7 +299,7 @@ test "adding marked readings at the ends only shifts the answers" (
     center: found.center + 100 * shift,
   })
 
-  expect listed(longer, ball, 2, bad_pixels: more_marks) == Listing { ..listing, lines }
+  expect listed(longer, ball, 2, bad_pixels: more_bad_pixels) == Listing { ..listing, lines }
 }
 
 test "a bright marked end doesn't spoil a flat top" {
@@ -308,16 +309,16 @@ test "a bright marked end doesn't spoil a flat top" {
 
 test "a marked end that meets a clipped line cuts it off, as the spectrum's end would" {
   spectrum = mesa(margin: 6, glow: 0, width: 5, top: 100)
-  marks = List.filled_by(6, i => 11 + i)
-  expect cleaned(spectrum, round, marks).peaks
+  bad_pixels = List.filled_by(6, i => 11 + i)
+  expect cleaned(spectrum, round, bad_pixels).peaks
     == [0, 0, 0, 0, 0, 0, 40, 14, 5, 1, 0, 0, 0, 0, 0, 0, 0]
-  expect listed(spectrum, round, bad_pixels: marks).lines == [line(6, 40, 6, 9, 60, 1, 600)]
+  expect listed(spectrum, round, bad_pixels: bad_pixels).lines == [line(6, 40, 6, 9, 60, 1, 600)]
 }
 
 test "one unmarked reading is the baseline wherever no reading is lower, and has no lines" {
   spectrum: List<i32> = [900, -5, 40, 7, 40]
-  marks = [0, 1, 3, 4]
-  expect cleaned(spectrum, small, marks)
+  bad_pixels = [0, 1, 3, 4]
+  expect cleaned(spectrum, small, bad_pixels)
     == Cleaned { baseline: [40, -5, 40, 7, 40], peaks: [860, 0, 0, 0, 0] }
-  expect listed(spectrum, small, bad_pixels: marks) == no_lines
+  expect listed(spectrum, small, bad_pixels: bad_pixels) == no_lines
 }

@@ -18,27 +18,27 @@ fn check_call<T: Equal + Owned>(call: Str, allowed: Duration, expected: T, run: 
 }
 
 // The marked pixels of a straight glow are stuck bright, so the glow is the baseline.
-fn check_marks(shape: Str, marks: [Int], glow: fn(Int) -> Int) {
+fn check_marks(shape: Str, bad_pixels: [Int], glow: fn(Int) -> Int) {
   baseline = List.filled_by(size, at => i32(glow(at)))
   var spectrum = copy baseline
-  for at in marks { spectrum[at] = stuck }
+  for at in bad_pixels { spectrum[at] = stuck }
 
   split = Cleaned { baseline, peaks: List.filled_by(size, at => u32(spectrum[at] - glow(at))) }
-  check_call("{shape}, clean", limit, split, () => rollingball.clean(spectrum, ball, marks))
+  check_call("{shape}, clean", limit, split, () => rollingball.clean(spectrum, ball, bad_pixels))
   check_call(
     "{shape}, clean_plain",
     plain_limit,
     split,
-    () => rollingball.clean_plain(spectrum, ball, marks),
+    () => rollingball.clean_plain(spectrum, ball, bad_pixels),
   )
 
   empty = Listing { lines: [], floor: 0, noise: 0, threshold: 3 }
   check_call("{shape}, list_lines", limit, empty, () => {
-    rollingball.list_lines(spectrum, ball, bad_pixels: marks)
+    rollingball.list_lines(spectrum, ball, bad_pixels: bad_pixels)
   })
 
   check_call("{shape}, list_lines_plain", plain_limit, empty, () => {
-    rollingball.list_lines_plain(spectrum, ball, bad_pixels: marks)
+    rollingball.list_lines_plain(spectrum, ball, bad_pixels: bad_pixels)
   })
 }
 

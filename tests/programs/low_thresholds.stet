@@ -7,26 +7,26 @@ import ./checks { check_answer, in_time, timed }
 
 const ball = Ball(radius: 64, height: 100)
 
-fn plain_lines(spectrum: [i32], threshold: Int, marks: [Int]) -> List<Line> {
-  rollingball.list_lines_plain(spectrum, ball, threshold, bad_pixels: marks).lines
+fn plain_lines(spectrum: [i32], threshold: Int, bad_pixels: [Int]) -> List<Line> {
+  rollingball.list_lines_plain(spectrum, ball, threshold, bad_pixels: bad_pixels).lines
 }
 
-fn check_no_lines(shape: Str, spectrum: [i32], marks: [Int]) {
+fn check_no_lines(shape: Str, spectrum: [i32], bad_pixels: [Int]) {
   for threshold in [0, -1] {
     call = "{shape}, threshold {threshold}"
-    check_answer(call, in_time(call, 5s, () => plain_lines(spectrum, threshold, marks)), [])
+    check_answer(call, in_time(call, 5s, () => plain_lines(spectrum, threshold, bad_pixels)), [])
   }
 }
 
 // Whatever the shape, a lower threshold lists the same lines as 1 does, in about the same time.
-fn check_like_one(shape: Str, spectrum: [i32], marks: [Int]) {
-  (expected, usual) = timed("{shape}, threshold 1", () => plain_lines(spectrum, 1, marks))
+fn check_like_one(shape: Str, spectrum: [i32], bad_pixels: [Int]) {
+  (expected, usual) = timed("{shape}, threshold 1", () => plain_lines(spectrum, 1, bad_pixels))
 
   // The extra second is for a busy machine.
   limit = usual * 3 + 1s
   for threshold in [0, -1, Int.min_value()] {
     call = "{shape}, threshold {threshold}"
-    lines = in_time(call, limit, () => plain_lines(spectrum, threshold, marks))
+    lines = in_time(call, limit, () => plain_lines(spectrum, threshold, bad_pixels))
     check_answer(call, lines, expected)
   }
 }
@@ -50,7 +50,9 @@ fn main() {
   ]
 
   for (shape, spectrum) in shapes {
-    for (pattern, marks) in patterns { check_like_one("{shape} with {pattern}", spectrum, marks) }
+    for (pattern, bad_pixels) in patterns {
+      check_like_one("{shape} with {pattern}", spectrum, bad_pixels)
+    }
   }
 
   million = 1_000_001
