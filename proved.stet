@@ -227,7 +227,7 @@ pub proof fn no_light_is_counted_twice_or_made_up(
     line.area == signal[line.first - start..line.last - start + 1].sum()
   }
 
-  lines_are_in_order(signal, start, listing.threshold, least_width, lines)
+  lines_are_in_order(signal, listing.threshold, least_width, start, lines)
 }
 
 // No two lines have their positions on the same flat top.
@@ -253,9 +253,9 @@ pub proof fn flat_top_is_listed_at_most_once(
   } by {
     lines_are_in_order(
       raised_of(bridged.readings, signal),
-      start,
       listing.threshold,
       least_width,
+      start,
       lines,
     )
     (a, b) = (lines[left].position, lines[right].position)

@@ -4,10 +4,10 @@ import ../bridging/bridged { Bridged }
 import ./flat_tops { raise_flat_tops }
 import ./listing { Line, Listing }
 import ./listing_model {
-  are_apart, are_lines, bends_of, border, center_is_bounded, closed_up, core_is_bounded, core_of,
-  has_dark_ends, has_short_stretches, is_listing, is_lit, is_measured, is_median, is_nth_line,
-  longest_stretch, no_marks_close_up_nothing, parting_of, positions_are_apart, signal_is_like_peaks,
-  signal_of,
+  are_lines, are_listed, are_shifted, bend_limit, bends_of, border, can_shift, center_is_bounded,
+  closed_up, core_is_bounded, core_of, has_dark_ends, has_short_stretches, is_listing, is_lit,
+  is_measured, is_median, is_nth_line, longest_stretch, no_marks_close_up_nothing, parting_of,
+  positions_are_apart, raised_of, signal_is_like_peaks, signal_of,
 }
 import ./median { median }
 import ./summits { line_positions }
@@ -19,34 +19,37 @@ pub fn list(bridged: Bridged, peaks: [u32], given_threshold: Int?, least_width: 
   claim terminates
   claim is_listing(bridged, peaks, given_threshold, least_width, result)
 
-  // A bridge has no noise, so it would make the floor and the threshold too low.
+  (floor, noise) = unmarked_floor_and_noise(bridged, peaks)
+  threshold = given_threshold else (3 * noise + 3)
+  signal = raised_signal(bridged.readings, peaks, floor)
+  var lines = find_lines(signal, threshold, least_width)
+
+  // So far, positions have counted from the first unmarked reading.
+  shift_lines(edit lines, bridged.start)
+  Listing { lines, floor, noise, threshold }
+}
+
+// A bridge has no noise, so it would make the floor and the threshold too low.
+fn unmarked_floor_and_noise(bridged: Bridged, peaks: [u32]) -> (Int, Int) {
+  proved require peaks.size == bridged.readings.size
+  claim is_median(closed_up(peaks, bridged.is_marked).map(peak => Int(peak)), result.0)
+  claim is_median(bends_of(closed_up(bridged.readings, bridged.is_marked)), result.1)
+  claim result.0 >= 0 and 0 <= result.1 < bend_limit
+
   is_marked = bridged.is_marked
-  (floor, noise) = if is_marked.has(true) {
+  if is_marked.has(true) {
     floor_and_noise(without_marked(bridged.readings, is_marked), without_marked(peaks, is_marked))
   } else {
+    // With nothing to leave out, this only saves the copying.
     proof no_marks_close_up_nothing(bridged.readings, is_marked)
     proof no_marks_close_up_nothing(peaks, is_marked)
     floor_and_noise(bridged.readings, peaks)
   }
-
-  var signal = peaks.map(peak => u32(max(peak - floor, 0)))
-  prove signal == signal_of(peaks, floor)
-  raise_flat_tops(edit signal, bridged.readings)
-  proof signal_is_like_peaks(bridged.readings, peaks, floor)
-
-  threshold = given_threshold else (3 * noise + 3)
-
-  proof positions_are_apart(signal, threshold, signal.size)
-
-  // Narrow lines are left out last, so that their neighbors still part from them.
-  var lines = measure_all(signal, bridged.start, line_positions(signal, threshold))
-  lines.retain(line => line.width >= least_width)
-  Listing { lines, floor, noise, threshold }
 }
 
 fn floor_and_noise(readings: [i32], peaks: [u32]) -> (Int, Int) {
   claim is_median(peaks.map(peak => Int(peak)), result.0) and result.0 >= 0
-  claim is_median(bends_of(readings), result.1) and 0 <= result.1 < 1 << 33
+  claim is_median(bends_of(readings), result.1) and 0 <= result.1 < bend_limit
 
   (median(peaks.map(peak => Int(peak))), median(bends(readings)))
 }
@@ -66,32 +69,55 @@ fn without_marked<T: Plain>(values: [T], is_marked: [Bool]) -> List<T> {
 
 fn bends(spectrum: [i32]) -> List<Int> {
   claim result == bends_of(spectrum)
-  claim every bend in result { 0 <= bend < 1 << 33 }
+  claim every bend in result { 0 <= bend < bend_limit }
 
   List.filled_by(max(spectrum.size - 2, 0), left => {
     (Int(spectrum[left]) - 2 * Int(spectrum[left + 1]) + spectrum[left + 2]).abs()
   })
 }
 
-// Each line looks no further than its neighbors, so no wavelength is read more than three times.
-fn measure_all(signal: [u32], start: Size, positions: [Int]) -> List<Line> {
-  proved require are_apart(signal, positions), has_dark_ends(signal), has_short_stretches(signal)
-  proved require start + signal.size <= 1 << 56
-  claim are_lines(signal, start, positions, result)
+fn raised_signal(readings: [i32], peaks: [u32], floor: Int) -> List<u32> {
+  proved require peaks.size == readings.size, floor >= 0
+  proved require has_dark_ends(peaks), has_short_stretches(peaks)
+  claim result == raised_of(readings, signal_of(peaks, floor))
+  claim has_dark_ends(result) and has_short_stretches(result)
 
+  proof signal_is_like_peaks(readings, peaks, floor)
+  var signal = peaks.map(peak => u32(max(peak - floor, 0)))
+  prove signal == signal_of(peaks, floor)
+  raise_flat_tops(edit signal, readings)
+  signal
+}
+
+// Each line looks no further than its neighbors, so no wavelength is read more than three times.
+fn find_lines(signal: [u32], threshold: Int, least_width: Int) -> List<Line> {
+  proved require has_dark_ends(signal), has_short_stretches(signal)
+  claim are_listed(signal, threshold, least_width, 0, result)
+  claim every line in result { can_shift(line) }
+
+  proof positions_are_apart(signal, threshold, signal.size)
+  positions = line_positions(signal, threshold)
   var lines = List<Line>(), taken = 0
+  spec var all = lines
   for i, position in positions {
-    // Each line so far is the model's.
-    invariant every j in 0..i { is_nth_line(signal, start, positions, j, lines[j]) }
+    // Each line so far is the model's, and the wide ones have been kept.
+    invariant all.size == i and every j in 0..i { is_nth_line(signal, positions, j, all[j]) }
+    invariant lines == all.filter(line => line.width >= least_width)
+    invariant every line in lines { can_shift(line) }
     invariant i == positions.size or ends_at(signal, border(signal, positions, i - 1), taken - 1)
 
     next = positions.get(i + 1) else signal.size
     first = stretch_start(signal, position, taken)
     last = stretch_end(signal, position, next)
-    lines.push(measure(signal, start, position, first, last))
+    line = measure(signal, position, first, last)
+    spec all = all + [line]
+
+    // A narrow line still takes its stretch, so leaving it out changes no other.
+    if line.width >= least_width { lines.push(line) }
     taken = last + 1
   }
 
+  prove are_lines(signal, positions, all)
   lines
 }
 
@@ -128,13 +154,14 @@ fn stretch_end(signal: [u32], position: Int, next: Int) -> Int {
   lowest
 }
 
-// `start` is where the signal begins in the whole spectrum.
-fn measure(signal: [u32], start: Size, position: Int, first: Int, last: Int) -> Line {
-  proved require 0 <= first <= position <= last < signal.size, signal[position] > 0
-  proved require last - first < longest_stretch, start + signal.size <= 1 << 56
-  claim (result.position, result.first, result.last)
-    == (start + position, start + first, start + last)
-  claim is_measured(signal, start, result)
+fn measure(signal: [u32], position: Int, first: Int, last: Int) -> Line {
+  proved require is_lit(signal, first, position), is_lit(signal, position, last)
+  proved require has_short_stretches(signal)
+  claim (result.position, result.first, result.last) == (position, first, last)
+  claim is_measured(signal, result) and can_shift(result)
+
+  // The stretch is short, so its sums can't overflow.
+  prove last - first < longest_stretch
 
   height = Int(signal[position])
   half = height.ceil_div(2)
@@ -157,14 +184,19 @@ fn measure(signal: [u32], start: Size, position: Int, first: Int, last: Int) -> 
 
   // Adding half of the divisor rounds to the nearest hundredth, with a half going up.
   center = Int((200 * moment + weight) / (2 * weight))
-  proof center_is_bounded(moment, weight, center, last + 1)
-  Line {
-    position: start + position,
-    height,
-    first: start + first,
-    last: start + last,
-    area,
-    width,
-    center: 100 * start + center,
+  proof center_is_bounded(moment, weight, center)
+  Line { position, height, first, last, area, width, center }
+}
+
+fn shift_lines(edit lines: [Line], shift: Size) {
+  proved require every line in lines { can_shift(line) }
+  claim are_shifted(old lines, lines, shift)
+
+  if shift == 0 { return }
+  for edit line in lines {
+    line.position += shift
+    line.first += shift
+    line.last += shift
+    line.center += 100 * shift
   }
 }

@@ -1,4 +1,7 @@
 // What a list of lines is, in the owner's words. Both ways of listing are proved against this.
+//
+// Positions count from the signal's start, which is the first unmarked reading, until `are_listed`
+// moves the finished lines to their places in the whole spectrum.
 
 import ../bridging/bridged { Bridged }
 import ./listing { Line, Listing }
@@ -221,52 +224,64 @@ pub spec fn is_center(moment: Int, weight: Int, center: Int) -> Bool {
   (2 * center - 1) * weight <= 200 * moment < (2 * center + 1) * weight
 }
 
-// From here on, `signal[0]` is at position `start` of the whole spectrum, which a line counts from.
-pub spec fn is_measured(signal: [u32], start: Int, line: Line) -> Bool {
+pub spec fn is_measured(signal: [u32], line: Line) -> Bool {
   opaque
 
-  (first, position, last) = (line.first - start, line.position - start, line.last - start)
-  if not (0 <= first <= position <= last < signal.size) { return false }
-  core = core_of(signal, line.height, first, last + 1)
-  line.height == signal[position]
-    and line.area == signal[first..last + 1].sum()
+  if not (0 <= line.first <= line.position <= line.last < signal.size) { return false }
+  core = core_of(signal, line.height, line.first, line.last + 1)
+  line.height == signal[line.position]
+    and line.area == signal[line.first..line.last + 1].sum()
     and line.width == core.width
-    and is_center(core.moment, core.weight, line.center - 100 * start)
+    and is_center(core.moment, core.weight, line.center)
 }
 
-pub spec fn is_nth_line(signal: [u32], start: Int, positions: [Int], i: Int, line: Line) -> Bool {
+pub spec fn is_nth_line(signal: [u32], positions: [Int], i: Int, line: Line) -> Bool {
   are_apart(signal, positions)
     and 0 <= i < positions.size
-    and line.position == start + positions[i]
+    and line.position == positions[i]
     and is_stretch(
       signal,
       positions[i],
       border(signal, positions, i - 1) + 1,
       border(signal, positions, i),
-      line.first - start,
-      line.last - start,
+      line.first,
+      line.last,
     )
-    and is_measured(signal, start, line)
+    and is_measured(signal, line)
 }
 
-pub spec fn are_lines(signal: [u32], start: Int, positions: [Int], lines: [Line]) -> Bool {
+pub spec fn are_lines(signal: [u32], positions: [Int], lines: [Line]) -> Bool {
   lines.size == positions.size
-    and every i in 0..lines.size { is_nth_line(signal, start, positions, i, lines[i]) }
+    and every i in 0..lines.size { is_nth_line(signal, positions, i, lines[i]) }
 }
 
-// Every line is measured first, and then the narrow ones are left out.
-pub spec fn are_wide_lines(
+// `moved` is the same line, `shift` wavelengths further right.
+pub spec fn is_shifted(line: Line, moved: Line, shift: Int) -> Bool {
+  (moved.height, moved.area, moved.width) == (line.height, line.area, line.width)
+    and moved.position == line.position + shift
+    and moved.first == line.first + shift
+    and moved.last == line.last + shift
+    and moved.center == line.center + 100 * shift
+}
+
+pub spec fn are_shifted(lines: [Line], moved: [Line], shift: Int) -> Bool {
+  moved.size == lines.size and every i in 0..lines.size { is_shifted(lines[i], moved[i], shift) }
+}
+
+// Every line is measured first. Then the narrow ones are left out, and the rest are moved along by
+// `start`, which is where the signal begins in the whole spectrum.
+pub spec fn are_listed(
   signal: [u32],
-  start: Int,
   threshold: Int,
   least_width: Int,
+  start: Int,
   lines: [Line],
 ) -> Bool {
   opaque
 
   any all: List<Line> {
-    are_lines(signal, start, positions_before(signal, threshold, signal.size), all)
-      and lines == all.filter(line => line.width >= least_width)
+    are_lines(signal, positions_before(signal, threshold, signal.size), all)
+      and are_shifted(all.filter(line => line.width >= least_width), lines, start)
   }
 }
 
@@ -287,11 +302,11 @@ pub spec fn is_listing(
     } else {
       listing.threshold == 3 * listing.noise + 3
     })
-    and are_wide_lines(
+    and are_listed(
       raised_of(bridged.readings, signal_of(peaks, listing.floor)),
-      bridged.start,
       listing.threshold,
       least_width,
+      bridged.start,
       listing.lines,
     )
 }

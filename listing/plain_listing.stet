@@ -5,10 +5,11 @@
 import ../bridging/bridged { Bridged }
 import ./listing { Line, Listing }
 import ./listing_model {
-  are_lines, bends_of, center_is_bounded, core_is_bounded, core_of, falls_on_the_way, has_dark_ends,
-  has_short_stretches, is_line_at, is_listing, is_measured, is_median, is_nth_line, is_stretch,
-  is_summit_at, is_taller, longest_stretch, parting_of, positions_are_apart, positions_before,
-  raised_at, raised_of, signal_is_like_peaks, signal_of, unmarked_before,
+  are_lines, are_shifted, bend_limit, bends_of, can_shift, center_is_bounded, core_is_bounded,
+  core_of, falls_on_the_way, has_dark_ends, has_short_stretches, is_line_at, is_listing,
+  is_measured, is_median, is_nth_line, is_shifted, is_stretch, is_summit_at, is_taller,
+  longest_stretch, parting_of, positions_are_apart, positions_before, raised_at, raised_of,
+  signal_is_like_peaks, signal_of, unmarked_before,
 }
 
 pub fn list(bridged: Bridged, peaks: [u32], given_threshold: Int?, least_width: Int) -> Listing {
@@ -39,7 +40,9 @@ pub fn list(bridged: Bridged, peaks: [u32], given_threshold: Int?, least_width: 
   var lines = List<Line>()
   for i, position in positions {
     invariant lines.size == i
-    invariant every j in 0..i { is_nth_line(signal, bridged.start, positions, j, lines[j]) }
+    invariant every j in 0..i {
+      is_nth_line(signal, positions, j, lines[j]) and can_shift(lines[j])
+    }
 
     from = if i == 0 { 0 } else { parting(signal, positions[i - 1], position) + 1 }
     to = if i == positions.size - 1 {
@@ -49,11 +52,14 @@ pub fn list(bridged: Bridged, peaks: [u32], given_threshold: Int?, least_width: 
     }
 
     (first, last) = spread(signal, position, from, to)
-    lines.push(measure(signal, bridged.start, position, first, last))
+    lines.push(measure(signal, position, first, last))
   }
 
-  prove are_lines(signal, bridged.start, positions, lines)
-  Listing { lines: lines.filter(line => line.width >= least_width), floor, noise, threshold }
+  prove are_lines(signal, positions, lines)
+  lines.retain(line => line.width >= least_width)
+
+  // So far, positions have counted from the first unmarked reading.
+  Listing { lines: shifted(lines, bridged.start), floor, noise, threshold }
 }
 
 fn unmarked_positions(is_marked: [Bool]) -> List<Int> {
@@ -101,7 +107,7 @@ fn raised_level(readings: [i32], signal: [u32], highest: i32, at: Int) -> u32 {
 
 fn bends(spectrum: [i32]) -> List<Int> {
   claim result == bends_of(spectrum)
-  claim every bend in result { 0 <= bend < 1 << 33 }
+  claim every bend in result { 0 <= bend < bend_limit }
 
   var found = List<Int>()
   for at in 1..spectrum.size - 1 {
@@ -211,13 +217,11 @@ fn spread(signal: [u32], position: Int, from: Int, to: Int) -> (Int, Int) {
   (first, last)
 }
 
-// `start` is where the signal begins in the whole spectrum.
-fn measure(signal: [u32], start: Size, position: Int, first: Int, last: Int) -> Line {
+fn measure(signal: [u32], position: Int, first: Int, last: Int) -> Line {
   proved require 0 <= first <= position <= last < signal.size, signal[position] > 0
-  proved require last - first < longest_stretch, start + signal.size <= 1 << 56
-  claim (result.position, result.first, result.last)
-    == (start + position, start + first, start + last)
-  claim is_measured(signal, start, result)
+  proved require last - first < longest_stretch
+  claim (result.position, result.first, result.last) == (position, first, last)
+  claim is_measured(signal, result) and can_shift(result)
 
   height = Int(signal[position])
   var area = 0, width = 0, weight = i128(0), moment = i128(0)
@@ -237,14 +241,23 @@ fn measure(signal: [u32], start: Size, position: Int, first: Int, last: Int) -> 
 
   proof core_is_bounded(signal, height, first, last + 1)
   center = (100 * moment).div_round(weight, :half_up) else never
-  proof center_is_bounded(moment, weight, center, last + 1)
-  Line {
-    position: start + position,
-    height,
-    first: start + first,
-    last: start + last,
-    area,
-    width,
-    center: 100 * start + Int(center),
+  proof center_is_bounded(moment, weight, center)
+  Line { position, height, first, last, area, width, center: Int(center) }
+}
+
+fn shifted(take lines: List<Line>, shift: Size) -> List<Line> {
+  proved require every line in lines { can_shift(line) }
+  claim are_shifted(old lines, result, shift)
+
+  for edit line in lines {
+    line = Line {
+      ..line,
+      position: line.position + shift,
+      first: line.first + shift,
+      last: line.last + shift,
+      center: line.center + 100 * shift,
+    }
   }
+
+  lines
 }

@@ -143,7 +143,7 @@ type Plan<T: Lane + Number> {
   band: Band,
   tagged: List<T>,
 }
-  claim @size == @spectrum.size and @size <= 1 << 48 and @scale.holds<T>(@spectrum, @ball)
+  claim @size == @spectrum.size and @size <= Size.max_items() and @scale.holds<T>(@spectrum, @ball)
   claim @band.diameter == 2 * @ball.radius
     and @band.margin == outline.margin(@ball, @scale.bits) < 1 << 31
   claim @band.columns == (@size + @band.diameter).round_up(group) + contacts.columns_after

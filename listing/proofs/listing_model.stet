@@ -43,15 +43,19 @@ pub proof fn no_marks_close_up_nothing<T: Exact>(values: [T], is_marked: [Bool])
   prove every end in 0..=values.size { unmarked_before(is_marked, end) == range_list(0, end) }
 }
 
-// Why measuring a line can't overflow, or divide by 0.
+// A bend is at most twice the distance between two i32s, so the default threshold can't overflow.
+pub const bend_limit = 1 << 33
+
+// Why measuring a line can't overflow, or divide by 0. No list is longer than `Size.max_items()`,
+// so that bounds every position.
 pub proof fn core_is_bounded(signal: [u32], height: Int, first: Int, end: Int) {
   spec core = core_of(signal, height, first, end)
 
-  require 0 <= first <= end <= signal.size, end <= 1 << 56
+  require 0 <= first <= end <= signal.size, end <= Size.max_items()
   decreases end - first
 
   claim 0 <= core.weight <= (end - first) * u32.max_value()
-  claim 0 <= core.moment <= (1 << 56) * core.weight and core.moment <= end * core.weight
+  claim 0 <= core.moment <= Size.max_items() * core.weight
   claim every at in first..end {
     if 2 * signal[at] >= height { core.weight >= signal[at] }
   }
@@ -59,10 +63,15 @@ pub proof fn core_is_bounded(signal: [u32], height: Int, first: Int, end: Int) {
   if end > first { core_is_bounded(signal, height, first, end - 1) }
 }
 
-// So moving a center along by where the signal starts can't overflow.
-pub proof fn center_is_bounded(moment: Int, weight: Int, center: Int, end: Int) {
-  require is_center(moment, weight, center), weight > 0, 0 <= moment <= end * weight
-  claim 0 <= center <= 100 * end
+// Its positions are small enough that moving it along by any Size can't overflow.
+pub spec fn can_shift(line: Line) -> Bool {
+  0 <= line.first <= line.position <= line.last <= Size.max_items()
+    and 0 <= line.center <= 100 * Size.max_items()
+}
+
+pub proof fn center_is_bounded(moment: Int, weight: Int, center: Int) {
+  require is_center(moment, weight, center), weight > 0, 0 <= moment <= Size.max_items() * weight
+  claim 0 <= center <= 100 * Size.max_items()
 }
 
 proof fn only_one_median(values: [Int], a: Int, b: Int) {
@@ -70,46 +79,18 @@ proof fn only_one_median(values: [Int], a: Int, b: Int) {
   claim a == b
 }
 
-proof fn only_one_line(signal: [u32], start: Int, positions: [Int], i: Int, a: Line, b: Line) {
-  require is_nth_line(signal, start, positions, i, a), is_nth_line(signal, start, positions, i, b)
+proof fn only_one_line(signal: [u32], positions: [Int], i: Int, a: Line, b: Line) {
+  require is_nth_line(signal, positions, i, a), is_nth_line(signal, positions, i, b)
   claim a == b
 
   prove a.first == b.first and a.last == b.last
 }
 
-proof fn only_one_set_of_lines(signal: [u32], start: Int, positions: [Int], a: [Line], b: [Line]) {
-  require are_lines(signal, start, positions, a), are_lines(signal, start, positions, b)
+proof fn only_one_set_of_lines(signal: [u32], positions: [Int], a: [Line], b: [Line]) {
+  require are_lines(signal, positions, a), are_lines(signal, positions, b)
   claim a == b
 
-  prove every i in 0..a.size { a[i] == b[i] } by {
-    only_one_line(signal, start, positions, i, a[i], b[i])
-  }
-}
-
-proof fn only_one_set_of_wide_lines(
-  signal: [u32],
-  start: Int,
-  threshold: Int,
-  least_width: Int,
-  a: [Line],
-  b: [Line],
-) {
-  spec positions = positions_before(signal, threshold, signal.size)
-
-  require are_wide_lines(signal, start, threshold, least_width, a)
-  require are_wide_lines(signal, start, threshold, least_width, b)
-
-  claim a == b
-
-  prove every all_a: List<Line> {
-    every all_b: List<Line> {
-      if are_lines(signal, start, positions, all_a) and are_lines(signal, start, positions, all_b) {
-        identical(all_a, all_b)
-      }
-    }
-  } by {
-    only_one_set_of_lines(signal, start, positions, all_a, all_b)
-  }
+  prove every i in 0..a.size { a[i] == b[i] } by { only_one_line(signal, positions, i, a[i], b[i]) }
 }
 
 pub proof fn only_one_listing(
@@ -124,16 +105,7 @@ pub proof fn only_one_listing(
   require is_listing(bridged, peaks, threshold, least_width, b)
   claim a == b
 
-  only_one_median(closed_up(peaks, bridged.is_marked).map(peak => Int(peak)), a.floor, b.floor)
-  only_one_median(bends_of(closed_up(bridged.readings, bridged.is_marked)), a.noise, b.noise)
-  only_one_set_of_wide_lines(
-    raised_of(bridged.readings, signal_of(peaks, a.floor)),
-    bridged.start,
-    a.threshold,
-    least_width,
-    a.lines,
-    b.lines,
-  )
+  start_only_shifts_listing(bridged, bridged, peaks, threshold, least_width, a, b)
 }
 
 spec fn are_in_order(lines: [Line]) -> Bool {
@@ -144,49 +116,55 @@ spec fn are_in_order(lines: [Line]) -> Bool {
 
 proof fn line_ends_before_later_one(
   signal: [u32],
-  start: Int,
   positions: [Int],
   lines: [Line],
   left: Int,
   right: Int,
 ) {
-  require are_lines(signal, start, positions, lines), 0 <= left < right < lines.size
+  require are_lines(signal, positions, lines), 0 <= left < right < lines.size
   decreases right - left
   claim lines[left].last < lines[right].first
 
   if left + 1 < right {
-    line_ends_before_later_one(signal, start, positions, lines, left, right - 1)
+    line_ends_before_later_one(signal, positions, lines, left, right - 1)
   }
 }
 
+// The lines are in order, and each is a summit that has the signal of its stretch for its area.
 pub proof fn lines_are_in_order(
   signal: [u32],
-  start: Int,
   threshold: Int,
   least_width: Int,
+  start: Int,
   lines: [Line],
 ) {
   spec positions = positions_before(signal, threshold, signal.size)
 
-  require are_wide_lines(signal, start, threshold, least_width, lines)
+  require are_listed(signal, threshold, least_width, start, lines)
 
-  claim are_in_order(lines) and every line in lines { is_measured(signal, start, line) }
-  claim every line in lines { is_summit_at(signal, line.position - start) }
+  claim are_in_order(lines) and every line in lines { is_on_summit(signal, start, line) }
 
   positions_are_apart(signal, threshold, signal.size)
   prove every all: List<Line> {
-    if are_lines(signal, start, positions, all) {
-      are_in_order(all.filter(line => line.width >= least_width)) and every line in all {
-        is_measured(signal, start, line) and is_summit_at(signal, line.position - start)
-      }
+    if are_lines(signal, positions, all) {
+      are_in_order(all.filter(line => line.width >= least_width))
+        and every line in all.filter(line => line.width >= least_width) {
+          is_on_summit(signal, 0, line)
+        }
     }
   } by {
     prove every right in 0..all.size {
       every left in 0..right { all[left].last < all[right].first }
     } by {
-      line_ends_before_later_one(signal, start, positions, all, left, right)
+      line_ends_before_later_one(signal, positions, all, left, right)
     }
   }
+}
+
+spec fn is_on_summit(signal: [u32], start: Int, line: Line) -> Bool {
+  start <= line.first <= line.position <= line.last < start + signal.size
+    and is_summit_at(signal, line.position - start)
+    and line.area == signal[line.first - start..line.last - start + 1].sum()
 }
 
 pub proof fn no_peaks_make_no_lines(
@@ -245,7 +223,7 @@ pub proof fn wide_lines_are_some_of_all(
   only_one_median(closed_up(peaks, bridged.is_marked).map(peak => Int(peak)), all.floor, wide.floor)
   only_one_median(bends_of(closed_up(bridged.readings, bridged.is_marked)), all.noise, wide.noise)
   prove every lines: List<Line> {
-    if are_lines(signal, start, positions, lines) {
+    if are_lines(signal, positions, lines) {
       identical(lines.filter(line => line.width >= 0), lines)
     }
   } by {
@@ -253,20 +231,29 @@ pub proof fn wide_lines_are_some_of_all(
   }
 
   kept = all.lines.filter(line => line.width >= least_width)
-  only_one_set_of_wide_lines(signal, start, all.threshold, least_width, wide.lines, kept)
+  prove every lines: List<Line> {
+    if are_shifted(lines, all.lines, start) {
+      are_shifted(lines.filter(line => line.width >= least_width), kept, start)
+    }
+  } by {
+    wide_lines_stay_shifted(lines, all.lines, start, least_width)
+  }
+
+  start_only_shifts_lines(signal, all.threshold, least_width, start, start, wide.lines, kept)
 }
 
-// `moved` is the same line, `shift` wavelengths further right.
-spec fn is_shifted(line: Line, moved: Line, shift: Int) -> Bool {
-  (moved.height, moved.area, moved.width) == (line.height, line.area, line.width)
-    and moved.position == line.position + shift
-    and moved.first == line.first + shift
-    and moved.last == line.last + shift
-    and moved.center == line.center + 100 * shift
-}
+proof fn wide_lines_stay_shifted(a: [Line], b: [Line], shift: Int, least_width: Int) {
+  require are_shifted(a, b, shift)
+  decreases a.size
+  claim are_shifted(
+    a.filter(line => line.width >= least_width),
+    b.filter(line => line.width >= least_width),
+    shift,
+  )
 
-pub spec fn are_shifted(lines: [Line], moved: [Line], shift: Int) -> Bool {
-  moved.size == lines.size and every i in 0..lines.size { is_shifted(lines[i], moved[i], shift) }
+  if a.size > 0 {
+    wide_lines_stay_shifted(a[..a.size - 1], b[..b.size - 1], shift, least_width)
+  }
 }
 
 // Where the bridged spectrum starts changes nothing in its list but the positions.
@@ -289,68 +276,33 @@ pub proof fn start_only_shifts_listing(
   only_one_median(bends_of(closed_up(bridged.readings, bridged.is_marked)), a.noise, b.noise)
   signal = raised_of(bridged.readings, signal_of(peaks, a.floor))
   start_only_shifts_lines(
-    signal, bridged.start, moved.start, a.threshold, least_width, a.lines, b.lines,
+    signal, a.threshold, least_width, bridged.start, moved.start, a.lines, b.lines,
   )
 }
 
 proof fn start_only_shifts_lines(
   signal: [u32],
-  from: Int,
-  to: Int,
   threshold: Int,
   least_width: Int,
+  from: Int,
+  to: Int,
   a: [Line],
   b: [Line],
 ) {
   spec positions = positions_before(signal, threshold, signal.size)
 
-  require are_wide_lines(signal, from, threshold, least_width, a)
-  require are_wide_lines(signal, to, threshold, least_width, b)
+  require are_listed(signal, threshold, least_width, from, a)
+  require are_listed(signal, threshold, least_width, to, b)
 
   claim are_shifted(a, b, to - from)
 
   prove every all_a: List<Line> {
     every all_b: List<Line> {
-      if are_lines(signal, from, positions, all_a) and are_lines(signal, to, positions, all_b) {
-        are_shifted(
-          all_a.filter(line => line.width >= least_width),
-          all_b.filter(line => line.width >= least_width),
-          to - from,
-        )
+      if are_lines(signal, positions, all_a) and are_lines(signal, positions, all_b) {
+        identical(all_a, all_b)
       }
     }
   } by {
-    prove every i in 0..all_a.size { is_shifted(all_a[i], all_b[i], to - from) } by {
-      start_only_shifts_line(signal, from, to, positions, i, all_a[i], all_b[i])
-    }
-
-    wide_lines_stay_shifted(all_a, all_b, to - from, least_width)
-  }
-}
-
-proof fn start_only_shifts_line(
-  signal: [u32],
-  from: Int,
-  to: Int,
-  positions: [Int],
-  i: Int,
-  a: Line,
-  b: Line,
-) {
-  require is_nth_line(signal, from, positions, i, a), is_nth_line(signal, to, positions, i, b)
-  claim is_shifted(a, b, to - from)
-}
-
-proof fn wide_lines_stay_shifted(a: [Line], b: [Line], shift: Int, least_width: Int) {
-  require are_shifted(a, b, shift)
-  decreases a.size
-  claim are_shifted(
-    a.filter(line => line.width >= least_width),
-    b.filter(line => line.width >= least_width),
-    shift,
-  )
-
-  if a.size > 0 {
-    wide_lines_stay_shifted(a[..a.size - 1], b[..b.size - 1], shift, least_width)
+    only_one_set_of_lines(signal, positions, all_a, all_b)
   }
 }
