@@ -185,20 +185,14 @@ pub proof fn no_peaks_make_no_lines(
 }
 
 // A flat top is level once it's raised, so it holds the middle of at most one summit.
-pub proof fn flat_top_has_one_summit(
-  readings: [i32],
-  signal: [u32],
-  first: Int,
-  last: Int,
-  a: Int,
-  b: Int,
-) {
+pub proof fn flat_top_has_one_summit(readings: [i32], signal: [u32], first: Int, last: Int) {
   spec raised = raised_of(readings, signal)
 
   require signal.size == readings.size, is_flat_top(readings, signal, first, last)
-  require first <= a <= b <= last, is_summit_at(raised, a), is_summit_at(raised, b)
 
-  claim a == b
+  claim every a in first..last + 1 {
+    every b in a + 1..last + 1 { not (is_summit_at(raised, a) and is_summit_at(raised, b)) }
+  }
 
   run_is_raised_as_one(readings, signal, first, last)
 }
