@@ -11,8 +11,8 @@ import ./lane { Lane, Shift, shifts_up }
 import ./outline { is_paired, is_whole, short_drop }
 import ./scale { Scale }
 import ./tiles {
-  Drops, first_column, from_last_rim, is_eroded, is_laid, is_same_from, is_staircase, is_sum,
-  last_column, sum_at, tile_vectors,
+  Drops, first_column, from_last_rim, is_all_laid, is_eroded, is_laid, is_same_from, is_staircase,
+  is_sum, last_column, sum_at, tile_vectors,
 }
 
 part proofs/packed
@@ -237,8 +237,7 @@ simd fn erode_packed(
   proved require run.is_ready(levels, offsets, packed, start, pairs, shift, ceiling)
   claim never panics
   claim terminates
-  claim is_laid(old levels, levels, run.singles, offsets, 0, run.ceiling(), offsets.size - 1)
-  claim is_same_from(old levels, levels, block * (offsets.size - 1))
+  claim is_all_laid(old levels, levels, run.singles, offsets, 0, run.ceiling())
 
   if pairs.is_spread {
     lay_tiles(edit levels, offsets, packed, start, pairs, true, shift, ceiling, run)
@@ -247,6 +246,7 @@ simd fn erode_packed(
   }
 }
 
+// This is the loop of tiles.stet, with two lanes for each row.
 inline fn lay_tiles(
   edit levels: [u32],
   offsets: [u32],
@@ -263,73 +263,37 @@ inline fn lay_tiles(
     is_spread == pairs.is_spread
   claim never panics
   claim terminates
-  claim is_laid(old levels, levels, run.singles, offsets, 0, run.ceiling(), offsets.size - 1)
-  claim is_same_from(old levels, levels, block * (offsets.size - 1))
+  claim is_all_laid(old levels, levels, run.singles, offsets, 0, run.ceiling())
+
+  spec job = Job { run, levels: old levels, offsets, packed, start, pairs: pairs.table, ceiling }
 
   var least = [u16.highest(); lanes]
   var b: Size = 0, offset = tiles.first_offset(offsets, 0, 2)
   while b < offsets.size - 1 {
-    // The blocks before b are finished.
-    invariant is_laid(old levels, levels, run.singles, offsets, 0, run.ceiling(), b)
-
-    // Between them, a row's two lanes have tried each column before this tile.
-    invariant run.have_tried(
-      packed,
-      start,
-      block * b,
-      even_column(offsets, b),
-      block * b + offset,
-      least,
-    )
+    // The blocks before b are finished. Between them, the two lanes of each of b's rows have tried
+    // each column before this tile.
+    invariant job.has_laid(levels, b)
+    invariant job.have_tried(b, offset, least)
     decreases (offsets.size - b, levels.size + 4 * block - offset)
 
-    (done, next) = tiles.after_tile(offsets, 0, 2, b, offset)
+    spec before = levels
+
+    next = tiles.after_tile(offsets, 0, 2, b, offset)
     row = block * b
     column = row + offset - start
-    spec before = levels
-    spec tried = least
     window = packed[column..column + tile_width]
     tile = pairs.tile(is_spread, 2, offset)
     sums = least_in_tile(window, tile)
-    least = tiles.lesser(least, sums)
-    proof try_tile(
-      run,
-      packed,
-      start,
-      pairs.table,
-      row,
-      even_column(offsets, b),
-      row + offset,
-      window,
-      tile,
-      tried,
-      sums,
-      least,
-    )
-    store_upside_down(least_of_pairs(least), shift, ceiling, edit levels[row..row + block])
-    proof if done != 0 {
-      finish_block(
-        run,
-        old levels,
-        before,
-        levels,
-        offsets,
-        packed,
-        start,
-        ceiling,
-        b,
-        row + offset + tile_width,
-        least,
-      )
+    lowered = tiles.lesser(least, sums)
+    store_upside_down(least_of_each_row(lowered), shift, ceiling, edit levels[row..row + block])
+
+    proof try_tile(job, b, offset, window, tile, least, sums)
+    proof if next.b > b {
+      finish_block(job, b, offset + tile_width, lowered, before, levels)
+      nothing_tried(job, next.b, tiles.restarted(lowered, next.restart))
     }
 
-    least = tiles.restarted(least, done)
-    proof if done != 0 {
-      nothing_tried(run, packed, start, row + block, row + block + next, least)
-    }
-
-    offset = next
-    b -= done
+    (b, offset, least) = (next.b, next.offset, tiles.restarted(lowered, next.restart))
   }
 }
 
@@ -373,9 +337,9 @@ inline fn halves(pairs: [u32; block]) -> [u16; lanes] {
   vector
 }
 
-// Putting the least in each even lane and 0 in each odd one takes two instructions, and leaves
-// u32s.
-inline fn least_of_pairs(vector: [u16; lanes]) -> [u32; block] {
+// Keeps the lesser of each row's two lanes. Putting it in the even lane and 0 in the odd one takes
+// two instructions, and leaves u32s.
+inline fn least_of_each_row(vector: [u16; lanes]) -> [u32; block] {
   claim never panics
   claim every k in 0..block { result[k] == min(vector[2 * k], vector[2 * k + 1]) }
 

@@ -213,6 +213,19 @@ pub spec fn is_same_from<T: Lane + Number>(before: [T], after: [T], start: Int) 
   after.size == before.size and every at in max(start, 0)..after.size { after[at] == before[at] }
 }
 
+// Every block has been laid, and nothing after them has changed.
+pub spec fn is_all_laid<T: Lane + Number>(
+  before: [T],
+  after: [T],
+  table: [T],
+  offsets: [u32],
+  overlap: Int,
+  ceiling: Int,
+) -> Bool {
+  is_laid(before, after, table, offsets, overlap, ceiling, offsets.size - 1)
+    and is_same_from(before, after, block * (offsets.size - 1))
+}
+
 // A tile can start in the last column, and packing rounds up to two blocks.
 pub const slack = 4 * block
 
@@ -246,16 +259,7 @@ pub simd fn erode<T: Lane + Number>(
   proved require is_staircase(offsets, overlap, diameter_of(drops.table), levels.size)
   claim never panics
   claim terminates
-  claim is_laid(
-    old levels,
-    levels,
-    drops.table,
-    offsets,
-    overlap,
-    ceiling.value(),
-    offsets.size - 1,
-  )
-  claim is_same_from(old levels, levels, block * (offsets.size - 1))
+  claim is_all_laid(old levels, levels, drops.table, offsets, overlap, ceiling.value())
 
   if drops.is_spread {
     lay_tiles(edit levels, offsets, overlap, drops, true, ceiling)
@@ -264,6 +268,8 @@ pub simd fn erode<T: Lane + Number>(
   }
 }
 
+// Each turn of the loop lays one tile. It stores its block's rows whether or not the block is
+// finished, since the last store is the one that stays.
 inline fn lay_tiles<T: Lane + Number>(
   edit levels: [T],
   offsets: [u32],
@@ -279,79 +285,34 @@ inline fn lay_tiles<T: Lane + Number>(
   proved require is_staircase(offsets, overlap, diameter_of(drops.table), levels.size)
   claim never panics
   claim terminates
-  claim is_laid(
-    old levels,
-    levels,
-    drops.table,
-    offsets,
-    overlap,
-    ceiling.value(),
-    offsets.size - 1,
-  )
-  claim is_same_from(old levels, levels, block * (offsets.size - 1))
+  claim is_all_laid(old levels, levels, drops.table, offsets, overlap, ceiling.value())
+
+  spec job = Job { levels: old levels, table: drops.table, offsets, overlap, ceiling }
 
   var least = [T.highest(); block]
   var b: Size = 0, offset = first_offset(offsets, 0, 1)
   while b < offsets.size - 1 {
     // The blocks before b are finished, and b's rows have tried each column before this tile.
-    invariant is_laid(old levels, levels, drops.table, offsets, overlap, ceiling.value(), b)
-    invariant is_same_from(
-      old levels,
-      levels,
-      block * b + if b < offsets.size - 1 { block } else { 0 },
-    )
-    invariant have_tried(
-      old levels,
-      drops.table,
-      block * b,
-      first_column(offsets, b),
-      block * b + offset,
-      least,
-    )
+    invariant job.has_laid(levels, b) and job.keeps_columns(levels, b)
+    invariant job.have_tried(b, offset, least)
     decreases (offsets.size - b, levels.size + 2 * block - offset)
 
-    (done, next) = after_tile(offsets, overlap, 1, b, offset)
+    spec before = levels
+
+    next = after_tile(offsets, overlap, 1, b, offset)
     row = block * b
     column = row + offset + block
-    spec before = levels
-    spec tried = least
-    window = levels[column..column + tile_vectors]
     tile = drops.tile(is_spread, 1, offset)
-    sums = least_in_tile(window, tile)
-    least = lesser(least, sums)
-    proof try_tile(
-      old levels,
-      drops.table,
-      ceiling.value(),
-      row,
-      first_column(offsets, b),
-      row + offset,
-      window,
-      tile,
-      tried,
-      sums,
-      least,
-    )
-    store_upside_down(least, ceiling, edit levels[row..row + block])
-    proof if done != 0 {
-      finish_block(
-        old levels,
-        before,
-        levels,
-        drops.table,
-        offsets,
-        overlap,
-        ceiling,
-        b,
-        row + offset + tile_vectors,
-        least,
-      )
+    sums = least_in_tile(levels[column..column + tile_vectors], tile)
+    lowered = lesser(least, sums)
+    store_upside_down(lowered, ceiling, edit levels[row..row + block])
+
+    proof try_tile(job, b, offset, before[column..column + tile_vectors], tile, least, sums)
+    proof if next.b > b {
+      finish_block(job, b, offset + tile_vectors, lowered, before, levels)
     }
 
-    least = restarted(least, done)
-
-    offset = next
-    b -= done
+    (b, offset, least) = (next.b, next.offset, restarted(lowered, next.restart))
   }
 }
 
@@ -397,17 +358,17 @@ inline fn store_upside_down<T: Lane + Number>(tops: [T; block], ceiling: T, edit
   for k in 0..block { levels[k] = ceiling.minus(tops[k]) }
 }
 
-// Forgets the least sums if the block is done.
-pub inline fn restarted<T: Lane + Number, lanes>(least: [T; lanes], done: Int) -> [T; lanes] {
-  proved require done == 0 or done == -1
-  claim if done == 0 {
+// Forgets the least sums if `restart` is -1, and keeps them if it's 0.
+pub inline fn restarted<T: Lane + Number, lanes>(least: [T; lanes], restart: Int) -> [T; lanes] {
+  proved require restart == 0 or restart == -1
+  claim if restart == 0 {
     result == least
   } else {
     every k in 0..lanes { result[k] == T.highest() or least[k].value() < 0 }
   }
 
   var vector = least
-  for k in 0..lanes { vector[k] = least[k].highest_if(done) }
+  for k in 0..lanes { vector[k] = least[k].highest_if(restart) }
 
   vector
 }
@@ -427,31 +388,43 @@ pub inline fn first_offset(offsets: [u32], b: Size, step: Step) -> Size {
   Int(offsets[b]).round_down(step)
 }
 
-// Returns -1 if this is its block's last tile, or else 0, and the next tile's offset. A block's
-// number of tiles can't be predicted, so the loops take no branch on it.
+// The next tile's block and offset. `restart` is a mask, which is -1 if that's a new block, and
+// otherwise 0.
+pub data NextTile { b: Size, offset: Size, restart: Int }
+
+// A block's number of tiles can't be predicted, so the loops take no branch on it.
 pub inline fn after_tile(
   offsets: [u32],
   overlap: u32,
   step: Step,
   b: Size,
   offset: Size,
-) -> (Int, Size) {
+) -> NextTile {
   proved require b < offsets.size - 1,
     is_tile(offsets, overlap, step, b, offset),
     step == 1 or overlap == 0
   claim never panics
-  claim result.0 == 0 or result.0 == -1
-  claim is_tile(offsets, overlap, step, b - result.0, result.1)
-  claim if result.0 == 0 {
-    result.1 == offset + step * tile_vectors
+  claim is_tile(offsets, overlap, step, result.b, result.offset)
+  claim if result.restart == 0 {
+    result.b == b and result.offset == offset + step * tile_vectors
   } else {
-    result.1 == first_offset(offsets, b + 1, step)
+    result.restart == -1
+      and result.b == b + 1
+      and result.offset == first_offset(offsets, b + 1, step)
       and block * b + offset + step * tile_vectors > last_column(offsets, overlap, b)
   }
 
   width = step * tile_vectors
   reach = block + Int(overlap) - width
   next_block = first_offset(offsets, b + 1, step)
-  done = (reach - offset + next_block) >> 63
-  (done, if done != 0 { next_block } else { offset + width })
+
+  // This is negative once the tile has covered its block's last column, so its sign is the mask.
+  restart = (reach - offset + next_block) >> 63
+
+  // Subtracting a mask of -1 moves forward a block.
+  NextTile {
+    b: b - restart,
+    offset: if restart != 0 { next_block } else { offset + width },
+    restart,
+  }
 }

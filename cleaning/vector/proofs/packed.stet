@@ -165,30 +165,39 @@ spec fn Run.has_tried(
       or any column in from..end { least == @short_sum(packed, start, row, column) })
 }
 
-spec fn Run.have_tried(
-  self,
-  packed: [u16],
+// What stays the same while a run's tiles are laid. `levels` are as they were at the start.
+spec data Job {
+  run: Run,
+  levels: List<u32>,
+  offsets: List<u32>,
+  packed: List<u16>,
   start: Int,
-  row: Int,
-  from: Int,
-  end: Int,
-  least: [u16; lanes],
-) -> Bool {
+  pairs: List<u32>,
+  ceiling: u32,
+}
+
+spec fn Job.has_laid(self, levels: [u32], blocks: Int) -> Bool {
+  is_laid(@levels, levels, @run.singles, @offsets, 0, @run.ceiling(), blocks)
+}
+
+// Block b's rows have tried their columns, up to this offset from its first row.
+spec fn Job.have_tried(self, b: Int, offset: Int, least: [u16; lanes]) -> Bool {
+  (row, from) = (block * b, even_column(@offsets, b))
   every k in 0..block {
-    @has_tried(packed, start, row + k, from, end, min(least[2 * k], least[2 * k + 1]))
+    @run.has_tried(
+      @packed,
+      @start,
+      row + k,
+      from,
+      row + offset,
+      min(least[2 * k], least[2 * k + 1]),
+    )
   }
 }
 
-proof fn nothing_tried(
-  run: Run,
-  packed: [u16],
-  start: Int,
-  row: Int,
-  from: Int,
-  least: [u16; lanes],
-) {
+proof fn nothing_tried(job: Job, b: Int, least: [u16; lanes]) {
   require every k in 0..lanes { least[k] == u16.max_value() }
-  claim run.have_tried(packed, start, row, from, from, least)
+  claim job.have_tried(b, even_column(job.offsets, b) - block * b, least)
 }
 
 proof fn pair_at(pairs: [u32], ball: Ball, beyond: Int, offset: Int) {
@@ -233,35 +242,37 @@ proof fn try_row(
 }
 
 proof fn try_tile(
-  run: Run,
-  packed: [u16],
-  start: Int,
-  pairs: [u32],
-  row: Int,
-  from: Int,
-  column: Int,
+  job: Job,
+  b: Int,
+  offset: Int,
   window: [u16],
   tile: [[u32; block]; tile_vectors],
   before: [u16; lanes],
   sums: [u16; lanes],
-  after: [u16; lanes],
 ) {
+  spec run = job.run
+  spec packed = job.packed
+  spec start = job.start
+  spec pairs = job.pairs
+  spec row = block * b
+  spec from = even_column(job.offsets, b)
+  spec column = row + offset
+  spec after = tiles.lesser(before, sums)
+
   require run.has_room(packed), is_paired(pairs, run.ball, run.beyond())
   require start <= from <= column,
     column + tile_width <= start + packed.size,
-    0 <= column - row <= 2 * run.ball.radius + block
+    0 <= offset <= 2 * run.ball.radius + block
   require window.size == tile_width,
     every i in 0..tile_width { window[i] == packed[column - start + i] }
   require every c in 0..tile_vectors {
-    every k in 0..block { tile[c][k] == from_last_rim(pairs, column - row + 2 * c - k) }
+    every k in 0..block { tile[c][k] == from_last_rim(pairs, offset + 2 * c - k) }
   }
 
-  require run.have_tried(packed, start, row, from, column, before)
-  require every k in 0..lanes {
-    is_least_in_tile(window, tile, k, tile_vectors, sums[k]) and after[k] == min(before[k], sums[k])
-  }
+  require job.have_tried(b, offset, before)
+  require every k in 0..lanes { is_least_in_tile(window, tile, k, tile_vectors, sums[k]) }
 
-  claim run.have_tried(packed, start, row, from, column + tile_width, after)
+  claim job.have_tried(b, offset + tile_width, after)
 
   prove every k in 0..block {
     run.has_tried(
@@ -276,14 +287,14 @@ proof fn try_tile(
     prove every c in 0..tile_vectors {
       sum_in_tile(window, tile, c, 2 * k) == run.short_sum(packed, start, row + k, column + 2 * c)
     } by {
-      pair_at(pairs, run.ball, run.beyond(), column - row + 2 * c - k)
+      pair_at(pairs, run.ball, run.beyond(), offset + 2 * c - k)
     }
 
     prove every c in 0..tile_vectors {
       sum_in_tile(window, tile, c, 2 * k + 1)
         == run.short_sum(packed, start, row + k, column + 2 * c + 1)
     } by {
-      pair_at(pairs, run.ball, run.beyond(), column - row + 2 * c - k)
+      pair_at(pairs, run.ball, run.beyond(), offset + 2 * c - k)
     }
 
     try_row(
@@ -363,25 +374,27 @@ proof fn finish_row(
 }
 
 proof fn finish_block(
-  run: Run,
-  levels: [u32],
+  job: Job,
+  b: Int,
+  offset: Int,
+  least: [u16; lanes],
   before: [u32],
   after: [u32],
-  offsets: [u32],
-  packed: [u16],
-  start: Int,
-  ceiling: u32,
-  b: Int,
-  end: Int,
-  least: [u16; lanes],
 ) {
+  spec run = job.run
+  spec levels = job.levels
+  spec offsets = job.offsets
+  spec packed = job.packed
+  spec start = job.start
+  spec ceiling = job.ceiling
+  spec end = block * b + offset
+
   require run.has_room(packed), run.is_packed(levels, packed, start)
   require ceiling == run.ceiling() - run.base * run.scale.unit()
   require b >= 0,
     start <= even_column(offsets, b),
     last_column(offsets, 0, b) < end <= start + packed.size
-  require run.have_tried(packed, start, block * b, even_column(offsets, b), end, least)
-  require is_laid(levels, before, run.singles, offsets, 0, run.ceiling(), b)
+  require job.have_tried(b, offset, least), job.has_laid(before, b)
   require after.size == before.size, block * (b + 1) <= after.size
   require every row in 0..block * b { after[row] == before[row] }
   require every k in 0..block {
@@ -389,7 +402,7 @@ proof fn finish_block(
       == ceiling.minus(u32(min(least[2 * k], least[2 * k + 1])).shifted_up(run.scale.shift()))
   }
 
-  claim is_laid(levels, after, run.singles, offsets, 0, run.ceiling(), b + 1)
+  claim job.has_laid(after, b + 1)
 
   (first, last) = (first_column(offsets, b), last_column(offsets, 0, b))
   prove every row in block * b..block * (b + 1) {

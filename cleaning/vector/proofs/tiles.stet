@@ -61,68 +61,79 @@ spec fn has_tried<T: Lane + Number>(
       or any column in start..end { least.value() == sum_at(levels, table, row, column) })
 }
 
-spec fn have_tried<T: Lane + Number>(
-  levels: [T],
-  table: [T],
-  row: Int,
-  start: Int,
-  end: Int,
-  least: [T; block],
-) -> Bool {
-  every k in 0..block { has_tried(levels, table, row + k, start, end, least[k]) }
+// What stays the same while the tiles are laid. `levels` are as they were at the start.
+spec data Job<T: Lane + Number> {
+  levels: List<T>,
+  table: List<T>,
+  offsets: List<u32>,
+  overlap: Int,
+  ceiling: T,
+}
+
+spec fn Job.has_laid(self, levels: [T], blocks: Int) -> Bool {
+  is_laid(@levels, levels, @table, @offsets, @overlap, @ceiling.value(), blocks)
+}
+
+// The columns that block b and the later ones need are as they were.
+spec fn Job.keeps_columns(self, levels: [T], b: Int) -> Bool {
+  is_same_from(@levels, levels, block * b + if b < @offsets.size - 1 { block } else { 0 })
+}
+
+// Block b's rows have tried their columns, up to this offset from its first row.
+spec fn Job.have_tried(self, b: Int, offset: Int, least: [T; block]) -> Bool {
+  every k in 0..block {
+    has_tried(
+      @levels,
+      @table,
+      block * b + k,
+      first_column(@offsets, b),
+      block * b + offset,
+      least[k],
+    )
+  }
 }
 
 proof fn try_tile<T: Lane + Number>(
-  levels: [T],
-  table: [T],
-  ceiling: Int,
-  row: Int,
-  start: Int,
-  column: Int,
+  job: Job<T>,
+  b: Int,
+  offset: Int,
   window: [T],
   tile: [[T; block]; tile_vectors],
-  before: [T; block],
+  least: [T; block],
   sums: [T; block],
-  after: [T; block],
 ) {
-  require can_add(levels, table, ceiling),
-    0 <= start <= column,
-    block + column + tile_vectors <= levels.size
+  spec column = block * b + offset
+
+  require can_add(job.levels, job.table, job.ceiling.value())
+  require 0 <= first_column(job.offsets, b) <= column,
+    block + column + tile_vectors <= job.levels.size
   require window.size == tile_vectors,
-    every c in 0..tile_vectors { window[c] == levels[block + column + c] }
+    every c in 0..tile_vectors { window[c] == job.levels[block + column + c] }
   require every c in 0..tile_vectors {
-    every k in 0..block { tile[c][k] == from_last_rim(table, column - row + c - k) }
+    every k in 0..block { tile[c][k] == from_last_rim(job.table, offset + c - k) }
   }
 
-  require have_tried(levels, table, row, start, column, before)
-  require every k in 0..block {
-    is_least_in_tile(window, tile, k, tile_vectors, sums[k]) and after[k] == min(before[k], sums[k])
-  }
+  require job.have_tried(b, offset, least)
+  require every k in 0..block { is_least_in_tile(window, tile, k, tile_vectors, sums[k]) }
 
-  claim every k in 0..block {
-    has_tried(levels, table, row + k, start, column + tile_vectors, after[k])
-  }
+  claim job.have_tried(b, offset + tile_vectors, lesser(least, sums))
 }
 
 proof fn finish_block<T: Lane + Number>(
-  levels: [T],
+  job: Job<T>,
+  b: Int,
+  offset: Int,
+  least: [T; block],
   before: [T],
   after: [T],
-  table: [T],
-  offsets: [u32],
-  overlap: Int,
-  ceiling: T,
-  b: Int,
-  end: Int,
-  least: [T; block],
 ) {
-  require can_add(levels, table, ceiling.value()), b >= 0, last_column(offsets, overlap, b) < end
-  require have_tried(levels, table, block * b, first_column(offsets, b), end, least)
-  require is_laid(levels, before, table, offsets, overlap, ceiling.value(), b)
+  require can_add(job.levels, job.table, job.ceiling.value())
+  require b >= 0, last_column(job.offsets, job.overlap, b) < block * b + offset
+  require job.have_tried(b, offset, least), job.has_laid(before, b)
   require after.size == before.size, block * (b + 1) <= after.size
   require every row in 0..block * b { after[row] == before[row] }
-  require every k in 0..block { after[block * b + k] == ceiling.minus(least[k]) }
-  claim is_laid(levels, after, table, offsets, overlap, ceiling.value(), b + 1)
+  require every k in 0..block { after[block * b + k] == job.ceiling.minus(least[k]) }
+  claim job.has_laid(after, b + 1)
 }
 
 pub proof fn levels_can_add<T: Lane + Number>(levels: [T], table: [T], ball: Ball, scale: Scale) {
