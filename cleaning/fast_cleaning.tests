@@ -110,7 +110,7 @@ test "ceilings on each side of what 32-bit lanes can hold are cleaned exactly" {
   expect_same_as_plain(any_spectrum(1, 150, low, span), ball)
 }
 
-test "every size around the edges of a block is cleaned exactly" {
+test "every size around the edges of a strip is cleaned exactly" {
   span = each(u32(4095), 1_000_000, u32.max_value())
   ball = Ball(each(u16(0), 1, 3), span / 8)
   for size in 0..=130 {
@@ -135,7 +135,7 @@ test "a ball that is wider than the spectrum cleans it exactly" {
 }
 
 // On a steep slope, only the ball's rim touches, so skipping one distance too many would show.
-test "a ball that overhangs the ends by whole blocks cleans exactly" {
+test "a ball that overhangs the ends by whole strips cleans exactly" {
   slope = each(-1000, 1000)
   spectrum = List.filled_by(each(1, 2, 5), at => i32(at * slope))
   height = each(u32(0), 5000)

@@ -17,7 +17,7 @@ import ./scale { is_within }
 
 part proofs/sweep
 
-// A row is 64 bytes, which is one AVX-512 vector or two of AVX2. A block is this many rows, and
+// A row is 64 bytes, which is one AVX-512 vector or two of AVX2. A strip is this many rows, and
 // stays in registers while the whole ball passes over it.
 const rows = 4
 
@@ -97,7 +97,7 @@ inline fn clean_in_lanes<T: Lane + Number, lanes>(
   height = T.from_counts(ball.height)
   drops = ball.drops.map(drop => T.from_counts(drop))
 
-  // Each pass writes whole blocks, and reads a diameter more than it writes.
+  // Each pass writes whole strips, and reads a diameter more than it writes.
   diameter = 2 * Int(ball.radius)
   surface_size = spectrum.size.round_up(rows * lanes)
   tops_size = (surface_size + diameter).round_up(rows * lanes)
@@ -152,14 +152,14 @@ inline fn sweep<T: Lane + Number, lanes>(
   claim never panics
   claim is_swept(pass, input, wanted, drops, output, output.size)
 
-  block = rows * lanes
-  for start in 0..output.size by block {
-    best = sweep_block<T, lanes>(pass, input, wanted, drops, start)
-    store(best, edit output[start..start + block])
+  strip = rows * lanes
+  for start in 0..output.size by strip {
+    best = sweep_strip<T, lanes>(pass, input, wanted, drops, start)
+    store(best, edit output[start..start + strip])
   }
 }
 
-inline fn sweep_block<T: Lane + Number, lanes>(
+inline fn sweep_strip<T: Lane + Number, lanes>(
   pass: Pass,
   input: [T],
   wanted: Stretch,
@@ -176,13 +176,13 @@ inline fn sweep_block<T: Lane + Number, lanes>(
   }
 
   radius = drops.size - 1
-  block = rows * lanes
-  window = input[start..start + block + 2 * radius]
+  strip = rows * lanes
+  window = input[start..start + strip + 2 * radius]
   var best = load<T, lanes>(window, radius)
 
   // Skipping the distances that only see padding keeps the time in proportion to the radius, and
   // not to its square, when the ball is wider than the spectrum.
-  (first, last) = (start + radius, start + radius + block - 1)
+  (first, last) = (start + radius, start + radius + strip - 1)
   nearest = max(1, max(wanted.first - last, first - wanted.last))
   farthest = min(radius, max(last - wanted.first, wanted.last - first))
 
@@ -238,20 +238,20 @@ inline fn load<T: Lane + Number, lanes>(items: [T], start: Size) -> [[T; lanes];
     every k in 0..lanes { result[row][k] == items[start + row * lanes + k] }
   }
 
-  var block = [[items[start]; lanes]; rows]
+  var strip = [[items[start]; lanes]; rows]
   for row in 0..rows {
-    for k in 0..lanes { block[row][k] = items[start + row * lanes + k] }
+    for k in 0..lanes { strip[row][k] = items[start + row * lanes + k] }
   }
 
-  block
+  strip
 }
 
-inline fn store<T: Lane + Number, lanes>(block: [[T; lanes]; rows], edit items: [T]) {
+inline fn store<T: Lane + Number, lanes>(strip: [[T; lanes]; rows], edit items: [T]) {
   proved require items.size == rows * lanes
   claim never panics
-  claim every i in 0..rows * lanes { items[i] == block[i / lanes][i % lanes] }
+  claim every i in 0..rows * lanes { items[i] == strip[i / lanes][i % lanes] }
 
   for row in 0..rows {
-    for k in 0..lanes { items[row * lanes + k] = block[row][k] }
+    for k in 0..lanes { items[row * lanes + k] = strip[row][k] }
   }
 }
