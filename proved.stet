@@ -310,7 +310,6 @@ pub proof fn marked_readings_dont_matter(
 
   bridge_ignores_marked_readings(spectrum, changed, bad_pixels)
   bad_pixels_clean_as_the_bridged_spectrum(spectrum, ball, bad_pixels)
-  bad_pixels_clean_as_the_bridged_spectrum(changed, ball, bad_pixels)
 }
 
 // `longer` is `spectrum` with `shift` marked readings before it, and any number after it.
@@ -355,9 +354,6 @@ pub proof fn marked_ends_only_shift_the_answers(
   claim are_shifted(listing.lines, moved.lines, shift)
 
   marked_ends_only_shift_the_bridge(spectrum, longer, shift, bad_pixels, more_bad_pixels)
-  marked_ends_only_shift_the_split(
-    spectrum, longer, shift, ball, bad_pixels, more_bad_pixels, split, longer_split,
-  )
 
   (bridged, moved_bridged) = (bridged_of(spectrum, bad_pixels), bridged_of(longer, more_bad_pixels))
   peaks = clean(bridged.readings, ball).peaks

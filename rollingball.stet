@@ -44,8 +44,10 @@ pub fn clean(spectrum: [i32], ball: Ball, bad_pixels: [Int] = []) -> Cleaned {
   split = fast_cleaning.clean(spectrum, ball, bad_pixels)
 
   // Each version is proved against the model, which allows only one answer.
-  spec plainly = clean_plain(spectrum, ball, bad_pixels)
-  proof only_one_cleaning(spectrum, ball, bad_pixels, split, plainly)
+  proof {
+    only_one_cleaning(spectrum, ball, bad_pixels, split, clean_plain(spectrum, ball, bad_pixels))
+  }
+
   split
 }
 

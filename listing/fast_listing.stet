@@ -84,7 +84,6 @@ fn raised_signal(readings: [i32], peaks: [u32], floor: Int) -> List<u32> {
 
   proof signal_is_like_peaks(readings, peaks, floor)
   var signal = peaks.map(peak => u32(max(peak - floor, 0)))
-  prove signal == signal_of(peaks, floor)
   raise_flat_tops(edit signal, readings)
   signal
 }
@@ -103,7 +102,6 @@ fn find_lines(signal: [u32], threshold: Int, least_width: Int) -> List<Line> {
     // Each line so far is the model's, and the wide ones have been kept.
     invariant all.size == i and every j in 0..i { is_nth_line(signal, positions, j, all[j]) }
     invariant lines == all.filter(line => line.width >= least_width)
-    invariant every line in lines { can_shift(line) }
     invariant i == positions.size or ends_at(signal, border(signal, positions, i - 1), taken - 1)
 
     next = positions.get(i + 1) else signal.size
@@ -117,7 +115,6 @@ fn find_lines(signal: [u32], threshold: Int, least_width: Int) -> List<Line> {
     taken = last + 1
   }
 
-  prove are_lines(signal, positions, all)
   lines
 }
 

@@ -11,8 +11,9 @@ pub fn median(values: [Int]) -> Int {
 
   var low = 0, high = values.max() else 0
   while low < high {
-    invariant values.size == 0 or 2 * values.count(value => value < low) < values.size
-    invariant values.size <= 2 * values.count(value => value <= high)
+    // The median is from `low` to `high`.
+    invariant (values.size == 0 or 2 * values.count(value => value < low) < values.size)
+      and values.size <= 2 * values.count(value => value <= high)
 
     guess = low + (high - low) / 2
     if 2 * values.count(value => value <= guess) >= values.size {

@@ -241,7 +241,6 @@ fn measure(signal: [u32], position: Int, first: Int, last: Int) -> Line {
 
   proof core_is_bounded(signal, height, first, last + 1)
   center = (100 * moment).div_round(weight, :half_up) else never
-  proof center_is_bounded(moment, weight, center)
   Line { position, height, first, last, area, width, center: Int(center) }
 }
 

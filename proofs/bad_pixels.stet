@@ -70,26 +70,6 @@ proof fn bridge_ignores_marked_readings(spectrum: [i32], changed: [i32], bad_pix
   claim not bad_pixels.has(bridged.start) and not bad_pixels.has(bridged.end() - 1)
 }
 
-proof fn marked_ends_only_shift_the_split(
-  spectrum: [i32],
-  longer: [i32],
-  shift: Size,
-  ball: Ball,
-  bad_pixels: [Int],
-  more_bad_pixels: [Int],
-  split: Cleaned,
-  moved: Cleaned,
-) {
-  require longer.size <= Size.max_items(), any at in 0..spectrum.size { not bad_pixels.has(at) }
-  require has_more_marked_ends(longer, more_bad_pixels, spectrum, bad_pixels, shift)
-  require is_cleaned(spectrum, ball, bad_pixels, split),
-    is_cleaned(longer, ball, more_bad_pixels, moved)
-  claim moved.baseline[shift..shift + spectrum.size] == split.baseline
-  claim moved.peaks[shift..shift + spectrum.size] == split.peaks
-
-  marked_ends_only_shift_the_bridge(spectrum, longer, shift, bad_pixels, more_bad_pixels)
-}
-
 proof fn marked_ends_only_shift_the_bridge(
   spectrum: [i32],
   longer: [i32],

@@ -22,11 +22,6 @@ proof fn peaks_ignore_glow(
   bridge_rises_with_glow(spectrum, glowing, glow, bad_pixels)
   (smooth, smooth_glowing) = (clean(bridged, ball), clean(bridged_glowing, ball))
   baseline_rises_with_glow(bridged, bridged_glowing, glow, ball, smooth, smooth_glowing)
-
-  (before, after) = (clean(spectrum, ball, bad_pixels), clean(glowing, ball, bad_pixels))
-  marked_peaks_ignore_glow(
-    spectrum, glowing, glow, ball, bad_pixels, smooth, smooth_glowing, before, after,
-  )
 }
 
 proof fn lists_ignore_glow(
@@ -87,28 +82,6 @@ proof fn baseline_rises_with_glow(
     // Seen from the other side, it rises by no more.
     baseline_rises_with_near_readings(glowing, spectrum, ball, at, -glow, high, low)
   }
-}
-
-proof fn marked_peaks_ignore_glow(
-  spectrum: [i32],
-  glowing: [i32],
-  glow: Int,
-  ball: Ball,
-  bad_pixels: [Int],
-  smooth: Cleaned,
-  smooth_glowing: Cleaned,
-  before: Cleaned,
-  after: Cleaned,
-) {
-  require has_glow(glowing, spectrum, glow), spectrum.size <= Size.max_items()
-  require is_split(bridged_of(spectrum, bad_pixels).readings, ball, smooth)
-  require is_split(bridged_of(glowing, bad_pixels).readings, ball, smooth_glowing)
-  require has_glow(smooth_glowing.baseline, smooth.baseline, glow)
-  require is_cleaned(spectrum, ball, bad_pixels, before),
-    is_cleaned(glowing, ball, bad_pixels, after)
-  claim after.peaks == before.peaks
-
-  bridge_rises_with_glow(spectrum, glowing, glow, bad_pixels)
 }
 
 proof fn listing_ignores_glow(

@@ -238,10 +238,6 @@ inline fn search_from_rim_to_rim<T: Lane + Number>(
   batches = steps / batch
   var previous = u32(0)
   for n in 0..batches {
-    invariant are_found(levels, table, band, offsets, gap, n * batch * gap)
-      and previous <= band.diameter
-
-    proof mul_monotonic(n * batch + batch - 1, steps - 1, gap)
     start = n * batch * gap
     sums = least_of_rows(levels, table, band, block * start, block * gap)
     for i in 0..batch {

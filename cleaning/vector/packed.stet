@@ -270,9 +270,10 @@ inline fn lay_tiles(
   var least = [u16.highest(); lanes]
   var b: Size = 0, offset = tiles.first_offset(offsets, 0, 2)
   while b < offsets.size - 1 {
-    // The blocks before b are finished. Between them, the two lanes of each of b's rows have tried
-    // each column before this tile.
+    // The blocks before b are finished.
     invariant job.has_laid(levels, b)
+
+    // Between them, a row's two lanes have tried each column before this tile.
     invariant job.have_tried(b, offset, least)
     decreases (offsets.size - b, levels.size + 4 * block - offset)
 

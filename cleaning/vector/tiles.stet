@@ -292,8 +292,10 @@ inline fn lay_tiles<T: Lane + Number>(
   var least = [T.highest(); block]
   var b: Size = 0, offset = first_offset(offsets, 0, 1)
   while b < offsets.size - 1 {
-    // The blocks before b are finished, and b's rows have tried each column before this tile.
+    // The blocks before b are finished, and the columns that the rest need are as they were.
     invariant job.has_laid(levels, b) and job.keeps_columns(levels, b)
+
+    // Each of b's rows has tried the columns before this tile.
     invariant job.have_tried(b, offset, least)
     decreases (offsets.size - b, levels.size + 2 * block - offset)
 

@@ -82,8 +82,6 @@ proof fn only_one_median(values: [Int], a: Int, b: Int) {
 proof fn only_one_line(signal: [u32], positions: [Int], i: Int, a: Line, b: Line) {
   require is_nth_line(signal, positions, i, a), is_nth_line(signal, positions, i, b)
   claim a == b
-
-  prove a.first == b.first and a.last == b.last
 }
 
 proof fn only_one_set_of_lines(signal: [u32], positions: [Int], a: [Line], b: [Line]) {

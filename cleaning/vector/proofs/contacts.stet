@@ -152,20 +152,6 @@ spec fn is_matched<T: Lane + Number>(
   }
 }
 
-proof fn matches<T: Lane + Number>(
-  levels: [T],
-  table: [T],
-  row: Int,
-  start: Int,
-  end: Int,
-  column: Int,
-  other: Int,
-) {
-  require start <= other < end,
-    entry(levels, table, row, other) / tag_period <= entry(levels, table, row, column) / tag_period
-  claim is_matched(levels, table, row, start, end, column)
-}
-
 proof fn whole_row_has_contact<T: Lane + Number>(
   levels: [T],
   table: [T],
@@ -293,9 +279,7 @@ proof fn contact_is_between<T: Lane + Number>(
   } by {
     if column < low - band.margin {
       contact_stays_ahead(levels, table, band, earlier, first, row, column)
-    } else if column <= high + band.margin {
-      matches(levels, table, row, start, end, column, column)
-    } else {
+    } else if column > high + band.margin {
       contact_stays_ahead(levels, table, band, later, last, row, column)
     }
   }

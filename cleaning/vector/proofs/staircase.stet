@@ -191,7 +191,7 @@ proof fn step_holds_least<T: Lane + Number>(
   } by {
     if column < low - margin {
       contact_stays_ahead(plan, levels, columns, known, offset, row, column)
-    } else if column <= high + margin {} else {
+    } else if column > high + margin {
       contact_stays_ahead(plan, levels, columns, known + block, next, row, column)
       if high < low - margin {
         contact_stays_ahead(plan, levels, columns, known, offset, row, high)
