@@ -15,7 +15,7 @@ import ./listing/listing_model {
   lines_are_in_order, no_peaks_make_no_lines, only_one_listing, raised_of, signal_of,
   start_only_shifts_listing, unmarked_before, wide_lines_are_some_of_all,
 }
-import ./rollingball { Ball, Cleaned, Listing, clean, clean_plain, list_lines }
+import ./rollingball { Ball, Cleaned, Listing, clean, list_lines }
 
 part proofs/bad_pixels, proofs/baselines, proofs/glow
 

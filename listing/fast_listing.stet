@@ -4,9 +4,9 @@ import ../bridging/bridged { Bridged }
 import ./flat_tops { raise_flat_tops }
 import ./listing { Line, Listing }
 import ./listing_model {
-  are_lines, are_listed, are_shifted, bend_limit, bends_of, border, can_shift, center_is_bounded,
-  closed_up, core_is_bounded, core_of, has_dark_ends, has_short_stretches, is_listing, is_lit,
-  is_measured, is_median, is_nth_line, longest_stretch, no_marks_close_up_nothing, parting_of,
+  are_listed, are_shifted, bend_limit, bends_of, border, can_shift, center_is_bounded, closed_up,
+  core_is_bounded, core_of, has_dark_ends, has_short_stretches, is_listing, is_lit, is_measured,
+  is_median, is_nth_line, longest_stretch, no_marks_close_up_nothing, parting_of,
   positions_are_apart, raised_of, signal_is_like_peaks, signal_of,
 }
 import ./median { median }

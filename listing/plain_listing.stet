@@ -5,11 +5,11 @@
 import ../bridging/bridged { Bridged }
 import ./listing { Line, Listing }
 import ./listing_model {
-  are_lines, are_shifted, bend_limit, bends_of, can_shift, center_is_bounded, core_is_bounded,
-  core_of, falls_on_the_way, has_dark_ends, has_short_stretches, is_line_at, is_listing,
-  is_measured, is_median, is_nth_line, is_shifted, is_stretch, is_summit_at, is_taller,
-  longest_stretch, parting_of, positions_are_apart, positions_before, raised_at, raised_of,
-  signal_is_like_peaks, signal_of, unmarked_before,
+  are_lines, are_shifted, bend_limit, bends_of, can_shift, core_is_bounded, core_of,
+  falls_on_the_way, has_dark_ends, has_short_stretches, is_line_at, is_listing, is_measured,
+  is_median, is_nth_line, is_stretch, is_summit_at, is_taller, longest_stretch, parting_of,
+  positions_are_apart, positions_before, raised_at, raised_of, signal_is_like_peaks, signal_of,
+  unmarked_before,
 }
 
 pub fn list(bridged: Bridged, peaks: [u32], given_threshold: Int?, least_width: Int) -> Listing {

@@ -12,9 +12,7 @@
 
 import ../ball { Ball }
 import ../cleaned { Cleaned }
-import ../cleaning_model {
-  dilation_is_baseline, drop_at, fits, is_baseline, is_highest, is_split, is_top,
-}
+import ../cleaning_model { dilation_is_baseline, drop_at, fits, is_baseline, is_split, is_top }
 import ./contacts { Band, block, entry, group, is_contact, is_convex, is_searchable }
 import ./lane { Lane }
 import ./outline { FractionBits, bend, drop_along, is_tagged, is_whole, tag_bits, tag_period }

@@ -11,7 +11,7 @@
 import ../ball { Ball }
 import ./contacts { block }
 import ./lane { Lane }
-import ./outline { drop_along, is_whole, overhang }
+import ./outline { is_whole, overhang }
 import ./scale { Scale }
 
 part proofs/tiles
