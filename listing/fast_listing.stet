@@ -6,7 +6,7 @@ import ./listing { Line, Listing }
 import ./listing_model {
   are_listed, are_shifted, bend_limit, bends_of, border, can_shift, center_is_bounded, closed_up,
   core_is_bounded, core_of, has_dark_ends, has_short_stretches, is_listing, is_lit, is_measured,
-  is_median, is_nth_line, longest_stretch, no_marks_close_up_nothing, parting_of,
+  is_median, is_nth_line, is_shifted, longest_stretch, no_marks_close_up_nothing, parting_of,
   positions_are_apart, raised_of, signal_is_like_peaks, signal_of,
 }
 import ./median { median }
@@ -22,10 +22,7 @@ pub fn list(bridged: Bridged, peaks: [u32], given_threshold: Int?, least_width: 
   (floor, noise) = unmarked_floor_and_noise(bridged, peaks)
   threshold = given_threshold else (3 * noise + 3)
   signal = raised_signal(bridged.readings, peaks, floor)
-  var lines = find_lines(signal, threshold, least_width)
-
-  // So far, positions have counted from the first unmarked reading.
-  shift_lines(edit lines, bridged.start)
+  lines = find_lines(signal, threshold, least_width, bridged.start)
   Listing { lines, floor, noise, threshold }
 }
 
@@ -89,10 +86,10 @@ fn raised_signal(readings: [i32], peaks: [u32], floor: Int) -> List<u32> {
 }
 
 // Each line looks no further than its neighbors, so no wavelength is read more than three times.
-fn find_lines(signal: [u32], threshold: Int, least_width: Int) -> List<Line> {
+// Positions count from the signal's start, until a finished line is moved along by `start`.
+fn find_lines(signal: [u32], threshold: Int, least_width: Int, start: Size) -> List<Line> {
   proved require has_dark_ends(signal), has_short_stretches(signal)
-  claim are_listed(signal, threshold, least_width, 0, result)
-  claim every line in result { can_shift(line) }
+  claim are_listed(signal, threshold, least_width, start, result)
 
   proof positions_are_apart(signal, threshold, signal.size)
   positions = line_positions(signal, threshold)
@@ -101,7 +98,7 @@ fn find_lines(signal: [u32], threshold: Int, least_width: Int) -> List<Line> {
   for i, position in positions {
     // Each line so far is the model's, and the wide ones have been kept.
     invariant all.size == i and every j in 0..i { is_nth_line(signal, positions, j, all[j]) }
-    invariant lines == all.filter(line => line.width >= least_width)
+    invariant are_shifted(all.filter(line => line.width >= least_width), lines, start)
     invariant i == positions.size or ends_at(signal, border(signal, positions, i - 1), taken - 1)
 
     next = positions.get(i + 1) else signal.size
@@ -111,7 +108,7 @@ fn find_lines(signal: [u32], threshold: Int, least_width: Int) -> List<Line> {
     spec all = all + [line]
 
     // A narrow line still takes its stretch, so leaving it out changes no other.
-    if line.width >= least_width { lines.push(line) }
+    if line.width >= least_width { lines.push(shifted(line, start)) }
     taken = last + 1
   }
 
@@ -185,15 +182,15 @@ fn measure(signal: [u32], position: Int, first: Int, last: Int) -> Line {
   Line { position, height, first, last, area, width, center }
 }
 
-fn shift_lines(edit lines: [Line], shift: Size) {
-  proved require every line in lines { can_shift(line) }
-  claim are_shifted(old lines, lines, shift)
+inline fn shifted(line: Line, shift: Size) -> Line {
+  proved require can_shift(line)
+  claim is_shifted(line, result, shift)
 
-  if shift == 0 { return }
-  for edit line in lines {
-    line.position += shift
-    line.first += shift
-    line.last += shift
-    line.center += 100 * shift
+  Line {
+    ..line,
+    position: line.position + shift,
+    first: line.first + shift,
+    last: line.last + shift,
+    center: line.center + 100 * shift,
   }
 }
